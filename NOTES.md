@@ -1,0 +1,35 @@
+# Notes
+
+## Open questions
+- **Should a draw of two or three people be allowed?** Each of them can work out the rest from their own recipient. The brief says that a draw is only impossible when no valid one exists, so it's allowed, and the organizer is warned first.
+- **May someone exclude the person they have already drawn?** That would let anyone fish for another name, so it's refused. The organizer can undo the draw instead.
+- **May people join after the draw?** The brief only mentions dropouts. They may, and the next repair fits them in.
+
+## Rules that must always hold
+### The draw
+1. In every draw and every repair, everyone taking part gives one gift and receives one.
+2. Nobody draws themselves, or someone they excluded.
+3. A draw or a repair is called impossible only when no valid one exists. Nothing changes then.
+4. A repair changes as few of the remaining pairs as it can.
+5. Only the organizer starts, repairs or undoes the draw.
+
+### Secrets
+6. Nobody is shown another giver's recipient, and that includes the organizer. Nobody is told whose pairs a repair changed, or how many.
+7. Only you see or change your exclusions. An impossible draw doesn't say whose were in the way.
+8. Only you change your wish list, and only you and your giver see it.
+9. A note never says who the giver is, and your notes don't change when your giver does.
+10. No email names a recipient.
+
+### Who may do what
+| Who | May see | May do |
+|-|-|-|
+| A stranger | Nothing, not even that an exchange exists | Create an account, and organize their own exchange |
+| Someone with the invitation link | The exchange's details, its organizer's name and how many take part | Join, once they're signed in. Nobody can sign someone else up |
+| A member | The details, who takes part and who is ready, their own wishes, exclusions and notes, and their recipient with that person's wishes | Change what's their own, write to their giver and their recipient, and drop out |
+| The organizer | The details, the people and the invitation link. If they take part, what any member sees | Edit or delete the exchange, replace the link, remove someone, hand over to a member, and run the draw |
+
+Nobody is in charge of the whole site, so there's no admin who could see more.
+
+## Other rules that a user would notice
+- An exclusion goes one way. Two spouses each name the other.
+- Two people may draw each other.
