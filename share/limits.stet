@@ -1,0 +1,2 @@
+// These keep one person from filling the server, and a draw from holding it up.
+pub const max_exchanges_organized = 50

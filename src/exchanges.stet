@@ -1,0 +1,49 @@
+// Setting up an exchange, and finding the ones that you're in.
+import calls
+import codec
+import time
+import server/backend { After, Tx, User }
+import ../share/limits { max_exchanges_organized }
+import ./access
+import ./rows { Exchange }
+import ./state { State }
+
+pub type Details = rows.Details
+
+pub data Summary { key id: Text, details: Details }
+
+// The earliest comes first.
+export query mine(user: User, db: State) -> List<Summary> {
+  access.exchange_ids(db, user)
+    .map(id => Summary { id, details: access.viewer(db, user, id).exchange.details })
+    .sorted_by(summary => summary.details.day)
+}
+
+// Returns the new exchange's id.
+export mutation create(_user: User, details: Details) -> After<NewExchange, Text> {
+  After(NewExchange { id: codec.hex(Random.bytes(10)), details })
+}
+
+data NewExchange { id: Text, details: Details }
+
+NewExchange is backend.Change {
+  fn save(self, user: User, edit db: State, edit tx: Tx) -> Text {
+    check_not_past(@details.day, tx.now)
+    if db.exchanges.count_by(it => it.organizer, user.id) >= max_exchanges_organized {
+      fail calls.invalid(
+        "You can organize up to {max_exchanges_organized} exchanges. Delete an old one first."
+      )
+    }
+
+    db.exchanges.insert(@id, Exchange { details: @details, organizer_id: user.id })
+    @id
+  }
+}
+
+// The server doesn't know the organizer's time zone, so a day has only passed once it's over
+// everywhere, which is twelve hours after it ends in UTC.
+fn check_not_past(day: time.Date, now: Moment) {
+  if day < time.date(now - 12h) {
+    fail calls.invalid("That day has already passed.", field: "day")
+  }
+}

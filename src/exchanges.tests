@@ -1,0 +1,84 @@
+import test_tabs { css, open_tab }
+import server/scenarios { TestClient, anonymous, kill, start, wait }
+import ./account { sign_up_by_form, signed_up }
+import ./main { play }
+
+// A scene starts on 2027-03-01, just after 09:00 UTC.
+pub fn details(title: Str = "Family swap", day: Str = "2027-03-20") -> Details {
+  Details {
+    title,
+    day: time.Date.parse(day) else panic("bad date"),
+    budget: "$25",
+    description: "",
+  }
+}
+
+pub fn new_exchange(organizer: TestClient) -> Text {
+  organizer.send(Server.exchanges.create(details()))
+}
+
+test "an exchange is created once, even if it's sent again after a restart" with scenarios {
+  play(() => {
+    ann = signed_up("Ann")
+    same_call = ann.with_header("idempotency-key", "first")
+    id = new_exchange(same_call)
+    kill()
+    start([])
+    expect new_exchange(same_call) == id
+    expect ann.send(Server.exchanges.mine()).map(it => it.id) == [id]
+    expect signed_up("Bo").send(Server.exchanges.mine()).is_empty()
+    expect new_exchange(anonymous()) fails e and e.kind is :signed_out
+  })
+}
+
+test "a day is refused once it's over everywhere" with scenarios {
+  play(() => {
+    ann = signed_up("Ann")
+    creating = Server.exchanges.create(details(day: "2027-02-28"))
+    _ = ann.send(creating)
+    wait(3h)
+    expect ann.send(creating) fails e and e.message == "That day has already passed."
+  })
+}
+
+test "nobody organizes more than 50 exchanges" with scenarios {
+  play(() => {
+    ann = signed_up("Ann")
+    for _ in 0..50 { _ = new_exchange(ann) }
+    expect new_exchange(ann) fails e and e.message.contains("up to 50 exchanges")
+  })
+}
+
+// ## Through the page
+
+test "a newcomer signs up and sets up an exchange" with scenarios, test_tabs {
+  play(() => {
+    tab = open_tab("/")
+    sign_up_by_form(tab, "Ann")
+    expect tab.is_visible("No exchanges yet")
+    tab.click("New exchange")
+    tab.type("Name of the exchange", "Family swap")
+    tab.type("Gift day", "2027-01-01")
+    tab.click("Create exchange")
+    expect tab.is_visible("That day has already passed.")
+    tab.type("Gift day", "2027-03-20")
+    tab.click("Create exchange")
+    expect tab.is_visible("Family swap")
+  })
+}
+
+test "the first screen has the next exchange first, and past ones apart" with scenarios, test_tabs {
+  play(() => {
+    ann = signed_up("Ann")
+    for (title, day) in [("Office", "20"), ("Choir", "01"), ("Cousins", "03"), ("Street", "02")] {
+      _ = ann.send(Server.exchanges.create(details(title, day: "2027-03-{day}")))
+    }
+
+    wait(24h)
+    tab = ann.open_tab("/")
+    expect tab.texts(css(".upcoming h3")) == ["Street", "Cousins", "Office"]
+    expect tab.texts(css(".countdown")) == ["Today", "Tomorrow", "In 18 days"]
+    expect tab.texts(css(".past h3")) == ["Choir"]
+    expect tab.texts(css(".past .facts li")) == ["March 1, 2027", "$25"]
+  })
+}

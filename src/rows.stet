@@ -1,0 +1,26 @@
+// The rows that the server saves. A form shows the message that follows each `where`.
+import time
+import server/store
+
+pub type Name = Text
+  where not it.is_blank() and it.char_count() <= 40, "Enter a name of up to 40 characters."
+
+// ## Exchanges
+
+pub type Title = Text
+  where not it.is_blank() and it.char_count() <= 60, "Give it a name of up to 60 characters."
+
+// This is text so that it can be in any currency, or say "handmade only".
+pub type Budget = Text where it.char_count() <= 30, "Keep the budget to 30 characters."
+
+pub type Description = Text where it.char_count() <= 500, "Keep this to 500 characters."
+
+pub data Details { title: Title, day: time.Date, budget: Budget, description: Description }
+
+pub data Exchange { details: Details, organizer_id: Text }
+
+pub data ExchangeIndexes { organizer: store.Index<Text> }
+
+pub ExchangeIndexes is store.Indexes<Text, Exchange> {
+  fn add_keys(edit self, _id: Text, exchange: Exchange) { @organizer.add(exchange.organizer_id) }
+}
