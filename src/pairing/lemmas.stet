@@ -1,0 +1,67 @@
+// Why the cheapest way to pair everyone is the best valid draw, if there is one.
+import ./meaning { changes, is_cheapest, is_valid }
+import ./pairing { Entrant, Prices, price }
+
+pub proof fn cheapest_is_best(entrants: [Entrant], draw: [Text], prices: Prices) {
+  require is_cheapest(entrants, draw, prices)
+  claim every other: List<Text> {
+    if is_valid(entrants, other) {
+      is_valid(entrants, draw) and changes(entrants, draw) <= changes(entrants, other)
+    }
+  } by {
+    beats(entrants, draw, prices, other)
+  }
+}
+
+proof fn beats(entrants: [Entrant], draw: [Text], prices: Prices, other: [Text]) {
+  require is_cheapest(entrants, draw, prices), is_valid(entrants, other)
+  claim is_valid(entrants, draw) and changes(entrants, draw) <= changes(entrants, other)
+
+  // Both pay every price once, so the prices cancel out, and the draw costs no more than the other.
+  ids = entrants.map(entrant => entrant.id)
+  permutation_sum(draw, ids, id => price(prices, id))
+  permutation_sum(other, ids, id => price(prices, id))
+  pays_no_more(entrants, draw, prices, other, entrants.size)
+
+  // That's too little to include a forbidden pair.
+  cost_counts_changes(entrants, other, entrants.size)
+  cost_counts_changes(entrants, draw, entrants.size)
+}
+
+// The cost of the first `count` pairs.
+spec fn total_cost(entrants: [Entrant], draw: [Text], count: Int) -> Int {
+  require 0 <= count <= entrants.size, draw.size == entrants.size
+  claim result >= 0
+
+  if count == 0 { return 0 }
+  total_cost(entrants, draw, count - 1) + entrants[count - 1].cost(draw[count - 1], entrants.size)
+}
+
+proof fn pays_no_more(
+  entrants: [Entrant],
+  draw: [Text],
+  prices: Prices,
+  other: [Text],
+  count: Int,
+) {
+  require is_cheapest(entrants, draw, prices), is_valid(entrants, other)
+  require 0 <= count <= entrants.size
+  claim total_cost(entrants, draw, count) + draw[..count].sum(id => price(prices, id))
+    <= total_cost(entrants, other, count) + other[..count].sum(id => price(prices, id))
+
+  if count > 0 { pays_no_more(entrants, draw, prices, other, count - 1) }
+}
+
+proof fn cost_counts_changes(entrants: [Entrant], draw: [Text], count: Int) {
+  require 0 <= count <= entrants.size, draw.size == entrants.size
+  claim if every i in 0..count {
+    draw[i] != entrants[i].id and not entrants[i].excluded_ids.has(draw[i])
+  } {
+    total_cost(entrants, draw, count)
+      == range_list(0, count).count(i => entrants.get(i)?.previous_id != draw.get(i))
+  } else {
+    total_cost(entrants, draw, count) > entrants.size
+  }
+
+  if count > 0 { cost_counts_changes(entrants, draw, count - 1) }
+}

@@ -1,0 +1,96 @@
+// The claims only hold if the search's answer passes its check, so these show that it does.
+
+fn person(number: Int) -> Text { "person-{number}" }
+fn strangers(count: Int) -> List<Entrant> { List.filled_by(count, i => Entrant { id: person(i) }) }
+
+fn changed_count(entrants: [Entrant], draw: [Text]) -> Int {
+  List.filled_by(draw.size, i => entrants[i].previous_id != draw[i]).count(it => it)
+}
+
+// Tries every way to hand out the names that are left. It's none if no way is valid.
+fn fewest_changes(givers: [Entrant], names_left: [Text]) -> Int? {
+  giver = givers.first() else return 0
+  var totals = List<Int>()
+  for name in names_left {
+    if name == giver.id or giver.excluded_ids.has(name) { continue }
+    rest = fewest_changes(givers[1..], names_left.filter(it => it != name)) else continue
+    totals.push(if giver.previous_id == name { rest } else { rest + 1 })
+  }
+
+  totals.min()
+}
+
+type Headcount = Int where 0 <= it <= 7
+
+test "it agrees with trying every draw" (
+  count: Headcount,
+  excluded: [[Bool; 7]; 7],
+  previous: [u8; 7],
+  secret: List<u8>,
+) {
+  var entrants = strangers(count)
+  for i in 0..count {
+    entrants[i].previous_id = person(previous[i] % 8)
+    for j in 0..7 {
+      if excluded[i][j] { entrants[i].excluded_ids.push(person(j)) }
+    }
+  }
+
+  expect best_draw(entrants, secret).map(draw => changed_count(entrants, draw))
+    == fewest_changes(entrants, entrants.map(it => it.id))
+}
+
+test "one person can't draw, and two draw each other" {
+  expect best_draw(strangers(1), "secret") is none
+  expect best_draw(strangers(2), "secret") == [person(1), person(0)]
+}
+
+// Ann gave to Bo, Bo to Cy, Cy to Di, Di to Ed and Ed to Ann, until Ed dropped out.
+fn broken_ring() -> List<Entrant> {
+  [("ann", "bo"), ("bo", "cy"), ("cy", "di"), ("di", "ed")].map(((id, previous_id)) => Entrant {
+    id,
+    previous_id,
+  })
+}
+
+test "the dropout's giver takes over their recipient" {
+  expect best_draw(broken_ring(), "{each(0..20)}") == ["bo", "cy", "di", "ann"]
+}
+
+test "if that's excluded, just one more pair changes" {
+  var entrants = broken_ring()
+  entrants[3].excluded_ids.push("ann")
+  draw = best_draw(entrants, "{each(0..20)}") else panic("there is one")
+  expect draw[3] != "ann" and changed_count(entrants, draw) == 2
+}
+
+test "every valid draw comes up, and each recipient is as likely as another" {
+  draws = List.filled_by(3_000, i => best_draw(strangers(4), "{i}") else panic("there are nine"))
+  expect Set.of(draws).size == 9
+  for giver in 0..4 {
+    for step in 1..4 {
+      expect 900 < draws.count(draw => draw[giver] == person((giver + step) % 4)) < 1_100
+    }
+  }
+}
+
+test "it finds the only valid draw of a large group, and sees when that's gone" {
+  // Each may give only to the next or a later one, and the last only to the first.
+  var entrants = strangers(60)
+  for i in 0..59 {
+    entrants[i].excluded_ids = List.filled_by(i, j => person(j + 1))
+  }
+
+  entrants[59].excluded_ids = List.filled_by(58, j => person(j + 1))
+  expect best_draw(entrants, "secret") == List.filled_by(60, i => person((i + 1) % 60))
+
+  entrants[30].excluded_ids.push(person(31))
+  expect best_draw(entrants, "secret") is none
+}
+
+test "the check refuses an answer that repeats a name, or isn't the cheapest" {
+  prices = Map.of(["bo", "cy", "di"], id => (Text(id), 1))
+  expect is_confirmed(broken_ring(), ["bo", "cy", "di", "ann"], prices)
+  expect not is_confirmed(broken_ring(), ["ann", "cy", "di", "ann"], prices)
+  expect not is_confirmed(broken_ring(), ["bo", "ann", "di", "cy"], prices)
+}
