@@ -49,7 +49,10 @@ h2 { font-size: 1.3rem }
     var(--pine);
 }
 .wrapping-paper :is(h1, .facts) { color: inherit }
-.wrapping-paper :is(svg, .wordmark) { color: var(--gold) }
+.wrapping-paper :is(svg, .wordmark, .eyebrow) { color: var(--gold) }
+
+.eyebrow { font-size: .8rem; font-weight: 600; letter-spacing: .08em; text-transform: uppercase }
+.description { max-width: 44rem; white-space: pre-line }
 
 .facts, .promises { display: flex; flex-wrap: wrap; gap: .35rem 1.25rem; margin: 0; padding: 0 }
 .facts { color: var(--muted-foreground) }

@@ -5,17 +5,19 @@ import server/backend { User }
 import ./rows { Exchange }
 import ./state { State }
 
-// Someone who belongs to an exchange. Only this module can make one, so an export can't skip the
-// test, or ask as someone else.
+// Someone who organizes an exchange or takes part in it. Only this module can make one, so an
+// export can't skip the test, or ask as someone else.
 pub check Viewer {
   pub readonly id: Text,
   pub readonly exchange_id: Text,
   pub readonly exchange: Exchange,
 }
 
+pub fn Viewer.is_organizer(self) -> Bool { @exchange.organizer_id == @id }
+
 fn find_viewer(db: State, user: User, exchange_id: Str) -> Viewer? {
   exchange = try db.exchanges.get(exchange_id)
-  if exchange.organizer_id != user.id { return none }
+  if exchange.organizer_id != user.id and not db.takes_part(exchange_id, user.id) { return none }
   Viewer { id: user.id, exchange_id, exchange }
 }
 
@@ -25,6 +27,13 @@ pub fn viewer(db: State, user: User, exchange_id: Str) -> Viewer {
     else fail calls.not_found("You aren't in this exchange, or it has been deleted.")
 }
 
+pub fn organizer(db: State, user: User, exchange_id: Str) -> Viewer {
+  found = viewer(db, user, exchange_id)
+  if not found.is_organizer() { fail calls.forbidden("Only the organizer can do that.") }
+  found
+}
+
 pub fn exchange_ids(db: State, user: User) -> List<Text> {
-  db.exchanges.all_with_key(it => it.organizer, user.id).keys()
+  ever_joined = db.memberships.all_with_key(it => it.user, user.id).keys().map(key => key.0)
+  ever_joined.filter(id => find_viewer(db, user, id) is not none)
 }

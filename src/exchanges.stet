@@ -1,23 +1,15 @@
-// Setting up an exchange, and finding the ones that you're in.
-import calls
+// Setting up an exchange, and changing it.
+import calls { Edit }
 import codec
 import time
 import server/backend { After, Tx, User }
 import ../share/limits { max_exchanges_organized }
 import ./access
-import ./rows { Exchange }
+import ./account
+import ./rows { Exchange, Membership }
 import ./state { State }
 
 pub type Details = rows.Details
-
-pub data Summary { key id: Text, details: Details }
-
-// The earliest comes first.
-export query mine(user: User, db: State) -> List<Summary> {
-  access.exchange_ids(db, user)
-    .map(id => Summary { id, details: access.viewer(db, user, id).exchange.details })
-    .sorted_by(summary => summary.details.day)
-}
 
 // Returns the new exchange's id.
 export mutation create(_user: User, details: Details) -> After<NewExchange, Text> {
@@ -36,8 +28,23 @@ NewExchange is backend.Change {
     }
 
     db.exchanges.insert(@id, Exchange { details: @details, organizer_id: user.id })
+    db.memberships.put((@id, user.id), Membership { name: account.name_of(db, user) })
     @id
   }
+}
+
+export mutation update(
+  user: User,
+  edit db: State,
+  edit tx: Tx,
+  id: Text,
+  change: Edit<Details>,
+) -> Details {
+  saved = access.organizer(db, user, id).exchange
+  details = change.over(saved.details)
+  if details.day != saved.details.day { check_not_past(details.day, tx.now) }
+  db.exchanges.put(id, Exchange { ..saved, details })
+  details
 }
 
 // The server doesn't know the organizer's time zone, so a day has only passed once it's over

@@ -2,6 +2,7 @@ import test_tabs { css, open_tab }
 import server/scenarios { TestClient, anonymous, kill, start, wait }
 import ./account { sign_up_by_form, signed_up }
 import ./main { play }
+import ./overview
 
 // A scene starts on 2027-03-01, just after 09:00 UTC.
 pub fn details(title: Str = "Family swap", day: Str = "2027-03-20") -> Details {
@@ -25,8 +26,8 @@ test "an exchange is created once, even if it's sent again after a restart" with
     kill()
     start([])
     expect new_exchange(same_call) == id
-    expect ann.send(Server.exchanges.mine()).map(it => it.id) == [id]
-    expect signed_up("Bo").send(Server.exchanges.mine()).is_empty()
+    expect ann.send(Server.overview.mine()).map(it => it.id) == [id]
+    expect signed_up("Bo").send(Server.overview.mine()).is_empty()
     expect new_exchange(anonymous()) fails e and e.kind is :signed_out
   })
 }
@@ -49,6 +50,19 @@ test "nobody organizes more than 50 exchanges" with scenarios {
   })
 }
 
+test "an exchange that's over can be renamed, but not moved to another past day" with scenarios {
+  play(() => {
+    ann = signed_up("Ann")
+    (first, renamed) = (details(day: "2027-03-01"), details("Last year", day: "2027-03-01"))
+    id = ann.send(Server.exchanges.create(first))
+    wait(72h)
+    expect ann.send(Server.exchanges.update(id, Edit.of(first, renamed))) == renamed
+    moving = Edit.of(renamed, details(day: "2027-03-02"))
+    expect ann.send(Server.exchanges.update(id, moving)) fails e
+      and e.message == "That day has already passed."
+  })
+}
+
 // ## Through the page
 
 test "a newcomer signs up and sets up an exchange" with scenarios, test_tabs {
@@ -63,7 +77,8 @@ test "a newcomer signs up and sets up an exchange" with scenarios, test_tabs {
     expect tab.is_visible("That day has already passed.")
     tab.type("Gift day", "2027-03-20")
     tab.click("Create exchange")
-    expect tab.is_visible("Family swap")
+    expect tab.texts(css("h1")) == ["Family swap"]
+    expect tab.texts(css(".people .name")) == ["Ann (you)"]
   })
 }
 
@@ -80,5 +95,21 @@ test "the first screen has the next exchange first, and past ones apart" with sc
     expect tab.texts(css(".countdown")) == ["Today", "Tomorrow", "In 18 days"]
     expect tab.texts(css(".past h3")) == ["Choir"]
     expect tab.texts(css(".past .facts li")) == ["March 1, 2027", "$25"]
+  })
+}
+
+test "an edit doesn't overwrite one from another device" with scenarios, test_tabs {
+  play(() => {
+    ann = signed_up("Ann")
+    id = new_exchange(ann)
+    tab = ann.open_tab("/exchanges/{id}")
+    tab.click("Exchange options")
+    tab.click("Edit details")
+    tab.type("Budget (optional)", "$40")
+    tab.click("Save")
+    expect tab.texts(css(".facts li")) == ["March 20, 2027", "In 19 days", "$40"]
+
+    stale = Edit.of(details(), details("Renamed"))
+    expect ann.send(Server.exchanges.update(id, stale)) fails e and e.code == "changed_elsewhere"
   })
 }

@@ -24,3 +24,18 @@ pub data ExchangeIndexes { organizer: store.Index<Text> }
 pub ExchangeIndexes is store.Indexes<Text, Exchange> {
   fn add_keys(edit self, _id: Text, exchange: Exchange) { @organizer.add(exchange.organizer_id) }
 }
+
+// ## Members
+
+// Someone who is `ready` has told the organizer that their wishes and exclusions are done. The row
+// of someone who is `out` stays, so that their giver can be told who has gone.
+pub type Standing = preparing | ready | out
+
+// `name` is what this group calls them, such as "Grandma".
+pub data Membership { name: Name, standing: Standing = :preparing }
+
+pub data MembershipIndexes { user: store.Index<Text> }
+
+pub MembershipIndexes is store.Indexes<(Text, Text), Membership> {
+  fn add_keys(edit self, key: (Text, Text), _membership: Membership) { @user.add(key.1) }
+}

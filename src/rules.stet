@@ -7,3 +7,14 @@ pub fn only_organizer_edits(before: State, after: State, user_id: Str) -> Bool {
     none => new_row?.organizer_id == user_id
   })
 }
+
+pub fn members_speak_for_themselves(before: State, after: State, user_id: Str) -> Bool {
+  after.memberships.all_changes(before.memberships, (key, _, new_row) => {
+    is_gone = new_row is none or new_row?.standing == :out
+    key.1 == user_id or (is_gone and organizes(before, key.0, user_id))
+  })
+}
+
+fn organizes(db: State, exchange_id: Str, user_id: Str) -> Bool {
+  db.exchanges.get(exchange_id)?.organizer_id == user_id
+}

@@ -2,15 +2,33 @@
 import server/members
 import server/saved_state
 import server/store { InMemory, Table }
-import ./rows { Exchange, ExchangeIndexes, Name }
+import ./rows { Exchange, ExchangeIndexes, Membership, MembershipIndexes, Name }
 import ./rules
+
+// An exchange's id, and then a user's.
+pub type MemberKey = (Text, Text)
 
 pub type State {
   pub names: Table<Text, Name> = Table(),  // by user id
   pub exchanges: Table<Text, Exchange, InMemory, ExchangeIndexes> = Table(),
+  pub memberships: Table<MemberKey, Membership, InMemory, MembershipIndexes> = Table(),
 }
 
 pub State is store.Tables
+
+pub fn State.takes_part(self, exchange_id: Str, user_id: Str) -> Bool {
+  @memberships.get((exchange_id, user_id)) is some(member) and member.standing != :out
+}
+
+// The ids of those who take part, in order.
+pub fn State.member_ids(self, exchange_id: Str) -> List<Text> {
+  ever_joined = @memberships.all().under(exchange_id).keys().map(key => key.1)
+  ever_joined.filter(id => @takes_part(exchange_id, id))
+}
+
+pub fn State.name_in(self, exchange_id: Str, user_id: Str) -> Text {
+  @memberships.get((exchange_id, user_id))?.name else panic("a membership lasts with its exchange")
+}
 
 pub const database = saved_state.Database<State>.new()
 
@@ -26,7 +44,7 @@ pub State is saved_state.Stored {
   // This runs after every change, and nothing is saved if a rule is broken.
   fn rules(before: State, after: State, edit tx: saved_state.Tx) {
     // A new table won't compile until it's listed here, as a reminder to give it a rule.
-    State { names, exchanges: _ } = after
+    State { names, exchanges: _, memberships: _ } = after
     user_id = copy tx.user_id
 
     kept_names = tx.keeps_rule(
@@ -40,5 +58,11 @@ pub State is saved_state.Stored {
       rules.only_organizer_edits(before, after, user_id),
     )
     proved require kept_exchanges
+
+    kept_memberships = tx.keeps_rule(
+      "nobody signs someone else up, and only the organizer removes them",
+      rules.members_speak_for_themselves(before, after, user_id),
+    )
+    proved require kept_memberships
   }
 }

@@ -4,11 +4,16 @@ import ./exchanges { details }
 
 fn organized_by(organizer_id: Str) -> Exchange { Exchange { details: details(), organizer_id } }
 
-// Ann organizes the exchange "swap".
+// Ann organizes the exchange "swap", and takes part with Bo and Cy.
 fn sample_state() -> State {
   var db = State {}
   db.exchanges.insert("swap", organized_by("ann"))
+  for id in ["ann", "bo", "cy"] { set_standing(edit db, id, :preparing) }
   db
+}
+
+fn set_standing(edit db: State, id: Str, standing: rows.Standing) {
+  db.memberships.put(("swap", id), Membership { name: id, standing })
 }
 
 // Returns the name of the rule that the edit breaks, or none.
@@ -31,4 +36,13 @@ test "only its organizer changes an exchange" {
   expect broken_rule("bo", db => db.exchanges.put("new", organized_by("ann"))) == rule
   expect broken_rule("bo", db => db.exchanges.put("swap", organized_by("bo"))) == rule
   expect broken_rule("bo", db => db.exchanges.remove("swap")) == rule
+}
+
+test "nobody signs someone else up, and only the organizer removes them" {
+  rule = "nobody signs someone else up, and only the organizer removes them"
+  expect broken_rule("di", db => set_standing(edit db, "di", :preparing)) is none
+  expect broken_rule(each("ann", "bo"), db => set_standing(edit db, "bo", :out)) is none
+  expect broken_rule("ann", db => set_standing(edit db, "di", :preparing)) == rule
+  expect broken_rule("ann", db => set_standing(edit db, "bo", :ready)) == rule
+  expect broken_rule("cy", db => set_standing(edit db, "bo", :out)) == rule
 }

@@ -2,6 +2,7 @@
 import calls { CallError }
 import site
 import ./account_screen
+import ./exchange_screen
 import ./home_screen
 import ./layout { Brand, Layout }
 import ./new_exchange_screen

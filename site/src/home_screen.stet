@@ -1,14 +1,14 @@
 // The first screen lists the exchanges that someone is in.
 import icons { Icon }
-import ../../src/exchanges { Summary }
+import ../../src/overview { Overview }
 import ./details { Facts, local_today }
 import ./layout { Shell }
 
 view Home() at "/" in Shell {
-  live all = await Server.exchanges.mine()
+  live all = await Server.overview.mine()
   var today = local_today()
-  live upcoming = @all.filter(summary => summary.details.day >= @today)
-  live past = @all.filter(summary => summary.details.day < @today).reversed()
+  live upcoming = @all.filter(exchange => exchange.details.day >= @today)
+  live past = @all.filter(exchange => exchange.details.day < @today).reversed()
 
   <header class="heading">
     <h1>"Your exchanges"</h1>
@@ -26,20 +26,24 @@ view Home() at "/" in Shell {
     </div>
   } else {
     <div class="parcels upcoming">
-      for summary in @upcoming { <ExchangeCard summary={summary}/> }
+      for exchange in @upcoming { <ExchangeCard exchange={exchange}/> }
     </div>
   }
   if not @past.is_empty() {
     <h2>"Past exchanges"</h2>
     <div class="parcels past">
-      for summary in @past { <ExchangeCard summary={summary}/> }
+      for exchange in @past { <ExchangeCard exchange={exchange}/> }
     </div>
   }
 }
 
-view ExchangeCard(summary: Summary) {
-  <div class="card parcel">
-    <h3>{summary.details.title}</h3>
-    <Facts details={summary.details}/>
-  </div>
+view ExchangeCard(exchange: Overview) {
+  <a class="card parcel" href="/exchanges/{exchange.id}">
+    <h3>{exchange.details.title}</h3>
+    <Facts details={exchange.details}/>
+    <p class="muted">
+      "{exchange.people.size.with_noun("person", "people")} · Organized by "
+      if exchange.is_organizer { "you" } else { {exchange.organizer_name} }
+    </p>
+  </a>
 }

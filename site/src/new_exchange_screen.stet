@@ -14,8 +14,8 @@ view NewExchange() at "/new" in Shell {
     edits={edit @draft}
     key={1}
     on.submit={
-      _ = await Server.exchanges.create(form)
-      router.push("/")
+      id = await Server.exchanges.create(form)
+      router.push("/exchanges/{id}")
     }
   >
     <hgroup>

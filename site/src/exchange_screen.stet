@@ -1,0 +1,28 @@
+// One exchange.
+import ../../src/overview { Overview }
+import ./details { Facts }
+import ./exchange_menu { ExchangeMenu }
+import ./layout { Shell }
+import ./people_card { PeopleCard }
+
+view ExchangeScreen(id: Text) at "/exchanges/{id}" in Shell {
+  live exchange = await Server.overview.one(id)
+
+  <title>{@exchange.details.title}</title>
+  <Banner exchange={@exchange}/>
+  <PeopleCard exchange={@exchange}/>
+}
+
+view Banner(exchange: Overview) {
+  <header class="wrapping-paper banner">
+    <div class="stack">
+      <p class="eyebrow">"Organized by {exchange.organizer_name}"</p>
+      <h1>{exchange.details.title}</h1>
+      <Facts details={exchange.details}/>
+      if not exchange.details.description.is_blank() {
+        <p class="description">{exchange.details.description}</p>
+      }
+    </div>
+    <ExchangeMenu exchange={exchange}/>
+  </header>
+}
