@@ -1,2 +1,3 @@
 // These keep one person from filling the server, and a draw from holding it up.
 pub const max_exchanges_organized = 50
+pub const max_members = 200

@@ -37,3 +37,9 @@ pub fn exchange_ids(db: State, user: User) -> List<Text> {
   ever_joined = db.memberships.all_with_key(it => it.user, user.id).keys().map(key => key.0)
   ever_joined.filter(id => find_viewer(db, user, id) is not none)
 }
+
+// Returns the exchange that an invitation's code leads to, with its id.
+pub fn invited_to(db: State, code: Str) -> (Text, Exchange) {
+  db.exchanges.find(it => it.code, code)
+    else fail calls.not_found("This invitation no longer works. Ask the organizer for a new one.")
+}

@@ -2,6 +2,7 @@ import server/access_test { Customer }
 import server/scenarios
 import ./account { signed_up }
 import ./exchanges { new_exchange }
+import ./invitations
 import ./main { play }
 
 // This fails if anyone can see or change an exchange that they aren't in. It finds each export by
@@ -11,6 +12,8 @@ test "each route keeps families apart" with scenarios {
   access_test.run(play, set_up_family, [
     :shared("/_calls/account/join"),
     :shared("/_calls/reset/*"),
+    :shared_input("POST /_calls/invitations/preview", "code"),
+    :shared_input("POST /_calls/invitations/accept", "code"),
   ])
 }
 
@@ -18,6 +21,8 @@ test "each route keeps families apart" with scenarios {
 fn set_up_family(name: Str) -> Customer {
   (organizer, signed_out) = (signed_up(name), signed_up("old-{name}"))
   expect signed_out.post("/_calls/sign_out", "").status() == 204
-  _ = new_exchange(organizer)
-  Customer { people: [organizer], refused: [(signed_out, "/_calls/account/my_name")] }
+  (id, member) = (new_exchange(organizer), signed_up("kin-{name}"))
+  code = organizer.send(Server.invitations.code(id))
+  _ = member.send(Server.invitations.accept(code, "kin-{name}"))
+  Customer { people: [organizer, member], refused: [(signed_out, "/_calls/account/my_name")] }
 }

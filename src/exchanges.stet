@@ -6,17 +6,18 @@ import server/backend { After, Tx, User }
 import ../share/limits { max_exchanges_organized }
 import ./access
 import ./account
-import ./rows { Exchange, Membership }
+import ./invitations
+import ./rows { Exchange, Invitation, Membership }
 import ./state { State }
 
 pub type Details = rows.Details
 
 // Returns the new exchange's id.
 export mutation create(_user: User, details: Details) -> After<NewExchange, Text> {
-  After(NewExchange { id: codec.hex(Random.bytes(10)), details })
+  After(NewExchange { id: codec.hex(Random.bytes(10)), code: invitations.new_code(), details })
 }
 
-data NewExchange { id: Text, details: Details }
+data NewExchange { id: Text, code: Text, details: Details }
 
 NewExchange is backend.Change {
   fn save(self, user: User, edit db: State, edit tx: Tx) -> Text {
@@ -27,7 +28,8 @@ NewExchange is backend.Change {
       )
     }
 
-    db.exchanges.insert(@id, Exchange { details: @details, organizer_id: user.id })
+    invitation = Invitation { code: @code }
+    db.exchanges.insert(@id, Exchange { details: @details, organizer_id: user.id, invitation })
     db.memberships.put((@id, user.id), Membership { name: account.name_of(db, user) })
     @id
   }

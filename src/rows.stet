@@ -17,12 +17,18 @@ pub type Description = Text where it.char_count() <= 500, "Keep this to 500 char
 
 pub data Details { title: Title, day: time.Date, budget: Budget, description: Description }
 
-pub data Exchange { details: Details, organizer_id: Text }
+// Whoever has `code` may join.
+pub data Invitation { code: Text }
 
-pub data ExchangeIndexes { organizer: store.Index<Text> }
+pub data Exchange { details: Details, organizer_id: Text, invitation: Invitation }
+
+pub data ExchangeIndexes { organizer: store.Index<Text>, code: store.Index<Text> }
 
 pub ExchangeIndexes is store.Indexes<Text, Exchange> {
-  fn add_keys(edit self, _id: Text, exchange: Exchange) { @organizer.add(exchange.organizer_id) }
+  fn add_keys(edit self, _id: Text, exchange: Exchange) {
+    @organizer.add(exchange.organizer_id)
+    @code.add_unique(exchange.invitation.code)
+  }
 }
 
 // ## Members

@@ -2,7 +2,9 @@
 // a rule were weakened or removed.
 import ./exchanges { details }
 
-fn organized_by(organizer_id: Str) -> Exchange { Exchange { details: details(), organizer_id } }
+fn organized_by(organizer_id: Str) -> Exchange {
+  Exchange { details: details(), organizer_id, invitation: rows.Invitation { code: organizer_id } }
+}
 
 // Ann organizes the exchange "swap", and takes part with Bo and Cy.
 fn sample_state() -> State {

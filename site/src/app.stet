@@ -4,6 +4,7 @@ import site
 import ./account_screen
 import ./exchange_screen
 import ./home_screen
+import ./join_screen
 import ./layout { Brand, Layout }
 import ./new_exchange_screen
 import ./reset_screens

@@ -2,6 +2,7 @@
 import ../../src/overview { Overview }
 import ./details { Facts }
 import ./exchange_menu { ExchangeMenu }
+import ./invite_card { InviteCard }
 import ./layout { Shell }
 import ./people_card { PeopleCard }
 
@@ -10,6 +11,7 @@ view ExchangeScreen(id: Text) at "/exchanges/{id}" in Shell {
 
   <title>{@exchange.details.title}</title>
   <Banner exchange={@exchange}/>
+  if @exchange.is_organizer { <InviteCard exchange_id={id}/> }
   <PeopleCard exchange={@exchange}/>
 }
 

@@ -1,0 +1,41 @@
+// The link that the organizer hands out.
+import browser { window }
+import icons { Icon }
+import widgets/dialog
+import widgets/toasts
+import ../../src/invitations
+
+pub view InviteCard(exchange_id: Text) {
+  live code = Server.invitations.code(exchange_id)
+  var origin = window.origin
+  live link = @code.map(it => "{@origin}/join/{it}") else ""
+
+  fn copy_link() {
+    if await Clipboard.write(@link) {
+      toasts.show("The link is copied.", kind: :success)
+    } else {
+      toasts.show("This browser won't copy it. Select the link and copy it.", kind: :warning)
+    }
+  }
+
+  fn replace_link() {
+    is_sure = await dialog.confirm(
+      "Replace the invitation link?",
+      detail: "The old link will stop working. Everyone who has joined stays in.",
+      accept: "Replace it",
+    )
+    if is_sure { await Server.invitations.replace_code(exchange_id) }
+  }
+
+  <section class="card stack">
+    <h2>"Invite people"</h2>
+    <p class="muted">"Send this link to your group. Anyone who has it can join."</p>
+    <input aria-label="Invitation link" readonly value={@link}/>
+    <div class="row">
+      <button disabled={@code is none} on.click={await copy_link()}>
+        <Icon name={icons.link}/>"Copy link"
+      </button>
+      <button class="ghost" on.click={await replace_link()}>"Replace this link"</button>
+    </div>
+  </section>
+}

@@ -1,0 +1,48 @@
+// What an invitation link opens. A visitor signs in or signs up here, and then joins.
+import router
+import ../../src/invitations
+import ./details { Facts }
+import ./layout { Brand, Field, Layout }
+import ./sign_in { SignInForm }
+
+view JoinScreen(code: Text) at "/join/{code}" in Layout {
+  live preview = await Server.invitations.preview(code)
+
+  <title>"Join {@preview.details.title}"</title>
+  <main class="front-door">
+    <div class="wrapping-paper stack">
+      <Brand/>
+      <div>
+        <p class="eyebrow">"{@preview.organizer_name} invites you to"</p>
+        <h1>{@preview.details.title}</h1>
+      </div>
+      <Facts details={@preview.details}/>
+      if not @preview.details.description.is_blank() {
+        <p class="description">{@preview.details.description}</p>
+      }
+      <p>"{@preview.headcount.with_noun("person", "people")} so far"</p>
+    </div>
+    match @preview.guest {
+      :visitor => <SignInForm/>
+      :newcomer(name) => <AcceptForm code={code} name={name}/>
+      :member(exchange_id) => <div class="card stack sign-in">
+        <h2>"You're already in"</h2>
+        <a class="button primary" href="/exchanges/{exchange_id}">"Open the exchange"</a>
+      </div>
+    }
+  </main>
+}
+
+view AcceptForm(code: Text, name: Text) {
+  <form
+    class="card sign-in"
+    on.submit={
+      id = await Server.invitations.accept(code, form)
+      router.replace("/exchanges/{id}")
+    }
+  >
+    <h2>"Count me in"</h2>
+    <Field label="What does this group call you?" name="name" value={name} required/>
+    <button class="primary">"Join the exchange"</button>
+  </form>
+}

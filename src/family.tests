@@ -1,0 +1,33 @@
+// The people that most scenes begin with.
+import test_tabs { BrowserTab }
+import server/scenarios { TestClient }
+import ./account { signed_up }
+import ./exchanges { new_exchange }
+import ./invitations
+import ./overview { Overview }
+
+// An exchange that Ann organizes.
+pub data Family { id: Text, code: Text, ann: TestClient }
+
+pub fn Family.new() -> Family {
+  ann = signed_up("Ann")
+  id = new_exchange(ann)
+  Family { id, code: ann.send(Server.invitations.code(id)), ann }
+}
+
+// Has someone sign up and join.
+pub fn Family.add(self, name: Str) -> TestClient {
+  newcomer = signed_up(name)
+  @join(newcomer, name)
+  newcomer
+}
+
+pub fn Family.join(self, who: TestClient, name: Str) {
+  _ = who.send(Server.invitations.accept(@code, name))
+}
+
+pub fn Family.overview(self) -> Overview { @ann.send(Server.overview.one(@id)) }
+
+pub fn Family.names(self) -> List<Text> { @overview().people.map(person => person.name) }
+
+pub fn Family.open(self, who: TestClient) -> BrowserTab { who.open_tab("/exchanges/{@id}") }

@@ -1,0 +1,79 @@
+// Joining an exchange by its link.
+import calls
+import codec
+import unicode
+import server/backend { After, Tx, User }
+import ../share/limits { max_members }
+import ./access
+import ./account { Name }
+import ./exchanges { Details }
+import ./rows { Exchange, Invitation, Membership }
+import ./state { State }
+
+pub fn new_code() -> Text { codec.hex(Random.bytes(12)) }
+
+export query code(user: User, db: State, id: Text) -> Text {
+  access.organizer(db, user, id).exchange.invitation.code
+}
+
+// The old link stops working.
+export mutation replace_code(_user: User, id: Text) -> After<NewCode, ()> {
+  After(NewCode { exchange_id: id, code: new_code() })
+}
+
+data NewCode { exchange_id: Text, code: Text }
+
+NewCode is backend.Change {
+  fn save(self, user: User, edit db: State, edit _tx: Tx) {
+    saved = access.organizer(db, user, @exchange_id).exchange
+    db.exchanges.put(@exchange_id, Exchange { ..saved, invitation: Invitation { code: @code } })
+  }
+}
+
+// Who has opened a link.
+pub type Guest = visitor | newcomer(name: Text) | member(exchange_id: Text)
+
+pub data Preview { details: Details, organizer_name: Text, headcount: Int, guest: Guest }
+
+// A visitor sees what they're invited to before they make an account.
+export query preview(user: User?, db: State, code: Text) -> Preview by anyone {
+  (id, exchange) = access.invited_to(db, code)
+  Preview {
+    details: exchange.details,
+    organizer_name: db.name_in(id, exchange.organizer_id),
+    headcount: db.member_ids(id).size,
+    guest: match user {
+      none => :visitor
+      some(known) if db.takes_part(id, known.id) => :member(id)
+      some(known) => :newcomer(account.name_of(db, known))
+    },
+  }
+}
+
+// Returns the exchange's id.
+export mutation accept(user: User, edit db: State, code: Text, name: Name) -> Text {
+  (id, _) = access.invited_to(db, code)
+  if db.takes_part(id, user.id) { return id }
+  check_has_room(db, id)
+  check_name_is_free(db, id, user.id, name)
+  db.memberships.put((id, user.id), Membership { name })
+  id
+}
+
+fn check_has_room(db: State, exchange_id: Str) {
+  if db.member_ids(exchange_id).size >= max_members {
+    fail calls.invalid("This exchange is full. It has room for {max_members} people.")
+  }
+}
+
+// With two Sams, someone could exclude the wrong one, or shop for the wrong one.
+fn check_name_is_free(db: State, exchange_id: Str, user_id: Str, name: Str) {
+  for row in db.memberships.all().under(exchange_id) {
+    if row.key().1 != user_id and unicode.name_key(row.value().name) == unicode.name_key(name) {
+      fail calls.invalid(
+        "Someone has already joined by that name. Add an initial or a surname.",
+        field: "name",
+      )
+    }
+  }
+}
