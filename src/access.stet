@@ -3,7 +3,7 @@
 import calls
 import server/backend { User }
 import ./rows { Exchange }
-import ./state { State }
+import ./state { MemberKey, State }
 
 // Someone who organizes an exchange or takes part in it. Only this module can make one, so an
 // export can't skip the test, or ask as someone else.
@@ -13,6 +13,7 @@ pub check Viewer {
   pub readonly exchange: Exchange,
 }
 
+pub fn Viewer.key(self) -> MemberKey { (@exchange_id, @id) }
 pub fn Viewer.is_organizer(self) -> Bool { @exchange.organizer_id == @id }
 
 fn find_viewer(db: State, user: User, exchange_id: Str) -> Viewer? {
@@ -27,6 +28,15 @@ pub fn viewer(db: State, user: User, exchange_id: Str) -> Viewer {
     else fail calls.not_found("You aren't in this exchange, or it has been deleted.")
 }
 
+pub fn member(db: State, user: User, exchange_id: Str) -> Viewer {
+  found = viewer(db, user, exchange_id)
+  if not db.takes_part(exchange_id, user.id) {
+    fail calls.forbidden("You aren't taking part in this exchange.")
+  }
+
+  found
+}
+
 pub fn organizer(db: State, user: User, exchange_id: Str) -> Viewer {
   found = viewer(db, user, exchange_id)
   if not found.is_organizer() { fail calls.forbidden("Only the organizer can do that.") }
@@ -39,7 +49,11 @@ pub fn exchange_ids(db: State, user: User) -> List<Text> {
 }
 
 // Returns the exchange that an invitation's code leads to, with its id.
-pub fn invited_to(db: State, code: Str) -> (Text, Exchange) {
-  db.exchanges.find(it => it.code, code)
-    else fail calls.not_found("This invitation no longer works. Ask the organizer for a new one.")
+pub fn invited_to(db: State, user: User?, code: Str) -> (Text, Exchange) {
+  if db.exchanges.find(it => it.code, code) is some((id, exchange)) {
+    is_barred = user is some(known) and exchange.invitation.barred_ids.has(known.id)
+    if not is_barred { return (id, exchange) }
+  }
+
+  fail calls.not_found("This invitation no longer works. Ask the organizer for a new one.")
 }

@@ -2,8 +2,10 @@ import server/access_test { Customer }
 import server/scenarios
 import ./account { signed_up }
 import ./exchanges { new_exchange }
+import ./family { Family }
 import ./invitations
 import ./main { play }
+import ./membership
 
 // This fails if anyone can see or change an exchange that they aren't in. It finds each export by
 // itself, including any that's added later.
@@ -21,8 +23,13 @@ test "each route keeps families apart" with scenarios {
 fn set_up_family(name: Str) -> Customer {
   (organizer, signed_out) = (signed_up(name), signed_up("old-{name}"))
   expect signed_out.post("/_calls/sign_out", "").status() == 204
-  (id, member) = (new_exchange(organizer), signed_up("kin-{name}"))
-  code = organizer.send(Server.invitations.code(id))
-  _ = member.send(Server.invitations.accept(code, "kin-{name}"))
-  Customer { people: [organizer, member], refused: [(signed_out, "/_calls/account/my_name")] }
+  id = new_exchange(organizer)
+  family = Family { id, code: organizer.send(Server.invitations.code(id)), ann: organizer }
+  (member, leaver) = (family.add("kin-{name}"), family.add("left-{name}"))
+  removal = Server.membership.remove(id, family.id_of("left-{name}"))
+  Customer {
+    people: [organizer, member],
+    refused: [(signed_out, "/_calls/account/my_name")],
+    leavers: [(leaver, organizer.new_call(removal))],
+  }
 }

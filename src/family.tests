@@ -4,6 +4,7 @@ import server/scenarios { TestClient }
 import ./account { signed_up }
 import ./exchanges { new_exchange }
 import ./invitations
+import ./membership
 import ./overview { Overview }
 
 // An exchange that Ann organizes.
@@ -26,8 +27,14 @@ pub fn Family.join(self, who: TestClient, name: Str) {
   _ = who.send(Server.invitations.accept(@code, name))
 }
 
+pub fn Family.leave(self, who: TestClient) { who.send(Server.membership.leave(@id)) }
+
 pub fn Family.overview(self) -> Overview { @ann.send(Server.overview.one(@id)) }
 
 pub fn Family.names(self) -> List<Text> { @overview().people.map(person => person.name) }
+
+pub fn Family.id_of(self, name: Str) -> Text {
+  @overview().people.first_where(person => person.name == name)?.id else panic("not listed")
+}
 
 pub fn Family.open(self, who: TestClient) -> BrowserTab { who.open_tab("/exchanges/{@id}") }

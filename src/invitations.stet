@@ -37,7 +37,7 @@ pub data Preview { details: Details, organizer_name: Text, headcount: Int, guest
 
 // A visitor sees what they're invited to before they make an account.
 export query preview(user: User?, db: State, code: Text) -> Preview by anyone {
-  (id, exchange) = access.invited_to(db, code)
+  (id, exchange) = access.invited_to(db, user, code)
   Preview {
     details: exchange.details,
     organizer_name: db.name_in(id, exchange.organizer_id),
@@ -52,7 +52,7 @@ export query preview(user: User?, db: State, code: Text) -> Preview by anyone {
 
 // Returns the exchange's id.
 export mutation accept(user: User, edit db: State, code: Text, name: Name) -> Text {
-  (id, _) = access.invited_to(db, code)
+  (id, _) = access.invited_to(db, user, code)
   if db.takes_part(id, user.id) { return id }
   check_has_room(db, id)
   check_name_is_free(db, id, user.id, name)

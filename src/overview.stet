@@ -5,7 +5,7 @@ import ./access { Viewer }
 import ./exchanges { Details }
 import ./state { State }
 
-pub data Person { key id: Text, name: Text, is_you: Bool, is_organizer: Bool }
+pub data Person { key id: Text, name: Text, is_you: Bool, is_organizer: Bool, is_ready: Bool }
 
 // `people` are those who take part, which the organizer needn't.
 pub data Overview {
@@ -43,6 +43,7 @@ fn people(db: State, viewer: Viewer) -> List<Person> {
     name: db.name_in(viewer.exchange_id, id),
     is_you: id == viewer.id,
     is_organizer: id == viewer.exchange.organizer_id,
+    is_ready: db.memberships.get((viewer.exchange_id, id))?.standing == :ready,
   })
 
   everyone.sorted_by(person => unicode.name_key(person.name))

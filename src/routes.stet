@@ -5,6 +5,7 @@ import ./account
 import ./account_mail
 import ./exchanges
 import ./invitations
+import ./membership
 import ./overview
 import ./reset
 import ./state { database }
@@ -21,6 +22,7 @@ pub fn add(edit router: backend.Router) {
   account.add_routes(edit router)
   exchanges.add_routes(edit router)
   invitations.add_routes(edit router)
+  membership.add_routes(edit router)
   overview.add_routes(edit router)
   reset.add_routes(edit router)
   backend.add_sign_out(edit router, database)

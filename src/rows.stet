@@ -17,8 +17,8 @@ pub type Description = Text where it.char_count() <= 500, "Keep this to 500 char
 
 pub data Details { title: Title, day: time.Date, budget: Budget, description: Description }
 
-// Whoever has `code` may join.
-pub data Invitation { code: Text }
+// Whoever has `code` may join, except those whom the organizer has removed since it was made.
+pub data Invitation { code: Text, barred_ids: List<Text> = [] }
 
 pub data Exchange { details: Details, organizer_id: Text, invitation: Invitation }
 

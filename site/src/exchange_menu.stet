@@ -1,19 +1,50 @@
 // The less common things to do with an exchange.
 import editing { Draft }
 import icons { Icon }
+import router
 import widgets/dialog
 import widgets/menus
 import ../../src/exchanges
+import ../../src/invitations
+import ../../src/membership
 import ../../src/overview { Overview }
 import ./details { DetailsFields }
 
 pub view ExchangeMenu(exchange: Overview) {
   var is_editing = false
 
+  fn drop_out() {
+    way_back = if exchange.is_organizer {
+      "You'll still be the organizer."
+    } else {
+      "You can come back with the invitation link."
+    }
+
+    is_sure = await dialog.confirm(
+      "Drop out of {exchange.details.title}?",
+      detail: "You won't give or receive a gift. {way_back}",
+      accept: "Yes, drop out",
+      is_destructive: true,
+    )
+    if not is_sure { return }
+    await Server.membership.leave(exchange.id)
+    if not exchange.is_organizer { router.replace("/") }
+  }
+
+  fn take_part() {
+    code = await Server.invitations.code(exchange.id)
+    router.push("/join/{code}")
+  }
+
   <menus.Menu class="ghost icon" aria-label="Exchange options">
     view label() { <Icon name={icons.settings}/> }
     if exchange.is_organizer {
       <menus.MenuItem on.click={@is_editing = true}>"Edit details"</menus.MenuItem>
+    }
+    if exchange.people.any(person => person.is_you) {
+      <menus.MenuItem on.click={await drop_out()}>"Drop out"</menus.MenuItem>
+    } else {
+      <menus.MenuItem on.click={await take_part()}>"Take part"</menus.MenuItem>
     }
   </menus.Menu>
   if @is_editing {

@@ -1,17 +1,21 @@
 // Who takes part in an exchange.
 import avatar { Avatar }
+import icons { Icon }
+import widgets/dialog
+import widgets/menus
+import ../../src/membership
 import ../../src/overview { Overview, Person }
 
 pub view PeopleCard(exchange: Overview) {
   <section class="card stack">
     <h2>"{exchange.people.size.with_noun("person", "people")} taking part"</h2>
     <ul class="list people">
-      for person in exchange.people { <PersonRow person={person}/> }
+      for person in exchange.people { <PersonRow exchange={exchange} person={person}/> }
     </ul>
   </section>
 }
 
-view PersonRow(person: Person) {
+view PersonRow(exchange: Overview, person: Person) {
   <li>
     <Avatar name={person.name}/>
     <div>
@@ -20,5 +24,42 @@ view PersonRow(person: Person) {
       </span>
       if person.is_organizer { <small>"Organizer"</small> }
     </div>
+    if person.is_ready {
+      <span class="badge success">"Ready"</span>
+    } else {
+      <span class="badge">"Getting ready"</span>
+    }
+    if exchange.is_organizer {
+      <span class="menu-slot">
+        if not person.is_you { <PersonMenu exchange_id={exchange.id} person={person}/> }
+      </span>
+    }
   </li>
+}
+
+view PersonMenu(exchange_id: Text, person: Person) {
+  fn hand_over() {
+    is_sure = await dialog.confirm(
+      "Make {person.name} the organizer?",
+      detail: "They'll run this exchange in your place, and only they can hand it back.",
+      accept: "Hand over",
+    )
+    if is_sure { await Server.membership.hand_over(exchange_id, person.id) }
+  }
+
+  fn remove() {
+    is_sure = await dialog.confirm(
+      "Remove {person.name}?",
+      detail: "They won't give or receive a gift, and can only come back if you replace the link and send them the new one.",
+      accept: "Remove {person.name}",
+      is_destructive: true,
+    )
+    if is_sure { await Server.membership.remove(exchange_id, person.id) }
+  }
+
+  <menus.Menu class="ghost icon" aria-label="Options for {person.name}">
+    view label() { <Icon name={icons.ellipsis}/> }
+    <menus.MenuItem on.click={await hand_over()}>"Make organizer"</menus.MenuItem>
+    <menus.MenuItem on.click={await remove()}>"Remove from the exchange"</menus.MenuItem>
+  </menus.Menu>
 }

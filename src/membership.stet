@@ -1,0 +1,44 @@
+// Saying that you're ready, dropping out, and what the organizer can do to the list of people.
+import calls
+import server/backend { User }
+import ./access
+import ./access { Viewer }
+import ./rows { Exchange }
+import ./state { State }
+
+export mutation set_ready(user: User, edit db: State, id: Text, is_ready: Bool) {
+  _ = db.memberships.update(access.member(db, user, id).key(), membership => {
+    membership.standing = if is_ready { :ready } else { :preparing }
+  })
+}
+
+// An organizer who drops out goes on organizing.
+export mutation leave(user: User, edit db: State, id: Text) {
+  drop_out(edit db, id, access.member(db, user, id).id)
+}
+
+export mutation remove(user: User, edit db: State, id: Text, person_id: Text) {
+  organizer = access.organizer(db, user, id)
+  check_other_member(db, organizer, person_id)
+  var exchange = organizer.exchange
+  exchange.invitation.barred_ids.push(person_id)
+  db.exchanges.put(id, exchange)
+  drop_out(edit db, id, person_id)
+}
+
+export mutation hand_over(user: User, edit db: State, id: Text, person_id: Text) {
+  organizer = access.organizer(db, user, id)
+  check_other_member(db, organizer, person_id)
+  db.exchanges.put(id, Exchange { ..organizer.exchange, organizer_id: person_id })
+}
+
+pub fn check_other_member(db: State, viewer: Viewer, person_id: Str) {
+  if person_id == viewer.id { fail calls.invalid("Choose someone other than yourself.") }
+  if not db.takes_part(viewer.exchange_id, person_id) {
+    fail calls.invalid("That person is no longer taking part.")
+  }
+}
+
+fn drop_out(edit db: State, exchange_id: Str, person_id: Str) {
+  _ = db.memberships.update((exchange_id, person_id), membership => { membership.standing = :out })
+}
