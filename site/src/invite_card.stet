@@ -7,8 +7,10 @@ import ../../src/invitations
 
 pub view InviteCard(exchange_id: Text) {
   live code = Server.invitations.code(exchange_id)
-  var origin = window.origin
+  var origin = ""
   live link = @code.map(it => "{@origin}/join/{it}") else ""
+
+  task find_origin { @origin = window.origin }
 
   fn copy_link() {
     if await Clipboard.write(@link) {

@@ -34,6 +34,7 @@ view JoinScreen(code: Text) at "/join/{code}" in Layout {
 }
 
 view AcceptForm(code: Text, name: Text) {
+  // allow(unchecked-edit): The account's name is only a suggestion, and isn't replaced.
   <form
     class="card sign-in"
     on.submit={
