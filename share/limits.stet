@@ -1,3 +1,4 @@
 // These keep one person from filling the server, and a draw from holding it up.
 pub const max_exchanges_organized = 50
 pub const max_members = 200
+pub const max_wishes = 30

@@ -28,6 +28,12 @@ h2 { font-size: 1.3rem }
 .page.slim { max-width: 30rem; padding-top: 12vh }
 .page.slim h1 { font-size: 1.6rem }
 
+.two-columns { display: grid; grid-template-columns: minmax(0, 1fr); gap: 1rem; align-items: start }
+
+@media (min-width: 52rem) {
+  .two-columns { grid-template-columns: minmax(0, 4fr) minmax(0, 3fr) }
+}
+
 .wordmark {
   display: flex;
   align-items: center;

@@ -2,7 +2,8 @@
 // test the user themselves.
 import calls
 import server/backend { User }
-import ./rows { Exchange }
+import server/private_rows { Private, read_as }
+import ./rows { Exchange, WishList }
 import ./state { MemberKey, State }
 
 // Someone who organizes an exchange or takes part in it. Only this module can make one, so an
@@ -56,4 +57,18 @@ pub fn invited_to(db: State, user: User?, code: Str) -> (Text, Exchange) {
   }
 
   fail calls.not_found("This invitation no longer works. Ask the organizer for a new one.")
+}
+
+// ## Your own rows
+
+// Returns none if there's no row, or if it's someone else's.
+pub fn own<T: Copy + Owned>(viewer: Viewer, stored: Private<T>?) -> T? {
+  claim (result is not none) == (stored?.owner == viewer.id)
+
+  row = try stored
+  copy try row.read(read_as(viewer.id))
+}
+
+pub fn own_wishes(db: State, viewer: Viewer) -> WishList {
+  own(viewer, db.wish_lists.get(viewer.key())) else WishList {}
 }

@@ -1,3 +1,4 @@
+import calls { Edit }
 import server/access_test { Customer }
 import server/scenarios
 import ./account { signed_up }
@@ -6,6 +7,7 @@ import ./family { Family }
 import ./invitations
 import ./main { play }
 import ./membership
+import ./wishes { WishDetails }
 
 // This fails if anyone can see or change an exchange that they aren't in. It finds each export by
 // itself, including any that's added later.
@@ -26,6 +28,9 @@ fn set_up_family(name: Str) -> Customer {
   id = new_exchange(organizer)
   family = Family { id, code: organizer.send(Server.invitations.code(id)), ann: organizer }
   (member, leaver) = (family.add("kin-{name}"), family.add("left-{name}"))
+  wish = WishDetails { title: "Socks for {name}" }
+  organizer.send(Server.wishes.add(id, wish))
+  _ = organizer.send(Server.wishes.update(id, 1, Edit.of(wish, wish)))
   removal = Server.membership.remove(id, family.id_of("left-{name}"))
   Customer {
     people: [organizer, member],

@@ -45,3 +45,27 @@ pub data MembershipIndexes { user: store.Index<Text> }
 pub MembershipIndexes is store.Indexes<(Text, Text), Membership> {
   fn add_keys(edit self, key: (Text, Text), _membership: Membership) { @user.add(key.1) }
 }
+
+// ## Wishes
+
+pub type WishTitle = Text
+  where not it.is_blank() and it.char_count() <= 80, "Say what you'd like, in up to 80 characters."
+
+pub type Hint = Text where it.char_count() <= 300, "Keep the hints to 300 characters."
+
+pub type Link = Text
+  where it.size <= 1_000
+      and (it.is_empty() or it.starts_with("https://") or it.starts_with("http://")),
+    "Paste a web address that starts with https://, of up to 1,000 characters."
+
+pub data WishDetails {
+  title: WishTitle,
+  hint: Hint = "",
+  link: Link = "",
+  is_favorite: Bool = false,
+}
+
+pub data Wish { key number: Int, details: WishDetails }
+
+// `ever_added` gives each wish a number that no earlier one had.
+pub data WishList { wishes: List<Wish> = [], ever_added: Int = 0 }

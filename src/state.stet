@@ -1,8 +1,9 @@
 // The server's tables, and the rules that every change to them has to follow.
 import server/members
+import server/private_rows { Private }
 import server/saved_state
 import server/store { InMemory, Table }
-import ./rows { Exchange, ExchangeIndexes, Membership, MembershipIndexes, Name }
+import ./rows { Exchange, ExchangeIndexes, Membership, MembershipIndexes, Name, WishList }
 import ./rules
 
 // An exchange's id, and then a user's.
@@ -12,6 +13,9 @@ pub type State {
   pub names: Table<Text, Name> = Table(),  // by user id
   pub exchanges: Table<Text, Exchange, InMemory, ExchangeIndexes> = Table(),
   pub memberships: Table<MemberKey, Membership, InMemory, MembershipIndexes> = Table(),
+
+  // main.stet lists the only functions that can look inside these rows.
+  pub wish_lists: Table<MemberKey, Private<WishList>> = Table(),
 }
 
 pub State is store.Tables
@@ -44,7 +48,7 @@ pub State is saved_state.Stored {
   // This runs after every change, and nothing is saved if a rule is broken.
   fn rules(before: State, after: State, edit tx: saved_state.Tx) {
     // A new table won't compile until it's listed here, as a reminder to give it a rule.
-    State { names, exchanges: _, memberships: _ } = after
+    State { names, exchanges: _, memberships: _, wish_lists } = after
     user_id = copy tx.user_id
 
     kept_names = tx.keeps_rule(
@@ -64,5 +68,11 @@ pub State is saved_state.Stored {
       rules.members_speak_for_themselves(before, after, user_id),
     )
     proved require kept_memberships
+
+    kept_wishes = tx.keeps_rule(
+      "only you change your wish list",
+      rules.only_owner_edits(before.wish_lists, wish_lists, user_id),
+    )
+    proved require kept_wishes
   }
 }

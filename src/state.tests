@@ -48,3 +48,12 @@ test "nobody signs someone else up, and only the organizer removes them" {
   expect broken_rule("ann", db => set_standing(edit db, "bo", :ready)) == rule
   expect broken_rule("cy", db => set_standing(edit db, "bo", :out)) == rule
 }
+
+test "only you change your wish list" {
+  rule = "only you change your wish list"
+  key = ("swap", "bo")
+  expect broken_rule("bo", db => db.wish_lists.put(key, Private("bo", WishList {}))) is none
+  expect broken_rule("ann", db => db.wish_lists.put(key, Private("bo", WishList {}))) == rule
+  expect broken_rule(each("ann", "bo"), db => db.wish_lists.put(key, Private("ann", WishList {})))
+    == rule
+}

@@ -1,22 +1,41 @@
-// One exchange.
+// One exchange, with a tab for each thing that a member does there.
+import widgets/tabs
 import ../../src/overview { Overview }
 import ./details { Facts }
 import ./exchange_menu { ExchangeMenu }
-import ./invite_card { InviteCard }
+import ./group_tab { GroupTab }
 import ./layout { Shell }
-import ./people_card { PeopleCard }
-import ./ready_card { ReadyCard }
+import ./wishes_tab { WishesTab }
 
-view ExchangeScreen(id: Text) at "/exchanges/{id}" in Shell {
+pub table Tab | label: Str {
+  group       | "Group"
+  wishes      | "Wishes"
+}
+
+view ExchangeScreen(id: Text, edit tab: Tab = :group) at "/exchanges/{id}" in Shell {
   live exchange = await Server.overview.one(id)
 
   <title>{@exchange.details.title}</title>
   <Banner exchange={@exchange}/>
-  if @exchange.people.first_where(person => person.is_you) is some(you) {
-    <ReadyCard exchange_id={id} you={you}/>
+  if @exchange.people.any(person => person.is_you) {
+    <tabs.Tabs
+      id="parts"
+      aria-label="Parts of the exchange"
+      items={Tab.all}
+      selected={@tab}
+      on.select={@tab = value}
+    >
+      view label(item) { {item.label} }
+    </tabs.Tabs>
+    <tabs.Panel id="parts">
+      match @tab {
+        :group => <GroupTab exchange={@exchange}/>
+        :wishes => <WishesTab exchange_id={id}/>
+      }
+    </tabs.Panel>
+  } else {
+    <GroupTab exchange={@exchange}/>
   }
-  if @exchange.is_organizer { <InviteCard exchange_id={id}/> }
-  <PeopleCard exchange={@exchange}/>
 }
 
 view Banner(exchange: Overview) {

@@ -1,5 +1,6 @@
 // What the screens share.
 import avatar { Avatar }
+import calls { CallError }
 import icons { Icon }
 import widgets/dialog
 import widgets/menus
@@ -54,6 +55,15 @@ pub view VisitorShell(children: view()) in Layout {
 
 pub view Brand() {
   <a class="wordmark" href="/"><Icon name={icons.gift}/>"Secret Gift Exchange"</a>
+}
+
+// Stands in for a query's result until that comes, or says why it won't.
+pub view Loading(failure: CallError?) {
+  if failure is some(error) {
+    <p class="alert danger">{error.message}</p>
+  } else {
+    <div class="skeleton" aria-busy="true" style.height="5rem"></div>
+  }
 }
 
 // An input and its label. If what's typed is refused, Stet puts the reason after the label, inside
