@@ -64,6 +64,9 @@ h2 { font-size: 1.3rem }
 .facts { color: var(--muted-foreground) }
 .facts li, .promises li { display: flex; align-items: center; gap: .45rem }
 
+.aside { display: flex; gap: .5rem; font-size: .9rem; color: var(--muted-foreground) }
+.aside svg { flex: none; margin-top: .2rem }
+
 .placeholder { display: grid; justify-items: center; gap: .75rem; padding: 3rem 1.5rem; text-align: center }
 .placeholder > svg { width: 2.75rem; height: 2.75rem; color: var(--primary-text); stroke-width: 1.4 }
 .placeholder p { max-width: 28rem; color: var(--muted-foreground) }

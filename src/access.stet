@@ -72,3 +72,7 @@ pub fn own<T: Copy + Owned>(viewer: Viewer, stored: Private<T>?) -> T? {
 pub fn own_wishes(db: State, viewer: Viewer) -> WishList {
   own(viewer, db.wish_lists.get(viewer.key())) else WishList {}
 }
+
+pub fn own_exclusions(db: State, viewer: Viewer) -> List<Text> {
+  own(viewer, db.exclusions.get(viewer.key()))?.ids else []
+}

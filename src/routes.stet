@@ -4,6 +4,7 @@ import server/http
 import ./account
 import ./account_mail
 import ./exchanges
+import ./exclusions
 import ./invitations
 import ./membership
 import ./overview
@@ -22,6 +23,7 @@ pub fn config() -> http.Config {
 pub fn add(edit router: backend.Router) {
   account.add_routes(edit router)
   exchanges.add_routes(edit router)
+  exclusions.add_routes(edit router)
   invitations.add_routes(edit router)
   membership.add_routes(edit router)
   overview.add_routes(edit router)

@@ -69,3 +69,7 @@ pub data Wish { key number: Int, details: WishDetails }
 
 // `ever_added` gives each wish a number that no earlier one had.
 pub data WishList { wishes: List<Wish> = [], ever_added: Int = 0 }
+
+// ## The draw
+
+pub data Exclusions { ids: List<Text> }

@@ -3,7 +3,9 @@ import server/members
 import server/private_rows { Private }
 import server/saved_state
 import server/store { InMemory, Table }
-import ./rows { Exchange, ExchangeIndexes, Membership, MembershipIndexes, Name, WishList }
+import ./rows {
+  Exchange, ExchangeIndexes, Exclusions, Membership, MembershipIndexes, Name, WishList,
+}
 import ./rules
 
 // An exchange's id, and then a user's.
@@ -16,6 +18,7 @@ pub type State {
 
   // main.stet lists the only functions that can look inside these rows.
   pub wish_lists: Table<MemberKey, Private<WishList>> = Table(),
+  pub exclusions: Table<MemberKey, Private<Exclusions>> = Table(),
 }
 
 pub State is store.Tables
@@ -48,7 +51,7 @@ pub State is saved_state.Stored {
   // This runs after every change, and nothing is saved if a rule is broken.
   fn rules(before: State, after: State, edit tx: saved_state.Tx) {
     // A new table won't compile until it's listed here, as a reminder to give it a rule.
-    State { names, exchanges: _, memberships: _, wish_lists } = after
+    State { names, exchanges: _, memberships: _, wish_lists, exclusions } = after
     user_id = copy tx.user_id
 
     kept_names = tx.keeps_rule(
@@ -74,5 +77,11 @@ pub State is saved_state.Stored {
       rules.only_owner_edits(before.wish_lists, wish_lists, user_id),
     )
     proved require kept_wishes
+
+    kept_exclusions = tx.keeps_rule(
+      "only you change your exclusions",
+      rules.only_owner_edits(before.exclusions, exclusions, user_id),
+    )
+    proved require kept_exclusions
   }
 }

@@ -57,3 +57,13 @@ test "only you change your wish list" {
   expect broken_rule(each("ann", "bo"), db => db.wish_lists.put(key, Private("ann", WishList {})))
     == rule
 }
+
+fn exclude(edit db: State, id: Str, excluded_id: Str) {
+  db.exclusions.put(("swap", id), Private(id, Exclusions { ids: [excluded_id] }))
+}
+
+test "only you change your exclusions" {
+  expect broken_rule("bo", db => exclude(edit db, "bo", "ann")) is none
+  expect broken_rule("ann", db => exclude(edit db, "bo", "ann"))
+    == "only you change your exclusions"
+}

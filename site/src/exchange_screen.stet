@@ -3,6 +3,7 @@ import widgets/tabs
 import ../../src/overview { Overview }
 import ./details { Facts }
 import ./exchange_menu { ExchangeMenu }
+import ./exclusions_tab { ExclusionsTab }
 import ./group_tab { GroupTab }
 import ./layout { Shell }
 import ./wishes_tab { WishesTab }
@@ -10,6 +11,7 @@ import ./wishes_tab { WishesTab }
 pub table Tab | label: Str {
   group       | "Group"
   wishes      | "Wishes"
+  exclusions  | "Exclusions"
 }
 
 view ExchangeScreen(id: Text, edit tab: Tab = :group) at "/exchanges/{id}" in Shell {
@@ -31,6 +33,7 @@ view ExchangeScreen(id: Text, edit tab: Tab = :group) at "/exchanges/{id}" in Sh
       match @tab {
         :group => <GroupTab exchange={@exchange}/>
         :wishes => <WishesTab exchange_id={id}/>
+        :exclusions => <ExclusionsTab exchange={@exchange}/>
       }
     </tabs.Panel>
   } else {

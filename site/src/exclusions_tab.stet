@@ -1,0 +1,79 @@
+// Where a member names the people that they shouldn't draw.
+import avatar { Avatar }
+import icons { Icon }
+import text_search
+import widgets/combobox { Option }
+import ../../src/exclusions { Excluded }
+import ../../src/overview { Overview, Person }
+import ./layout { Loading }
+
+pub view ExclusionsTab(exchange: Overview) {
+  live mine = Server.exclusions.mine(exchange.id)
+
+  if @mine is some(excluded) {
+    drawable = exchange.people.filter(
+      person => not person.is_you and not excluded.any(it => it.id == person.id)
+    )
+    <div class="two-columns">
+      <Picker exchange_id={exchange.id} excluded={excluded} drawable={drawable}/>
+      <Drawable people={drawable} is_alone={exchange.people.size == 1}/>
+    </div>
+  } else {
+    <Loading failure={@mine.failure}/>
+  }
+}
+
+view Picker(exchange_id: Text, excluded: List<Excluded>, drawable: List<Person>) {
+  var search = ""
+  live chosen = excluded.map(person => Option { value: person.id, label: person.name })
+  live matches = drawable
+    .filter(person => text_search.contains(person.name, @search))
+    .map(person => Option { value: person.id, label: person.name })
+
+  fn save(picked: List<Option>) {
+    for option in picked + @chosen {
+      if picked.has(option) != @chosen.has(option) {
+        Server.exclusions.set(exchange_id, option.value, picked.has(option))
+      }
+    }
+  }
+
+  <section class="card stack">
+    <hgroup>
+      <h2>"Anyone you shouldn't draw?"</h2>
+      <p>
+        "Perhaps your partner, or whoever you had last year. They can still draw you, unless they name you too."
+      </p>
+    </hgroup>
+    <combobox.MultiSelect
+      aria-label="People I shouldn't draw"
+      placeholder="Type a name"
+      data-never-store=""
+      chosen={@chosen}
+      options={@matches}
+      on.search={@search = value}
+      on.change={save(value)}
+    />
+    <p class="aside">
+      <Icon name={icons.lock}/>
+      "Saved as you pick. Nobody else sees this, not even the organizer."
+    </p>
+  </section>
+}
+
+view Drawable(people: List<Person>, is_alone: Bool) {
+  <section class="card stack">
+    <h2>"You're happy to draw"</h2>
+    if is_alone {
+      <p class="muted">"Nobody else has joined yet."</p>
+    } else if people.is_empty() {
+      <p class="alert warning">"You've excluded everyone, so no draw is possible for now."</p>
+    } else {
+      <ul class="list drawable">
+        for person in people {
+          <li><Avatar name={person.name}/><div class="name">{person.name}</div></li>
+        }
+      </ul>
+    }
+  </section>
+}
