@@ -76,3 +76,16 @@ pub fn own_wishes(db: State, viewer: Viewer) -> WishList {
 pub fn own_exclusions(db: State, viewer: Viewer) -> List<Text> {
   own(viewer, db.exclusions.get(viewer.key()))?.ids else []
 }
+
+// ## Your recipient
+
+// This is all that anyone can find out about a draw.
+pub fn recipient_id(db: State, giver: Viewer) -> Text? {
+  db.draw(read_as(giver.exchange_id))?.recipient_of(giver.id)
+}
+
+pub fn recipient_wishes(db: State, giver: Viewer) -> WishList {
+  id = recipient_id(db, giver) else return WishList {}
+  stored = db.wish_lists.get((giver.exchange_id, id)) else return WishList {}
+  stored.read(read_as(id)) else WishList {}
+}

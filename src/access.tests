@@ -2,7 +2,9 @@ import calls { Edit }
 import server/access_test { Customer }
 import server/scenarios
 import ./account { signed_up }
+import ./draws { draw_names }
 import ./exchanges { new_exchange }
+import ./exclusions { exclude }
 import ./family { Family }
 import ./invitations
 import ./main { play }
@@ -31,6 +33,8 @@ fn set_up_family(name: Str) -> Customer {
   wish = WishDetails { title: "Socks for {name}" }
   organizer.send(Server.wishes.add(id, wish))
   _ = organizer.send(Server.wishes.update(id, 1, Edit.of(wish, wish)))
+  exclude(family, organizer, ["left-{name}"])
+  draw_names(family)
   removal = Server.membership.remove(id, family.id_of("left-{name}"))
   Customer {
     people: [organizer, member],

@@ -21,6 +21,12 @@ export mutation set(user: User, edit db: State, id: Text, person_id: Text, is_ex
     fail calls.invalid("Choose one of the other people in this exchange.")
   }
 
+  if is_excluded and access.recipient_id(db, member) == person_id {
+    fail calls.invalid(
+      "You've already drawn {db.name_in(id, person_id)}. To change that, ask the organizer to undo the draw."
+    )
+  }
+
   var ids = access.own_exclusions(db, member).filter(other => other != person_id)
   if is_excluded { ids.push(person_id) }
   db.exclusions.put(member.key(), Private(member.id, Exclusions { ids }))

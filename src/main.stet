@@ -13,11 +13,18 @@ import server/http
 import server/private_rows
 import server/saved_state
 import ./access
+import ./draws
 import ./routes
 import ./state { database }
 
 // Only these can look inside a private row.
-claim never uses private_rows.read_as except [access.own]
+claim never uses private_rows.read_as except [
+  access.own,
+  access.recipient_id,
+  access.recipient_wishes,
+  draws.pair_up,
+  state.State.rules,
+]
 
 fn main() {
   system.private_file_modes()  // so that this machine's other users can't read what it saves

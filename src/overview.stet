@@ -2,6 +2,7 @@
 import unicode
 import server/backend { User }
 import ./access { Viewer }
+import ./draws { Roster }
 import ./exchanges { Details }
 import ./state { State }
 
@@ -14,6 +15,7 @@ pub data Overview {
   organizer_name: Text,
   people: List<Person>,
   is_organizer: Bool,
+  roster: Roster,
 }
 
 export query one(user: User, db: State, id: Text) -> Overview {
@@ -34,6 +36,7 @@ fn describe(db: State, viewer: Viewer) -> Overview {
     organizer_name: db.name_in(viewer.exchange_id, viewer.exchange.organizer_id),
     people: people(db, viewer),
     is_organizer: viewer.is_organizer(),
+    roster: Roster(db, viewer),
   }
 }
 

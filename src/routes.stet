@@ -3,8 +3,10 @@ import server/backend
 import server/http
 import ./account
 import ./account_mail
+import ./draws
 import ./exchanges
 import ./exclusions
+import ./giving
 import ./invitations
 import ./membership
 import ./overview
@@ -22,8 +24,10 @@ pub fn config() -> http.Config {
 // A file's add_routes serves its queries and mutations.
 pub fn add(edit router: backend.Router) {
   account.add_routes(edit router)
+  draws.add_routes(edit router)
   exchanges.add_routes(edit router)
   exclusions.add_routes(edit router)
+  giving.add_routes(edit router)
   invitations.add_routes(edit router)
   membership.add_routes(edit router)
   overview.add_routes(edit router)

@@ -20,7 +20,15 @@ pub data Details { title: Title, day: time.Date, budget: Budget, description: De
 // Whoever has `code` may join, except those whom the organizer has removed since it was made.
 pub data Invitation { code: Text, barred_ids: List<Text> = [] }
 
-pub data Exchange { details: Details, organizer_id: Text, invitation: Invitation }
+// All that the group may know of a draw or a repair: when it was, and who was in it.
+pub data DrawRecord { at: Moment, member_ids: List<Text> }
+
+pub data Exchange {
+  details: Details,
+  organizer_id: Text,
+  invitation: Invitation,
+  last_draw: DrawRecord? = none,
+}
 
 pub data ExchangeIndexes { organizer: store.Index<Text>, code: store.Index<Text> }
 
@@ -73,3 +81,11 @@ pub data WishList { wishes: List<Wish> = [], ever_added: Int = 0 }
 // ## The draw
 
 pub data Exclusions { ids: List<Text> }
+
+// Each giver has the recipient at the same position.
+pub data Draw { giver_ids: List<Text>, recipient_ids: List<Text> }
+  where giver_ids.size == recipient_ids.size
+
+pub fn Draw.recipient_of(self, giver_id: Str) -> Text? {
+  @recipient_ids[try @giver_ids.find(giver_id)]
+}

@@ -1,5 +1,5 @@
-// The tests behind the rules in state.stet. Each compares the tables before and after one change.
-import server/private_rows { Private }
+// The tests behind the rules in state.stet. `before` and `after` are the tables around one change.
+import server/private_rows { Private, read_as }
 import server/store { Table }
 import ./state { MemberKey, State }
 
@@ -25,6 +25,33 @@ pub fn only_owner_edits<T: Copy + Owned + Equal + store.Row>(
   after.all_changes(before, (key, _, new_row) => key.1 == user_id and new_row?.owner == user_id)
 }
 
-fn organizes(db: State, exchange_id: Str, user_id: Str) -> Bool {
+pub fn organizes(db: State, exchange_id: Str, user_id: Str) -> Bool {
   db.exchanges.get(exchange_id)?.organizer_id == user_id
+}
+
+// A draw has as many recipients as givers, so if everyone receives a gift, nobody receives two.
+pub fn is_complete(db: State, exchange_id: Str) -> Bool {
+  draw = db.draw(read_as(exchange_id)) else return true
+  draw.giver_ids == db.member_ids(exchange_id)
+    and draw.giver_ids.all(id => draw.recipient_ids.has(id))
+}
+
+pub fn is_allowed(db: State, exchange_id: Str) -> Bool {
+  draw = db.draw(read_as(exchange_id)) else return true
+  for i, giver_id in draw.giver_ids {
+    drawn_id = draw.recipient_ids[i]
+    if drawn_id == giver_id or db.excluded_by(exchange_id, read_as(giver_id)).has(drawn_id) {
+      return false
+    }
+  }
+
+  true
+}
+
+pub fn exclusions_respect_draws(before: State, after: State) -> Bool {
+  after.exclusions.all_changes(before.exclusions, (key, _, _) => {
+    drawn_id = after.draw(read_as(key.0))?.recipient_of(key.1) else return true
+    was_excluded = before.excluded_by(key.0, read_as(key.1)).has(drawn_id)
+    was_excluded or not after.excluded_by(key.0, read_as(key.1)).has(drawn_id)
+  })
 }

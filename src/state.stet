@@ -1,24 +1,27 @@
 // The server's tables, and the rules that every change to them has to follow.
 import server/members
-import server/private_rows { Private }
+import server/private_rows { Private, Reader }
 import server/saved_state
 import server/store { InMemory, Table }
 import ./rows {
-  Exchange, ExchangeIndexes, Exclusions, Membership, MembershipIndexes, Name, WishList,
+  Draw, Exchange, ExchangeIndexes, Exclusions, Membership, MembershipIndexes, Name, WishList,
 }
 import ./rules
 
 // An exchange's id, and then a user's.
 pub type MemberKey = (Text, Text)
 
+pub type Memberships = Table<MemberKey, Membership, InMemory, MembershipIndexes>
+
 pub type State {
   pub names: Table<Text, Name> = Table(),  // by user id
   pub exchanges: Table<Text, Exchange, InMemory, ExchangeIndexes> = Table(),
-  pub memberships: Table<MemberKey, Membership, InMemory, MembershipIndexes> = Table(),
+  pub memberships: Memberships = Table(),
 
   // main.stet lists the only functions that can look inside these rows.
   pub wish_lists: Table<MemberKey, Private<WishList>> = Table(),
   pub exclusions: Table<MemberKey, Private<Exclusions>> = Table(),
+  pub draws: Table<Text, Private<Draw>> = Table(),  // A draw's key and its owner are its exchange.
 }
 
 pub State is store.Tables
@@ -29,12 +32,29 @@ pub fn State.takes_part(self, exchange_id: Str, user_id: Str) -> Bool {
 
 // The ids of those who take part, in order.
 pub fn State.member_ids(self, exchange_id: Str) -> List<Text> {
-  ever_joined = @memberships.all().under(exchange_id).keys().map(key => key.1)
-  ever_joined.filter(id => @takes_part(exchange_id, id))
+  ids_taking_part(@memberships, exchange_id)
+}
+
+// This takes just the one table, so that a proof knows that editing another leaves it the same.
+fn ids_taking_part(memberships: Memberships, exchange_id: Str) -> List<Text> {
+  ever_joined = memberships.all().under(exchange_id).to_list()
+  ever_joined.filter(((_, member)) => member.standing != :out).map(((key, _)) => key.1)
 }
 
 pub fn State.name_in(self, exchange_id: Str, user_id: Str) -> Text {
   @memberships.get((exchange_id, user_id))?.name else panic("a membership lasts with its exchange")
+}
+
+// The ids of those whom the reader's owner has excluded.
+pub fn State.excluded_by(self, exchange_id: Str, reader: Reader) -> List<Text> {
+  stored = @exclusions.get((exchange_id, reader.owner)) else return []
+  stored.read(reader)?.ids else []
+}
+
+// The draw of the exchange that the reader is for.
+pub fn State.draw(self, reader: Reader) -> Draw? {
+  stored = try @draws.get(reader.owner)
+  copy try stored.read(reader)
 }
 
 pub const database = saved_state.Database<State>.new()
@@ -51,7 +71,7 @@ pub State is saved_state.Stored {
   // This runs after every change, and nothing is saved if a rule is broken.
   fn rules(before: State, after: State, edit tx: saved_state.Tx) {
     // A new table won't compile until it's listed here, as a reminder to give it a rule.
-    State { names, exchanges: _, memberships: _, wish_lists, exclusions } = after
+    State { names, exchanges: _, memberships: _, wish_lists, exclusions, draws } = after
     user_id = copy tx.user_id
 
     kept_names = tx.keeps_rule(
@@ -83,5 +103,29 @@ pub State is saved_state.Stored {
       rules.only_owner_edits(before.exclusions, exclusions, user_id),
     )
     proved require kept_exclusions
+
+    kept_draws = tx.keeps_rule(
+      "only the organizer changes the draw",
+      draws.all_changes(before.draws, (id, _, _) => rules.organizes(before, id, user_id)),
+    )
+    proved require kept_draws
+
+    kept_one_each = tx.keeps_rule(
+      "everyone gives one gift and receives one",
+      draws.all_changes(before.draws, (id, _, _) => rules.is_complete(after, id)),
+    )
+    proved require kept_one_each
+
+    kept_apart = tx.keeps_rule(
+      "nobody draws themselves or someone they excluded",
+      draws.all_changes(before.draws, (id, _, _) => rules.is_allowed(after, id)),
+    )
+    proved require kept_apart
+
+    kept_recipients = tx.keeps_rule(
+      "nobody excludes the person they've drawn",
+      rules.exclusions_respect_draws(before, after),
+    )
+    proved require kept_recipients
   }
 }

@@ -6,12 +6,17 @@ fn organized_by(organizer_id: Str) -> Exchange {
   Exchange { details: details(), organizer_id, invitation: rows.Invitation { code: organizer_id } }
 }
 
-// Ann organizes the exchange "swap", and takes part with Bo and Cy.
+// Ann organizes the exchange "swap", and takes part with Bo and Cy. She gives to Bo, and he to Cy.
 fn sample_state() -> State {
   var db = State {}
   db.exchanges.insert("swap", organized_by("ann"))
   for id in ["ann", "bo", "cy"] { set_standing(edit db, id, :preparing) }
+  set_draw(edit db, ["ann", "bo", "cy"], ["bo", "cy", "ann"])
   db
+}
+
+fn set_draw(edit db: State, giver_ids: List<Text>, recipient_ids: List<Text>) {
+  db.draws.put("swap", Private("swap", Draw { giver_ids, recipient_ids }))
 }
 
 fn set_standing(edit db: State, id: Str, standing: rows.Standing) {
@@ -66,4 +71,36 @@ test "only you change your exclusions" {
   expect broken_rule("bo", db => exclude(edit db, "bo", "ann")) is none
   expect broken_rule("ann", db => exclude(edit db, "bo", "ann"))
     == "only you change your exclusions"
+}
+
+test "only the organizer changes the draw" {
+  who = each("ann", "bo")
+  broken = broken_rule(who, db => set_draw(edit db, ["ann", "bo", "cy"], ["cy", "ann", "bo"]))
+  expect broken == if who == "bo" { some("only the organizer changes the draw") } else { none }
+}
+
+test "everyone gives one gift and receives one" {
+  rule = "everyone gives one gift and receives one"
+  expect broken_rule("ann", db => set_draw(edit db, ["ann", "bo"], ["bo", "ann"])) == rule
+  expect broken_rule(
+    "ann",
+    db => set_draw(edit db, ["ann", "bo", "cy"], ["bo", "cy", each("bo", "di")]),
+  ) == rule
+}
+
+test "nobody draws themselves or someone they excluded" {
+  rule = "nobody draws themselves or someone they excluded"
+  expect broken_rule("ann", db => set_draw(edit db, ["ann", "bo", "cy"], ["bo", "ann", "cy"]))
+    == rule
+  with_spouse = broken_rule("ann", db => {
+    exclude(edit db, "ann", "cy")
+    set_draw(edit db, ["ann", "bo", "cy"], ["cy", "ann", "bo"])
+  })
+
+  expect with_spouse == rule
+}
+
+test "nobody excludes the person they've drawn" {
+  expect broken_rule("bo", db => exclude(edit db, "bo", "cy"))
+    == "nobody excludes the person they've drawn"
 }

@@ -16,6 +16,11 @@ pub data Entrant { id: Text, excluded_ids: List<Text> = [], previous_id: Text? =
 pub fn best_draw(entrants: [Entrant], secret: [u8]) -> List<Text>? {
   claim if result is some(draw) { is_valid(entrants, draw) }
 
+  // Nobody goes home without a gift.
+  claim if result is some(draw) {
+    every entrant in entrants { draw.has(entrant.id) }
+  }
+
   // A draw is called impossible only when no valid one exists.
   claim if result is none {
     every other: List<Text> { not is_valid(entrants, other) }

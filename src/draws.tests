@@ -1,0 +1,102 @@
+import tasks
+import server/scenarios { TestClient, kill, start }
+import ./account { signed_up }
+import ./exclusions { exclude }
+import ./family { Family }
+import ./giving
+import ./main { play }
+
+fn drawing(family: Family) -> calls.ExportCall<()> {
+  Server.draws.run(Seen.of(family.overview().roster))
+}
+
+pub fn draw_names(family: Family) { family.ann.send(drawing(family)) }
+
+// The name in each one's envelope, or "" if it has none.
+pub fn recipients(family: Family, givers: [TestClient]) -> List<Text> {
+  givers.map(giver => match giver.send(Server.giving.envelope(family.id)) {
+    :opened(recipient) => recipient.name
+    else => ""
+  })
+}
+
+test "a draw respects exclusions, and lasts through a restart" with scenarios {
+  play(() => {
+    family = Family()
+    everyone = [family.ann, family.add("Bo"), family.add("Cy")]
+    expect recipients(family, everyone) == ["", "", ""]
+    (spouse, expected) = each(("Bo", "Cy Ann Bo"), ("Cy", "Bo Cy Ann"))
+    exclude(family, family.ann, [spouse])
+    draw_names(family)
+    kill()
+    start([])
+    expect recipients(family, everyone).join(" ") == expected
+  })
+}
+
+test "an impossible draw changes nothing, and works once an exclusion is dropped" with scenarios {
+  play(() => {
+    family = Family()
+    expect draw_names(family) fails e and e.message == "A draw needs at least two people."
+    (bo, cy) = (family.add("Bo"), family.add("Cy"))
+    for who in [bo, cy] { exclude(family, who, ["Ann"]) }
+    expect draw_names(family) fails e and e.message == impossible
+    expect recipients(family, [bo, cy]) == ["", ""]
+
+    bo.send(Server.exclusions.set(family.id, family.id_of("Ann"), false))
+    draw_names(family)
+    expect recipients(family, [bo, cy]) == ["Ann", "Bo"]
+  })
+}
+
+test "only the organizer draws, and only for the people that they saw" with scenarios {
+  play(() => {
+    family = Family()
+    bo = family.add("Bo")
+    for_two = drawing(family)
+    expect bo.send(for_two) fails e and e.kind is :forbidden
+    expect signed_up("Mal").send(for_two) fails e and e.kind is :not_found
+    _ = family.add("Cy")
+    expect family.ann.send(for_two) fails e and e.code == "changed_elsewhere"
+  })
+}
+
+test "of three draws that are started at once, one is made" with scenarios {
+  play(() => {
+    family = Family()
+    (_, call) = (family.add("Bo"), drawing(family))
+    replies = tasks.map_index(3, _ => family.ann.post_call(call))
+    expect replies.count(reply => reply.status() == 200) == 1
+    expect replies.count(reply => reply.contains("already been drawn")) == 2
+  })
+}
+
+test "an exclusion that races the draw is either respected or refused" with scenarios {
+  play(() => {
+    family = Family()
+    bo = family.add("Bo")
+    racers = [
+      (family.ann, drawing(family)),
+      (bo, Server.exclusions.set(family.id, family.id_of("Ann"), true)),
+    ]
+    simulate(only: [], () => {
+      replies = tasks.map_index(2, i => racers[i].0.post_call(racers[i].1))
+      if replies[0].status() == 200 {
+        expect replies[1].contains("You've already drawn Ann")
+      } else {
+        expect replies[0].contains("No draw can respect") and replies[1].status() == 200
+      }
+    })
+  })
+}
+
+test "a draw is saved whole, even if the server crashes or its disk fails" with scenarios {
+  play(() => {
+    family = Family()
+    everyone = [family.ann, family.add("Bo"), family.add("Cy")]
+    (same_call, call) = (family.ann.with_header("idempotency-key", "draw"), drawing(family))
+    _ = simulate(() => same_call.post_call(call))
+    same_call.send(call)
+    expect recipients(family, everyone).sorted() == ["Ann", "Bo", "Cy"]
+  })
+}
