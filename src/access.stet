@@ -3,7 +3,7 @@
 import calls
 import server/backend { User }
 import server/private_rows { Private, read_as }
-import ./rows { Exchange, WishList }
+import ./rows { Exchange, Gift, WishList }
 import ./state { MemberKey, State }
 
 // Someone who organizes an exchange or takes part in it. Only this module can make one, so an
@@ -77,11 +77,22 @@ pub fn own_exclusions(db: State, viewer: Viewer) -> List<Text> {
   own(viewer, db.exclusions.get(viewer.key()))?.ids else []
 }
 
+pub fn own_gift(db: State, viewer: Viewer) -> Gift? { own(viewer, db.gifts.get(viewer.key())) }
+
 // ## Your recipient
 
 // This is all that anyone can find out about a draw.
 pub fn recipient_id(db: State, giver: Viewer) -> Text? {
   db.draw(read_as(giver.exchange_id))?.recipient_of(giver.id)
+}
+
+pub fn giver_of(db: State, user: User, exchange_id: Str, person_id: Str) -> Viewer {
+  giver = member(db, user, exchange_id)
+  if recipient_id(db, giver) != person_id {
+    fail calls.invalid("That person isn't your recipient now.")
+  }
+
+  giver
 }
 
 pub fn recipient_wishes(db: State, giver: Viewer) -> WishList {

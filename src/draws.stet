@@ -9,6 +9,12 @@ import ./rows { Draw, DrawRecord, Exchange }
 import ./rules
 import ./state { State }
 
+pub type Stage = gathering | drawn
+
+pub fn stage_of(viewer: Viewer) -> Stage {
+  if viewer.exchange.last_draw is none { :gathering } else { :drawn }
+}
+
 // What the organizer's decisions rest on. They're refused if it has changed since it was shown.
 pub data Roster { exchange_id: Text, member_ids: List<Text>, drawn_at: Moment? }
 
@@ -30,7 +36,7 @@ NewDraw is backend.Change {
   fn save(self, user: User, edit db: State, edit tx: Tx) {
     organizer = access.organizer(db, user, @seen.value.exchange_id)
     roster = Roster(db, organizer)
-    if organizer.exchange.last_draw is not none {
+    if stage_of(organizer) is :drawn {
       fail calls.invalid("Names have already been drawn, and everyone has a recipient.")
     }
 

@@ -12,11 +12,12 @@ fn drawing(family: Family) -> calls.ExportCall<()> {
 
 pub fn draw_names(family: Family) { family.ann.send(drawing(family)) }
 
-// The name in each one's envelope, or "" if it has none.
+// Has each giver open their envelope, and returns the name in it, or "" if it has none.
 pub fn recipients(family: Family, givers: [TestClient]) -> List<Text> {
-  givers.map(giver => match giver.send(Server.giving.envelope(family.id)) {
-    :opened(recipient) => recipient.name
-    else => ""
+  givers.map(giver => {
+    looking = Server.giving.envelope(family.id)
+    if giver.send(looking) is :sealed { giver.send(Server.giving.open_envelope(family.id)) }
+    if giver.send(looking) is :opened(recipient) { recipient.name } else { "" }
   })
 }
 

@@ -1,19 +1,50 @@
 // What a giver sees: one recipient, and that person's wishes.
+import calls
 import server/backend { User }
+import server/private_rows { Private }
 import ./access
+import ./access { Viewer }
+import ./rows { Gift }
 import ./state { State }
-import ./wishes { Wish }
+import ./wishes { Wish, favorites_first }
 
-pub data Recipient { key id: Text, name: Text, wishes: List<Wish> }
+pub type Progress = rows.Progress
 
-pub type Envelope = empty | opened(Recipient)
+pub data Recipient { key id: Text, name: Text, wishes: List<Wish>, progress: Progress }
+
+pub type Envelope = empty | sealed | opened(Recipient)
 
 export query envelope(user: User, db: State, id: Text) -> Envelope {
-  giver = access.member(db, user, id)
+  envelope_of(db, access.member(db, user, id))
+}
+
+pub fn envelope_of(db: State, giver: Viewer) -> Envelope {
   recipient_id = access.recipient_id(db, giver) else return :empty
+  gift = access.own_gift(db, giver) else return :sealed
   :opened(Recipient {
     id: recipient_id,
-    name: db.name_in(id, recipient_id),
-    wishes: wishes.favorites_first(access.recipient_wishes(db, giver)),
+    name: db.name_in(giver.exchange_id, recipient_id),
+    wishes: favorites_first(access.recipient_wishes(db, giver)),
+    progress: gift.progress,
   })
+}
+
+export mutation open_envelope(user: User, edit db: State, id: Text) {
+  giver = access.member(db, user, id)
+  recipient_id = access.recipient_id(db, giver)
+    else fail calls.invalid("There's no name in your envelope right now.")
+  if access.own_gift(db, giver)?.recipient_id == recipient_id { return }
+  db.gifts.put(giver.key(), Private(giver.id, Gift { recipient_id }))
+}
+
+// `recipient_id` is whom the page was showing, since the draw may have changed meanwhile.
+export mutation set_progress(
+  user: User,
+  edit db: State,
+  id: Text,
+  recipient_id: Text,
+  progress: Progress,
+) {
+  giver = access.giver_of(db, user, id, recipient_id)
+  db.gifts.put(giver.key(), Private(giver.id, Gift { recipient_id, progress }))
 }

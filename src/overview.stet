@@ -2,8 +2,9 @@
 import unicode
 import server/backend { User }
 import ./access { Viewer }
-import ./draws { Roster }
+import ./draws { Roster, Stage, stage_of }
 import ./exchanges { Details }
+import ./giving
 import ./state { State }
 
 pub data Person { key id: Text, name: Text, is_you: Bool, is_organizer: Bool, is_ready: Bool }
@@ -15,7 +16,9 @@ pub data Overview {
   organizer_name: Text,
   people: List<Person>,
   is_organizer: Bool,
+  stage: Stage,
   roster: Roster,
+  has_news: Bool,  // Whether the viewer should look in their envelope.
 }
 
 export query one(user: User, db: State, id: Text) -> Overview {
@@ -36,7 +39,9 @@ fn describe(db: State, viewer: Viewer) -> Overview {
     organizer_name: db.name_in(viewer.exchange_id, viewer.exchange.organizer_id),
     people: people(db, viewer),
     is_organizer: viewer.is_organizer(),
+    stage: stage_of(viewer),
     roster: Roster(db, viewer),
+    has_news: giving.envelope_of(db, viewer) is :sealed,
   }
 }
 

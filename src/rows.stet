@@ -89,3 +89,10 @@ pub data Draw { giver_ids: List<Text>, recipient_ids: List<Text> }
 pub fn Draw.recipient_of(self, giver_id: Str) -> Text? {
   @recipient_ids[try @giver_ids.find(giver_id)]
 }
+
+// ## Giving
+
+pub type Progress = looking | bought | wrapped
+
+// The name that a giver last found in their envelope, and how far they've got with that gift.
+pub data Gift { recipient_id: Text, progress: Progress = :looking }

@@ -4,7 +4,7 @@ import server/private_rows { Private, Reader }
 import server/saved_state
 import server/store { InMemory, Table }
 import ./rows {
-  Draw, Exchange, ExchangeIndexes, Exclusions, Membership, MembershipIndexes, Name, WishList,
+  Draw, Exchange, ExchangeIndexes, Exclusions, Gift, Membership, MembershipIndexes, Name, WishList,
 }
 import ./rules
 
@@ -21,6 +21,7 @@ pub type State {
   // main.stet lists the only functions that can look inside these rows.
   pub wish_lists: Table<MemberKey, Private<WishList>> = Table(),
   pub exclusions: Table<MemberKey, Private<Exclusions>> = Table(),
+  pub gifts: Table<MemberKey, Private<Gift>> = Table(),
   pub draws: Table<Text, Private<Draw>> = Table(),  // A draw's key and its owner are its exchange.
 }
 
@@ -71,7 +72,7 @@ pub State is saved_state.Stored {
   // This runs after every change, and nothing is saved if a rule is broken.
   fn rules(before: State, after: State, edit tx: saved_state.Tx) {
     // A new table won't compile until it's listed here, as a reminder to give it a rule.
-    State { names, exchanges: _, memberships: _, wish_lists, exclusions, draws } = after
+    State { names, exchanges: _, memberships: _, wish_lists, exclusions, gifts, draws } = after
     user_id = copy tx.user_id
 
     kept_names = tx.keeps_rule(
@@ -103,6 +104,12 @@ pub State is saved_state.Stored {
       rules.only_owner_edits(before.exclusions, exclusions, user_id),
     )
     proved require kept_exclusions
+
+    kept_gifts = tx.keeps_rule(
+      "only you open your envelope",
+      rules.only_owner_edits(before.gifts, gifts, user_id),
+    )
+    proved require kept_gifts
 
     kept_draws = tx.keeps_rule(
       "only the organizer changes the draw",

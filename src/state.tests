@@ -104,3 +104,10 @@ test "nobody excludes the person they've drawn" {
   expect broken_rule("bo", db => exclude(edit db, "bo", "cy"))
     == "nobody excludes the person they've drawn"
 }
+
+test "only you open your envelope" {
+  gift = Private("bo", Gift { recipient_id: "cy" })
+  expect broken_rule("bo", db => db.gifts.put(("swap", "bo"), gift)) is none
+  expect broken_rule("ann", db => db.gifts.put(("swap", "bo"), gift))
+    == "only you open your envelope"
+}

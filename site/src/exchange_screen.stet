@@ -2,16 +2,18 @@
 import widgets/tabs
 import ../../src/overview { Overview }
 import ./details { Facts }
+import ./envelope_tab { EnvelopeTab }
 import ./exchange_menu { ExchangeMenu }
 import ./exclusions_tab { ExclusionsTab }
 import ./group_tab { GroupTab }
 import ./layout { Shell }
 import ./wishes_tab { WishesTab }
 
-pub table Tab | label: Str {
-  group       | "Group"
-  wishes      | "Wishes"
-  exclusions  | "Exclusions"
+table Tab    | label: Str {
+  group      | "Group"
+  wishes     | "Wishes"
+  exclusions | "Exclusions"
+  envelope   | "Envelope"
 }
 
 view ExchangeScreen(id: Text, edit tab: Tab = :group) at "/exchanges/{id}" in Shell {
@@ -34,6 +36,7 @@ view ExchangeScreen(id: Text, edit tab: Tab = :group) at "/exchanges/{id}" in Sh
         :group => <GroupTab exchange={@exchange}/>
         :wishes => <WishesTab exchange_id={id}/>
         :exclusions => <ExclusionsTab exchange={@exchange}/>
+        :envelope => <EnvelopeTab exchange={@exchange}/>
       }
     </tabs.Panel>
   } else {

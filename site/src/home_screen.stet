@@ -45,5 +45,14 @@ view ExchangeCard(exchange: Overview) {
       "{exchange.people.size.with_noun("person", "people")} · Organized by "
       if exchange.is_organizer { "you" } else { {exchange.organizer_name} }
     </p>
+    <div><StageBadge exchange={exchange}/></div>
   </a>
+}
+
+view StageBadge(exchange: Overview) {
+  match exchange.stage {
+    _ if exchange.has_news => <span class="badge primary">"Your envelope is waiting"</span>
+    :gathering => <span class="badge">"Not drawn yet"</span>
+    :drawn => <span class="badge success">"Names drawn"</span>
+  }
 }

@@ -1,0 +1,92 @@
+// The only place that shows a giver their recipient, so the other tabs are safe to show to others.
+import icons { Icon }
+import ../../src/giving { Progress, Recipient }
+import ../../src/overview { Overview }
+import ./layout { Loading }
+import ./wish_text { WishText }
+
+pub view EnvelopeTab(exchange: Overview) {
+  live envelope = Server.giving.envelope(exchange.id)
+
+  match @envelope {
+    none => <Loading failure={@envelope.failure}/>
+    some(:empty) => <NoRecipient title="No name yet">
+      "Your envelope will arrive here when {exchange.organizer_name} draws the names."
+    </NoRecipient>
+    some(:sealed) => <Sealed exchange_id={exchange.id}/>
+    some(:opened(recipient)) => <Opened
+      key={recipient.id}
+      exchange_id={exchange.id}
+      recipient={recipient}
+    />
+  }
+}
+
+view NoRecipient(title: Str, children: view()) {
+  <div class="card placeholder">
+    <Icon name={icons.hourglass}/>
+    <h2>{title}</h2>
+    <p>children()</p>
+  </div>
+}
+
+view Sealed(exchange_id: Text) {
+  <div class="card placeholder">
+    <h2>"For your eyes only"</h2>
+    <p>"Check that nobody is looking over your shoulder."</p>
+    <button class="plain envelope" on.click={await Server.giving.open_envelope(exchange_id)}>
+      <span class="seal"><Icon name={icons.gift}/></span>
+      <span class="caption">"Open my envelope"</span>
+    </button>
+  </div>
+}
+
+view Opened(exchange_id: Text, recipient: Recipient) {
+  <div class="two-columns">
+    <div class="stack">
+      <div class="gift-tag">
+        <p class="eyebrow">"You're giving to"</p>
+        <h2>{recipient.name}</h2>
+      </div>
+      <TheirWishes recipient={recipient}/>
+    </div>
+    <div class="stack">
+      <ProgressCard exchange_id={exchange_id} recipient={recipient}/>
+    </div>
+  </div>
+}
+
+view TheirWishes(recipient: Recipient) {
+  <section class="card stack">
+    <h2>"{recipient.name} would like"</h2>
+    if recipient.wishes.is_empty() {
+      <p class="empty">"No wishes yet. They'll show here as soon as they're added."</p>
+    } else {
+      <ul class="list">
+        for wish in recipient.wishes { <li><WishText wish={wish.details}/></li> }
+      </ul>
+    }
+  </section>
+}
+
+table progress_label(progress: Progress) -> Str {
+  :looking => "Still looking"
+  :bought  => "Got it"
+  :wrapped => "Wrapped"
+}
+
+view ProgressCard(exchange_id: Text, recipient: Recipient) {
+  <section class="card stack">
+    <hgroup><h2>"Your gift"</h2><p>"A reminder that only you see."</p></hgroup>
+    <div class="segmented" role="group" aria-label="Your gift">
+      for progress in Progress.all {
+        <button
+          aria-pressed={progress == recipient.progress}
+          on.click={await Server.giving.set_progress(exchange_id, recipient.id, progress)}
+        >
+          {progress_label(progress)}
+        </button>
+      }
+    </div>
+  </section>
+}
