@@ -81,14 +81,14 @@ pub fn own_gift(db: State, viewer: Viewer) -> Gift? { own(viewer, db.gifts.get(v
 
 // ## Your recipient
 
-// This is all that anyone can find out about a draw.
+// This is all that anyone can find out about a draw. Until a repair, they may have dropped out.
 pub fn recipient_id(db: State, giver: Viewer) -> Text? {
   db.draw(read_as(giver.exchange_id))?.recipient_of(giver.id)
 }
 
 pub fn giver_of(db: State, user: User, exchange_id: Str, person_id: Str) -> Viewer {
   giver = member(db, user, exchange_id)
-  if recipient_id(db, giver) != person_id {
+  if recipient_id(db, giver) != person_id or not db.takes_part(exchange_id, person_id) {
     fail calls.invalid("That person isn't your recipient now.")
   }
 

@@ -9,10 +9,23 @@ import ./rows { Draw, DrawRecord, Exchange }
 import ./rules
 import ./state { State }
 
-pub type Stage = gathering | drawn
+// The names of those who have come and gone since the last draw.
+pub data Turnover { left: List<Text>, joined: List<Text> }
 
-pub fn stage_of(viewer: Viewer) -> Stage {
-  if viewer.exchange.last_draw is none { :gathering } else { :drawn }
+pub type Stage = gathering | drawn | needs_repair(Turnover)
+
+// Everyone is shown this, so it goes only by who takes part, and not by the pairs.
+pub fn stage_of(db: State, viewer: Viewer) -> Stage {
+  drawn_ids = viewer.exchange.last_draw?.member_ids else return :gathering
+  member_ids = db.member_ids(viewer.exchange_id)
+  if member_ids == drawn_ids { return :drawn }
+
+  left_ids = drawn_ids.filter(id => not member_ids.has(id))
+  joined_ids = member_ids.filter(id => not drawn_ids.has(id))
+  :needs_repair(Turnover {
+    left: left_ids.map(id => db.name_in(viewer.exchange_id, id)),
+    joined: joined_ids.map(id => db.name_in(viewer.exchange_id, id)),
+  })
 }
 
 // What the organizer's decisions rest on. They're refused if it has changed since it was shown.
@@ -26,6 +39,7 @@ pub fn Roster.new(db: State, viewer: Viewer) -> Roster {
   }
 }
 
+// Makes the first draw, or repairs the last one.
 export mutation run(_user: User, seen: Seen<Roster>) -> After<NewDraw, ()> {
   After(NewDraw { seen, secret: Random.bytes(32) })
 }
@@ -36,7 +50,7 @@ NewDraw is backend.Change {
   fn save(self, user: User, edit db: State, edit tx: Tx) {
     organizer = access.organizer(db, user, @seen.value.exchange_id)
     roster = Roster(db, organizer)
-    if stage_of(organizer) is :drawn {
+    if stage_of(db, organizer) is :drawn {
       fail calls.invalid("Names have already been drawn, and everyone has a recipient.")
     }
 
@@ -48,17 +62,30 @@ NewDraw is backend.Change {
   }
 }
 
+// Throws every pair away, so that the next draw starts afresh.
+export mutation undo(user: User, edit db: State, seen: Seen<Roster>) {
+  organizer = access.organizer(db, user, seen.value.exchange_id)
+  seen.check_unchanged(Roster(db, organizer))
+  db.draws.remove(organizer.exchange_id)
+  db.exchanges.put(organizer.exchange_id, Exchange { ..organizer.exchange, last_draw: none })
+}
+
 const impossible = "No draw can respect everyone's exclusions, so nothing has changed. Ask the group to drop any that they can spare, or invite more people."
 
-// This reads everyone's exclusions, so it returns nothing.
+// This reads everyone's exclusions and the last draw, so it returns nothing.
 pub fn pair_up(edit db: State, exchange_id: Str, secret: [u8]) {
   claim if succeeds {
     rules.is_complete(db, exchange_id) and rules.is_allowed(db, exchange_id)
   }
 
   giver_ids = db.member_ids(exchange_id)
-  entrants =
-    giver_ids.map(id => Entrant { id, excluded_ids: db.excluded_by(exchange_id, read_as(id)) })
+  previous = db.draw(read_as(exchange_id))
+  entrants = giver_ids.map(id => Entrant {
+    id,
+    excluded_ids: db.excluded_by(exchange_id, read_as(id)),
+    previous_id: previous?.recipient_of(id),
+  })
+
   recipient_ids = best_draw(entrants, secret) else fail calls.invalid(impossible)
   prove every id in giver_ids { recipient_ids.has(id) }
   db.draws.put(exchange_id, Private(exchange_id, Draw { giver_ids, recipient_ids }))

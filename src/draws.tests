@@ -16,7 +16,7 @@ pub fn draw_names(family: Family) { family.ann.send(drawing(family)) }
 pub fn recipients(family: Family, givers: [TestClient]) -> List<Text> {
   givers.map(giver => {
     looking = Server.giving.envelope(family.id)
-    if giver.send(looking) is :sealed { giver.send(Server.giving.open_envelope(family.id)) }
+    if giver.send(looking) is :sealed(_) { giver.send(Server.giving.open_envelope(family.id)) }
     if giver.send(looking) is :opened(recipient) { recipient.name } else { "" }
   })
 }

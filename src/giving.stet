@@ -12,18 +12,35 @@ pub type Progress = rows.Progress
 
 pub data Recipient { key id: Text, name: Text, wishes: List<Wish>, progress: Progress }
 
-pub type Envelope = empty | sealed | opened(Recipient)
+pub type Envelope =
+  | empty
+  | sealed(replaces: Text?)  // It has the name that they found last time, if there was one.
+  | opened(Recipient)
+  | dropped_out(name: Text)
 
 export query envelope(user: User, db: State, id: Text) -> Envelope {
   envelope_of(db, access.member(db, user, id))
 }
 
-pub fn envelope_of(db: State, giver: Viewer) -> Envelope {
+// Whether they should look in their envelope.
+pub fn has_news(db: State, viewer: Viewer) -> Bool {
+  db.takes_part(viewer.exchange_id, viewer.id)
+    and envelope_of(db, viewer) is :sealed(_) | :dropped_out(_)
+}
+
+fn envelope_of(db: State, giver: Viewer) -> Envelope {
   recipient_id = access.recipient_id(db, giver) else return :empty
-  gift = access.own_gift(db, giver) else return :sealed
+  name = db.name_in(giver.exchange_id, recipient_id)
+  if not db.takes_part(giver.exchange_id, recipient_id) { return :dropped_out(name) }
+
+  gift = access.own_gift(db, giver) else return :sealed(none)
+  if gift.recipient_id != recipient_id {
+    return :sealed(db.name_in(giver.exchange_id, gift.recipient_id))
+  }
+
   :opened(Recipient {
     id: recipient_id,
-    name: db.name_in(giver.exchange_id, recipient_id),
+    name,
     wishes: favorites_first(access.recipient_wishes(db, giver)),
     progress: gift.progress,
   })

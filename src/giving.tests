@@ -43,7 +43,7 @@ test "the organizer draws, and a member opens their envelope" with scenarios, te
     expect organizer.has_text(css("dialog"), "2 people haven't said that they're ready")
     expect organizer.has_text(css("dialog"), "work out")
     organizer.click("Draw now")
-    expect becomes_true(5s, () => tab.is_visible("Your envelope has arrived"))
+    expect becomes_true(5s, () => tab.is_visible("There's news in your envelope"))
     expect bo.open_tab("/").texts(css(".parcel .badge")) == ["Your envelope is waiting"]
 
     wait(2s)

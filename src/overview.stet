@@ -7,7 +7,14 @@ import ./exchanges { Details }
 import ./giving
 import ./state { State }
 
-pub data Person { key id: Text, name: Text, is_you: Bool, is_organizer: Bool, is_ready: Bool }
+pub data Person {
+  key id: Text,
+  name: Text,
+  is_you: Bool,
+  is_organizer: Bool,
+  is_ready: Bool,
+  is_drawn: Bool,
+}
 
 // `people` are those who take part, which the organizer needn't.
 pub data Overview {
@@ -39,9 +46,9 @@ fn describe(db: State, viewer: Viewer) -> Overview {
     organizer_name: db.name_in(viewer.exchange_id, viewer.exchange.organizer_id),
     people: people(db, viewer),
     is_organizer: viewer.is_organizer(),
-    stage: stage_of(viewer),
+    stage: stage_of(db, viewer),
     roster: Roster(db, viewer),
-    has_news: giving.envelope_of(db, viewer) is :sealed,
+    has_news: giving.has_news(db, viewer),
   }
 }
 
@@ -52,6 +59,7 @@ fn people(db: State, viewer: Viewer) -> List<Person> {
     is_you: id == viewer.id,
     is_organizer: id == viewer.exchange.organizer_id,
     is_ready: db.memberships.get((viewer.exchange_id, id))?.standing == :ready,
+    is_drawn: viewer.exchange.last_draw is some(draw) and draw.member_ids.has(id),
   })
 
   everyone.sorted_by(person => unicode.name_key(person.name))

@@ -1,20 +1,26 @@
 // The organizer's controls for the draw.
 import calls
 import icons { Icon }
+import locale
 import widgets/dialog
-import ../../src/draws
+import ../../src/draws { Roster, Turnover }
 import ../../src/overview { Overview }
 
 pub view DrawCard(exchange: Overview) {
   <section class="card stack">
     match exchange.stage {
       :gathering => <FirstDraw exchange={exchange}/>
-      :drawn => <h2>"Everyone has a recipient"</h2>
+      :drawn => <hgroup>
+        <h2>"Everyone has a recipient"</h2>
+        <p>"If someone drops out or joins late, you can repair the draw here."</p>
+      </hgroup>
+      :needs_repair(turnover) => <Repair exchange={exchange} turnover={turnover}/>
     }
     <p class="aside">
       <Icon name={icons.eye_off}/>
       "You run the draw, but you can't see anyone else's recipient or exclusions."
     </p>
+    if exchange.stage is not :gathering { <UndoButton roster={exchange.roster}/> }
   </section>
 }
 
@@ -31,6 +37,40 @@ view FirstDraw(exchange: Overview) {
     </label>
   }
   <RunButton exchange={exchange} label="Draw names" accept="Draw now"/>
+}
+
+view Repair(exchange: Overview, turnover: Turnover) {
+  <h2>"The draw needs a repair"</h2>
+  <ul class="facts turnover">
+    if not turnover.left.is_empty() {
+      <li><Icon name={icons.user_minus}/>"Dropped out: {locale.list(turnover.left)}"</li>
+    }
+    if not turnover.joined.is_empty() {
+      <li><Icon name={icons.user_plus}/>"Joined late: {locale.list(turnover.joined)}"</li>
+    }
+  </ul>
+  if exchange.people.size < 2 {
+    <p>"There aren't enough people left. A draw needs at least two."</p>
+  } else {
+    <p>"A repair changes as few pairs as it can. Only the givers who get a new name are told."</p>
+  }
+  <RunButton exchange={exchange} label="Repair the draw" accept="Repair now"/>
+}
+
+view UndoButton(roster: Roster) {
+  live decision = calls.deciding_on(roster)
+
+  fn undo() {
+    is_sure = await dialog.confirm(
+      "Undo the whole draw?",
+      detail: "Everyone loses their recipient, even if they've bought a gift. The pairs can't be brought back.",
+      accept: "Undo it",
+      is_destructive: true,
+    )
+    if is_sure { await Server.draws.undo(@decision.seen) }
+  }
+
+  <div><button class="link" on.click={await undo()}>"Undo the draw"</button></div>
 }
 
 // This is a form so that a refusal, such as that no draw is possible, stays beside the button.
@@ -53,7 +93,7 @@ view RunButton(exchange: Overview, label: Text, accept: Text) {
 
 fn cautions(exchange: Overview) -> List<Text> {
   var found = List<Text>()
-  unready = exchange.people.count(person => not person.is_ready)
+  unready = exchange.people.count(person => not person.is_ready and not person.is_drawn)
   if unready > 0 {
     who = unready.with_noun("person hasn't", "people haven't")
     found.push("{who} said that they're ready, and may still want to exclude someone.")

@@ -11,9 +11,12 @@ pub view EnvelopeTab(exchange: Overview) {
   match @envelope {
     none => <Loading failure={@envelope.failure}/>
     some(:empty) => <NoRecipient title="No name yet">
-      "Your envelope will arrive here when {exchange.organizer_name} draws the names."
+      "Your envelope will arrive here when {exchange.organizer_name} next runs the draw."
     </NoRecipient>
-    some(:sealed) => <Sealed exchange_id={exchange.id}/>
+    some(:dropped_out(name)) => <NoRecipient title="{name} has dropped out">
+      "Hold off on shopping. You'll get a new name when {exchange.organizer_name} repairs the draw."
+    </NoRecipient>
+    some(:sealed(replaces)) => <Sealed exchange_id={exchange.id} replaces={replaces}/>
     some(:opened(recipient)) => <Opened
       key={recipient.id}
       exchange_id={exchange.id}
@@ -30,8 +33,11 @@ view NoRecipient(title: Str, children: view()) {
   </div>
 }
 
-view Sealed(exchange_id: Text) {
+view Sealed(exchange_id: Text, replaces: Text?) {
   <div class="card placeholder">
+    if replaces is some(name) {
+      <div class="alert warning">"The draw has changed. You're no longer giving to {name}."</div>
+    }
     <h2>"For your eyes only"</h2>
     <p>"Check that nobody is looking over your shoulder."</p>
     <button class="plain envelope" on.click={await Server.giving.open_envelope(exchange_id)}>

@@ -54,5 +54,6 @@ view StageBadge(exchange: Overview) {
     _ if exchange.has_news => <span class="badge primary">"Your envelope is waiting"</span>
     :gathering => <span class="badge">"Not drawn yet"</span>
     :drawn => <span class="badge success">"Names drawn"</span>
+    :needs_repair(_) => <span class="badge warning">"Waiting for a repair"</span>
   }
 }

@@ -5,11 +5,11 @@ import ../../src/overview { Overview, Person }
 
 pub view NextStepCard(exchange: Overview, you: Person) {
   <section class="card stack">
-    if exchange.stage is :gathering {
+    if not you.is_drawn {
       <GetReady exchange_id={exchange.id} you={you}/>
     } else {
       <h2>
-        if exchange.has_news { "Your envelope has arrived" } else { "Names have been drawn" }
+        if exchange.has_news { "There's news in your envelope" } else { "Names have been drawn" }
       </h2>
       <p class="muted">"Your envelope has the latest on who you're giving to."</p>
       <div class="row">

@@ -24,10 +24,10 @@ view PersonRow(exchange: Overview, person: Person) {
       </span>
       if person.is_organizer { <small>"Organizer"</small> }
     </div>
-    if person.is_ready {
-      <span class="badge success">"Ready"</span>
-    } else {
-      <span class="badge">"Getting ready"</span>
+    if not person.is_drawn {
+      <span class="badge" class.success={person.is_ready}>
+        if person.is_ready { "Ready" } else { "Getting ready" }
+      </span>
     }
     if exchange.is_organizer {
       <span class="menu-slot">
