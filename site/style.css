@@ -11,13 +11,14 @@
   --paper: light-dark(var(--cream), #171412);
   --radius: 10px;
   --font-size: 1rem;
+  --spacing: 4.5px;
   --font-heading: "Iowan Old Style", "Palatino Linotype", Palatino, Georgia, serif;
 }
 
-body { background: var(--paper) }
+html, body { background: var(--paper) }
 h1, h2, h3, p { overflow-wrap: anywhere }
 h1 { font-size: clamp(1.7rem, 5vw, 2.3rem) }
-h2 { font-size: 1.3rem }
+h2, h3 { font: 600 1.4rem / 1.25 var(--font-heading) }
 
 /* The frame */
 
@@ -29,6 +30,8 @@ h2 { font-size: 1.3rem }
 .page.slim h1 { font-size: 1.6rem }
 
 .two-columns { display: grid; grid-template-columns: minmax(0, 1fr); gap: 1rem; align-items: start }
+.two-columns .stack { --gap: 1rem }
+.list > li { align-items: center }
 
 @media (min-width: 52rem) {
   .two-columns { grid-template-columns: minmax(0, 4fr) minmax(0, 3fr) }
@@ -58,6 +61,7 @@ h2 { font-size: 1.3rem }
 .wrapping-paper :is(svg, .wordmark, .eyebrow) { color: var(--gold) }
 
 .eyebrow { font-size: .8rem; font-weight: 600; letter-spacing: .08em; text-transform: uppercase }
+.eyebrow + h1 { margin-top: 0 }
 .description { max-width: 44rem; white-space: pre-line }
 
 .facts, .promises { display: flex; flex-wrap: wrap; gap: .35rem 1.25rem; margin: 0; padding: 0 }
@@ -87,6 +91,7 @@ h2 { font-size: 1.3rem }
   .front-door h1 { font-size: 2.7rem; line-height: 1.1 }
 }
 
+.sign-in :is(button, .button) { width: 100% }
 .sign-in { width: 100%; max-width: 24rem; margin-inline: auto }
 .signed-out { visibility: hidden }
 .sign-in-again { width: 26rem; border: 0; background: none; box-shadow: none }

@@ -39,7 +39,7 @@
   background: radial-gradient(circle at 2.4rem 50%, var(--paper) .45rem, var(--gold) .5rem .7rem, var(--berry) .75rem);
   clip-path: polygon(2.5rem 0, 100% 0, 100% 100%, 2.5rem 100%, 0 65%, 0 35%);
 }
-.gift-tag h2 { font-size: clamp(1.9rem, 6vw, 3rem); line-height: 1.15; color: var(--cream) }
+.gift-tag h2 { margin: .25rem 0 0; font-size: clamp(1.9rem, 6vw, 3rem); line-height: 1.15; color: var(--cream) }
 
 @media (prefers-reduced-motion: no-preference) {
   .gift-tag { transform-origin: 2.4rem 50%; animation: swing .6s ease-out }

@@ -36,8 +36,8 @@ pub view ExchangeMenu(exchange: Overview) {
     router.push("/join/{code}")
   }
 
-  <menus.Menu class="ghost icon" aria-label="Exchange options">
-    view label() { <Icon name={icons.settings}/> }
+  <menus.Menu class="ghost small" aria-label="Exchange options">
+    view label() { <Icon name={icons.settings}/>"Options" }
     if exchange.is_organizer {
       <menus.MenuItem on.click={@is_editing = true}>"Edit details"</menus.MenuItem>
     }

@@ -20,7 +20,7 @@ view ExchangeScreen(id: Text, edit tab: Tab = :group) at "/exchanges/{id}" in Sh
   live exchange = await Server.overview.one(id)
 
   <title>{@exchange.details.title}</title>
-  <Banner exchange={@exchange}/>
+  <Banner exchange={@exchange} is_full={@tab == :group}/>
   if @exchange.people.any(person => person.is_you) {
     <tabs.Tabs
       id="parts"
@@ -44,13 +44,13 @@ view ExchangeScreen(id: Text, edit tab: Tab = :group) at "/exchanges/{id}" in Sh
   }
 }
 
-view Banner(exchange: Overview) {
+view Banner(exchange: Overview, is_full: Bool) {
   <header class="wrapping-paper banner">
     <div class="stack">
       <p class="eyebrow">"Organized by {exchange.organizer_name}"</p>
       <h1>{exchange.details.title}</h1>
       <Facts details={exchange.details}/>
-      if not exchange.details.description.is_blank() {
+      if is_full and not exchange.details.description.is_blank() {
         <p class="description">{exchange.details.description}</p>
       }
     </div>

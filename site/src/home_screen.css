@@ -12,5 +12,4 @@
   background: linear-gradient(var(--ribbon) 0 0) 1.25rem 0 / 1rem 100% no-repeat, var(--card);
 }
 .parcel:hover { border-color: var(--ribbon) }
-.parcel h3 { font-size: 1.35rem }
 .past .parcel { --ribbon: var(--input) }
