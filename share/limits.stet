@@ -2,3 +2,4 @@
 pub const max_exchanges_organized = 50
 pub const max_members = 200
 pub const max_wishes = 30
+pub const max_notes = 50

@@ -3,6 +3,7 @@
 import calls
 import server/backend { User }
 import server/private_rows { Private, read_as }
+import ./notes { UnsignedNote }
 import ./rows { Exchange, Gift, WishList }
 import ./state { MemberKey, State }
 
@@ -99,4 +100,20 @@ pub fn recipient_wishes(db: State, giver: Viewer) -> WishList {
   id = recipient_id(db, giver) else return WishList {}
   stored = db.wish_lists.get((giver.exchange_id, id)) else return WishList {}
   stored.read(read_as(id)) else WishList {}
+}
+
+// ## Notes
+
+// Returns what the viewer may see of one recipient's conversation, without the authors. The
+// recipient sees all of it. Their giver sees their replies, but not an earlier giver's notes.
+pub fn conversation(db: State, viewer: Viewer, person_id: Str) -> List<UnsignedNote> {
+  is_own = person_id == viewer.id
+  if not is_own and recipient_id(db, viewer) != person_id { return [] }
+
+  db.notes.all().under((viewer.exchange_id, person_id)).values().filter_map(stored => {
+    note = try stored.read(read_as(viewer.exchange_id))
+    is_yours = note.author_id == viewer.id
+    is_shown = is_own or is_yours or note.author_id == person_id
+    if is_shown { some(UnsignedNote { text: note.text, is_yours }) } else { none }
+  })
 }

@@ -4,13 +4,20 @@ import server/backend { User }
 import server/private_rows { Private }
 import ./access
 import ./access { Viewer }
+import ./notes { UnsignedNote }
 import ./rows { Gift }
 import ./state { State }
 import ./wishes { Wish, favorites_first }
 
 pub type Progress = rows.Progress
 
-pub data Recipient { key id: Text, name: Text, wishes: List<Wish>, progress: Progress }
+pub data Recipient {
+  key id: Text,
+  name: Text,
+  wishes: List<Wish>,
+  notes: List<UnsignedNote>,
+  progress: Progress,
+}
 
 pub type Envelope =
   | empty
@@ -42,6 +49,7 @@ fn envelope_of(db: State, giver: Viewer) -> Envelope {
     id: recipient_id,
     name,
     wishes: favorites_first(access.recipient_wishes(db, giver)),
+    notes: access.conversation(db, giver, recipient_id),
     progress: gift.progress,
   })
 }

@@ -22,6 +22,7 @@ claim never uses private_rows.read_as except [
   access.own,
   access.recipient_id,
   access.recipient_wishes,
+  access.conversation,
   draws.pair_up,
   state.State.rules,
 ]

@@ -5,6 +5,7 @@ import ./access { Viewer }
 import ./draws { Roster, Stage, stage_of }
 import ./exchanges { Details }
 import ./giving
+import ./notes
 import ./state { State }
 
 pub data Person {
@@ -26,6 +27,7 @@ pub data Overview {
   stage: Stage,
   roster: Roster,
   has_news: Bool,  // Whether the viewer should look in their envelope.
+  has_unanswered_note: Bool,
 }
 
 export query one(user: User, db: State, id: Text) -> Overview {
@@ -49,6 +51,7 @@ fn describe(db: State, viewer: Viewer) -> Overview {
     stage: stage_of(db, viewer),
     roster: Roster(db, viewer),
     has_news: giving.has_news(db, viewer),
+    has_unanswered_note: notes.awaits_reply(db, viewer),
   }
 }
 

@@ -9,6 +9,7 @@ import ./exclusions
 import ./giving
 import ./invitations
 import ./membership
+import ./notes
 import ./overview
 import ./reset
 import ./state { database }
@@ -30,6 +31,7 @@ pub fn add(edit router: backend.Router) {
   giving.add_routes(edit router)
   invitations.add_routes(edit router)
   membership.add_routes(edit router)
+  notes.add_routes(edit router)
   overview.add_routes(edit router)
   reset.add_routes(edit router)
   wishes.add_routes(edit router)

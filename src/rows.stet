@@ -96,3 +96,8 @@ pub type Progress = looking | bought | wrapped
 
 // The name that a giver last found in their envelope, and how far they've got with that gift.
 pub data Gift { recipient_id: Text, progress: Progress = :looking }
+
+pub type NoteText = Text
+  where not it.is_blank() and it.char_count() <= 500, "Write a note of up to 500 characters."
+
+pub data Note { author_id: Text, text: NoteText }

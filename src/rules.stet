@@ -25,6 +25,13 @@ pub fn only_owner_edits<T: Copy + Owned + Equal + store.Row>(
   after.all_changes(before, (key, _, new_row) => key.1 == user_id and new_row?.owner == user_id)
 }
 
+pub fn only_pair_adds_notes(before: State, after: State, user_id: Str) -> Bool {
+  after.notes.all_changes(before.notes, (key, old_row, _) => {
+    is_giver = before.draw(read_as(key.0))?.recipient_of(user_id) == key.1
+    old_row is none and (key.1 == user_id or is_giver)
+  })
+}
+
 pub fn organizes(db: State, exchange_id: Str, user_id: Str) -> Bool {
   db.exchanges.get(exchange_id)?.organizer_id == user_id
 }

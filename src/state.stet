@@ -4,12 +4,16 @@ import server/private_rows { Private, Reader }
 import server/saved_state
 import server/store { InMemory, Table }
 import ./rows {
-  Draw, Exchange, ExchangeIndexes, Exclusions, Gift, Membership, MembershipIndexes, Name, WishList,
+  Draw, Exchange, ExchangeIndexes, Exclusions, Gift, Membership, MembershipIndexes, Name, Note,
+  WishList,
 }
 import ./rules
 
 // An exchange's id, and then a user's.
 pub type MemberKey = (Text, Text)
+
+// An exchange's id, the recipient's, and the note's place in their conversation.
+pub type NoteKey = (Text, Text, Int)
 
 pub type Memberships = Table<MemberKey, Membership, InMemory, MembershipIndexes>
 
@@ -22,7 +26,10 @@ pub type State {
   pub wish_lists: Table<MemberKey, Private<WishList>> = Table(),
   pub exclusions: Table<MemberKey, Private<Exclusions>> = Table(),
   pub gifts: Table<MemberKey, Private<Gift>> = Table(),
-  pub draws: Table<Text, Private<Draw>> = Table(),  // A draw's key and its owner are its exchange.
+
+  // These show who gives to whom, so their owner is the exchange, and not any person.
+  pub draws: Table<Text, Private<Draw>> = Table(),  // by exchange id
+  pub notes: Table<NoteKey, Private<Note>> = Table(),
 }
 
 pub State is store.Tables
@@ -72,7 +79,8 @@ pub State is saved_state.Stored {
   // This runs after every change, and nothing is saved if a rule is broken.
   fn rules(before: State, after: State, edit tx: saved_state.Tx) {
     // A new table won't compile until it's listed here, as a reminder to give it a rule.
-    State { names, exchanges: _, memberships: _, wish_lists, exclusions, gifts, draws } = after
+    State { names, exchanges: _, memberships: _, wish_lists, exclusions, gifts, draws, notes: _ } =
+      after
     user_id = copy tx.user_id
 
     kept_names = tx.keeps_rule(
@@ -110,6 +118,12 @@ pub State is saved_state.Stored {
       rules.only_owner_edits(before.gifts, gifts, user_id),
     )
     proved require kept_gifts
+
+    kept_notes = tx.keeps_rule(
+      "only you and your giver add to your notes",
+      rules.only_pair_adds_notes(before, after, user_id),
+    )
+    proved require kept_notes
 
     kept_draws = tx.keeps_rule(
       "only the organizer changes the draw",

@@ -111,3 +111,11 @@ test "only you open your envelope" {
   expect broken_rule("ann", db => db.gifts.put(("swap", "bo"), gift))
     == "only you open your envelope"
 }
+
+test "only you and your giver add to your notes" {
+  key = ("swap", "cy", 0)
+  note = Private("swap", Note { author_id: "bo", text: "Hello" })
+  expect broken_rule(each("bo", "cy"), db => db.notes.put(key, note)) is none
+  expect broken_rule("ann", db => db.notes.put(key, note))
+    == "only you and your giver add to your notes"
+}

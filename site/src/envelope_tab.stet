@@ -2,6 +2,7 @@
 import icons { Icon }
 import ../../src/giving { Progress, Recipient }
 import ../../src/overview { Overview }
+import ./conversations
 import ./layout { Loading }
 import ./wish_text { WishText }
 
@@ -58,6 +59,7 @@ view Opened(exchange_id: Text, recipient: Recipient) {
     </div>
     <div class="stack">
       <ProgressCard exchange_id={exchange_id} recipient={recipient}/>
+      <conversations.WithRecipient exchange_id={exchange_id} recipient={recipient}/>
     </div>
   </div>
 }

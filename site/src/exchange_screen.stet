@@ -34,7 +34,7 @@ view ExchangeScreen(id: Text, edit tab: Tab = :group) at "/exchanges/{id}" in Sh
     <tabs.Panel id="parts">
       match @tab {
         :group => <GroupTab exchange={@exchange}/>
-        :wishes => <WishesTab exchange_id={id}/>
+        :wishes => <WishesTab exchange_id={id} is_drawn={@exchange.stage is not :gathering}/>
         :exclusions => <ExclusionsTab exchange={@exchange}/>
         :envelope => <EnvelopeTab exchange={@exchange}/>
       }

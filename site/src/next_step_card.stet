@@ -20,6 +20,11 @@ pub view NextStepCard(exchange: Overview, you: Person) {
         >
           <Icon name={icons.mail}/>"Go to my envelope"
         </a>
+        if exchange.has_unanswered_note {
+          <a class="button" href="/exchanges/{exchange.id}?tab=wishes">
+            <Icon name={icons.message_circle}/>"Read your giver's note"
+          </a>
+        }
       </div>
     }
   </section>

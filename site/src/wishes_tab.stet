@@ -4,28 +4,36 @@ import editing { Draft }
 import icons { Icon }
 import widgets/dialog
 import ../../src/wishes { Wish, WishDetails }
+import ./conversations
 import ./layout { Field, Loading }
 import ./wish_text { WishText }
 
-pub view WishesTab(exchange_id: Text) {
-  live mine = Server.wishes.mine(exchange_id)
-
+pub view WishesTab(exchange_id: Text, is_drawn: Bool) {
   <div class="two-columns">
-    <section class="card stack">
-      <hgroup>
-        <h2>"Your wish list"</h2>
-        <p>"Only the person who draws you sees it. You can change it at any time."</p>
-      </hgroup>
-      match @mine {
-        none => <Loading failure={@mine.failure}/>
-        some([]) => <p class="empty">"Nothing yet. Two or three ideas are a big help."</p>
-        some(list) => <ul class="list">
-          for wish in list { <WishRow exchange_id={exchange_id} wish={wish}/> }
-        </ul>
-      }
-    </section>
+    <div class="stack">
+      <OwnList exchange_id={exchange_id}/>
+      if is_drawn { <conversations.WithGiver exchange_id={exchange_id}/> }
+    </div>
     <NewWishForm exchange_id={exchange_id}/>
   </div>
+}
+
+view OwnList(exchange_id: Text) {
+  live mine = Server.wishes.mine(exchange_id)
+
+  <section class="card stack">
+    <hgroup>
+      <h2>"Your wish list"</h2>
+      <p>"Only the person who draws you sees it. You can change it at any time."</p>
+    </hgroup>
+    match @mine {
+      none => <Loading failure={@mine.failure}/>
+      some([]) => <p class="empty">"Nothing yet. Two or three ideas are a big help."</p>
+      some(list) => <ul class="list">
+        for wish in list { <WishRow exchange_id={exchange_id} wish={wish}/> }
+      </ul>
+    }
+  </section>
 }
 
 view WishRow(exchange_id: Text, wish: Wish) {
