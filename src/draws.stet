@@ -4,6 +4,7 @@ import server/backend { After, Tx, User }
 import server/private_rows { Private, read_as }
 import ./access
 import ./access { Viewer }
+import ./news
 import ./pairing/pairing { Entrant, best_draw }
 import ./rows { Draw, DrawRecord, Exchange }
 import ./rules
@@ -56,24 +57,29 @@ NewDraw is backend.Change {
 
     @seen.check_unchanged(roster)
     if roster.member_ids.size < 2 { fail calls.invalid("A draw needs at least two people.") }
-    pair_up(edit db, organizer.exchange_id, @secret)
+    pair_up(edit db, edit tx, organizer.exchange_id, @secret)
     last_draw = DrawRecord { at: tx.now, member_ids: roster.member_ids }
     db.exchanges.put(organizer.exchange_id, Exchange { ..organizer.exchange, last_draw })
   }
 }
 
 // Throws every pair away, so that the next draw starts afresh.
-export mutation undo(user: User, edit db: State, seen: Seen<Roster>) {
+export mutation undo(user: User, edit db: State, edit tx: Tx, seen: Seen<Roster>) {
   organizer = access.organizer(db, user, seen.value.exchange_id)
   seen.check_unchanged(Roster(db, organizer))
+  if organizer.exchange.last_draw is none { fail calls.invalid("Names haven't been drawn yet.") }
+
   db.draws.remove(organizer.exchange_id)
   db.exchanges.put(organizer.exchange_id, Exchange { ..organizer.exchange, last_draw: none })
+  for id in db.member_ids(organizer.exchange_id) {
+    news.tell(edit tx, organizer.exchange_id, id, :undone)
+  }
 }
 
 const impossible = "No draw can respect everyone's exclusions, so nothing has changed. Ask the group to drop any that they can spare, or invite more people."
 
 // This reads everyone's exclusions and the last draw, so it returns nothing.
-pub fn pair_up(edit db: State, exchange_id: Str, secret: [u8]) {
+pub fn pair_up(edit db: State, edit tx: Tx, exchange_id: Str, secret: [u8]) {
   claim if succeeds {
     rules.is_complete(db, exchange_id) and rules.is_allowed(db, exchange_id)
   }
@@ -88,5 +94,11 @@ pub fn pair_up(edit db: State, exchange_id: Str, secret: [u8]) {
 
   recipient_ids = best_draw(entrants, secret) else fail calls.invalid(impossible)
   prove every id in giver_ids { recipient_ids.has(id) }
+  for i, entrant in entrants {
+    if entrant.previous_id != recipient_ids[i] {
+      news.tell(edit tx, exchange_id, entrant.id, :new_name)
+    }
+  }
+
   db.draws.put(exchange_id, Private(exchange_id, Draw { giver_ids, recipient_ids }))
 }

@@ -7,6 +7,7 @@ import ../share/limits { max_members }
 import ./access
 import ./account { Name }
 import ./exchanges { Details }
+import ./news
 import ./rows { Exchange, Invitation, Membership }
 import ./state { State }
 
@@ -51,12 +52,14 @@ export query preview(user: User?, db: State, code: Text) -> Preview by anyone {
 }
 
 // Returns the exchange's id.
-export mutation accept(user: User, edit db: State, code: Text, name: Name) -> Text {
+export mutation accept(user: User, edit db: State, edit tx: Tx, code: Text, name: Name) -> Text {
   (id, _) = access.invited_to(db, user, code)
   if db.takes_part(id, user.id) { return id }
   check_has_room(db, id)
   check_name_is_free(db, id, user.id, name)
   db.memberships.put((id, user.id), Membership { name })
+  news.tell_giver(db, edit tx, id, user.id, :recipient_back)
+  news.ask_for_repair(db, edit tx, id)
   id
 }
 

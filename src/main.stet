@@ -14,6 +14,7 @@ import server/private_rows
 import server/saved_state
 import ./access
 import ./draws
+import ./news
 import ./routes
 import ./state { database }
 
@@ -24,6 +25,7 @@ claim never uses private_rows.read_as except [
   access.recipient_wishes,
   access.conversation,
   draws.pair_up,
+  news.tell_giver,
   state.State.rules,
 ]
 

@@ -1,8 +1,9 @@
 // Saying that you're ready, dropping out, and what the organizer can do to the list of people.
 import calls
-import server/backend { User }
+import server/backend { Tx, User }
 import ./access
 import ./access { Viewer }
+import ./news
 import ./rows { Exchange }
 import ./state { State }
 
@@ -13,17 +14,18 @@ export mutation set_ready(user: User, edit db: State, id: Text, is_ready: Bool) 
 }
 
 // An organizer who drops out goes on organizing.
-export mutation leave(user: User, edit db: State, id: Text) {
-  drop_out(edit db, id, access.member(db, user, id).id)
+export mutation leave(user: User, edit db: State, edit tx: Tx, id: Text) {
+  drop_out(edit db, edit tx, id, access.member(db, user, id).id)
 }
 
-export mutation remove(user: User, edit db: State, id: Text, person_id: Text) {
+export mutation remove(user: User, edit db: State, edit tx: Tx, id: Text, person_id: Text) {
   organizer = access.organizer(db, user, id)
   check_other_member(db, organizer, person_id)
   var exchange = organizer.exchange
   exchange.invitation.barred_ids.push(person_id)
   db.exchanges.put(id, exchange)
-  drop_out(edit db, id, person_id)
+  drop_out(edit db, edit tx, id, person_id)
+  news.tell(edit tx, id, person_id, :removed)
 }
 
 export mutation hand_over(user: User, edit db: State, id: Text, person_id: Text) {
@@ -39,6 +41,8 @@ fn check_other_member(db: State, viewer: Viewer, person_id: Str) {
   }
 }
 
-fn drop_out(edit db: State, exchange_id: Str, person_id: Str) {
+fn drop_out(edit db: State, edit tx: Tx, exchange_id: Str, person_id: Str) {
   _ = db.memberships.update((exchange_id, person_id), membership => { membership.standing = :out })
+  news.tell_giver(db, edit tx, exchange_id, person_id, :recipient_left)
+  news.ask_for_repair(db, edit tx, exchange_id)
 }

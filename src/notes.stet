@@ -4,11 +4,12 @@
 // emptied after a dropout, they could tell who had drawn them. A note has no time for the same
 // reason, since that would show who was awake.
 import calls
-import server/backend { User }
+import server/backend { Tx, User }
 import server/private_rows { Private }
 import ../share/limits { max_notes }
 import ./access
 import ./access { Viewer }
+import ./news
 import ./rows { Note }
 import ./state { State }
 
@@ -20,19 +21,22 @@ export query with_giver(user: User, db: State, id: Text) -> List<UnsignedNote> {
   access.conversation(db, access.member(db, user, id), user.id)
 }
 
-export mutation send_to_giver(user: User, edit db: State, id: Text, text: NoteText) {
+export mutation send_to_giver(user: User, edit db: State, edit tx: Tx, id: Text, text: NoteText) {
   append(edit db, access.member(db, user, id), user.id, text)
+  news.tell_giver(db, edit tx, id, user.id, :reply)
 }
 
 // `recipient_id` is whom the page was showing, so that a repair can't send this to someone else.
 export mutation send_to_recipient(
   user: User,
   edit db: State,
+  edit tx: Tx,
   id: Text,
   recipient_id: Text,
   text: NoteText,
 ) {
   append(edit db, access.giver_of(db, user, id, recipient_id), recipient_id, text)
+  news.tell(edit tx, id, recipient_id, :note)
 }
 
 // Whether the viewer's giver had the last word.

@@ -9,6 +9,7 @@ import ./exclusions
 import ./giving
 import ./invitations
 import ./membership
+import ./news
 import ./notes
 import ./overview
 import ./reset
@@ -38,6 +39,7 @@ pub fn add(edit router: backend.Router) {
   backend.add_sign_out(edit router, database)
   router.background(() => account_mail.send_codes(database))
   router.background(() => account_mail.send_links(database))
+  router.background(() => news.send_queued())
 }
 
 // Says who sent each request.

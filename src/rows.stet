@@ -90,6 +90,10 @@ pub fn Draw.recipient_of(self, giver_id: Str) -> Text? {
   @recipient_ids[try @giver_ids.find(giver_id)]
 }
 
+pub fn Draw.giver_of(self, recipient_id: Str) -> Text? {
+  @giver_ids[try @recipient_ids.find(recipient_id)]
+}
+
 // ## Giving
 
 pub type Progress = looking | bought | wrapped

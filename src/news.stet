@@ -1,0 +1,77 @@
+// Emails that tell someone to come and look. They name nobody, since families share inboxes.
+import error
+import json { Json }
+import smtp
+import server/jobs
+import server/mail
+import server/private_rows { read_as }
+import server/saved_state { Tx }
+import ./mail_settings { Mailer }
+import ./state { State, database }
+
+pub table News   | subject: Str                            | advice: Str {
+  new_name       | "There's a new name in your envelope"   | "Open it when nobody is looking."
+  recipient_left | "Your recipient has dropped out"        | "Hold off on shopping until you get a new name."
+  recipient_back | "Your recipient is back"                | "You can carry on shopping for them."
+  undone         | "The draw has been undone"              | "Hold off on shopping until names are drawn again."
+  note           | "Your secret giver has sent you a note" | "It's under Wishes."
+  reply          | "Your recipient has sent you a note"    | "It's in your envelope."
+  removed        | "You're no longer in a gift exchange"   | "The organizer took you out, so you needn't bring a gift."
+  turnover       | "Your draw needs a repair"              | "Someone has dropped out or joined since names were drawn."
+}
+
+pub News is Json { is_saved = true }
+
+data Letter { exchange_id: Text, user_id: Text, news: News }
+Letter is Json { is_saved = true }
+
+data Outbox {}
+
+Outbox is jobs.Queue {
+  name = "news"
+  Value = Letter
+}
+
+// The email is saved with this change, and sent once that's on the disk.
+pub fn tell(edit tx: Tx, exchange_id: Str, user_id: Str, news: News) {
+  Outbox {}.add(edit tx, exchange_id, Letter { exchange_id, user_id, news })
+}
+
+// This looks up who gives to someone, so it returns nothing.
+pub fn tell_giver(db: State, edit tx: Tx, exchange_id: Str, recipient_id: Str, news: News) {
+  giver_id = db.draw(read_as(exchange_id))?.giver_of(recipient_id) else return
+  if db.takes_part(exchange_id, giver_id) { tell(edit tx, exchange_id, giver_id, news) }
+}
+
+// Tells the organizer if someone else's coming or going has left the draw out of date.
+pub fn ask_for_repair(db: State, edit tx: Tx, exchange_id: Str) {
+  exchange = db.exchanges.get(exchange_id) else return
+  drawn_ids = exchange.last_draw?.member_ids else return
+  if drawn_ids != db.member_ids(exchange_id) and exchange.organizer_id != tx.user_id {
+    tell(edit tx, exchange_id, exchange.organizer_id, :turnover)
+  }
+}
+
+// Sends the emails until the server stops. account_mail.stet logs what's wrong with the settings.
+pub fn send_queued() {
+  (mailer, site_url) = (mail_settings.mailer(), mail_settings.site_url()) catch _ { return }
+  Outbox {}.run_calls(database, :one_peer, job => send(mailer, site_url, job.value))
+}
+
+fn send(mailer: Mailer, site_url: Href, letter: Letter) {
+  title = database.state().exchanges.get(letter.exchange_id)?.details.title else return
+  email = database.members().get(letter.user_id)?.name else return
+  address =
+    smtp.Address.parse_international(email) else fail jobs.give_up(error.other("bad address"))
+
+  link: Href = "{site_url}/exchanges/{letter.exchange_id}"
+  closing = if letter.news is :removed { "" } else { "\n{link}\n" }
+  message = smtp.Mail {
+    sender: smtp.Mailbox { name: "Secret Gift Exchange", address: mailer.sender },
+    to: [smtp.Mailbox { name: "", address }],
+    subject: letter.news.subject,
+    text: "{title}\n\n{letter.news.subject}. {letter.news.advice}\n{closing}",
+  }
+
+  jobs.require_sent(mail.try_send_smtp(mailer.relay, "", message))
+}

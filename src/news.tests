@@ -1,0 +1,51 @@
+import calls { Seen }
+import server/scenarios { checkpoint, wait }
+import ./draws { draw_names }
+import ./family { Family }
+import ./main { play }
+import ./membership
+import ./notes
+import ./repairs { ring }
+
+const names: List<Text> = ["Ann", "Bo", "Cy", "Di"]
+
+// Takes a step, and lists who was emailed what. It fails if an email names anyone.
+fn emails_after(step: fn()) -> List<Text> {
+  wait(10s)
+  since = checkpoint()
+  step()
+  wait(10s)
+
+  var sent = List<Text>()
+  for name in names {
+    for email in since.outgoing_calls("MAIL {name}@example.com") {
+      expect not names.any(other => email.body.contains(other))
+      news = News.all.first_where(it => email.body.contains(it.subject)) else panic("it's no news")
+      sent.push("{name}: {news.name}")
+    }
+  }
+
+  sent
+}
+
+test "each change is emailed to just the people that it concerns" with scenarios {
+  play(() => {
+    family = Family()
+    [ann, _, cy, _] = ring(family, ["Bo", "Cy", "Di"]) else never
+    cy_id = family.id_of("Cy")
+    asking = Server.notes.send_to_recipient(family.id, family.id_of("Bo"), "Hello, Bo")
+    expect emails_after(() => ann.send(asking)) == ["Bo: note"]
+    expect emails_after(() => cy.send(Server.notes.send_to_giver(family.id, "Hi"))) == ["Bo: reply"]
+
+    expect emails_after(() => family.leave(cy)) == ["Ann: turnover", "Bo: recipient_left"]
+    expect emails_after(() => family.join(cy, "Cy")) == ["Bo: recipient_back"]
+    expect emails_after(() => ann.send(Server.membership.remove(family.id, cy_id)))
+      == ["Bo: recipient_left", "Cy: removed"]
+    expect emails_after(() => draw_names(family)) == ["Bo: new_name"]
+
+    undoing = Server.draws.undo(Seen.of(family.overview().roster))
+    expect emails_after(() => ann.send(undoing)) == ["Ann: undone", "Bo: undone", "Di: undone"]
+    expect emails_after(() => draw_names(family))
+      == ["Ann: new_name", "Bo: new_name", "Di: new_name"]
+  })
+}
