@@ -1,11 +1,12 @@
 // Setting up an exchange, and changing it.
-import calls { Edit }
+import calls { Edit, Seen }
 import codec
 import time
 import server/backend { After, Tx, User }
 import ../share/limits { max_exchanges_organized }
 import ./access
 import ./account
+import ./draws { Roster }
 import ./invitations
 import ./rows { Exchange, Invitation, Membership }
 import ./state { State }
@@ -47,6 +48,18 @@ export mutation update(
   if details.day != saved.details.day { check_not_past(details.day, tx.now) }
   db.exchanges.put(id, Exchange { ..saved, details })
   details
+}
+
+export mutation delete(user: User, edit db: State, seen: Seen<Roster>) {
+  id = seen.value.exchange_id
+  seen.check_unchanged(Roster(db, access.organizer(db, user, id)))
+  db.exchanges.remove(id)
+  db.draws.remove(id)
+  _ = db.memberships.remove_range(:under(id))
+  _ = db.wish_lists.remove_range(:under(id))
+  _ = db.exclusions.remove_range(:under(id))
+  _ = db.gifts.remove_range(:under(id))
+  _ = db.notes.remove_range(:under(id))
 }
 
 // The server doesn't know the organizer's time zone, so a day has only passed once it's over

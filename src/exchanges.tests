@@ -1,8 +1,13 @@
 import test_tabs { css, open_tab }
 import server/scenarios { TestClient, anonymous, kill, start, wait }
 import ./account { sign_up_by_form, signed_up }
+import ./draws { recipients }
+import ./family { Family }
 import ./main { play }
+import ./notes
 import ./overview
+import ./repairs { ring }
+import ./wishes { wish_for }
 
 // A scene starts on 2027-03-01, just after 09:00 UTC.
 pub fn details(title: Str = "Family swap", day: Str = "2027-03-20") -> Details {
@@ -111,5 +116,26 @@ test "an edit doesn't overwrite one from another device" with scenarios, test_ta
 
     stale = Edit.of(details(), details("Renamed"))
     expect ann.send(Server.exchanges.update(id, stale)) fails e and e.code == "changed_elsewhere"
+  })
+}
+
+test "only the organizer deletes an exchange, and their others stay" with scenarios, test_tabs {
+  play(() => {
+    family = Family()
+    [ann, bo, _] = ring(family, ["Bo", "Cy"]) else never
+    wish_for(family, bo, "Kite")
+    bo.send(Server.notes.send_to_giver(family.id, "Hello"))
+    expect recipients(family, [bo]) == ["Cy"]
+    _ = ann.send(Server.exchanges.create(details("Office")))
+    expect bo.send(Server.exchanges.delete(Seen.of(family.overview().roster))) fails e
+      and e.kind is :forbidden
+
+    tab = family.open(ann)
+    tab.click("Exchange options")
+    tab.click("Delete the exchange")
+    tab.click("Delete it")
+    expect tab.texts(css(".parcel h3")) == ["Office"]
+    expect family.open(bo).is_visible("You aren't in this exchange, or it has been deleted.")
+    expect family.join(bo, "Bo") fails e and e.kind is :not_found
   })
 }

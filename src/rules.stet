@@ -17,16 +17,22 @@ pub fn members_speak_for_themselves(before: State, after: State, user_id: Str) -
   })
 }
 
+// A row only goes when its exchange does. `db` is the state after the change.
 pub fn only_owner_edits<T: Copy + Owned + Equal + store.Row>(
   before: Table<MemberKey, Private<T>>,
   after: Table<MemberKey, Private<T>>,
   user_id: Str,
+  db: State,
 ) -> Bool {
-  after.all_changes(before, (key, _, new_row) => key.1 == user_id and new_row?.owner == user_id)
+  after.all_changes(before, (key, _, new_row) => match new_row {
+    some(row) => key.1 == user_id and row.owner == user_id
+    none => not db.exchanges.has(key.0)
+  })
 }
 
 pub fn only_pair_adds_notes(before: State, after: State, user_id: Str) -> Bool {
-  after.notes.all_changes(before.notes, (key, old_row, _) => {
+  after.notes.all_changes(before.notes, (key, old_row, new_row) => {
+    if new_row is none { return not after.exchanges.has(key.0) }
     is_giver = before.draw(read_as(key.0))?.recipient_of(user_id) == key.1
     old_row is none and (key.1 == user_id or is_giver)
   })

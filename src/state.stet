@@ -103,19 +103,19 @@ pub State is saved_state.Stored {
 
     kept_wishes = tx.keeps_rule(
       "only you change your wish list",
-      rules.only_owner_edits(before.wish_lists, wish_lists, user_id),
+      rules.only_owner_edits(before.wish_lists, wish_lists, user_id, after),
     )
     proved require kept_wishes
 
     kept_exclusions = tx.keeps_rule(
       "only you change your exclusions",
-      rules.only_owner_edits(before.exclusions, exclusions, user_id),
+      rules.only_owner_edits(before.exclusions, exclusions, user_id, after),
     )
     proved require kept_exclusions
 
     kept_gifts = tx.keeps_rule(
       "only you open your envelope",
-      rules.only_owner_edits(before.gifts, gifts, user_id),
+      rules.only_owner_edits(before.gifts, gifts, user_id, after),
     )
     proved require kept_gifts
 

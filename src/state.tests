@@ -6,12 +6,15 @@ fn organized_by(organizer_id: Str) -> Exchange {
   Exchange { details: details(), organizer_id, invitation: rows.Invitation { code: organizer_id } }
 }
 
-// Ann organizes the exchange "swap", and takes part with Bo and Cy. She gives to Bo, and he to Cy.
+// Ann organizes the exchange "swap", and takes part with Bo and Cy. She gives to Bo, and he to Cy,
+// who has excluded him.
 fn sample_state() -> State {
   var db = State {}
   db.exchanges.insert("swap", organized_by("ann"))
   for id in ["ann", "bo", "cy"] { set_standing(edit db, id, :preparing) }
   set_draw(edit db, ["ann", "bo", "cy"], ["bo", "cy", "ann"])
+  exclude(edit db, "cy", "bo")
+  db.notes.put(("swap", "bo", 0), Private("swap", Note { author_id: "ann", text: "Hello" }))
   db
 }
 
@@ -74,9 +77,11 @@ test "only you change your exclusions" {
 }
 
 test "only the organizer changes the draw" {
-  who = each("ann", "bo")
-  broken = broken_rule(who, db => set_draw(edit db, ["ann", "bo", "cy"], ["cy", "ann", "bo"]))
-  expect broken == if who == "bo" { some("only the organizer changes the draw") } else { none }
+  rule = "only the organizer changes the draw"
+  expect broken_rule("ann", db => db.draws.remove("swap")) is none
+  expect broken_rule("bo", db => db.draws.remove("swap")) == rule
+  expect broken_rule("bo", db => set_draw(edit db, ["ann", "bo", "cy"], ["cy", "ann", "bo"]))
+    == rule
 }
 
 test "everyone gives one gift and receives one" {
@@ -92,12 +97,8 @@ test "nobody draws themselves or someone they excluded" {
   rule = "nobody draws themselves or someone they excluded"
   expect broken_rule("ann", db => set_draw(edit db, ["ann", "bo", "cy"], ["bo", "ann", "cy"]))
     == rule
-  with_spouse = broken_rule("ann", db => {
-    exclude(edit db, "ann", "cy")
-    set_draw(edit db, ["ann", "bo", "cy"], ["cy", "ann", "bo"])
-  })
-
-  expect with_spouse == rule
+  expect broken_rule("ann", db => set_draw(edit db, ["ann", "bo", "cy"], ["cy", "ann", "bo"]))
+    == rule
 }
 
 test "nobody excludes the person they've drawn" {
@@ -118,4 +119,9 @@ test "only you and your giver add to your notes" {
   expect broken_rule(each("bo", "cy"), db => db.notes.put(key, note)) is none
   expect broken_rule("ann", db => db.notes.put(key, note))
     == "only you and your giver add to your notes"
+}
+
+test "even the organizer can't remove others' rows while the exchange lasts" {
+  expect broken_rule("ann", db => db.exclusions.remove(("swap", "cy"))) is not none
+  expect broken_rule("ann", db => db.notes.remove(("swap", "bo", 0))) is not none
 }

@@ -1,4 +1,5 @@
 // The less common things to do with an exchange.
+import calls
 import editing { Draft }
 import icons { Icon }
 import router
@@ -11,6 +12,7 @@ import ../../src/overview { Overview }
 import ./details { DetailsFields }
 
 pub view ExchangeMenu(exchange: Overview) {
+  live decision = calls.deciding_on(exchange.roster)
   var is_editing = false
 
   fn drop_out() {
@@ -36,6 +38,18 @@ pub view ExchangeMenu(exchange: Overview) {
     router.push("/join/{code}")
   }
 
+  fn delete() {
+    is_sure = await dialog.confirm(
+      "Delete {exchange.details.title}?",
+      detail: "The draw, and everyone's wishes and notes, will be gone for good. Nobody is emailed, so tell the group yourself.",
+      accept: "Delete it",
+      is_destructive: true,
+    )
+    if not is_sure { return }
+    await Server.exchanges.delete(@decision.seen)
+    router.replace("/")
+  }
+
   <menus.Menu class="ghost small" aria-label="Exchange options">
     view label() { <Icon name={icons.settings}/>"Options" }
     if exchange.is_organizer {
@@ -45,6 +59,9 @@ pub view ExchangeMenu(exchange: Overview) {
       <menus.MenuItem on.click={await drop_out()}>"Drop out"</menus.MenuItem>
     } else {
       <menus.MenuItem on.click={await take_part()}>"Take part"</menus.MenuItem>
+    }
+    if exchange.is_organizer {
+      <menus.MenuItem on.click={await delete()}>"Delete the exchange"</menus.MenuItem>
     }
   </menus.Menu>
   if @is_editing {
