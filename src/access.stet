@@ -18,7 +18,7 @@ pub check Viewer {
 pub fn Viewer.key(self) -> MemberKey { (@exchange_id, @id) }
 pub fn Viewer.is_organizer(self) -> Bool { @exchange.organizer_id == @id }
 
-fn find_viewer(db: State, user: User, exchange_id: Str) -> Viewer? {
+pub fn find_viewer(db: State, user: User, exchange_id: Str) -> Viewer? {
   exchange = try db.exchanges.get(exchange_id)
   if exchange.organizer_id != user.id and not db.takes_part(exchange_id, user.id) { return none }
   Viewer { id: user.id, exchange_id, exchange }

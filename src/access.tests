@@ -1,4 +1,4 @@
-import calls { Edit }
+import calls { Edit, Seen }
 import server/access_test { Customer }
 import server/scenarios
 import ./account { signed_up }
@@ -34,6 +34,8 @@ fn set_up_family(name: Str) -> Customer {
   organizer.send(Server.wishes.add(id, wish))
   _ = organizer.send(Server.wishes.update(id, 1, Edit.of(wish, wish)))
   exclude(family, organizer, ["left-{name}"])
+  draw_names(family)
+  organizer.send(Server.draws.undo(Seen.of(family.overview().roster)))
   draw_names(family)
   removal = Server.membership.remove(id, family.id_of("left-{name}"))
   Customer {

@@ -4,6 +4,7 @@ import server/backend { After, Tx, User }
 import server/private_rows { Private, read_as }
 import ./access
 import ./access { Viewer }
+import ./group { Group }
 import ./news
 import ./pairing/pairing { Entrant, best_draw }
 import ./rows { Draw, DrawRecord, Exchange }
@@ -16,26 +17,26 @@ pub data Turnover { left: List<Text>, joined: List<Text> }
 pub type Stage = gathering | drawn | needs_repair(Turnover)
 
 // Everyone is shown this, so it goes only by who takes part, and not by the pairs.
-pub fn stage_of(db: State, viewer: Viewer) -> Stage {
-  drawn_ids = viewer.exchange.last_draw?.member_ids else return :gathering
-  member_ids = db.member_ids(viewer.exchange_id)
+pub fn stage_of(exchange: Exchange, group: Group) -> Stage {
+  drawn_ids = exchange.last_draw?.member_ids else return :gathering
+  member_ids = group.member_ids()
   if member_ids == drawn_ids { return :drawn }
 
   left_ids = drawn_ids.filter(id => not member_ids.has(id))
   joined_ids = member_ids.filter(id => not drawn_ids.has(id))
   :needs_repair(Turnover {
-    left: left_ids.map(id => db.name_in(viewer.exchange_id, id)),
-    joined: joined_ids.map(id => db.name_in(viewer.exchange_id, id)),
+    left: left_ids.map(id => group.membership(id).name),
+    joined: joined_ids.map(id => group.membership(id).name),
   })
 }
 
 // What the organizer's decisions rest on. They're refused if it has changed since it was shown.
 pub data Roster { exchange_id: Text, member_ids: List<Text>, drawn_at: Moment? }
 
-pub fn Roster.new(db: State, viewer: Viewer) -> Roster {
+pub fn Roster.new(viewer: Viewer, group: Group) -> Roster {
   Roster {
     exchange_id: viewer.exchange_id,
-    member_ids: db.member_ids(viewer.exchange_id),
+    member_ids: group.member_ids(),
     drawn_at: viewer.exchange.last_draw?.at,
   }
 }
@@ -50,8 +51,9 @@ data NewDraw { seen: Seen<Roster>, secret: List<u8> }
 NewDraw is backend.Change {
   fn save(self, user: User, edit db: State, edit tx: Tx) {
     organizer = access.organizer(db, user, @seen.value.exchange_id)
-    roster = Roster(db, organizer)
-    if stage_of(db, organizer) is :drawn {
+    group = db.group(organizer.exchange_id)
+    roster = Roster(organizer, group)
+    if stage_of(organizer.exchange, group) is :drawn {
       fail calls.invalid("Names have already been drawn, and everyone has a recipient.")
     }
 
@@ -66,7 +68,7 @@ NewDraw is backend.Change {
 // Throws every pair away, so that the next draw starts afresh.
 export mutation undo(user: User, edit db: State, edit tx: Tx, seen: Seen<Roster>) {
   organizer = access.organizer(db, user, seen.value.exchange_id)
-  seen.check_unchanged(Roster(db, organizer))
+  seen.check_unchanged(Roster(organizer, db.group(organizer.exchange_id)))
   if organizer.exchange.last_draw is none { fail calls.invalid("Names haven't been drawn yet.") }
 
   db.draws.remove(organizer.exchange_id)

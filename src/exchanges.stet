@@ -52,7 +52,7 @@ export mutation update(
 
 export mutation delete(user: User, edit db: State, seen: Seen<Roster>) {
   id = seen.value.exchange_id
-  seen.check_unchanged(Roster(db, access.organizer(db, user, id)))
+  seen.check_unchanged(Roster(access.organizer(db, user, id), db.group(id)))
   db.exchanges.remove(id)
   db.draws.remove(id)
   _ = db.memberships.remove_range(:under(id))

@@ -5,6 +5,7 @@ import ./access { Viewer }
 import ./draws { Roster, Stage, stage_of }
 import ./exchanges { Details }
 import ./giving
+import ./group { Group }
 import ./notes
 import ./state { State }
 
@@ -26,8 +27,8 @@ pub data Overview {
   is_organizer: Bool,
   stage: Stage,
   roster: Roster,
-  has_news: Bool,  // Whether the viewer should look in their envelope.
-  has_unanswered_note: Bool,
+  has_news: Bool = false,  // Whether the viewer should look in their envelope.
+  has_unanswered_note: Bool = false,
 }
 
 export query one(user: User, db: State, id: Text) -> Overview {
@@ -43,25 +44,31 @@ export query mine(user: User, db: State) -> List<Overview> {
 
 fn describe(db: State, viewer: Viewer) -> Overview {
   Overview {
-    id: viewer.exchange_id,
-    details: viewer.exchange.details,
-    organizer_name: db.name_in(viewer.exchange_id, viewer.exchange.organizer_id),
-    people: people(db, viewer),
-    is_organizer: viewer.is_organizer(),
-    stage: stage_of(db, viewer),
-    roster: Roster(db, viewer),
+    ..public_part(viewer, db.group(viewer.exchange_id)),
     has_news: giving.has_news(db, viewer),
     has_unanswered_note: notes.awaits_reply(db, viewer),
   }
 }
 
-fn people(db: State, viewer: Viewer) -> List<Person> {
-  everyone = db.member_ids(viewer.exchange_id).map(id => Person {
+fn public_part(viewer: Viewer, group: Group) -> Overview {
+  Overview {
+    id: viewer.exchange_id,
+    details: viewer.exchange.details,
+    organizer_name: group.membership(viewer.exchange.organizer_id).name,
+    people: people(viewer, group),
+    is_organizer: viewer.is_organizer(),
+    stage: stage_of(viewer.exchange, group),
+    roster: Roster(viewer, group),
+  }
+}
+
+fn people(viewer: Viewer, group: Group) -> List<Person> {
+  everyone = group.member_ids().map(id => Person {
     id,
-    name: db.name_in(viewer.exchange_id, id),
+    name: group.membership(id).name,
     is_you: id == viewer.id,
     is_organizer: id == viewer.exchange.organizer_id,
-    is_ready: db.memberships.get((viewer.exchange_id, id))?.standing == :ready,
+    is_ready: group.membership(id).standing == :ready,
     is_drawn: viewer.exchange.last_draw is some(draw) and draw.member_ids.has(id),
   })
 

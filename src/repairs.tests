@@ -8,21 +8,25 @@ import ./family { Family }
 import ./giving
 import ./main { play }
 
-// Draws so that each gives to the next, and the last to Ann. The exclusions that force that are
-// then dropped, so that they don't decide the repair.
-pub fn ring(family: Family, others: [Str]) -> List<TestClient> {
-  everyone = [family.ann] + others.map(name => family.add(name))
-  ids = [family.id_of("Ann")] + others.map(name => family.id_of(name))
+// Makes the draw come out as `drawn`, for givers who are in alphabetical order. The exclusions that
+// force that are then dropped, so that they don't decide a repair.
+pub fn rig_draw(family: Family, givers: [TestClient], drawn: [Str]) {
+  people = family.overview().people
   for is_excluded in [true, false] {
-    for i, giver in everyone {
-      for step in 2..ids.size {
-        giver.send(Server.exclusions.set(family.id, ids[(i + step) % ids.size], is_excluded))
+    for i, giver in givers {
+      for other in people.filter(it => it != people[i] and it.name != drawn[i]) {
+        giver.send(Server.exclusions.set(family.id, other.id, is_excluded))
       }
     }
 
     if is_excluded { draw_names(family) }
   }
+}
 
+// Adds the others, and draws so that each gives to the next, and the last to Ann.
+pub fn ring(family: Family, others: [Str]) -> List<TestClient> {
+  everyone = [family.ann] + others.map(name => family.add(name))
+  rig_draw(family, everyone, others + ["Ann"])
   everyone
 }
 

@@ -3,6 +3,7 @@ import server/members
 import server/private_rows { Private, Reader }
 import server/saved_state
 import server/store { InMemory, Table }
+import ./group { Group }
 import ./rows {
   Draw, Exchange, ExchangeIndexes, Exclusions, Gift, Membership, MembershipIndexes, Name, Note,
   WishList,
@@ -38,16 +39,9 @@ pub fn State.takes_part(self, exchange_id: Str, user_id: Str) -> Bool {
   @memberships.get((exchange_id, user_id)) is some(member) and member.standing != :out
 }
 
-// The ids of those who take part, in order.
-pub fn State.member_ids(self, exchange_id: Str) -> List<Text> {
-  ids_taking_part(@memberships, exchange_id)
-}
+pub fn State.group(self, exchange_id: Str) -> Group { Group(@memberships, exchange_id) }
 
-// This takes just the one table, so that a proof knows that editing another leaves it the same.
-fn ids_taking_part(memberships: Memberships, exchange_id: Str) -> List<Text> {
-  ever_joined = memberships.all().under(exchange_id).to_list()
-  ever_joined.filter(((_, member)) => member.standing != :out).map(((key, _)) => key.1)
-}
+pub fn State.member_ids(self, exchange_id: Str) -> List<Text> { @group(exchange_id).member_ids() }
 
 pub fn State.name_in(self, exchange_id: Str, user_id: Str) -> Text {
   @memberships.get((exchange_id, user_id))?.name else panic("a membership lasts with its exchange")

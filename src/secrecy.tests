@@ -1,0 +1,94 @@
+// Each of these plays a scene twice, changing only a secret. An outsider then makes every call,
+// including any that's added later, and the test fails if a reply differs by a byte.
+import server/scenarios { Reply, TestClient, anonymous }
+import server/two_worlds
+import ./draws { draw_names, recipients }
+import ./family { Family }
+import ./main { play }
+import ./repairs { rig_draw, ring }
+import ./wishes { WishDetails }
+
+fn draw_and_open(family: Family, everyone: [TestClient], drawn: [Str]) -> Reply {
+  rig_draw(family, everyone, drawn)
+  _ = recipients(family, everyone)
+  everyone[1].post_call(Server.giving.envelope(family.id))
+}
+
+// These calls only work with the right recipient, so the outsiders try each person in turn.
+fn guess_recipients(family: Family, outsiders: [TestClient]) {
+  for person in family.overview().people {
+    for outsider in outsiders {
+      _ = outsider.post_call(Server.giving.set_progress(family.id, person.id, :bought))
+      _ = outsider.post_call(Server.notes.send_to_recipient(family.id, person.id, "Is it you?"))
+    }
+  }
+}
+
+// In one world Ed gives to Ann and the repair changes her giver, and in the other it doesn't.
+test "the organizer can't tell who has whom, even through a dropout and a repair" with scenarios {
+  set_time_limit(5m)
+  steps = each(0, 1, 2)
+  two_worlds.run(play, worlds => {
+    family = Family()
+    everyone = [family.ann] + ["Bo", "Cy", "Di", "Ed"].map(name => family.add(name))
+    _ = worlds.secretly_either(
+      owner: everyone[1],
+      outsiders: [family.ann, anonymous()],
+      () => draw_and_open(family, everyone, ["Bo", "Cy", "Di", "Ed", "Ann"]),
+      () => draw_and_open(family, everyone, ["Bo", "Ann", "Ed", "Cy", "Di"]),
+    )
+
+    if steps >= 1 { family.leave(everyone[4]) }
+    if steps >= 2 { draw_names(family) }
+    guess_recipients(family, [family.ann])
+  })
+}
+
+test "neither the organizer nor the person excluded can tell" with scenarios {
+  set_time_limit(5m)
+  two_worlds.run(play, worlds => {
+    family = Family()
+    [ann, bo, _, di] = ring(family, ["Bo", "Cy", "Di"]) else never
+    excluding = Server.exclusions.set(family.id, family.id_of("Di"), true)
+    _ = worlds.secretly(owner: bo, outsiders: [ann, di], () => bo.post_call(excluding))
+    guess_recipients(family, [ann, di])
+  })
+}
+
+test "only your giver can tell what you've wished for or written" with scenarios {
+  set_time_limit(5m)
+  two_worlds.run(play, worlds => {
+    family = Family()
+    [ann, _, cy, di] = ring(family, ["Bo", "Cy", "Di"]) else never
+    _ = recipients(family, [ann, di])
+    _ = worlds.secretly(owner: cy, outsiders: [ann, di], () => {
+      cy.send(Server.notes.send_to_giver(family.id, "Size nine"))
+      cy.post_call(Server.wishes.add(family.id, WishDetails { title: "Skates" }))
+    })
+
+    guess_recipients(family, [ann, di])
+  })
+}
+
+test "a note doesn't tell its recipient who sent it" with scenarios {
+  set_time_limit(5m)
+  two_worlds.run(play, worlds => {
+    family = Family()
+    everyone = [family.ann] + ["Bo", "Cy", "Di"].map(name => family.add(name))
+    asking = Server.notes.send_to_recipient(family.id, family.id_of("Ann"), "What size?")
+    _ = worlds.secretly_either(
+      owner: everyone[2],
+      outsiders: [family.ann],
+      () => {
+        _ = draw_and_open(family, everyone, ["Bo", "Cy", "Di", "Ann"])
+        everyone[3].post_call(asking)
+      },
+      () => {
+        _ = draw_and_open(family, everyone, ["Bo", "Di", "Ann", "Cy"])
+        everyone[2].post_call(asking)
+      },
+    )
+
+    guess_recipients(family, [family.ann])
+  })
+}
