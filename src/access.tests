@@ -1,5 +1,6 @@
 import calls { Edit, Seen }
 import server/access_test { Customer }
+import server/request_search
 import server/scenarios
 import ./account { signed_up }
 import ./draws { draw_names }
@@ -21,6 +22,12 @@ test "each route keeps families apart" with scenarios {
     :shared_input("POST /_calls/invitations/preview", "code"),
     :shared_input("POST /_calls/invitations/accept", "code"),
   ])
+}
+
+// This sends generated requests, and fails if one breaks a rule, panics or gets a 500.
+test "no request breaks a rule" (seed: request_search.Seed) with scenarios {
+  set_time_limit(5m)
+  request_search.run(play, seed, set_up_family)
 }
 
 // This is called for each of two families, on one server.

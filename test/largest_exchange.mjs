@@ -1,0 +1,116 @@
+#!/usr/bin/env node
+// Runs the largest exchange through the built server. Its 200 people work in two offices, and each
+// excludes everyone in their own, so a draw is only possible while the offices are the same size.
+import assert from "node:assert/strict";
+import { spawn } from "node:child_process";
+import { randomUUID } from "node:crypto";
+import { setTimeout as sleep } from "node:timers/promises";
+
+const server = spawn(process.env.PROGRAM, { env: { ...process.env, SMTP: "log" }, timeout: 300_000 });
+let log = "";
+for (const stream of [server.stdout, server.stderr]) stream.on("data", text => (log += text));
+
+async function until(find) {
+  for (let tries = 0; tries < 1200; tries++) {
+    const found = await find();
+    if (found) return found;
+    await sleep(50);
+  }
+  throw new Error(`Gave up waiting. The log ends:\n${log.slice(-2000)}`);
+}
+
+async function call(person, name, args) {
+  const reply = await fetch(`${process.env.URL}/_calls/${name}`, {
+    method: "POST",
+    headers: { "content-type": "application/json", "idempotency-key": randomUUID(), cookie: person.cookie },
+    body: JSON.stringify(args),
+  });
+  const body = await reply.text();
+  if (!reply.ok) throw new Error(`${name}: ${reply.status} ${body}`);
+  person.cookie ||= reply.headers.getSetCookie().map(line => line.split(";")[0]).join("; ");
+  return JSON.parse(body);
+}
+
+async function inBatches(items, size, step) {
+  const results = [];
+  for (let at = 0; at < items.length; at += size) {
+    results.push(...(await Promise.all(items.slice(at, at + size).map(step))));
+  }
+  return results;
+}
+
+async function signUp(number) {
+  const person = { name: `Person ${number}`, office: number % 2, cookie: "" };
+  const account = { name: person.name, email: `p${number}@example.com`, password: "a-long-password" };
+  await call({ cookie: "" }, "account/join", account);
+  const mail = new RegExp(`"${account.email}": "Your code to join"\\n.*?mail: +([\\w-]+)\\n`, "s");
+  const [, code] = await until(() => log.match(mail));
+  await call(person, "account/join", { ...account, code });
+  return person;
+}
+
+async function timed(label, step) {
+  const start = performance.now();
+  await step();
+  console.log(`${label} took ${Math.round(performance.now() - start)} ms`);
+}
+
+async function main() {
+  await until(() => fetch(`${process.env.URL}/healthz`).catch(() => false));
+
+  // They sign up one at a time, so that the lines of two emails aren't mixed in the log.
+  const [latecomer, ...people] = await inBatches([...Array(201).keys()], 1, signUp);
+  const [organizer] = people;
+  const details = { title: "Two offices", day: "2099-12-20", budget: "", description: "" };
+  const id = await call(organizer, "exchanges/create", { details });
+  const code = await call(organizer, "invitations/code", { id });
+  const join = person => call(person, "invitations/accept", { code, name: person.name });
+  await inBatches(people, 20, join);
+  await assert.rejects(join(latecomer), /is full/);
+
+  const overview = () => call(organizer, "overview/one", { id });
+  for (const listed of (await overview()).people) people.find(it => it.name === listed.name).id = listed.id;
+  await inBatches(people, 50, async person => {
+    for (const other of people.filter(it => it !== person && it.office === person.office)) {
+      await call(person, "exclusions/set", { id, person_id: other.id, is_excluded: true });
+    }
+  });
+
+  const draw = async () => call(organizer, "draws/run", { seen: (await overview()).roster });
+
+  // Opens every envelope, checks that the draw is valid, and returns each giver's recipient.
+  async function openAll(givers) {
+    const pairs = await inBatches(givers, 20, async giver => {
+      await call(giver, "giving/open_envelope", { id });
+      const { opened } = await call(giver, "giving/envelope", { id });
+      const recipient = givers.find(it => it.id === opened.id);
+      assert.notEqual(recipient.office, giver.office);
+      return [giver, recipient];
+    });
+    assert.equal(new Set(pairs.map(([, recipient]) => recipient)).size, givers.length);
+    return new Map(pairs);
+  }
+
+  await timed("The draw", draw);
+  const before = await openAll(people);
+
+  // The two dropouts are from different offices, and neither gives to the other.
+  const first = people[1];
+  const second = people.findLast(
+    it => it.office !== first.office && before.get(it) !== first && before.get(first) !== it,
+  );
+  await call(first, "membership/leave", { id });
+  await timed("The impossible repair", () => assert.rejects(draw(), /No draw can respect/));
+  await call(second, "membership/leave", { id });
+  await timed("The repair", draw);
+
+  const remaining = people.filter(it => it !== first && it !== second);
+  const after = await openAll(remaining);
+  assert.equal(remaining.filter(giver => after.get(giver) !== before.get(giver)).length, 2);
+}
+
+try {
+  await main();
+} finally {
+  server.kill();
+}
