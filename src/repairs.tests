@@ -1,6 +1,6 @@
 // What happens to a draw when people come and go.
 import calls { Seen }
-import test_tabs { css }
+import test_tabs { css, role }
 import server/scenarios { TestClient, becomes_true, wait }
 import ./draws { Turnover, draw_names, recipients }
 import ./exclusions { exclude }
@@ -146,5 +146,25 @@ test "the organizer is told that a repair is impossible, and undoes the draw"
     tab.click("Undo the draw")
     tab.click("Undo it")
     expect tab.is_visible("0 of 3 ready")
+  })
+}
+
+test "a member can exclude a latecomer, but not the person they've drawn"
+    with scenarios, test_tabs {
+  play(() => {
+    family = Family()
+    [ann, bo] = ring(family, ["Bo"]) else never
+    (cy, tab) = (family.add("Cy"), family.open(bo))
+    expect tab.has_text(css(".latecomers"), "Cy joined late")
+    tab.click("Check your exclusions")
+    for name in ["Cy", "Ann"] {
+      tab.type("People I shouldn't draw", name)
+      tab.click(role(:option, name))
+    }
+
+    expect tab.has_text(css("body"), "You've already drawn Ann.")
+    expect tab.texts(css(".drawable .name")) == ["Ann"]
+    draw_names(family)
+    expect recipients(family, [ann, bo, cy]) == ["Cy", "Ann", "Bo"]
   })
 }

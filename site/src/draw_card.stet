@@ -99,6 +99,10 @@ fn cautions(exchange: Overview) -> List<Text> {
     found.push("{who} said that they're ready, and may still want to exclude someone.")
   }
 
+  if exchange.stage is :needs_repair(turnover) and not turnover.joined.is_empty() {
+    found.push("Give the others time to exclude {locale.list(turnover.joined)} if they need to.")
+  }
+
   if exchange.people.size < 4 {
     found.push("With fewer than four people, everyone can work out who has whom.")
   }

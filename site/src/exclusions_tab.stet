@@ -63,7 +63,10 @@ view Picker(exchange_id: Text, excluded: List<Excluded>, drawable: List<Person>)
 
 view Drawable(people: List<Person>, is_alone: Bool) {
   <section class="card stack">
-    <h2>"You're happy to draw"</h2>
+    <hgroup>
+      <h2>"You're happy to draw"</h2>
+      <p>"Anyone who joins later is added, so look again before the draw."</p>
+    </hgroup>
     if is_alone {
       <p class="muted">"Nobody else has joined yet."</p>
     } else if people.is_empty() {

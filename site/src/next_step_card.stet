@@ -1,5 +1,6 @@
 // What a member should do next. It never names their recipient.
 import icons { Icon }
+import locale
 import ../../src/membership
 import ../../src/overview { Overview, Person }
 
@@ -26,6 +27,13 @@ pub view NextStepCard(exchange: Overview, you: Person) {
           </a>
         }
       </div>
+      if exchange.stage is :needs_repair(turnover) and not turnover.joined.is_empty() {
+        <p class="latecomers">
+          "{locale.list(turnover.joined)} joined late, so you may get a new name. "
+          <a href="/exchanges/{exchange.id}?tab=exclusions">"Check your exclusions"</a>
+          " before the draw is repaired."
+        </p>
+      }
     }
   </section>
 }
