@@ -24,7 +24,8 @@ h2, h3 { font: 600 1.4rem / 1.25 var(--font-heading) }
 
 .top-bar, .page { width: 100%; max-width: 64rem; margin-inline: auto; padding: 1rem }
 .top-bar, .heading { display: flex; align-items: center; justify-content: space-between; gap: .75rem }
-.heading { flex-wrap: wrap }
+.heading { flex-wrap: wrap; margin-top: 1.25rem }
+.heading h1, .front-door h1 { margin-bottom: 0 }
 .page { display: grid; grid-template-columns: minmax(0, 1fr); gap: 1.25rem; padding-block: .25rem 4rem }
 .page.slim { max-width: 30rem; padding-top: 12vh }
 .page.slim h1 { font-size: 1.6rem }

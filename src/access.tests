@@ -10,6 +10,7 @@ import ./family { Family }
 import ./invitations
 import ./main { play }
 import ./membership
+import ./notes
 import ./wishes { WishDetails }
 
 // This fails if anyone can see or change an exchange that they aren't in. It finds each export by
@@ -44,6 +45,7 @@ fn set_up_family(name: Str) -> Customer {
   draw_names(family)
   organizer.send(Server.draws.undo(Seen.of(family.overview().roster)))
   draw_names(family)
+  organizer.send(Server.notes.send_to_recipient(id, family.id_of("kin-{name}"), "From {name}"))
   removal = Server.membership.remove(id, family.id_of("left-{name}"))
   Customer {
     people: [organizer, member],

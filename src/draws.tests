@@ -59,6 +59,8 @@ test "only the organizer draws, and only for the people that they saw" with scen
     expect signed_up("Mal").send(for_two) fails e and e.kind is :not_found
     _ = family.add("Cy")
     expect family.ann.send(for_two) fails e and e.code == "changed_elsewhere"
+    family.leave(bo)
+    expect bo.send(drawing(family)) fails e and e.kind is :not_found
   })
 }
 

@@ -135,6 +135,8 @@ test "the organizer is told that a repair is impossible, and undoes the draw"
     family = Family()
     _ = ring(family, ["Bo"])
     exclude(family, family.add("Cy"), ["Ann", "Bo"])
+    expect recipients(family, [family.ann]) == ["Bo"]
+    expect family.ann.open_tab("/").texts(css(".parcel .badge")) == ["Waiting for a repair"]
     tab = family.open(family.ann)
     expect tab.texts(css(".turnover li")) == ["Joined late: Cy"]
     expect tab.texts(css(".people .badge")) == ["Getting ready"]

@@ -8,7 +8,7 @@ pub view SignInForm() {
 
   <div class="card stack sign-in">
     <h2>
-      if @is_joining { "Create your account" } else { "Welcome" }
+      if @is_joining { "Create your account" } else { "Sign in, or create an account" }
     </h2>
     if @is_joining {
       <JoinForm/>
