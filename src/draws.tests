@@ -35,6 +35,21 @@ test "a draw respects exclusions, and lasts through a restart" with scenarios {
   })
 }
 
+test "the same people don't always get the same draw" with scenarios {
+  play(() => {
+    family = Family()
+    for name in ["Bo", "Cy"] { _ = family.add(name) }
+    var drawn = Set<Text>()
+    for _ in 0..30 {
+      draw_names(family)
+      _ = drawn.add(recipients(family, [family.ann])[0])
+      family.ann.send(Server.draws.undo(Seen.of(family.overview().roster)))
+    }
+
+    expect drawn.size == 2
+  })
+}
+
 test "an impossible draw changes nothing, and works once an exclusion is dropped" with scenarios {
   play(() => {
     family = Family()

@@ -53,6 +53,10 @@ export mutation update(
 export mutation delete(user: User, edit db: State, seen: Seen<Roster>) {
   id = seen.value.exchange_id
   seen.check_unchanged(Roster(access.organizer(db, user, id), db.group(id)))
+  erase(edit db, id)
+}
+
+fn erase(edit db: State, id: Text) {
   db.exchanges.remove(id)
   db.draws.remove(id)
   _ = db.memberships.remove_range(:under(id))

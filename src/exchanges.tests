@@ -1,4 +1,5 @@
 import test_tabs { css, open_tab }
+import server/private_rows { Private }
 import server/scenarios { TestClient, anonymous, kill, start, wait }
 import ./account { sign_up_by_form, signed_up }
 import ./draws { recipients }
@@ -66,6 +67,26 @@ test "an exchange that's over can be renamed, but not moved to another past day"
     expect ann.send(Server.exchanges.update(id, moving)) fails e
       and e.message == "That day has already passed."
   })
+}
+
+test "erasing an exchange takes all of its rows, and none of another's" {
+  var db = State {}
+  for id in ["swap", "swap-2"] {
+    invitation = Invitation { code: id }
+    db.exchanges.put(id, Exchange { details: details(), organizer_id: "ann", invitation })
+    db.memberships.put((id, "ann"), Membership { name: "Ann" })
+    db.wish_lists.put((id, "ann"), Private("ann", rows.WishList {}))
+    db.exclusions.put((id, "ann"), Private("ann", rows.Exclusions { ids: [] }))
+    db.gifts.put((id, "ann"), Private("ann", rows.Gift { recipient_id: "bo" }))
+    db.draws.put(id, Private(id, rows.Draw { giver_ids: [], recipient_ids: [] }))
+    db.notes.put((id, "ann", 0), Private(id, rows.Note { author_id: "ann", text: "Hello" }))
+  }
+
+  erase(edit db, "swap")
+  State { names: _, exchanges, memberships, wish_lists, exclusions, gifts, draws, notes } = db
+  expect exchanges.all().keys() == ["swap-2"]
+  expect [memberships.size(), wish_lists.size(), exclusions.size()] == [1, 1, 1]
+  expect [gifts.size(), draws.size(), notes.size()] == [1, 1, 1]
 }
 
 // ## Through the page
