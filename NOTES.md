@@ -14,7 +14,7 @@
 5. Only the organizer starts, repairs or undoes the draw.
 
 ### Secrets
-6. Nobody is shown another giver's recipient, and that includes the organizer. Nobody is told whose pairs a repair changed, or how many.
+6. Nobody is shown another giver's recipient, and that includes the organizer. Nobody is told which other pairs a repair changed, or how many.
 7. Only you see or change your exclusions. An impossible draw doesn't say whose were in the way.
 8. Only you change your wish list, and only you and your giver see it.
 9. A note never says who the giver is, and your notes don't change when your giver does.
@@ -33,3 +33,14 @@ Nobody is in charge of the whole site, so there's no admin who could see more.
 ## Other rules that a user would notice
 - An exclusion goes one way. Two spouses each name the other.
 - Two people may draw each other.
+- Only someone who has joined can be excluded, and the exclusion still holds if either of you leaves and comes back.
+- "Ready" is only a signal to the organizer, who may draw without it after a warning.
+- A dropout changes no pairs until the repair. Their giver is told to hold off, and if they come back first, the old pairs stand.
+- Someone who drops out can come back by the link, and finds their wishes, exclusions and notes as they left them. Someone who was removed needs a link that was made since.
+- An organizer who drops out goes on organizing. Handing over keeps the same link.
+- No two people who have ever joined an exchange share a name in it, ignoring case. A name is chosen on joining.
+- A new giver sees what the recipient wrote to earlier givers, but not those givers' notes. Notes show no times, and can't be taken back.
+- The gift day can't be set to one that's over in every time zone. Once it passes, the exchange is listed as past, and everything in it still works.
+- People are emailed when they get a new name or a note, when their recipient leaves or comes back, when the draw is undone and when they're removed. The organizer is emailed when someone else's coming or going calls for a repair.
+- Deleting an exchange erases everything in it, and emails nobody.
+- An exchange has room for 200 people, a list for 30 wishes, and a conversation for 50 notes from each writer. Someone who organizes 50 exchanges can't set up another.
