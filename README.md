@@ -11,9 +11,9 @@ Anyone can set up an exchange and share its link. Members write wish lists, and 
 It needs no settings. Its tests and `stet run --watch` need Node 22.15 or later.
 
 ## What's proved
-- **Every draw or repair that's saved is valid.** Everyone then taking part gives one gift and receives one, and nobody has themselves or someone they excluded. Nor can anyone exclude their recipient afterward. That an exclusion you pick is saved and read back is only tested.
+- **Every draw or repair that's saved is valid.** Everyone then taking part gives one gift and receives one, and nobody has themselves or someone they excluded. Nor can anyone exclude their recipient afterward. Listing who takes part, and saving and reading back their exclusions, are only tested.
 - **Only the organizer** changes the exchange or its draw, or removes someone else. Nobody signs someone else up, or changes another's wishes, exclusions or envelope, except by deleting the whole exchange. These and the rule above are proved for every mutation, in `State.rules`.
-- **An exchange's screen gives nothing away.** Each of its six queries gives you the same answer for any two draws in which you have the same recipient, and whatever anyone else has excluded. That's in src/secrecy.stet.
+- **An exchange's screen doesn't give away others' pairs or exclusions.** Each of the six queries about one exchange that it makes gives you the same answer for any two draws in which you have the same recipient, and whatever anyone else has excluded. That's in src/secrecy.stet.
 
 ## What's checked on every draw
 **A draw is called impossible only when no valid one exists, and a repair changes as few pairs as it can.** The search isn't proved. Its answer is checked on every call, and it's proved that an answer which passes has both properties. One that failed would give an error and save nothing. It's only tested that the search passes, and that it's given the right exclusions and old pairs. Those tests try every draw for up to 7 people, and run 200 through the built server.

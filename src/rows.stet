@@ -87,6 +87,15 @@ pub data Draw { giver_ids: List<Text>, recipient_ids: List<Text> }
   where giver_ids.size == recipient_ids.size
 
 pub fn Draw.recipient_of(self, giver_id: Str) -> Text? {
+  // The proofs of secrecy and the code both call this, so only this claim would notice if it gave
+  // someone another giver's recipient.
+  claim match result {
+    some(id) => any i in 0..@giver_ids.size {
+      @giver_ids[i] == giver_id and @recipient_ids[i] == id
+    }
+    none => not @giver_ids.has(giver_id)
+  }
+
   @recipient_ids[try @giver_ids.find(giver_id)]
 }
 
