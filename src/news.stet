@@ -6,6 +6,7 @@ import server/jobs
 import server/mail
 import server/private_rows { read_as }
 import server/saved_state { Tx }
+import ./facts
 import ./mail_settings { Mailer }
 import ./state { State, database }
 
@@ -39,6 +40,12 @@ pub fn tell(edit tx: Tx, exchange_id: Str, user_id: Str, news: News) {
 
 // This looks up who gives to someone, so it returns nothing.
 pub fn tell_giver(db: State, edit tx: Tx, exchange_id: Str, recipient_id: Str, news: News) {
+  // Anyone else would be told about a person who isn't their recipient.
+  claim before tell(_, _, told_id, _) {
+    facts.gives_to(db, exchange_id, told_id, recipient_id)
+      and facts.takes_part(db, exchange_id, told_id)
+  }
+
   giver_id = db.draw(read_as(exchange_id))?.giver_of(recipient_id) else return
   if db.takes_part(exchange_id, giver_id) { tell(edit tx, exchange_id, giver_id, news) }
 }

@@ -100,6 +100,14 @@ pub fn Draw.recipient_of(self, giver_id: Str) -> Text? {
 }
 
 pub fn Draw.giver_of(self, recipient_id: Str) -> Text? {
+  // This picks who is emailed about someone, so it has to be their own giver.
+  claim match result {
+    some(id) => any i in 0..@giver_ids.size {
+      @giver_ids[i] == id and @recipient_ids[i] == recipient_id
+    }
+    none => not @recipient_ids.has(recipient_id)
+  }
+
   @giver_ids[try @recipient_ids.find(recipient_id)]
 }
 

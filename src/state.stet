@@ -3,6 +3,7 @@ import server/members
 import server/private_rows { Private, Reader }
 import server/saved_state
 import server/store { InMemory, Table }
+import ./facts
 import ./group { Group }
 import ./rows {
   Draw, Exchange, ExchangeIndexes, Exclusions, Gift, Membership, MembershipIndexes, Name, Note,
@@ -36,12 +37,20 @@ pub type State {
 pub State is store.Tables
 
 pub fn State.takes_part(self, exchange_id: Str, user_id: Str) -> Bool {
+  claim result == facts.takes_part(self, exchange_id, user_id)
+
   @memberships.get((exchange_id, user_id)) is some(member) and member.standing != :out
 }
 
 pub fn State.group(self, exchange_id: Str) -> Group { Group(@memberships, exchange_id) }
 
-pub fn State.member_ids(self, exchange_id: Str) -> List<Text> { @group(exchange_id).member_ids() }
+pub fn State.member_ids(self, exchange_id: Str) -> List<Text> {
+  // Everyone who takes part is listed once, and nobody else is.
+  claim every id: Text { result.has(id) == facts.takes_part(self, exchange_id, id) }
+  claim result.all_distinct(id => id)
+
+  @group(exchange_id).member_ids()
+}
 
 pub fn State.name_in(self, exchange_id: Str, user_id: Str) -> Text {
   @memberships.get((exchange_id, user_id))?.name else panic("a membership lasts with its exchange")
@@ -49,12 +58,18 @@ pub fn State.name_in(self, exchange_id: Str, user_id: Str) -> Text {
 
 // The ids of those whom the reader's owner has excluded.
 pub fn State.excluded_by(self, exchange_id: Str, reader: Reader) -> List<Text> {
+  claim every id: Text {
+    result.has(id) == facts.has_excluded(self, exchange_id, reader.owner, id)
+  }
+
   stored = @exclusions.get((exchange_id, reader.owner)) else return []
   stored.read(reader)?.ids else []
 }
 
 // The draw of the exchange that the reader is for.
 pub fn State.draw(self, reader: Reader) -> Draw? {
+  claim result == facts.saved_draw(self, reader.owner)
+
   stored = try @draws.get(reader.owner)
   copy try stored.read(reader)
 }
