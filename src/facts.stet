@@ -27,3 +27,17 @@ pub spec fn gives_to(db: State, exchange_id: Str, giver_id: Str, recipient_id: S
     draw.giver_ids[i] == giver_id and draw.recipient_ids[i] == recipient_id
   }
 }
+
+// Each exchange has a `last_draw` just when it has a draw, and that lists the draw's givers.
+pub spec fn records_are_true(db: State) -> Bool {
+  every id: Text { record_is_true(db, id) }
+}
+
+pub spec fn record_is_true(db: State, exchange_id: Str) -> Bool {
+  match db.exchanges.row(exchange_id)?.last_draw {
+    some(record) => saved_draw(db, exchange_id)?.giver_ids == record.member_ids
+    none => db.draws.row(exchange_id) is none
+  }
+}
+
+pub proof fn a_new_server_has_true_records() { claim records_are_true(State {}) }

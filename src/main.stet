@@ -28,6 +28,7 @@ claim never uses private_rows.read_as except [
   draws.pair_up,
   news.tell_giver,
   state.State.rules,
+  state.State.invariants,
 ]
 
 fn main() {

@@ -4,6 +4,7 @@ import server/backend { User }
 import ./access { Viewer }
 import ./draws { Roster, Stage, stage_of }
 import ./exchanges { Details }
+import ./facts
 import ./giving
 import ./group { Group }
 import ./notes
@@ -32,6 +33,15 @@ pub data Overview {
 }
 
 export query one(user: User, db: State, id: Text) -> Overview {
+  // Whether it says "drawn" or "needs a repair" is true of the saved draw, which it never reads.
+  claim if succeeds and facts.records_are_true(db) {
+    match facts.saved_draw(db, id) {
+      none => result.stage is :gathering
+      some(draw) if draw.giver_ids == db.member_ids(id) => result.stage is :drawn
+      some(_) => result.stage is :needs_repair(_)
+    }
+  }
+
   describe(db, access.viewer(db, user, id))
 }
 

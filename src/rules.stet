@@ -1,6 +1,7 @@
 // The tests behind the rules in state.stet. `before` and `after` are the tables around one change.
 import server/private_rows { Private, read_as }
 import server/store { Table }
+import ./facts
 import ./state { MemberKey, State }
 
 pub fn only_organizer_edits(before: State, after: State, user_id: Str) -> Bool {
@@ -67,4 +68,22 @@ pub fn exclusions_respect_draws(before: State, after: State) -> Bool {
     was_excluded = before.excluded_by(key.0, read_as(key.1)).has(drawn_id)
     was_excluded or not after.excluded_by(key.0, read_as(key.1)).has(drawn_id)
   })
+}
+
+pub fn records_follow_draws(before: State, after: State) -> Bool {
+  after.exchanges.all_changes(before.exchanges, (id, _, _) => record_stays_true(before, after, id))
+    and after.draws.all_changes(before.draws, (id, _, _) => record_stays_true(before, after, id))
+}
+
+// A proof starts from any rows at all, so this lets off a record that was already wrong. None is,
+// since a release first tests every row against an empty `before`.
+pub fn record_stays_true(before: State, after: State, exchange_id: Str) -> Bool {
+  has_true_record(after, exchange_id) or not has_true_record(before, exchange_id)
+}
+
+fn has_true_record(db: State, exchange_id: Str) -> Bool {
+  claim result == facts.record_is_true(db, exchange_id)
+
+  record = db.exchanges.get(exchange_id)?.last_draw else return not db.draws.has(exchange_id)
+  db.draw(read_as(exchange_id))?.giver_ids == record.member_ids
 }

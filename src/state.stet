@@ -158,4 +158,31 @@ pub State is saved_state.Stored {
     )
     proved require kept_recipients
   }
+
+  // This runs after every change too. A new release also runs it on all the rows that it finds.
+  fn invariants(before: State, after: State, edit checks: saved_state.Checks) {
+    kept_records = checks.keeps_rule(
+      "an exchange's last_draw agrees with its saved draw",
+      rules.records_follow_draws(before, after),
+    )
+    proved require kept_records
+
+    // So it's true of every exchange, and not just of those that changed.
+    prove if checks.have_passed() {
+      every id: Text {
+        after.draws.row(id) == before.draws.row(id) or rules.record_stays_true(before, after, id)
+      }
+    }
+
+    prove if checks.have_passed() {
+      every id: Text {
+        after.exchanges.row(id) == before.exchanges.row(id)
+          or rules.record_stays_true(before, after, id)
+      }
+    }
+
+    proved require if facts.records_are_true(before) and checks.have_passed() {
+      facts.records_are_true(after)
+    }
+  }
 }

@@ -20,6 +20,17 @@ fn sample_state() -> State {
 
 fn set_draw(edit db: State, giver_ids: List<Text>, recipient_ids: List<Text>) {
   db.draws.put("swap", Private("swap", Draw { giver_ids, recipient_ids }))
+  set_record(edit db, giver_ids)
+}
+
+fn set_record(edit db: State, drawn_ids: List<Text>?) {
+  last_draw = drawn_ids.map(member_ids => rows.DrawRecord { at: Moment.epoch(), member_ids })
+  db.exchanges.put("swap", Exchange { ..organized_by("ann"), last_draw })
+}
+
+fn undo_draw(edit db: State) {
+  db.draws.remove("swap")
+  set_record(edit db, none)
 }
 
 fn set_standing(edit db: State, id: Str, standing: rows.Standing) {
@@ -78,7 +89,7 @@ test "only you change your exclusions" {
 
 test "only the organizer changes the draw" {
   rule = "only the organizer changes the draw"
-  expect broken_rule("ann", db => db.draws.remove("swap")) is none
+  expect broken_rule("ann", db => undo_draw(edit db)) is none
   expect broken_rule("bo", db => db.draws.remove("swap")) == rule
   expect broken_rule("bo", db => set_draw(edit db, ["ann", "bo", "cy"], ["cy", "ann", "bo"]))
     == rule
@@ -124,4 +135,21 @@ test "only you and your giver add to your notes" {
 test "even the organizer can't remove others' rows while the exchange lasts" {
   expect broken_rule("ann", db => db.exclusions.remove(("swap", "cy"))) is not none
   expect broken_rule("ann", db => db.notes.remove(("swap", "bo", 0))) is not none
+}
+
+test "an exchange's last_draw agrees with its saved draw" {
+  rule = "an exchange's last_draw agrees with its saved draw"
+  expect broken_rule("ann", db => db.draws.remove("swap")) == rule
+  expect broken_rule("ann", db => db.exchanges.remove("swap")) == rule
+  expect broken_rule("ann", db => set_record(edit db, none)) == rule
+  expect broken_rule("ann", db => set_record(edit db, ["ann", "bo"])) == rule
+}
+
+// The rules about valid draws can't look inside one that has another owner.
+test "a draw can't be saved where the rules can't read it" {
+  selfish = Private("ann", Draw { giver_ids: ["ann"], recipient_ids: ["ann"] })
+  expect broken_rule("ann", db => {
+    undo_draw(edit db)
+    db.draws.put("swap", selfish)
+  }) == "an exchange's last_draw agrees with its saved draw"
 }
