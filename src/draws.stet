@@ -4,6 +4,8 @@ import server/backend { After, Tx, User }
 import server/private_rows { Private, read_as }
 import ./access
 import ./access { Viewer }
+import ./draw_lemmas
+import ./facts
 import ./group { Group }
 import ./news
 import ./pairing/pairing { Entrant, best_draw }
@@ -50,6 +52,29 @@ data NewDraw { seen: Seen<Roster>, secret: List<u8> }
 
 NewDraw is backend.Change {
   fn save(self, user: User, edit db: State, edit tx: Tx) {
+    spec shown = @seen.value
+    spec id = shown.exchange_id
+    spec givers = (old db).member_ids(id)
+    spec is_due = (old db).exchanges.row(id) is some(exchange)
+      and exchange.organizer_id == user.id
+      and exchange.last_draw?.member_ids != givers
+      and shown.member_ids == givers
+      and shown.drawn_at == exchange.last_draw?.at
+
+    // If the organizer asks for a draw that's due, from a screen that's up to date, it's made
+    // whenever it can be. Nobody else's is.
+    claim succeeds
+      == (is_due
+        and givers.size > 0
+        and any draw: List<Text> { facts.is_valid(old db, id, givers, draw) })
+    claim if fails { identical(db, old db) }
+
+    // It's valid, and changes as few of the saved pairs as it can.
+    claim if succeeds {
+      facts.saved_draw(db, id) is some(draw)
+        and facts.is_best(old db, id, draw.giver_ids, draw.recipient_ids)
+    }
+
     organizer = access.organizer(db, user, @seen.value.exchange_id)
     group = db.group(organizer.exchange_id)
     roster = Roster(organizer, group)
@@ -86,6 +111,23 @@ pub fn pair_up(edit db: State, edit tx: Tx, exchange_id: Str, secret: [u8]) {
     rules.is_complete(db, exchange_id) and rules.is_allowed(db, exchange_id)
   }
 
+  spec givers = (old db).member_ids(exchange_id)
+
+  // It's called impossible only if no valid draw exists, and nothing changes then.
+  claim if fails {
+    identical(db, old db)
+      and every other: List<Text> { not facts.is_valid(old db, exchange_id, givers, other) }
+  }
+
+  // What's saved is valid, and no valid draw would have changed fewer of the saved pairs.
+  claim if succeeds {
+    facts.saved_draw(db, exchange_id) is some(draw)
+      and draw.giver_ids == givers
+      and facts.is_best(old db, exchange_id, givers, draw.recipient_ids)
+  }
+
+  claim identical(db, State { ..old db, draws: db.draws })
+
   giver_ids = db.member_ids(exchange_id)
   previous = db.draw(read_as(exchange_id))
   entrants = giver_ids.map(id => Entrant {
@@ -93,6 +135,8 @@ pub fn pair_up(edit db: State, edit tx: Tx, exchange_id: Str, secret: [u8]) {
     excluded_ids: db.excluded_by(exchange_id, read_as(id)),
     previous_id: previous?.recipient_of(id),
   })
+
+  proof draw_lemmas.entrants_stand_for_rows(db, exchange_id, giver_ids, entrants)
 
   recipient_ids = best_draw(entrants, secret) else fail calls.invalid(impossible)
   prove every id in giver_ids { recipient_ids.has(id) }

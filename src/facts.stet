@@ -22,9 +22,38 @@ pub spec fn saved_draw(db: State, exchange_id: Str) -> Draw? {
   inside(db.draws.row(exchange_id), exchange_id)
 }
 
+pub spec fn recipient(db: State, exchange_id: Str, giver_id: Str) -> Text? {
+  saved_draw(db, exchange_id)?.recipient_of(giver_id)
+}
+
 pub spec fn gives_to(db: State, exchange_id: Str, giver_id: Str, recipient_id: Str) -> Bool {
   saved_draw(db, exchange_id) is some(draw) and any i in 0..draw.giver_ids.size {
     draw.giver_ids[i] == giver_id and draw.recipient_ids[i] == recipient_id
+  }
+}
+
+// Everyone who takes part gives one gift and receives one, and nobody has themselves or someone
+// they excluded. Each giver has the recipient at the same position.
+pub spec fn is_valid(db: State, exchange_id: Str, givers: [Text], recipients: [Text]) -> Bool {
+  every id: Text { givers.has(id) == takes_part(db, exchange_id, id) }
+    and givers.all_distinct(id => id)
+    and recipients.size == givers.size
+    and is_permutation(recipients, givers)
+    and every i, giver in givers {
+      recipients[i] != giver and not has_excluded(db, exchange_id, giver, recipients[i])
+    }
+}
+
+// How many of these pairs aren't in the saved draw.
+pub spec fn changes(db: State, exchange_id: Str, givers: [Text], recipients: [Text]) -> Int {
+  range_list(0, givers.size).count(i => givers.get(i) is some(giver) and recipient(db, exchange_id, giver) != recipients.get(i))
+}
+
+pub spec fn is_best(db: State, exchange_id: Str, givers: [Text], recipients: [Text]) -> Bool {
+  is_valid(db, exchange_id, givers, recipients) and every other: List<Text> {
+    if is_valid(db, exchange_id, givers, other) {
+      changes(db, exchange_id, givers, recipients) <= changes(db, exchange_id, givers, other)
+    }
   }
 }
 
