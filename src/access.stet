@@ -3,9 +3,12 @@
 import calls
 import server/backend { User }
 import server/private_rows { Private, read_as }
+import ./facts
 import ./notes { UnsignedNote }
 import ./rows { Exchange, Gift, WishList }
-import ./state { MemberKey, State }
+import ./secrecy/alike
+import ./secrecy/lemmas
+import ./state { MemberKey, NoteKey, State }
 
 // Someone who organizes an exchange or takes part in it. Only this module can make one, so an
 // export can't skip the test, or ask as someone else.
@@ -84,6 +87,8 @@ pub fn own_gift(db: State, viewer: Viewer) -> Gift? { own(viewer, db.gifts.get(v
 
 // This is all that anyone can find out about a draw. Until a repair, they may have dropped out.
 pub fn recipient_id(db: State, giver: Viewer) -> Text? {
+  claim result == facts.recipient(db, giver.exchange_id, giver.id)
+
   db.draw(read_as(giver.exchange_id))?.recipient_of(giver.id)
 }
 
@@ -107,13 +112,30 @@ pub fn recipient_wishes(db: State, giver: Viewer) -> WishList {
 // Returns what the viewer may see of one recipient's conversation, without the authors. The
 // recipient sees all of it. Their giver sees their replies, but not an earlier giver's notes.
 pub fn conversation(db: State, viewer: Viewer, person_id: Str) -> List<UnsignedNote> {
-  is_own = person_id == viewer.id
-  if not is_own and recipient_id(db, viewer) != person_id { return [] }
+  claim if alike.is_self_or_recipient(db, viewer.exchange_id, viewer.id, person_id) {
+    db.notes.keys_in(:under((viewer.exchange_id, person_id))) returns _
+      and result == db.notes.keys_in(:under((viewer.exchange_id, person_id)))
+        .filter_map(key => alike.note_as_seen(db.notes.row(key), key, viewer.id))
+  } else {
+    result.is_empty()
+  }
 
-  db.notes.all().under((viewer.exchange_id, person_id)).values().filter_map(stored => {
-    note = try stored.read(read_as(viewer.exchange_id))
-    is_yours = note.author_id == viewer.id
-    is_shown = is_own or is_yours or note.author_id == person_id
-    if is_shown { some(UnsignedNote { text: note.text, is_yours }) } else { none }
-  })
+  if person_id != viewer.id and recipient_id(db, viewer) != person_id { return [] }
+
+  keys = db.notes.keys_in(:under((viewer.exchange_id, person_id)))
+  proof lemmas.filter_map_same(
+    keys,
+    key => unsigned(db, viewer, key),
+    key => alike.note_as_seen(db.notes.row(key), key, viewer.id),
+  )
+  keys.filter_map(key => unsigned(db, viewer, key))
+}
+
+fn unsigned(db: State, viewer: Viewer, key: NoteKey) -> UnsignedNote? {
+  (exchange_id, person_id, _) = key
+  stored = try db.notes.get(key)
+  note = try stored.read(read_as(exchange_id))
+  is_yours = note.author_id == viewer.id
+  is_shown = person_id == viewer.id or is_yours or note.author_id == person_id
+  if is_shown { UnsignedNote { text: note.text, is_yours } } else { none }
 }

@@ -1,4 +1,5 @@
-// These tie the claims about a draw to the rows that go into it, and to the envelopes that come out.
+// These tie the claims about a draw to the rows that go into it, and to the envelopes that come
+// out.
 import ./facts
 import ./pairing/meaning
 import ./pairing/pairing { Entrant }
@@ -6,17 +7,31 @@ import ./rows { Draw }
 import ./state { State }
 
 // What `best_draw` claims of the entrants is true of the rows that they were read from.
-pub proof fn entrants_stand_for_rows(db: State, exchange_id: Str, givers: [Text], entrants: [Entrant]) {
+pub proof fn entrants_stand_for_rows(
+  db: State,
+  exchange_id: Str,
+  givers: [Text],
+  entrants: [Entrant],
+) {
   require every id: Text { givers.has(id) == facts.takes_part(db, exchange_id, id) }
   require givers.all_distinct(id => id), entrants.size == givers.size
   require every i, entrant in entrants {
     entrant.id == givers[i] and entrant.previous_id == facts.recipient(db, exchange_id, givers[i])
   }
+
   require every entrant in entrants {
-    every id: Text { entrant.excluded_ids.has(id) == facts.has_excluded(db, exchange_id, entrant.id, id) }
+    every id: Text {
+      entrant.excluded_ids.has(id) == facts.has_excluded(db, exchange_id, entrant.id, id)
+    }
   }
-  claim every draw: List<Text> { meaning.is_valid(entrants, draw) == facts.is_valid(db, exchange_id, givers, draw) }
-  claim every draw: List<Text> { meaning.changes(entrants, draw) == facts.changes(db, exchange_id, givers, draw) }
+
+  claim every draw: List<Text> {
+    meaning.is_valid(entrants, draw) == facts.is_valid(db, exchange_id, givers, draw)
+  }
+
+  claim every draw: List<Text> {
+    meaning.changes(entrants, draw) == facts.changes(db, exchange_id, givers, draw)
+  }
 
   prove entrants.map(entrant => entrant.id) == givers
 }

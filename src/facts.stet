@@ -1,5 +1,6 @@
 // What the saved rows mean, for claims to use. These read the rows themselves, and never call the
-// code that they judge, so that a slip in that code can't change them too. None of this is compiled.
+// code that they judge, so that a slip in that code can't change them too. None of this is
+// compiled.
 import server/private_rows { Private, read_as }
 import ./rows { Draw }
 import ./state { State }
@@ -15,7 +16,8 @@ pub spec fn takes_part(db: State, exchange_id: Str, user_id: Str) -> Bool {
 }
 
 pub spec fn has_excluded(db: State, exchange_id: Str, giver_id: Str, other_id: Str) -> Bool {
-  inside(db.exclusions.row((exchange_id, giver_id)), giver_id) is some(row) and row.ids.has(other_id)
+  inside(db.exclusions.row((exchange_id, giver_id)), giver_id) is some(row)
+    and row.ids.has(other_id)
 }
 
 pub spec fn saved_draw(db: State, exchange_id: Str) -> Draw? {
@@ -46,7 +48,9 @@ pub spec fn is_valid(db: State, exchange_id: Str, givers: [Text], recipients: [T
 
 // How many of these pairs aren't in the saved draw.
 pub spec fn changes(db: State, exchange_id: Str, givers: [Text], recipients: [Text]) -> Int {
-  range_list(0, givers.size).count(i => givers.get(i) is some(giver) and recipient(db, exchange_id, giver) != recipients.get(i))
+  range_list(0, givers.size).count(
+    i => givers.get(i) is some(giver) and recipient(db, exchange_id, giver) != recipients.get(i)
+  )
 }
 
 pub spec fn is_best(db: State, exchange_id: Str, givers: [Text], recipients: [Text]) -> Bool {

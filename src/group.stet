@@ -9,21 +9,29 @@ pub type Group { everyone: List<(Text, Membership)> }
 pub fn Group.new(memberships: Memberships, exchange_id: Str) -> Group {
   claim every person in result.everyone { memberships.row((exchange_id, person.0)) == person.1 }
   claim every id: Text {
-    if memberships.row((exchange_id, id)) is not none { any person in result.everyone { person.0 == id } }
+    if memberships.row((exchange_id, id)) is not none {
+      any person in result.everyone { person.0 == id }
+    }
   }
 
   joined = memberships.all().under(exchange_id).to_list()
   spec keys = joined.map(row => row.0)
   prove every key in keys { key.0 == exchange_id }
   prove keys.all_distinct(key => key)
-  prove every id: Text { if memberships.row((exchange_id, id)) is not none { keys.has((exchange_id, id)) } }
+  prove every id: Text {
+    if memberships.row((exchange_id, id)) is not none { keys.has((exchange_id, id)) }
+  }
+
   prove every i, row in joined { row.0 == keys[i] and row.0.0 == exchange_id }
   Group { everyone: joined.map(((key, membership)) => (key.1, membership)) }
 }
 
 // The ids of those who take part, in order.
 pub fn Group.member_ids(self) -> List<Text> {
-  claim every id in result { any person in @everyone { person.0 == id and person.1.standing != :out } }
+  claim every id in result {
+    any person in @everyone { person.0 == id and person.1.standing != :out }
+  }
+
   claim every person in @everyone { person.1.standing == :out or result.has(person.0) }
   claim result.all_distinct(id => id)
 

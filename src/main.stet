@@ -16,7 +16,7 @@ import ./access
 import ./draws
 import ./news
 import ./routes
-import ./secrecy  // so that its claims are proved
+import ./secrecy/queries  // so that its claims are proved
 import ./state { database }
 
 // Only these can look inside a private row.

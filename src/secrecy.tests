@@ -7,6 +7,9 @@ import ./family { Family }
 import ./main { play }
 import ./repairs { rig_draw, ring }
 import ./wishes { WishDetails }
+import ./giving
+import ./notes
+import ./exclusions
 
 fn draw_and_open(family: Family, everyone: [TestClient], drawn: [Str]) -> Reply {
   rig_draw(family, everyone, drawn)

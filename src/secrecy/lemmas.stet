@@ -1,0 +1,41 @@
+// Steps that several proofs of secrecy share.
+import ../access { Viewer }
+import ../notes { UnsignedNote }
+import ../state { NoteKey, State }
+import ./alike { look_alike }
+
+pub proof fn same_note_keys(one: State, other: State, user_id: Str, id: Str, person_id: Str) {
+  require look_alike(one, other, user_id), alike.is_self_or_recipient(one, id, user_id, person_id)
+  claim one.notes.keys_in(:under((id, person_id))) == other.notes.keys_in(:under((id, person_id)))
+
+  first = one.notes.keys_in(:under((id, person_id)))
+  second = other.notes.keys_in(:under((id, person_id)))
+  prove every key in first { second.has(key) }
+  prove every key in second { first.has(key) }
+  same_members_sorted(first, second, (a, b) => a < b)
+}
+
+pub proof fn same_conversation(one: State, other: State, viewer: Viewer, person_id: Str) {
+  require look_alike(one, other, viewer.id)
+  claim access.conversation(one, viewer, person_id) == access.conversation(other, viewer, person_id)
+
+  if alike.is_self_or_recipient(one, viewer.exchange_id, viewer.id, person_id) {
+    same_note_keys(one, other, viewer.id, viewer.exchange_id, person_id)
+    filter_map_same(
+      one.notes.keys_in(:under((viewer.exchange_id, person_id))),
+      key => alike.note_as_seen(one.notes.row(key), key, viewer.id),
+      key => alike.note_as_seen(other.notes.row(key), key, viewer.id),
+    )
+  }
+}
+
+pub proof fn filter_map_same(
+  keys: [NoteKey],
+  f: fn(NoteKey) -> UnsignedNote?,
+  g: fn(NoteKey) -> UnsignedNote?,
+) {
+  require every key in keys { f(key) == g(key) }
+  claim keys.filter_map(f) == keys.filter_map(g)
+
+  if keys.size > 0 { filter_map_same(keys[..keys.size - 1], f, g) }
+}
