@@ -48,9 +48,10 @@ pub fn organizer(db: State, user: User, exchange_id: Str) -> Viewer {
   found
 }
 
-pub fn exchange_ids(db: State, user: User) -> List<Text> {
+// Returns a Viewer for each exchange that the user may see.
+pub fn viewers(db: State, user: User) -> List<Viewer> {
   ever_joined = db.memberships.all_with_key(it => it.user, user.id).keys().map(key => key.0)
-  ever_joined.filter(id => find_viewer(db, user, id) is not none)
+  ever_joined.filter_map(id => find_viewer(db, user, id))
 }
 
 // Returns the exchange that an invitation's code leads to, with its id.

@@ -45,14 +45,15 @@ export query one(user: User, db: State, id: Text) -> Overview {
   describe(db, access.viewer(db, user, id))
 }
 
-// The earliest comes first.
 export query mine(user: User, db: State) -> List<Overview> {
-  access.exchange_ids(db, user)
-    .map(id => describe(db, access.viewer(db, user, id)))
-    .sorted_by(overview => overview.details.day)
+  earliest_first(access.viewers(db, user).map(viewer => describe(db, viewer)))
 }
 
-fn describe(db: State, viewer: Viewer) -> Overview {
+fn earliest_first(overviews: [Overview]) -> List<Overview> {
+  overviews.sorted_by(overview => overview.details.day)
+}
+
+pub fn describe(db: State, viewer: Viewer) -> Overview {
   Overview {
     ..public_part(viewer, db.group(viewer.exchange_id)),
     has_news: giving.has_news(db, viewer),

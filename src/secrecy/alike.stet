@@ -10,9 +10,7 @@ import ../state { MemberKey, NoteKey, State }
 // else's pairs, exclusions and envelopes, in every wish list but their own and their recipient's,
 // in other people's conversations, and in who wrote the notes that they were sent.
 pub spec fn look_alike(one: State, other: State, user_id: Str) -> Bool {
-  identical(one.names, other.names)
-    and identical(one.exchanges, other.exchanges)
-    and identical(one.memberships, other.memberships)
+  same_public_rows(one, other)
     and every id: Text {
       facts.recipient(one, id, user_id) == facts.recipient(other, id, user_id)
     }
@@ -34,6 +32,12 @@ pub spec fn look_alike(one: State, other: State, user_id: Str) -> Bool {
             == note_as_seen(other.notes.row(key), key, user_id)
       }
     }
+}
+
+pub spec fn same_public_rows(one: State, other: State) -> Bool {
+  identical(one.names, other.names)
+    and identical(one.exchanges, other.exchanges)
+    and identical(one.memberships, other.memberships)
 }
 
 pub spec fn is_self_or_recipient(

@@ -1,7 +1,7 @@
 // Steps that several proofs of secrecy share.
 import ../access { Viewer }
-import ../notes { UnsignedNote }
-import ../state { NoteKey, State }
+import ../overview
+import ../state { State }
 import ./alike { look_alike }
 
 pub proof fn same_note_keys(one: State, other: State, user_id: Str, id: Str, person_id: Str) {
@@ -29,13 +29,18 @@ pub proof fn same_conversation(one: State, other: State, viewer: Viewer, person_
   }
 }
 
-pub proof fn filter_map_same(
-  keys: [NoteKey],
-  f: fn(NoteKey) -> UnsignedNote?,
-  g: fn(NoteKey) -> UnsignedNote?,
-) {
-  require every key in keys { f(key) == g(key) }
-  claim keys.filter_map(f) == keys.filter_map(g)
+pub proof fn same_overview(one: State, other: State, viewer: Viewer) {
+  require look_alike(one, other, viewer.id)
+  claim if overview.describe(one, viewer) returns first {
+    if overview.describe(other, viewer) returns second { identical(first, second) }
+  }
 
-  if keys.size > 0 { filter_map_same(keys[..keys.size - 1], f, g) }
+  same_conversation(one, other, viewer, viewer.id)
+}
+
+pub proof fn filter_map_same<T: Exact, U: Exact>(items: [T], f: fn(T) -> U?, g: fn(T) -> U?) {
+  require every item in items { identical(f(item), g(item)) }
+  claim identical(items.filter_map(f), items.filter_map(g))
+
+  map_same(items, f, g)
 }

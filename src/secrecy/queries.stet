@@ -2,6 +2,7 @@
 // states that look alike to the user, and claims that the reply or the refusal is the same.
 import server/backend { User }
 import ../access
+import ../account
 import ../exclusions
 import ../giving
 import ../invitations
@@ -87,4 +88,46 @@ pub fn link_keeps_secrets(one: State, other: State, user: User, id: Text) -> Pro
   claim result
 
   same_reply(one, other, db => invitations.code(user, db, id))
+}
+
+pub fn invitation_keeps_secrets(
+  one: State,
+  other: State,
+  user: User?,
+  code: Text,
+) -> ProofOnly<Bool> {
+  proved require alike.same_public_rows(one, other)
+  claim result
+
+  same_reply(one, other, db => invitations.preview(user, db, code))
+}
+
+pub fn name_keeps_secrets(one: State, other: State, user: User) -> ProofOnly<Bool> {
+  proved require alike.same_public_rows(one, other)
+  claim result
+
+  same_reply(one, other, db => account.my_name(user, db))
+}
+
+pub fn home_keeps_secrets(one: State, other: State, user: User) -> ProofOnly<Bool> {
+  proved require look_alike(one, other, user.id)
+  claim result
+
+  (viewers, other_viewers) = (access.viewers(one, user), access.viewers(other, user))
+  proof lemmas.filter_map_same(
+    one.memberships.all_with_key(it => it.user, user.id).keys().map(key => key.0),
+    id => access.find_viewer(one, user, id),
+    id => access.find_viewer(other, user, id),
+  )
+  prove identical(viewers, other_viewers)
+  prove every viewer in viewers { viewer.id == user.id }
+  prove every viewer in viewers {
+    if overview.describe(one, viewer) returns first {
+      if overview.describe(other, viewer) returns second { identical(first, second) }
+    }
+  } by {
+    lemmas.same_overview(one, other, viewer)
+  }
+
+  same_reply(one, other, db => overview.mine(user, db))
 }
