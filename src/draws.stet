@@ -48,9 +48,9 @@ export mutation run(_user: User, seen: Seen<Roster>) -> After<NewDraw, ()> {
   After(NewDraw { seen, secret: Random.bytes(32) })
 }
 
-data NewDraw { seen: Seen<Roster>, secret: List<u8> }
+pub data NewDraw { seen: Seen<Roster>, secret: List<u8> }
 
-NewDraw is backend.Change {
+pub NewDraw is backend.Change {
   fn save(self, user: User, edit db: State, edit tx: Tx) {
     spec shown = @seen.value
     spec id = shown.exchange_id
@@ -63,10 +63,7 @@ NewDraw is backend.Change {
 
     // If the organizer asks for a draw that's due, from a screen that's up to date, it's made
     // whenever it can be. Nobody else's is.
-    claim succeeds
-      == (is_due
-        and givers.size > 0
-        and any draw: List<Text> { facts.is_valid(old db, id, givers, draw) })
+    claim succeeds == (is_due and givers.size > 0 and facts.can_draw(old db, id, givers))
     claim if fails { identical(db, old db) }
 
     // It's valid, and changes as few of the saved pairs as it can.
@@ -77,17 +74,22 @@ NewDraw is backend.Change {
 
     organizer = access.organizer(db, user, @seen.value.exchange_id)
     group = db.group(organizer.exchange_id)
-    roster = Roster(organizer, group)
-    if stage_of(organizer.exchange, group) is :drawn {
-      fail calls.invalid("Names have already been drawn, and everyone has a recipient.")
-    }
-
-    @seen.check_unchanged(roster)
-    if roster.member_ids.size < 2 { fail calls.invalid("A draw needs at least two people.") }
+    check_is_due(organizer, group, @seen)
     pair_up(edit db, edit tx, organizer.exchange_id, @secret)
-    last_draw = DrawRecord { at: tx.now, member_ids: roster.member_ids }
+    last_draw = DrawRecord { at: tx.now, member_ids: group.member_ids() }
     db.exchanges.put(organizer.exchange_id, Exchange { ..organizer.exchange, last_draw })
   }
+}
+
+// These refusals go only by what the whole group knows.
+fn check_is_due(organizer: Viewer, group: Group, seen: Seen<Roster>) {
+  if stage_of(organizer.exchange, group) is :drawn {
+    fail calls.invalid("Names have already been drawn, and everyone has a recipient.")
+  }
+
+  roster = Roster(organizer, group)
+  seen.check_unchanged(roster)
+  if roster.member_ids.size < 2 { fail calls.invalid("A draw needs at least two people.") }
 }
 
 // Throws every pair away, so that the next draw starts afresh.
@@ -115,8 +117,7 @@ pub fn pair_up(edit db: State, edit tx: Tx, exchange_id: Str, secret: [u8]) {
 
   // It's called impossible only if no valid draw exists, and nothing changes then.
   claim if fails {
-    identical(db, old db)
-      and every other: List<Text> { not facts.is_valid(old db, exchange_id, givers, other) }
+    identical(db, old db) and not facts.can_draw(old db, exchange_id, givers)
   }
 
   // What's saved is valid, and no valid draw would have changed fewer of the saved pairs.
@@ -126,7 +127,12 @@ pub fn pair_up(edit db: State, edit tx: Tx, exchange_id: Str, secret: [u8]) {
       and facts.is_best(old db, exchange_id, givers, draw.recipient_ids)
   }
 
+  // It has only one refusal, and touches only one row, so it gives nothing else away.
+  claim if fails refusal { identical(refusal, calls.invalid(impossible)) }
   claim identical(db, State { ..old db, draws: db.draws })
+  claim every id: Text {
+    id == exchange_id or identical(db.draws.row(id), (old db).draws.row(id))
+  }
 
   giver_ids = db.member_ids(exchange_id)
   previous = db.draw(read_as(exchange_id))

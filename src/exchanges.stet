@@ -18,9 +18,9 @@ export mutation create(_user: User, details: Details) -> After<NewExchange, Text
   After(NewExchange { id: codec.hex(Random.bytes(10)), code: invitations.new_code(), details })
 }
 
-data NewExchange { id: Text, code: Text, details: Details }
+pub data NewExchange { id: Text, code: Text, details: Details }
 
-NewExchange is backend.Change {
+pub NewExchange is backend.Change {
   fn save(self, user: User, edit db: State, edit tx: Tx) -> Text {
     check_not_past(@details.day, tx.now)
     if db.exchanges.count_by(it => it.organizer, user.id) >= max_exchanges_organized {

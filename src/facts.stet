@@ -46,6 +46,10 @@ pub spec fn is_valid(db: State, exchange_id: Str, givers: [Text], recipients: [T
     }
 }
 
+pub spec fn can_draw(db: State, exchange_id: Str, givers: [Text]) -> Bool {
+  any recipients: List<Text> { is_valid(db, exchange_id, givers, recipients) }
+}
+
 // How many of these pairs aren't in the saved draw.
 pub spec fn changes(db: State, exchange_id: Str, givers: [Text], recipients: [Text]) -> Int {
   range_list(0, givers.size).count(

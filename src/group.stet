@@ -1,5 +1,6 @@
 // Everyone who has ever joined one exchange. There are no secrets in it, so whatever is worked out
 // from a Group alone is safe to show to all of them.
+import unicode
 import ./rows { Membership }
 import ./state { Memberships }
 
@@ -41,4 +42,10 @@ pub fn Group.member_ids(self) -> List<Text> {
 pub fn Group.membership(self, user_id: Str) -> Membership {
   @everyone.first_where(((id, _)) => id == user_id)?.1
     else panic("a membership lasts with its exchange")
+}
+
+// Whether anyone but this user has ever joined by this name, ignoring case.
+pub fn Group.has_namesake(self, user_id: Str, name: Str) -> Bool {
+  key = unicode.name_key(name)
+  @everyone.any(((id, membership)) => id != user_id and unicode.name_key(membership.name) == key)
 }

@@ -1,12 +1,12 @@
 // Joining an exchange by its link.
 import calls
 import codec
-import unicode
 import server/backend { After, Tx, User }
 import ../share/limits { max_members }
 import ./access
 import ./account { Name }
 import ./exchanges { Details }
+import ./group { Group }
 import ./news
 import ./rows { Exchange, Invitation, Membership }
 import ./state { State }
@@ -22,9 +22,9 @@ export mutation replace_code(_user: User, id: Text) -> After<NewCode, ()> {
   After(NewCode { exchange_id: id, code: new_code() })
 }
 
-data NewCode { exchange_id: Text, code: Text }
+pub data NewCode { exchange_id: Text, code: Text }
 
-NewCode is backend.Change {
+pub NewCode is backend.Change {
   fn save(self, user: User, edit db: State, edit _tx: Tx) {
     saved = access.organizer(db, user, @exchange_id).exchange
     db.exchanges.put(@exchange_id, Exchange { ..saved, invitation: Invitation { code: @code } })
@@ -56,7 +56,7 @@ export mutation accept(user: User, edit db: State, edit tx: Tx, code: Text, name
   (id, _) = access.invited_to(db, user, code)
   if db.takes_part(id, user.id) { return id }
   check_has_room(db, id)
-  check_name_is_free(db, id, user.id, name)
+  check_name_is_free(db.group(id), user.id, name)
   db.memberships.put((id, user.id), Membership { name })
   news.tell_giver(db, edit tx, id, user.id, :recipient_back)
   news.ask_for_repair(db, edit tx, id)
@@ -70,13 +70,11 @@ fn check_has_room(db: State, exchange_id: Str) {
 }
 
 // With two Sams, someone could exclude the wrong one, or shop for the wrong one.
-fn check_name_is_free(db: State, exchange_id: Str, user_id: Str, name: Str) {
-  for row in db.memberships.all().under(exchange_id) {
-    if row.key().1 != user_id and unicode.name_key(row.value().name) == unicode.name_key(name) {
-      fail calls.invalid(
-        "Someone has already joined by that name. Add an initial or a surname.",
-        field: "name",
-      )
-    }
+fn check_name_is_free(group: Group, user_id: Str, name: Str) {
+  if group.has_namesake(user_id, name) {
+    fail calls.invalid(
+      "Someone has already joined by that name. Add an initial or a surname.",
+      field: "name",
+    )
   }
 }

@@ -16,7 +16,8 @@ import ./access
 import ./draws
 import ./news
 import ./routes
-import ./secrecy/queries  // so that its claims are proved
+import ./secrecy/mutations  // so that the claims in these two are proved
+import ./secrecy/queries
 import ./state { database }
 
 // Only these can look inside a private row.

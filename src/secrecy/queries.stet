@@ -13,9 +13,9 @@ import ../wishes
 import ./alike { look_alike }
 import ./lemmas { same_conversation }
 
-type Outcome<T, E> = replied(T) | refused(E)
+pub type Outcome<T, E> = replied(T) | refused(E)
 
-fn outcome<T, E>(ask: fn() -> T fails E) -> Outcome<T, E> {
+pub fn outcome<T, E>(ask: fn() -> T fails E) -> Outcome<T, E> {
   :replied(ask() catch refusal { return :refused(refusal) })
 }
 
