@@ -22,6 +22,14 @@ pub fn Viewer.key(self) -> MemberKey { (@exchange_id, @id) }
 pub fn Viewer.is_organizer(self) -> Bool { @exchange.organizer_id == @id }
 
 pub fn find_viewer(db: State, user: User, exchange_id: Str) -> Viewer? {
+  claim (result is not none)
+    == (facts.organizes(db, exchange_id, user.id) or facts.is_member(db, exchange_id, user.id))
+  claim if result is some(found) {
+    found.id == user.id
+      and found.exchange_id == exchange_id
+      and identical(db.exchanges.row(exchange_id), some(found.exchange))
+  }
+
   exchange = try db.exchanges.get(exchange_id)
   if exchange.organizer_id != user.id and not db.takes_part(exchange_id, user.id) { return none }
   Viewer { id: user.id, exchange_id, exchange }
@@ -34,6 +42,8 @@ pub fn viewer(db: State, user: User, exchange_id: Str) -> Viewer {
 }
 
 pub fn member(db: State, user: User, exchange_id: Str) -> Viewer {
+  claim succeeds == facts.is_member(db, exchange_id, user.id)
+
   found = viewer(db, user, exchange_id)
   if not db.takes_part(exchange_id, user.id) {
     fail calls.forbidden("You aren't taking part in this exchange.")
@@ -43,6 +53,8 @@ pub fn member(db: State, user: User, exchange_id: Str) -> Viewer {
 }
 
 pub fn organizer(db: State, user: User, exchange_id: Str) -> Viewer {
+  claim succeeds == facts.organizes(db, exchange_id, user.id)
+
   found = viewer(db, user, exchange_id)
   if not found.is_organizer() { fail calls.forbidden("Only the organizer can do that.") }
   found

@@ -2,7 +2,7 @@
 // code that they judge, so that a slip in that code can't change them too. None of this is
 // compiled.
 import server/private_rows { Private, read_as }
-import ./rows { Draw }
+import ./rows { Draw, Wish }
 import ./state { State }
 
 // What a private row holds, if it's there and has that owner.
@@ -15,9 +15,26 @@ pub spec fn takes_part(db: State, exchange_id: Str, user_id: Str) -> Bool {
   db.memberships.row((exchange_id, user_id))?.standing is some(:preparing | :ready)
 }
 
+pub spec fn organizes(db: State, exchange_id: Str, user_id: Str) -> Bool {
+  db.exchanges.row(exchange_id)?.organizer_id == user_id
+}
+
+pub spec fn is_member(db: State, exchange_id: Str, user_id: Str) -> Bool {
+  db.exchanges.row(exchange_id) is not none and takes_part(db, exchange_id, user_id)
+}
+
 pub spec fn has_excluded(db: State, exchange_id: Str, giver_id: Str, other_id: Str) -> Bool {
   inside(db.exclusions.row((exchange_id, giver_id)), giver_id) is some(row)
     and row.ids.has(other_id)
+}
+
+pub spec fn wishes(db: State, exchange_id: Str, user_id: Str) -> List<Wish> {
+  inside(db.wish_lists.row((exchange_id, user_id)), user_id)?.wishes else []
+}
+
+// Whom they last found in their envelope.
+pub spec fn last_opened(db: State, exchange_id: Str, giver_id: Str) -> Text? {
+  inside(db.gifts.row((exchange_id, giver_id)), giver_id)?.recipient_id
 }
 
 pub spec fn saved_draw(db: State, exchange_id: Str) -> Draw? {

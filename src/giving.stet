@@ -4,6 +4,7 @@ import server/backend { User }
 import server/private_rows { Private }
 import ./access
 import ./access { Viewer }
+import ./facts
 import ./notes { UnsignedNote }
 import ./rows { Gift }
 import ./state { State }
@@ -26,6 +27,22 @@ pub type Envelope =
   | dropped_out(name: Text)
 
 export query envelope(user: User, db: State, id: Text) -> Envelope {
+  spec drawn_id = facts.recipient(db, id, user.id)
+
+  // An envelope that showed nothing would keep every secret, so these say what it does show.
+  claim succeeds == facts.is_member(db, id, user.id)
+  claim if succeeds {
+    match drawn_id {
+      none => result is :empty
+      some(person_id) if not facts.takes_part(db, id, person_id) => result is :dropped_out(_)
+      some(person_id) if facts.last_opened(db, id, user.id) != person_id => result is :sealed(_)
+      some(person_id) => result is :opened(shown)
+        and shown.id == person_id
+        and db.memberships.row((id, person_id))?.name == shown.name
+        and is_permutation(shown.wishes, facts.wishes(db, id, person_id))
+    }
+  }
+
   envelope_of(db, access.member(db, user, id))
 }
 
@@ -55,6 +72,10 @@ fn envelope_of(db: State, giver: Viewer) -> Envelope {
 }
 
 export mutation open_envelope(user: User, edit db: State, id: Text) {
+  spec drawn_id = facts.recipient(old db, id, user.id)
+  claim succeeds == (facts.is_member(old db, id, user.id) and drawn_id is not none)
+  claim if succeeds { facts.last_opened(db, id, user.id) == drawn_id }
+
   giver = access.member(db, user, id)
   recipient_id = access.recipient_id(db, giver)
     else fail calls.invalid("There's no name in your envelope right now.")
