@@ -18,6 +18,13 @@ pub fn members_speak_for_themselves(before: State, after: State, user_id: Str) -
   })
 }
 
+// Draws, exclusions and envelopes all look up names there, even of people who have left.
+pub fn memberships_last(before: State, after: State) -> Bool {
+  after.memberships.all_changes(before.memberships, (key, _, new_row) => {
+    new_row is not none or not after.exchanges.has(key.0)
+  })
+}
+
 // A row only goes when its exchange does. `db` is the state after the change.
 pub fn only_owner_edits<T: Copy + Owned + Equal + store.Row>(
   before: Table<MemberKey, Private<T>>,
@@ -31,11 +38,28 @@ pub fn only_owner_edits<T: Copy + Owned + Equal + store.Row>(
   })
 }
 
+// A giver is shown the name in this row, so it mustn't come from anyone else's pair.
+pub fn envelopes_follow_draws(before: State, after: State) -> Bool {
+  after.gifts.all_changes(before.gifts, (key, _, new_row) => {
+    stored = new_row else return true
+    drawn_id = after.draw(read_as(key.0))?.recipient_of(key.1) else return false
+    stored.read(read_as(key.1))?.recipient_id == drawn_id
+  })
+}
+
 pub fn only_pair_adds_notes(before: State, after: State, user_id: Str) -> Bool {
   after.notes.all_changes(before.notes, (key, old_row, new_row) => {
     if new_row is none { return not after.exchanges.has(key.0) }
     is_giver = before.draw(read_as(key.0))?.recipient_of(user_id) == key.1
     old_row is none and (key.1 == user_id or is_giver)
+  })
+}
+
+// Its author decides who may read a note.
+pub fn notes_have_real_authors(before: State, after: State, user_id: Str) -> Bool {
+  after.notes.all_changes(before.notes, (key, _, new_row) => {
+    stored = new_row else return true
+    stored.read(read_as(key.0))?.author_id == user_id
   })
 }
 

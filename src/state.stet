@@ -110,6 +110,10 @@ pub State is saved_state.Stored {
     )
     proved require kept_memberships
 
+    kept_history =
+      tx.keeps_rule("a membership lasts with its exchange", rules.memberships_last(before, after))
+    proved require kept_history
+
     kept_wishes = tx.keeps_rule(
       "only you change your wish list",
       rules.only_owner_edits(before.wish_lists, wish_lists, user_id, after),
@@ -128,11 +132,23 @@ pub State is saved_state.Stored {
     )
     proved require kept_gifts
 
+    kept_envelopes = tx.keeps_rule(
+      "an envelope only gets its own giver's recipient",
+      rules.envelopes_follow_draws(before, after),
+    )
+    proved require kept_envelopes
+
     kept_notes = tx.keeps_rule(
       "only you and your giver add to your notes",
       rules.only_pair_adds_notes(before, after, user_id),
     )
     proved require kept_notes
+
+    kept_authors = tx.keeps_rule(
+      "a note is saved under its real author",
+      rules.notes_have_real_authors(before, after, user_id),
+    )
+    proved require kept_authors
 
     kept_draws = tx.keeps_rule(
       "only the organizer changes the draw",

@@ -126,8 +126,9 @@ test "only you open your envelope" {
 
 test "only you and your giver add to your notes" {
   key = ("swap", "cy", 0)
-  note = Private("swap", Note { author_id: "bo", text: "Hello" })
-  expect broken_rule(each("bo", "cy"), db => db.notes.put(key, note)) is none
+  author_id = each("bo", "cy")
+  note = Private("swap", Note { author_id, text: "Hello" })
+  expect broken_rule(author_id, db => db.notes.put(key, note)) is none
   expect broken_rule("ann", db => db.notes.put(key, note))
     == "only you and your giver add to your notes"
 }
@@ -152,4 +153,21 @@ test "a draw can't be saved where the rules can't read it" {
     undo_draw(edit db)
     db.draws.put("swap", selfish)
   }) == "an exchange's last_draw agrees with its saved draw"
+}
+
+test "a membership lasts with its exchange" {
+  expect broken_rule(each("ann", "bo"), db => db.memberships.remove(("swap", "bo")))
+    == "a membership lasts with its exchange"
+}
+
+test "an envelope only gets its own giver's recipient" {
+  gift = Private("bo", Gift { recipient_id: "ann" })
+  expect broken_rule("bo", db => db.gifts.put((each("swap", "undrawn"), "bo"), gift))
+    == "an envelope only gets its own giver's recipient"
+}
+
+test "a note is saved under its real author" {
+  forged = Private("swap", Note { author_id: each("ann", "cy"), text: "Hello" })
+  expect broken_rule("bo", db => db.notes.put(("swap", "cy", 0), forged))
+    == "a note is saved under its real author"
 }
