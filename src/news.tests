@@ -7,10 +7,10 @@ import ./membership
 import ./notes
 import ./repairs { ring }
 
-const names: List<Text> = ["Ann", "Bo", "Cy", "Di"]
+pub const names: List<Text> = ["Ann", "Bo", "Cy", "Di", "Ed"]
 
 // Takes a step, and lists who was emailed what. It fails if an email names anyone.
-fn emails_after(step: fn()) -> List<Text> {
+pub fn emails_after(step: fn()) -> List<Text> {
   wait(10s)
   since = checkpoint()
   step()

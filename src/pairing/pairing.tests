@@ -94,3 +94,22 @@ test "the check refuses an answer that repeats a name, or isn't the cheapest" {
   expect not is_confirmed(broken_ring(), ["ann", "cy", "di", "ann"], prices)
   expect not is_confirmed(broken_ring(), ["bo", "ann", "di", "cy"], prices)
 }
+
+// Generated inputs only sample these. Person 4 has dropped out.
+test "it agrees with trying every draw, for every way that four people can exclude each other" {
+  set_time_limit(2m)
+  previous: List<Int> = each([], [1, 2, 3, 4], [1, 0, 3, 4], [1, 2, 0, 4], [1, 2, 0])
+  for pattern in 0..4_096 {
+    var entrants = strangers(4)
+    for i, number in previous { entrants[i].previous_id = person(number) }
+    for bit in 0..12 {
+      (giver, step) = (bit / 3, bit % 3 + 1)
+      if (pattern >> bit) % 2 == 1 {
+        entrants[giver].excluded_ids.push(person((giver + step) % 4))
+      }
+    }
+
+    expect best_draw(entrants, "{pattern}").map(draw => changed_count(entrants, draw))
+      == fewest_changes(entrants, entrants.map(it => it.id))
+  }
+}

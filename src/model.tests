@@ -1,0 +1,198 @@
+// Plays generated stories on the real server and on a plain model of NOTES.md. After each step it
+// compares every envelope, what the organizer is told, and who was emailed.
+import calls { Seen }
+import server/scenarios { TestClient, kill, start }
+import ./draws { Stage, Turnover, draw_names, recipients }
+import ./exclusions
+import ./family { Family }
+import ./giving
+import ./main { play }
+import ./news { emails_after, names }
+
+// A position in `names`. The first is Ann, who organizes even while she's out.
+type Person = Int where 0 <= it <= 4
+const everyone: List<Person> = [0, 1, 2, 3, 4]
+
+type Step = come_or_go(Person) | flip_exclusion(Person, Person) | draw | undo | crash
+type Story = List<Step> where it.size <= 16
+
+data Model {
+  members: List<Person> = everyone,
+  exclusions: List<(Person, Person)> = [],
+  pairs: Map<Person, Person> = Map(),
+}
+
+fn flip<T: Equal + Copy + Owned>(edit items: List<T>, item: T) {
+  if items.has(item) { items.retain(it => it != item) } else { items.push(item) }
+}
+
+fn Model.allows(self, giver: Person, recipient: Person) -> Bool {
+  giver != recipient and not @exclusions.has((giver, recipient))
+}
+
+// Tries every way to hand out the names that are left. It's none if no way is valid.
+fn Model.most_kept(self, givers: [Person], left: [Person]) -> Int? {
+  giver = givers.first() else return 0
+  totals = left.filter(it => @allows(giver, it)).filter_map(recipient => {
+    rest = try @most_kept(givers[1..], left.filter(it => it != recipient))
+    some(if @pairs.get(giver) == recipient { rest + 1 } else { rest })
+  })
+
+  totals.max()
+}
+
+fn Model.stage(self) -> Stage {
+  left = everyone.filter(it => @pairs.has(it) and not @members.has(it)).map(it => copy names[it])
+  joined = everyone.filter(it => @members.has(it) and not @pairs.has(it)).map(it => copy names[it])
+  if @pairs.is_empty() { return :gathering }
+  if left.is_empty() and joined.is_empty() {
+    :drawn
+  } else {
+    :needs_repair(Turnover { left, joined })
+  }
+}
+
+// The real exchange beside its model. `mail` is what the model says that the last step sent.
+data Trial {
+  family: Family,
+  clients: List<TestClient>,
+  ids: List<Text>,
+  model: Model = Model {},
+  mail: List<Text> = [],
+}
+
+fn Trial.come_or_go(edit self, person: Person) {
+  is_leaving = @model.members.has(person)
+  if is_leaving {
+    @family.leave(@clients[person])
+  } else {
+    @family.join(@clients[person], names[person])
+  }
+
+  flip(edit @model.members, person)
+
+  for giver in @model.members.filter(it => @model.pairs.get(it) == person) {
+    @mail.push("{names[giver]}: recipient_{if is_leaving { "left" } else { "back" }}")
+  }
+
+  if person != 0 and @model.stage() is :needs_repair(_) { @mail.push("Ann: turnover") }
+}
+
+fn Trial.flip_exclusion(edit self, giver: Person, other: Person) {
+  is_excluded = not @model.exclusions.has((giver, other))
+  call = Server.exclusions.set(@family.id, @ids[other], is_excluded)
+  is_fair = giver != other and not (is_excluded and @model.pairs.get(giver) == other)
+  is_accepted = @clients[giver].post_call(call).status() == 200
+  expect is_accepted == (is_fair and @model.members.has(giver))
+  if is_accepted { flip(edit @model.exclusions, (giver, other)) }
+}
+
+// The server may pick any of the best draws, so the model checks its choice and adopts it.
+fn Trial.draw(edit self) {
+  givers = copy @model.members
+  most_kept = @model.most_kept(givers, givers)
+  if givers.size < 2 or @model.stage() is :drawn or most_kept is none {
+    is_impossible = givers.size >= 2 and most_kept is none
+    expect draw_names(@family) fails e
+      and e.kind is :invalid
+      and e.message.starts_with("No draw can") == is_impossible
+    return
+  }
+
+  draw_names(@family)
+  drawn = recipients(@family, givers.map(it => copy @clients[it]))
+  expect drawn.sorted() == givers.map(it => copy names[it]).sorted()
+
+  var pairs = Map<Person, Person>(), kept = 0
+  for i, giver in givers {
+    recipient = everyone.first_where(it => names[it] == drawn[i]) else never
+    expect @model.allows(giver, recipient)
+    if @model.pairs.get(giver) == recipient {
+      kept += 1
+    } else {
+      @mail.push("{names[giver]}: new_name")
+    }
+
+    pairs[giver] = recipient
+  }
+
+  expect most_kept == kept
+  @model.pairs = pairs
+}
+
+fn Trial.undo(edit self) {
+  call = Server.draws.undo(Seen.of(@family.overview().roster))
+  if @model.pairs.is_empty() {
+    expect @family.ann.send(call) fails e and e.message == "Names haven't been drawn yet."
+    return
+  }
+
+  @family.ann.send(call)
+  @model.pairs.clear()
+  for person in @model.members { @mail.push("{names[person]}: undone") }
+}
+
+fn Trial.check_screens(self) {
+  var stage = @family.overview().stage
+  if edit stage is :needs_repair(turnover) {
+    turnover.left.sort()
+    turnover.joined.sort()
+  }
+
+  expect stage == @model.stage()
+  for person in everyone {
+    (client, looking) = (@clients[person], Server.giving.envelope(@family.id))
+    if not @model.members.has(person) {
+      expect client.send(looking) fails e
+        and e.kind == if person == 0 { :forbidden } else { :not_found }
+      continue
+    }
+
+    envelope = client.send(looking)
+    match @model.pairs.get(person) {
+      none => { expect envelope is :empty }
+      some(drawn) if @model.members.has(drawn) => {
+        expect envelope is :opened(shown) and shown.name == names[drawn]
+      }
+      some(drawn) => { expect envelope == :dropped_out(names[drawn]) }
+    }
+  }
+}
+
+fn play_story(story: [Step]) {
+  play(() => {
+    family = Family()
+    clients = [family.ann] + names[1..].map(name => family.add(name))
+    var trial = Trial { family, clients, ids: names.map(name => family.id_of(name)) }
+    for step in story {
+      trial.mail.clear()
+      sent = emails_after(() => match step {
+        :come_or_go(person) => trial.come_or_go(person)
+        :flip_exclusion(giver, other) => trial.flip_exclusion(giver, other)
+        :draw => trial.draw()
+        :undo => trial.undo()
+        :crash => {
+          kill()
+          start([])
+        }
+      })
+
+      expect sent.sorted() == trial.mail.sorted()
+      trial.check_screens()
+    }
+  })
+}
+
+// It draws first and last, so that most stories have a repair.
+test "the server agrees with a plain model" (story: Story) with scenarios {
+  set_time_limit(5m)
+  play_story([Step.draw] + story + [Step.draw])
+}
+
+test "it agrees through an impossible draw, and as everyone leaves" with scenarios {
+  shunning = everyone[1..].map(giver => Step.flip_exclusion(giver, 0))
+  leaving = everyone.flat_map(person => [Step.come_or_go(person), :draw])
+  play_story(
+    shunning + [Step.draw, :undo, :flip_exclusion(4, 0), :draw, :crash] + leaving + [Step.undo]
+  )
+}
