@@ -1,5 +1,6 @@
 // Each of these plays a scene twice, changing only a secret. An outsider then makes every call,
 // including any that's added later, and the test fails if a reply differs by a byte.
+import calls { Edit }
 import server/scenarios { Reply, TestClient, anonymous }
 import server/two_worlds
 import ./draws { draw_names, recipients }
@@ -17,8 +18,14 @@ fn draw_and_open(family: Family, everyone: [TestClient], drawn: [Str]) -> Reply 
   everyone[1].post_call(Server.giving.envelope(family.id))
 }
 
-// These calls only work with the right recipient, so the outsiders try each person in turn.
-fn guess_recipients(family: Family, outsiders: [TestClient]) {
+// These calls only work with the right wish or recipient, so the outsiders try the secret wish, and
+// each person in turn.
+fn make_guesses(family: Family, outsiders: [TestClient]) {
+  skates = WishDetails { title: "Skates" }
+  for outsider in outsiders {
+    _ = outsider.post_call(Server.wishes.update(family.id, 1, Edit.of(skates, skates)))
+  }
+
   for person in family.overview().people {
     for outsider in outsiders {
       _ = outsider.post_call(Server.giving.set_progress(family.id, person.id, :bought))
@@ -43,7 +50,7 @@ test "the organizer can't tell who has whom, even through a dropout and a repair
 
     if steps >= 1 { family.leave(everyone[4]) }
     if steps >= 2 { draw_names(family) }
-    guess_recipients(family, [family.ann])
+    make_guesses(family, [family.ann])
   })
 }
 
@@ -54,7 +61,7 @@ test "neither the organizer nor the person excluded can tell" with scenarios {
     [ann, bo, _, di] = ring(family, ["Bo", "Cy", "Di"]) else never
     excluding = Server.exclusions.set(family.id, family.id_of("Di"), true)
     _ = worlds.secretly(owner: bo, outsiders: [ann, di], () => bo.post_call(excluding))
-    guess_recipients(family, [ann, di])
+    make_guesses(family, [ann, di])
   })
 }
 
@@ -69,7 +76,7 @@ test "only your giver can tell what you've wished for or written" with scenarios
       cy.post_call(Server.wishes.add(family.id, WishDetails { title: "Skates" }))
     })
 
-    guess_recipients(family, [ann, di])
+    make_guesses(family, [ann, di])
   })
 }
 
@@ -92,6 +99,6 @@ test "a note doesn't tell its recipient who sent it" with scenarios {
       },
     )
 
-    guess_recipients(family, [family.ann])
+    make_guesses(family, [family.ann])
   })
 }
