@@ -32,20 +32,29 @@ pub data Overview {
   has_unanswered_note: Bool = false,
 }
 
+// Whether it says "drawn" or "needs a repair" is true of the saved draw, which `stage_of` never
+// reads.
+spec fn has_true_stage(db: State, shown: Overview) -> Bool {
+  match facts.saved_draw(db, shown.id) {
+    none => shown.stage is :gathering
+    some(draw) if draw.giver_ids == db.member_ids(shown.id) => shown.stage is :drawn
+    some(_) => shown.stage is :needs_repair(_)
+  }
+}
+
 export query one(user: User, db: State, id: Text) -> Overview {
-  // Whether it says "drawn" or "needs a repair" is true of the saved draw, which it never reads.
   claim if succeeds and facts.records_are_true(db) {
-    match facts.saved_draw(db, id) {
-      none => result.stage is :gathering
-      some(draw) if draw.giver_ids == db.member_ids(id) => result.stage is :drawn
-      some(_) => result.stage is :needs_repair(_)
-    }
+    result.id == id and has_true_stage(db, result)
   }
 
   describe(db, access.viewer(db, user, id))
 }
 
 export query mine(user: User, db: State) -> List<Overview> {
+  claim if succeeds and facts.records_are_true(db) {
+    every shown in result { has_true_stage(db, shown) }
+  }
+
   earliest_first(access.viewers(db, user).map(viewer => describe(db, viewer)))
 }
 
@@ -54,6 +63,11 @@ fn earliest_first(overviews: [Overview]) -> List<Overview> {
 }
 
 pub fn describe(db: State, viewer: Viewer) -> Overview {
+  claim if facts.records_are_true(db)
+      and identical(db.exchanges.row(viewer.exchange_id), some(viewer.exchange)) {
+    has_true_stage(db, result)
+  }
+
   Overview {
     ..public_part(viewer, db.group(viewer.exchange_id)),
     has_news: giving.has_news(db, viewer),
