@@ -1,6 +1,6 @@
-// What the saved rows mean, for claims to use. These read the rows themselves, and never call the
-// code that they judge, so that a slip in that code can't change them too. None of this is
-// compiled.
+// What the saved rows mean, for claims to use. These read the rows themselves, so that a slip in
+// the code that they judge can't change them too. They share only `Draw.recipient_of`, which has a
+// claim of its own. None of this is compiled.
 import server/private_rows { Private, read_as }
 import ./rows { Draw, Wish }
 import ./state { State }

@@ -168,24 +168,27 @@ pub fn set_progress(
 // A step for the next two: a new note gets the same number in both worlds, and meets the same
 // limit.
 fn Worlds.compare_notes(self, user: User, id: Text, person_id: Text) {
-  _ = (
-    @one.db.notes.keys_in(:under((id, person_id))),
-    @other.db.notes.keys_in(:under((id, person_id))),
-  )
-  prove if @look_alike() and alike.is_self_or_recipient(@one.db, id, @observer_id, person_id) {
+  claim if @look_alike() and alike.is_self_or_recipient(@one.db, id, @observer_id, person_id) {
     @one.db.notes.count_in(:under((id, person_id)))
       == @other.db.notes.count_in(:under((id, person_id)))
   } by {
     lemmas.same_note_keys(@one.db, @other.db, @observer_id, id, person_id)
   }
 
-  viewer = access.find_viewer(@one.db, user, id) else return
-  prove if @look_alike() and user.id == @observer_id {
+  claim if @look_alike()
+      and user.id == @observer_id
+      and access.find_viewer(@one.db, user, id) is some(viewer) {
     access.conversation(@one.db, viewer, person_id)
       == access.conversation(@other.db, viewer, person_id)
   } by {
-    lemmas.same_conversation(@one.db, @other.db, viewer, person_id)
+    if access.find_viewer(@one.db, user, id) is some(viewer) {
+      lemmas.same_conversation(@one.db, @other.db, viewer, person_id)
+    }
   }
+
+  // The first lemma only applies once these are known to return.
+  _ = @one.db.notes.keys_in(:under((id, person_id)))
+  _ = @other.db.notes.keys_in(:under((id, person_id)))
 }
 
 pub fn send_to_giver(edit worlds: Worlds, user: User, id: Text, text: NoteText) -> ProofOnly<Bool> {
