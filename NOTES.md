@@ -12,13 +12,14 @@
 3. A draw or a repair is called impossible only when no valid one exists. Nothing changes then.
 4. A repair changes as few of the remaining pairs as it can.
 5. Only the organizer starts, repairs or undoes the draw.
+6. An exchange is shown as drawn, or as needing a repair, only when that's true of its saved draw.
 
 ### Secrets
-6. Nobody is shown another giver's recipient, and that includes the organizer. Nobody is told which other pairs a repair changed, or how many.
-7. Only you see or change your exclusions. An impossible draw doesn't say whose were in the way.
-8. Only you change your wish list, and only you and your giver see it.
-9. A note never says who the giver is, and your notes don't change when your giver does.
-10. No email names a recipient.
+7. Nobody is shown another giver's recipient, and that includes the organizer. Nobody is told which other pairs a repair changed, or how many.
+8. Only you see or change your exclusions. An impossible draw doesn't say whose were in the way.
+9. Only you change your wish list, and only you and your giver see it.
+10. A note never says who the giver is, and your notes don't change when your giver does.
+11. No email names a recipient.
 
 ### Who may do what
 | Who | May see | May do |

@@ -11,17 +11,39 @@ Anyone can set up an exchange and share its link. Members write wish lists, and 
 It needs no settings. Its tests and `stet run --watch` need Node 22.15 or later.
 
 ## What's proved
-- **Every draw or repair that's saved is valid.** Everyone then taking part gives one gift and receives one, and nobody has themselves or someone they excluded. Nor can anyone exclude their recipient afterward. Listing who takes part, and saving and reading back their exclusions, are only tested.
-- **Only the organizer** changes the exchange or its draw, or removes someone else. Nobody signs someone else up, or changes another's wishes, exclusions or envelope, except by deleting the whole exchange. These and the rule above are proved for every mutation, in `State.rules`.
-- **An exchange's screen doesn't give away others' pairs or exclusions.** Each of the six queries about one exchange that it makes gives you the same answer for any two draws in which you have the same recipient, and whatever anyone else has excluded. That's in src/secrecy.stet.
+The proofs are about the server, and about calls that end without a panic. They trust Stet's store, and that signing in finds the right person.
+
+### The draw
+- **Every draw or repair that's saved is valid.** Everyone then taking part gives one gift and receives one, and nobody has themselves or someone they excluded. Nor can anyone exclude their recipient afterward. This is proved for every mutation, in `State.rules`.
+- **The exclusions that you choose are the ones that the draw goes by,** and the ones that you're shown.
+- **Your envelope has your own recipient.** Once it's opened, it shows that person's name and just their wishes, unless they have dropped out.
+- **"Drawn" is true of the saved draw.** The exchange's screen and the home screen are told "drawn" just when that draw lists the people who now take part, and "needs a repair" when its list differs. That both lists always come in the same order is only tested.
+- **An email for someone's giver goes to nobody but their giver.** That it's sent at all, and about the right person, is only tested.
+
+### Who may do what
+- **Only the organizer** changes the exchange or its draw, or removes someone else. Nobody signs someone else up, writes a note as someone else, or changes another's wishes, exclusions or envelope, except by deleting the whole exchange. Only you and your giver add to your notes. These are in `State.rules` too.
+- **The checks for a member and for the organizer let in just those people.** That each query makes the right check is only tested, except for the envelope's.
+
+### Secrets
+Everyone else's recipient, exclusions and envelope are secret from you, and so are their wishes and notes unless you give to them. So is who wrote each note that you were sent. src/secrecy/alike.stet defines this.
+- **No screen depends on a secret.** Each of the nine queries gives you the same reply or refusal, whatever those secrets are. That goes for the organizer too.
+- **No mutation's reply or refusal does,** apart from the draw's. Nor does a call that's saved, whoever makes it, copy a saved secret to where you can see it.
+- **The draw's reply depends on the secrets only through whether a valid draw exists.** So it doesn't say whose exclusions were in the way, or how many pairs changed. If you keep your recipient, nothing that you're shown tells you which other pairs changed.
+
+These proofs leave out the mutations for accounts and passwords, emails, and how long a reply takes. They don't vary how many notes an earlier giver sent to my recipient. An export that's added later needs a proof of its own.
 
 ## What's checked on every draw
-**A draw is called impossible only when no valid one exists, and a repair changes as few pairs as it can.** The search isn't proved. Its answer is checked on every call, and it's proved that an answer which passes has both properties. One that failed would give an error and save nothing. It's only tested that the search passes, and that it's given the right exclusions and old pairs. Those tests try every draw for up to 7 people, and run 200 through the built server.
+**A draw is called impossible only when no valid one exists, and a repair changes as few pairs as it can.** The search isn't proved. Its answer is checked on every call, and one that failed would give an error and save nothing.
+
+All the rest is proved, in terms of the saved members, exclusions and old pairs (`NewDraw.save` in src/draws.stet). If the search's answer passes, both rules hold, and a draw that can be made is accepted whenever it's due and the organizer asks from a screen that's up to date.
+
+That the search passes is only tested. It's compared with trying every draw, for every set of exclusions among 4 people and for generated ones among up to 7. A script runs 200 through the built server.
 
 ## What's only tested
-- That the list of your exchanges, the invitation screen and the replies to mutations keep the draw and the exclusions secret, that only your giver sees your wishes, and that a note doesn't show its author. src/secrecy.tests plays each scene with two secrets, and compares what outsiders are sent.
 - That strangers and people who have left see nothing of an exchange.
-- The emails, the accounts, the limits and all that the page shows.
+- Who is emailed what, and that no email names anyone. src/model.tests plays generated stories against a plain model, and compares every envelope and email after each step.
+- The secrecy of any export that has no proof. src/secrecy.tests plays each scene with two secrets, and compares what outsiders are sent. It reaches every export but the one that resets a password.
+- That draws are fair and vary, saving wishes and notes, deleting an exchange, the accounts, the limits and all that the page shows.
 
 ## What it can't hide
 People can still reason. With three people your recipient tells you the rest, and whoever inherits a name in a repair can guess that it was the dropout's. An impossible draw says something about the group's exclusions. Whoever runs the server can read its disk, and can learn who is emailed.
@@ -31,6 +53,8 @@ People can still reason. With three people your recipient tells you the rest, an
 |-|-|
 | src/rows.stet, state.stet, rules.stet | What's saved, and the rules that every change follows |
 | src/access.stet | Who may see what. src/main.stet lists every function that can read a private row |
+| src/facts.stet, draw_lemmas.stet | What the claims mean by a member or a valid draw, and how that ties in with the search |
+| src/secrecy/ | What's secret from whom, and a proof for each query and mutation |
 | src/pairing/ | The search for a draw, its check and the proof |
 | The rest of src/ | A file of queries and mutations for each feature, with its tests beside it |
 | site/src/ | The screens, starting from app.stet |
