@@ -28,9 +28,9 @@ The proofs are about the server, and about calls that end without a panic. They 
 Everyone else's recipient, exclusions and envelope are secret from you, and so are their wishes and notes unless you give to them. So is who wrote each note that you were sent. src/secrecy/alike.stet defines this.
 - **No screen depends on a secret.** Each of the nine queries gives you the same reply or refusal, whatever those secrets are. That goes for the organizer too.
 - **No mutation's reply or refusal does,** apart from the draw's. Nor does a call that's saved, whoever makes it, copy a saved secret to where you can see it.
-- **The draw's reply depends on the secrets only through whether a valid draw exists.** So it doesn't say whose exclusions were in the way, or how many pairs changed. If you keep your recipient, nothing that you're shown tells you which other pairs changed.
+- **The draw's reply depends on the secrets only through whether a valid draw exists.** So it doesn't say whose exclusions were in the way, or how many pairs changed. If you keep your recipient, nothing that you're shown depends on which other pairs changed.
 
-These proofs leave out the mutations for accounts and passwords, emails, and how long a reply takes. They don't vary how many notes an earlier giver sent to my recipient. An export that's added later needs a proof of its own.
+These proofs leave out the mutations for accounts and passwords, emails, how long a reply takes, and whether someone else's call is accepted. They don't vary how many notes an earlier giver sent to your recipient. An export that's added later needs a proof of its own.
 
 ## What's checked on every draw
 **A draw is called impossible only when no valid one exists, and a repair changes as few pairs as it can.** The search isn't proved. Its answer is checked on every call, and one that failed would give an error and save nothing.
