@@ -249,7 +249,14 @@ pub fn draw(
   // Nor do the rows that the whole group sees.
   spec is_saved = first is :replied(_) and second is :replied(_)
   spec public_rows_agree = if is_saved { alike.same_public_rows(worlds.one.db, worlds.other.db) }
-  prove public_rows_agree
+  prove if is_saved { identical(worlds.one.db.names, worlds.other.db.names) }
+  prove if is_saved {
+    identical(worlds.one.db.memberships, worlds.other.db.memberships)
+  }
+
+  prove if is_saved {
+    identical(worlds.one.db.exchanges, worlds.other.db.exchanges)
+  }
 
   // Someone who keeps their recipient can't tell what else has changed.
   spec keeps_name = facts.recipient(worlds.one.db, id, worlds.observer_id) == had
