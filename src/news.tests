@@ -49,3 +49,13 @@ test "each change is emailed to just the people that it concerns" with scenarios
       == ["Ann: new_name", "Bo: new_name", "Di: new_name"]
   })
 }
+
+test "whoever is handed a draw that needs a repair is told" with scenarios {
+  play(() => {
+    family = Family()
+    _ = ring(family, ["Bo", "Cy", "Di"])
+    family.leave(family.ann)
+    handing_over = Server.membership.hand_over(family.id, family.id_of("Bo"))
+    expect emails_after(() => family.ann.send(handing_over)) == ["Bo: turnover"]
+  })
+}
