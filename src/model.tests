@@ -6,17 +6,28 @@ import ./draws { Stage, Turnover, draw_names, recipients }
 import ./exclusions
 import ./family { Family }
 import ./giving
+import ./invitations
 import ./main { play }
+import ./membership
 import ./news { emails_after, names }
 
-// A position in `names`. The first is Ann, who organizes even while she's out.
+// A position in `names`. The first is Ann, who begins as the organizer.
 type Person = Int where 0 <= it <= 4
 const everyone: List<Person> = [0, 1, 2, 3, 4]
 
-type Step = come_or_go(Person) | flip_exclusion(Person, Person) | draw | undo | crash
+type Step =
+  | come_or_go(Person)
+  | remove(Person)
+  | hand_over(Person)
+  | flip_exclusion(Person, Person)
+  | draw
+  | undo
+  | crash
+
 type Story = List<Step> where it.size <= 16
 
 data Model {
+  organizer: Person = 0,
   members: List<Person> = everyone,
   exclusions: List<(Person, Person)> = [],
   pairs: Map<Person, Person> = Map(),
@@ -52,7 +63,8 @@ fn Model.stage(self) -> Stage {
   }
 }
 
-// The real exchange beside its model. `mail` is what the model says that the last step sent.
+// The real exchange beside its model. `mail` is what the model says that the last step sent, and
+// `family.ann` is whoever organizes now.
 data Trial {
   family: Family,
   clients: List<TestClient>,
@@ -62,20 +74,49 @@ data Trial {
 }
 
 fn Trial.come_or_go(edit self, person: Person) {
-  is_leaving = @model.members.has(person)
-  if is_leaving {
+  if @model.members.has(person) {
     @family.leave(@clients[person])
   } else {
     @family.join(@clients[person], names[person])
   }
 
+  @flip_member(person, caller: person)
+}
+
+// The link is replaced too, so that they can come back.
+fn Trial.remove(edit self, person: Person) {
+  if not @is_accepted_for(person, Server.membership.remove(@family.id, @ids[person])) { return }
+  @family.ann.send(Server.invitations.replace_code(@family.id))
+  @family.code = @family.ann.send(Server.invitations.code(@family.id))
+  @flip_member(person, caller: @model.organizer)
+  @mail.push("{names[person]}: removed")
+}
+
+fn Trial.hand_over(edit self, person: Person) {
+  if not @is_accepted_for(person, Server.membership.hand_over(@family.id, @ids[person])) { return }
+  @family.ann = @clients[person]
+  @model.organizer = person
+  if @model.stage() is :needs_repair(_) { @mail.push("{names[person]}: turnover") }
+}
+
+// Has the organizer make a call that only works on another member.
+fn Trial.is_accepted_for(self, person: Person, call: calls.ExportCall<()>) -> Bool {
+  is_accepted = @family.ann.post_call(call).status() == 200
+  expect is_accepted == (person != @model.organizer and @model.members.has(person))
+  is_accepted
+}
+
+fn Trial.flip_member(edit self, person: Person, caller: Person) {
+  is_leaving = @model.members.has(person)
   flip(edit @model.members, person)
 
   for giver in @model.members.filter(it => @model.pairs.get(it) == person) {
     @mail.push("{names[giver]}: recipient_{if is_leaving { "left" } else { "back" }}")
   }
 
-  if person != 0 and @model.stage() is :needs_repair(_) { @mail.push("Ann: turnover") }
+  if caller != @model.organizer and @model.stage() is :needs_repair(_) {
+    @mail.push("{names[@model.organizer]}: turnover")
+  }
 }
 
 fn Trial.flip_exclusion(edit self, giver: Person, other: Person) {
@@ -144,7 +185,7 @@ fn Trial.check_screens(self) {
     (client, looking) = (@clients[person], Server.giving.envelope(@family.id))
     if not @model.members.has(person) {
       expect client.send(looking) fails e
-        and e.kind == if person == 0 { :forbidden } else { :not_found }
+        and e.kind == if person == @model.organizer { :forbidden } else { :not_found }
       continue
     }
 
@@ -168,6 +209,8 @@ fn play_story(story: [Step]) {
       trial.mail.clear()
       sent = emails_after(() => match step {
         :come_or_go(person) => trial.come_or_go(person)
+        :remove(person) => trial.remove(person)
+        :hand_over(person) => trial.hand_over(person)
         :flip_exclusion(giver, other) => trial.flip_exclusion(giver, other)
         :draw => trial.draw()
         :undo => trial.undo()
