@@ -28,10 +28,11 @@ export mutation remove(user: User, edit db: State, edit tx: Tx, id: Text, person
   news.tell(edit tx, id, person_id, :removed)
 }
 
-export mutation hand_over(user: User, edit db: State, id: Text, person_id: Text) {
+export mutation hand_over(user: User, edit db: State, edit tx: Tx, id: Text, person_id: Text) {
   organizer = access.organizer(db, user, id)
   check_other_member(db, organizer, person_id)
   db.exchanges.put(id, Exchange { ..organizer.exchange, organizer_id: person_id })
+  news.ask_for_repair(db, edit tx, id)
 }
 
 fn check_other_member(db: State, viewer: Viewer, person_id: Str) {

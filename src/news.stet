@@ -50,7 +50,7 @@ pub fn tell_giver(db: State, edit tx: Tx, exchange_id: Str, recipient_id: Str, n
   if db.takes_part(exchange_id, giver_id) { tell(edit tx, exchange_id, giver_id, news) }
 }
 
-// Tells the organizer if someone else's coming or going has left the draw out of date.
+// Tells the organizer if someone else has just left them with a draw that's out of date.
 pub fn ask_for_repair(db: State, edit tx: Tx, exchange_id: Str) {
   exchange = db.exchanges.get(exchange_id) else return
   drawn_ids = exchange.last_draw?.member_ids else return

@@ -99,7 +99,7 @@ pub fn remove(edit worlds: Worlds, user: User, id: Text, person_id: Text) -> Pro
 pub fn hand_over(edit worlds: Worlds, user: User, id: Text, person_id: Text) -> ProofOnly<Bool> {
   claim result
 
-  worlds.hide(user, (db, _) => membership.hand_over(user, edit db, id, person_id))
+  worlds.hide(user, (db, tx) => membership.hand_over(user, edit db, edit tx, id, person_id))
 }
 
 // ## Wishes and exclusions
