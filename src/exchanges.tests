@@ -9,6 +9,7 @@ import ./notes
 import ./overview
 import ./repairs { ring }
 import ./wishes { wish_for }
+import ./membership
 
 // A scene starts on 2027-03-01, just after 09:00 UTC.
 pub fn details(title: Str = "Family swap", day: Str = "2027-03-20") -> Details {
@@ -53,6 +54,19 @@ test "nobody organizes more than 50 exchanges" with scenarios {
     ann = signed_up("Ann")
     for _ in 0..50 { _ = new_exchange(ann) }
     expect new_exchange(ann) fails e and e.message.contains("up to 50 exchanges")
+  })
+}
+
+test "nor is anyone handed a 51st" with scenarios {
+  play(() => {
+    family = Family()
+    bo = family.add("Bo")
+    for _ in 0..49 { _ = new_exchange(bo) }
+    family.ann.send(Server.membership.hand_over(family.id, family.id_of("Bo")))
+
+    for _ in 0..50 { _ = new_exchange(family.ann) }
+    expect bo.send(Server.membership.hand_over(family.id, family.id_of("Ann"))) fails e
+      and e.message.contains("up to 50 exchanges")
   })
 }
 
