@@ -1,6 +1,7 @@
 // The tests behind the rules in state.stet. `before` and `after` are the tables around one change.
 import server/private_rows { Private, read_as }
 import server/store { Table }
+import ../share/limits { max_exchanges_organized }
 import ./facts
 import ./state { MemberKey, State }
 
@@ -8,6 +9,12 @@ pub fn only_organizer_edits(before: State, after: State, user_id: Str) -> Bool {
   after.exchanges.all_changes(before.exchanges, (_, old_row, new_row) => match old_row {
     some(exchange) => exchange.organizer_id == user_id
     none => new_row?.organizer_id == user_id
+  })
+}
+
+pub fn organizers_have_room(before: State, after: State) -> Bool {
+  after.exchanges.all_new_values(before.exchanges, exchange => exchange.organizer_id, id => {
+    after.exchanges.count_by(it => it.organizer, id) <= max_exchanges_organized
   })
 }
 

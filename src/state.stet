@@ -104,6 +104,9 @@ pub State is saved_state.Stored {
     )
     proved require kept_exchanges
 
+    // This one isn't proved, since the store claims nothing about an index's count.
+    tx.guard_rule("nobody takes on too many exchanges", rules.organizers_have_room(before, after))
+
     kept_memberships = tx.keeps_rule(
       "nobody signs someone else up, and only the organizer removes them",
       rules.members_speak_for_themselves(before, after, user_id),

@@ -59,6 +59,15 @@ test "only its organizer changes an exchange" {
   expect broken_rule("bo", db => db.exchanges.remove("swap")) == rule
 }
 
+test "nobody takes on too many exchanges" {
+  (count, expected) = each((50, none), (51, some("nobody takes on too many exchanges")))
+  expect broken_rule("bo", db => {
+    for number in 0..count {
+      db.exchanges.put("{number}", Exchange { ..organized_by("{number}"), organizer_id: "bo" })
+    }
+  }) == expected
+}
+
 test "nobody signs someone else up, and only the organizer removes them" {
   rule = "nobody signs someone else up, and only the organizer removes them"
   expect broken_rule("di", db => set_standing(edit db, "di", :preparing)) is none
