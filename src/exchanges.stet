@@ -23,7 +23,7 @@ pub data NewExchange { id: Text, code: Text, details: Details }
 pub NewExchange is backend.Change {
   fn save(self, user: User, edit db: State, edit tx: Tx) -> Text {
     check_not_past(@details.day, tx.now)
-    if db.exchanges.count_by(it => it.organizer, user.id) >= max_exchanges_organized {
+    if not can_organize_more(db, user.id) {
       fail calls.invalid(
         "You can organize up to {max_exchanges_organized} exchanges. Delete an old one first."
       )
@@ -34,6 +34,10 @@ pub NewExchange is backend.Change {
     db.memberships.put((@id, user.id), Membership { name: account.name_of(db, user) })
     @id
   }
+}
+
+pub fn can_organize_more(db: State, user_id: Str) -> Bool {
+  db.exchanges.count_by(it => it.organizer, user_id) < max_exchanges_organized
 }
 
 export mutation update(

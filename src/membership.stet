@@ -1,8 +1,10 @@
 // Saying that you're ready, dropping out, and what the organizer can do to the list of people.
 import calls
 import server/backend { Tx, User }
+import ../share/limits { max_exchanges_organized }
 import ./access
 import ./access { Viewer }
+import ./exchanges
 import ./news
 import ./rows { Exchange }
 import ./state { State }
@@ -31,6 +33,12 @@ export mutation remove(user: User, edit db: State, edit tx: Tx, id: Text, person
 export mutation hand_over(user: User, edit db: State, edit tx: Tx, id: Text, person_id: Text) {
   organizer = access.organizer(db, user, id)
   check_other_member(db, organizer, person_id)
+  if not exchanges.can_organize_more(db, person_id) {
+    fail calls.invalid(
+      "They can organize up to {max_exchanges_organized} exchanges. Ask them to delete an old one first."
+    )
+  }
+
   db.exchanges.put(id, Exchange { ..organizer.exchange, organizer_id: person_id })
   news.ask_for_repair(db, edit tx, id)
 }
