@@ -1,5 +1,5 @@
 import calls { Seen }
-import server/scenarios { checkpoint, wait }
+import server/scenarios { checkpoint, set_peer, wait }
 import ./draws { draw_names }
 import ./family { Family }
 import ./main { play }
@@ -26,6 +26,14 @@ pub fn emails_after(step: fn()) -> List<Text> {
   }
 
   sent
+}
+
+// Brings the mail relay back, and lists the emails that had been waiting for it.
+pub fn emails_after_outage() -> List<Text> {
+  emails_after(() => {
+    set_peer("smtp", :ok)
+    wait(30m)
+  })
 }
 
 test "each change is emailed to just the people that it concerns" with scenarios {
@@ -57,5 +65,17 @@ test "whoever is handed a draw that needs a repair is told" with scenarios {
     family.leave(family.ann)
     handing_over = Server.membership.hand_over(family.id, family.id_of("Bo"))
     expect emails_after(() => family.ann.send(handing_over)) == ["Bo: turnover"]
+  })
+}
+
+test "an email that was held up isn't sent once it has stopped being true" with scenarios {
+  play(() => {
+    family = Family()
+    _ = ring(family, ["Bo"])
+    wait(10s)
+    set_peer("smtp", :down)
+    family.ann.send(Server.draws.undo(Seen.of(family.overview().roster)))
+    draw_names(family)
+    expect emails_after_outage() == ["Ann: new_name", "Bo: new_name"]
   })
 }
