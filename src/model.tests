@@ -1,7 +1,7 @@
 // Plays generated stories on the real server and on a plain model of NOTES.md. After each step it
 // compares every envelope, what the organizer is told, and who was emailed.
 import calls { Seen }
-import server/scenarios { TestClient, kill, start }
+import server/scenarios { TestClient, kill, set_peer, start, wait }
 import ./draws { Stage, Turnover, draw_names, recipients }
 import ./exclusions
 import ./family { Family }
@@ -9,7 +9,7 @@ import ./giving
 import ./invitations
 import ./main { play }
 import ./membership
-import ./news { emails_after, names }
+import ./news { News, emails_after, emails_after_outage, names }
 
 // A position in `names`. The first is Ann, who begins as the organizer.
 type Person = Int where 0 <= it <= 4
@@ -63,6 +63,26 @@ fn Model.stage(self) -> Stage {
   }
 }
 
+// `about` is the recipient who left or came back.
+data Mail { to: Person, news: News, about: Person? = none }
+
+fn Mail.line(self) -> Text { "{names[@to]}: {@news.name}" }
+
+// Whether someone who read this now would be right to do as it says.
+fn Model.bears_out(self, mail: Mail) -> Bool {
+  (is_in, drawn) = (@members.has(mail.to), @pairs.get(mail.to))
+  should_shop = is_in and drawn is some(recipient) and @members.has(recipient)
+  match mail.news {
+    :new_name => should_shop
+    :recipient_back => should_shop and drawn == mail.about
+    :recipient_left => is_in and not should_shop and drawn == mail.about
+    :undone => is_in and @pairs.is_empty()
+    :removed => not is_in
+    :turnover => mail.to == @organizer and @stage() is :needs_repair(_)
+    :note | :reply => panic("stories have no notes")
+  }
+}
+
 // The real exchange beside its model. `mail` is what the model says that the last step sent, and
 // `family.ann` is whoever organizes now.
 data Trial {
@@ -70,7 +90,13 @@ data Trial {
   clients: List<TestClient>,
   ids: List<Text>,
   model: Model = Model {},
-  mail: List<Text> = [],
+  mail: List<Mail> = [],
+}
+
+fn Trial.new() -> Trial {
+  family = Family()
+  clients = [family.ann] + names[1..].map(name => family.add(name))
+  Trial { family, clients, ids: names.map(name => family.id_of(name)) }
 }
 
 fn Trial.come_or_go(edit self, person: Person) {
@@ -89,14 +115,14 @@ fn Trial.remove(edit self, person: Person) {
   @family.ann.send(Server.invitations.replace_code(@family.id))
   @family.code = @family.ann.send(Server.invitations.code(@family.id))
   @flip_member(person, caller: @model.organizer)
-  @mail.push("{names[person]}: removed")
+  @mail.push(Mail { to: person, news: :removed })
 }
 
 fn Trial.hand_over(edit self, person: Person) {
   if not @is_accepted_for(person, Server.membership.hand_over(@family.id, @ids[person])) { return }
   @family.ann = @clients[person]
   @model.organizer = person
-  if @model.stage() is :needs_repair(_) { @mail.push("{names[person]}: turnover") }
+  if @model.stage() is :needs_repair(_) { @mail.push(Mail { to: person, news: :turnover }) }
 }
 
 // Has the organizer make a call that only works on another member.
@@ -111,11 +137,12 @@ fn Trial.flip_member(edit self, person: Person, caller: Person) {
   flip(edit @model.members, person)
 
   for giver in @model.members.filter(it => @model.pairs.get(it) == person) {
-    @mail.push("{names[giver]}: recipient_{if is_leaving { "left" } else { "back" }}")
+    news: News = if is_leaving { :recipient_left } else { :recipient_back }
+    @mail.push(Mail { to: giver, news, about: person })
   }
 
   if caller != @model.organizer and @model.stage() is :needs_repair(_) {
-    @mail.push("{names[@model.organizer]}: turnover")
+    @mail.push(Mail { to: @model.organizer, news: :turnover })
   }
 }
 
@@ -151,7 +178,7 @@ fn Trial.draw(edit self) {
     if @model.pairs.get(giver) == recipient {
       kept += 1
     } else {
-      @mail.push("{names[giver]}: new_name")
+      @mail.push(Mail { to: giver, news: :new_name })
     }
 
     pairs[giver] = recipient
@@ -170,7 +197,7 @@ fn Trial.undo(edit self) {
 
   @family.ann.send(call)
   @model.pairs.clear()
-  for person in @model.members { @mail.push("{names[person]}: undone") }
+  for person in @model.members { @mail.push(Mail { to: person, news: :undone }) }
 }
 
 fn Trial.check_screens(self) {
@@ -200,27 +227,28 @@ fn Trial.check_screens(self) {
   }
 }
 
+fn Trial.take_step(edit self, step: Step) {
+  @mail.clear()
+  match step {
+    :come_or_go(person) => @come_or_go(person)
+    :remove(person) => @remove(person)
+    :hand_over(person) => @hand_over(person)
+    :flip_exclusion(giver, other) => @flip_exclusion(giver, other)
+    :draw => @draw()
+    :undo => @undo()
+    :crash => {
+      kill()
+      start([])
+    }
+  }
+}
+
 fn play_story(story: [Step]) {
   play(() => {
-    family = Family()
-    clients = [family.ann] + names[1..].map(name => family.add(name))
-    var trial = Trial { family, clients, ids: names.map(name => family.id_of(name)) }
+    var trial = Trial()
     for step in story {
-      trial.mail.clear()
-      sent = emails_after(() => match step {
-        :come_or_go(person) => trial.come_or_go(person)
-        :remove(person) => trial.remove(person)
-        :hand_over(person) => trial.hand_over(person)
-        :flip_exclusion(giver, other) => trial.flip_exclusion(giver, other)
-        :draw => trial.draw()
-        :undo => trial.undo()
-        :crash => {
-          kill()
-          start([])
-        }
-      })
-
-      expect sent.sorted() == trial.mail.sorted()
+      sent = emails_after(() => trial.take_step(step))
+      expect sent.sorted() == trial.mail.map(it => it.line()).sorted()
       trial.check_screens()
     }
   })
@@ -238,4 +266,28 @@ test "it agrees through an impossible draw, and as everyone leaves" with scenari
   play_story(
     shunning + [Step.draw, :undo, :flip_exclusion(4, 0), :draw, :crash] + leaving + [Step.undo]
   )
+}
+
+test "after the relay was down, people hear the latest, and nothing that's out of date" (
+  story: Story,
+) with scenarios {
+  set_time_limit(5m)
+  play(() => {
+    var trial = Trial(), queued = List<Mail>(), latest = Map<Person, Mail>()
+    set_peer("smtp", :down)
+    for step in [Step.draw] + story {
+      trial.take_step(step)
+      wait(2s)
+      queued += trial.mail
+
+      // Someone who has just come or gone needs no email to know where they stand.
+      if step is :come_or_go(person) { _ = latest.swap_remove(person) }
+      for mail in trial.mail.filter(it => it.news is not :turnover) { latest[mail.to] = mail }
+    }
+
+    sent = emails_after_outage()
+    still_true = queued.filter(it => trial.model.bears_out(it)).map(it => it.line())
+    for line in sent { expect still_true.has(line) }
+    for mail in latest.values() + trial.mail { expect sent.has(mail.line()) }
+  })
 }
