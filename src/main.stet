@@ -28,6 +28,7 @@ claim never uses private_rows.read_as except [
   access.conversation,
   draws.pair_up,
   news.tell_giver,
+  news.is_still_true,
   state.State.rules,
   state.State.invariants,
 ]

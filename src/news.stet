@@ -6,6 +6,7 @@ import server/jobs
 import server/mail
 import server/private_rows { read_as }
 import server/saved_state { Tx }
+import ./draws { stage_of }
 import ./facts
 import ./mail_settings { Mailer }
 import ./state { State, database }
@@ -23,8 +24,9 @@ pub table News   | subject: Str                            | advice: Str {
 
 pub News is Json { is_saved = true }
 
-data Letter { exchange_id: Text, user_id: Text, news: News }
-Letter is Json { is_saved = true }
+// A letter to someone's giver has that person as `about_id`.
+pub data Letter { exchange_id: Text, user_id: Text, news: News, about_id: Text? = none }
+pub Letter is Json { is_saved = true }
 
 data Outbox {}
 
@@ -34,28 +36,50 @@ Outbox is jobs.Queue {
 }
 
 // The email is saved with this change, and sent once that's on the disk.
-pub fn tell(edit tx: Tx, exchange_id: Str, user_id: Str, news: News) {
-  Outbox {}.add(edit tx, exchange_id, Letter { exchange_id, user_id, news })
+pub fn tell(edit tx: Tx, exchange_id: Str, user_id: Str, news: News, about_id: Text? = none) {
+  Outbox {}.add(edit tx, exchange_id, Letter { exchange_id, user_id, news, about_id })
 }
 
 // This looks up who gives to someone, so it returns nothing.
 pub fn tell_giver(db: State, edit tx: Tx, exchange_id: Str, recipient_id: Str, news: News) {
   // Anyone else would be told about a person who isn't their recipient.
-  claim before tell(_, _, told_id, _) {
+  claim before tell(_, _, told_id, _, _) {
     facts.gives_to(db, exchange_id, told_id, recipient_id)
       and facts.takes_part(db, exchange_id, told_id)
   }
 
   giver_id = db.draw(read_as(exchange_id))?.giver_of(recipient_id) else return
-  if db.takes_part(exchange_id, giver_id) { tell(edit tx, exchange_id, giver_id, news) }
+  if db.takes_part(exchange_id, giver_id) {
+    tell(edit tx, exchange_id, giver_id, news, about_id: recipient_id)
+  }
 }
 
 // Tells the organizer if someone else has just left them with a draw that's out of date.
 pub fn ask_for_repair(db: State, edit tx: Tx, exchange_id: Str) {
   exchange = db.exchanges.get(exchange_id) else return
-  drawn_ids = exchange.last_draw?.member_ids else return
-  if drawn_ids != db.member_ids(exchange_id) and exchange.organizer_id != tx.user_id {
+  stage = stage_of(exchange, db.group(exchange_id))
+  if stage is :needs_repair(_) and exchange.organizer_id != tx.user_id {
     tell(edit tx, exchange_id, exchange.organizer_id, :turnover)
+  }
+}
+
+// A letter can wait for days, and be overtaken by a later one. By then its advice may be wrong.
+pub fn is_still_true(db: State, letter: Letter) -> Bool {
+  id = letter.exchange_id
+  exchange = db.exchanges.get(id) else return false
+  drawn_id = db.draw(read_as(id))?.recipient_of(letter.user_id)
+  if letter.about_id is not none and letter.about_id != drawn_id { return false }
+
+  takes_part = db.takes_part(id, letter.user_id)
+  has_recipient = drawn_id is some(recipient_id) and db.takes_part(id, recipient_id)
+  match letter.news {
+    :new_name | :recipient_back | :reply => takes_part and has_recipient
+    :recipient_left => takes_part and not has_recipient
+    :undone => takes_part and exchange.last_draw is none
+    :note => takes_part
+    :removed => not takes_part
+    :turnover => exchange.organizer_id == letter.user_id
+      and stage_of(exchange, db.group(id)) is :needs_repair(_)
   }
 }
 
@@ -66,7 +90,10 @@ pub fn send_queued() {
 }
 
 fn send(mailer: Mailer, site_url: Href, letter: Letter) {
-  title = database.state().exchanges.get(letter.exchange_id)?.details.title else return
+  db = database.state()
+  if not is_still_true(db, letter) { return }
+
+  title = db.exchanges.get(letter.exchange_id)?.details.title else return
   email = database.members().get(letter.user_id)?.name else return
   address =
     smtp.Address.parse_international(email) else fail jobs.give_up(error.other("bad address"))
