@@ -79,3 +79,25 @@ test "an email that was held up isn't sent once it has stopped being true" with 
     expect emails_after_outage() == ["Ann: new_name", "Bo: new_name"]
   })
 }
+
+test "nobody can flood an inbox, and tomorrow's emails still come" with scenarios {
+  set_time_limit(2m)
+  play(() => {
+    family = Family()
+    [ann, bo] = ring(family, ["Bo"]) else never
+    news: News = each(:turnover, :undone)
+    for (rounds, expected) in [(110, 100), (1, 1)] {
+      sent = emails_after(() => {
+        for _ in 0..rounds {
+          undoing = Server.draws.undo(Seen.of(family.overview().roster))
+          if news is :undone { ann.send(undoing) } else { family.leave(bo) }
+          wait(1s)
+          if news is :undone { draw_names(family) } else { family.join(bo, "Bo") }
+        }
+      })
+
+      expect sent.count(it => it == "Ann: {news.name}") == expected
+      wait(48h)
+    }
+  })
+}
