@@ -44,5 +44,6 @@ Nobody is in charge of the whole site, so there's no admin who could see more.
 - The gift day can't be set to one that's over in every time zone. Once it passes, the exchange is listed as past, and everything in it still works.
 - People are emailed when they get a new name or a note, when their recipient leaves or comes back, when the draw is undone and when they're removed. The organizer is emailed when someone else's coming or going calls for a repair, and when they're handed a draw that needs one.
 - An email that's held up, as when the mail relay is down, isn't sent if it has stopped being true.
+- Nobody is sent more than 100 emails of one kind in 24 hours. The rest are dropped.
 - Deleting an exchange erases everything in it, and emails nobody.
 - An exchange has room for 200 people, a list for 30 wishes, and a conversation for 50 notes from each writer. Someone who organizes 50 exchanges can't set up another, or be handed one.

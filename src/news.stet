@@ -5,7 +5,9 @@ import smtp
 import server/jobs
 import server/mail
 import server/private_rows { read_as }
+import server/rate
 import server/saved_state { Tx }
+import ../share/limits { max_daily_emails }
 import ./draws { stage_of }
 import ./facts
 import ./mail_settings { Mailer }
@@ -86,12 +88,17 @@ pub fn is_still_true(db: State, letter: Letter) -> Bool {
 // Sends the emails until the server stops. account_mail.stet logs what's wrong with the settings.
 pub fn send_queued() {
   (mailer, site_url) = (mail_settings.mailer(), mail_settings.site_url()) catch _ { return }
-  Outbox {}.run_calls(database, :one_peer, job => send(mailer, site_url, job.value))
+  Outbox {}.run_calls(database, :one_peer, job => send(mailer, site_url, job))
 }
 
-fn send(mailer: Mailer, site_url: Href, letter: Letter) {
-  db = database.state()
+// Each kind of news is counted apart, so that a flood of one can't keep out the others.
+const daily_emails = rate.Rate { name: "news", n: max_daily_emails, per: 24h }
+
+fn send(mailer: Mailer, site_url: Href, job: jobs.Job<Letter>) {
+  (db, letter) = (database.state(), job.value)
   if not is_still_true(db, letter) { return }
+  is_retry = job.earlier_tries > 0
+  if not (is_retry or rate.spend(daily_emails, "{letter.user_id} {letter.news.name}", 1)) { return }
 
   title = db.exchanges.get(letter.exchange_id)?.details.title else return
   email = database.members().get(letter.user_id)?.name else return

@@ -101,3 +101,17 @@ test "nobody can flood an inbox, and tomorrow's emails still come" with scenario
     }
   })
 }
+
+test "each note of a full conversation is emailed, however often that has to be tried"
+    with scenarios {
+  set_time_limit(2m)
+  play(() => {
+    family = Family()
+    [_, bo] = ring(family, ["Bo"]) else never
+    wait(10s)
+    set_peer("smtp", :down)
+    for _ in 0..50 { bo.send(Server.notes.send_to_giver(family.id, "Chocolate")) }
+    wait(1h)
+    expect emails_after_outage() == List.filled(50, Text("Ann: reply"))
+  })
+}
