@@ -43,6 +43,15 @@ test "of three who join by the same name at once, one gets it" with scenarios {
   })
 }
 
+test "a second space doesn't make a new name" with scenarios {
+  play(() => {
+    family = Family()
+    family.join(signed_up("one"), "Sam B")
+    expect family.join(signed_up("two"), "Sam  B") fails e
+      and e.message.contains("already joined by that name")
+  })
+}
+
 test "an exchange has room for 200, not counting dropouts" {
   var db = State {}
   db.memberships.put(("swap", "gone"), Membership { name: "Gone", standing: :out })
