@@ -52,6 +52,43 @@ test "a second space doesn't make a new name" with scenarios {
   })
 }
 
+// Each row has ways to type one part of "Zoë B" that a reader wouldn't tell apart.
+const spellings: List<List<Text>> = [
+  ["Z", "z", " Z"],
+  ["o", "O"],
+  ["ë", "Ë", "e\u{308}"],
+  [" ", "  ", "\t", "\n", "\u{a0}", "\u{2009}", " \u{200b} "],
+  ["B", "b", "B "],
+]
+
+const unseen: List<Text> = [
+  "",
+  "\u{ad}",
+  "\u{200b}",
+  "\u{200d}",
+  "\u{200e}",
+  "\u{2060}",
+  "\u{feff}",
+]
+
+test "a name is taken however it's typed, and one that reads differently is free" (
+  picks: [(u8, u8); 5],
+) {
+  var typed = ""
+  for i, ways in spellings {
+    (way, extra) = picks[i]
+    typed += ways[Int(way) % ways.size] + unseen[Int(extra) % unseen.size]
+  }
+
+  var db = State {}
+  db.memberships.put(("swap", "zoe"), Membership { name: typed })
+  group = db.group("swap")
+  expect check_name_is_free(group, "other", "Zoë B") fails _
+  expect check_name_is_free(group, "other", typed) fails _
+  for name in ["Zoe B", "ZoëB", "Zoë", "Zoë C"] { check_name_is_free(group, "other", name) }
+  check_name_is_free(group, "zoe", "Zoë B")
+}
+
 test "an exchange has room for 200, not counting dropouts" {
   var db = State {}
   db.memberships.put(("swap", "gone"), Membership { name: "Gone", standing: :out })
