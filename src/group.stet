@@ -44,8 +44,17 @@ pub fn Group.membership(self, user_id: Str) -> Membership {
     else panic("a membership lasts with its exchange")
 }
 
-// Whether anyone but this user has ever joined by this name, ignoring case.
+// Whether anyone but this user has ever joined by this name.
 pub fn Group.has_namesake(self, user_id: Str, name: Str) -> Bool {
-  key = unicode.name_key(name)
-  @everyone.any(((id, membership)) => id != user_id and unicode.name_key(membership.name) == key)
+  // The proof that joining keeps the secrets needs the same group to give the same answer.
+  claim result == @has_namesake(user_id, name)
+
+  key = as_read(name)
+  @everyone.any(((id, membership)) => id != user_id and as_read(membership.name) == key)
+}
+
+// A reader doesn't tell names apart by their case, extra spaces or invisible characters.
+fn as_read(name: Str) -> Text {
+  visible = unicode.split_where(name, unicode.is_default_ignorable).join("")
+  unicode.name_key(unicode.words(visible).join(" "))
 }
