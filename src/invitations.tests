@@ -144,3 +144,14 @@ test "a link stops working when it's replaced" with scenarios, test_tabs {
     expect bo.send(Server.invitations.accept(new_code, "Bo")) == family.id
   })
 }
+
+test "someone who comes back is offered the name that the group knows" with scenarios, test_tabs {
+  play(() => {
+    family = Family()
+    margaret = signed_up("Margaret")
+    family.join(margaret, "Grandma")
+    family.leave(margaret)
+    margaret.open_tab("/join/{family.code}").click("Join the exchange")
+    expect family.names() == ["Ann", "Grandma"]
+  })
+}
