@@ -38,6 +38,13 @@ pub data Preview { details: Details, organizer_name: Text, headcount: Int, guest
 
 // A visitor sees what they're invited to before they make an account.
 export query preview(user: User?, db: State, code: Text) -> Preview by anyone {
+  // Whoever comes back is offered the name that's in others' envelopes and exclusions.
+  claim if succeeds and result.guest is :newcomer(offered) and user is some(known) {
+    if db.memberships.row((access.invited_to(db, user, code).0, known.id)) is some(earlier) {
+      offered == earlier.name
+    }
+  }
+
   (id, exchange) = access.invited_to(db, user, code)
   Preview {
     details: exchange.details,
