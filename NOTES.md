@@ -39,7 +39,7 @@ Nobody is in charge of the whole site, so there's no admin who could see more.
 - A dropout changes no pairs until the repair. Their giver is told to hold off, and if they come back first, the old pairs stand.
 - Someone who drops out can come back by the link, and finds their wishes, exclusions and notes as they left them. Someone who was removed needs a link that was made since.
 - An organizer who drops out goes on organizing. Handing over keeps the same link.
-- No two people who have ever joined an exchange share a name in it, ignoring case, extra spaces and invisible characters. A name is chosen on joining.
+- No two people who have ever joined an exchange share a name in it, ignoring case, extra spaces and invisible characters. A name is chosen on joining. Someone who comes back is offered their earlier one, and if they change it, it changes in their giver's envelope too.
 - A new giver sees what the recipient wrote to earlier givers, but not those givers' notes. Notes show no times, and can't be taken back.
 - The gift day can't be set to one that's over in every time zone. Once it passes, the exchange is listed as past, and everything in it still works.
 - People are emailed when they get a new name or a note, when their recipient leaves or comes back, when the draw is undone and when they're removed. The organizer is emailed when someone else's coming or going calls for a repair, and when they're handed a draw that needs one.

@@ -53,7 +53,8 @@ export query preview(user: User?, db: State, code: Text) -> Preview by anyone {
     guest: match user {
       none => :visitor
       some(known) if db.takes_part(id, known.id) => :member(id)
-      some(known) => :newcomer(account.name_of(db, known))
+      some(known) =>
+        :newcomer(db.memberships.get((id, known.id))?.name else account.name_of(db, known))
     },
   }
 }
