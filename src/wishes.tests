@@ -77,3 +77,12 @@ test "a wish is added once, whatever the network does" with scenarios, test_tabs
     expect tab.texts(css(".wish strong")) == ["Kite"]
   })
 }
+
+test "a link that can't be followed is still shown" with scenarios, test_tabs {
+  play(() => {
+    family = Family()
+    link = "https://shop.example or the market"
+    family.ann.send(Server.wishes.add(family.id, WishDetails { title: "Kite", link }))
+    expect family.ann.open_tab("/exchanges/{family.id}?tab=wishes").is_visible(link)
+  })
+}
