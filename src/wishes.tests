@@ -2,6 +2,7 @@ import test_tabs { css }
 import server/scenarios { TestClient, wait }
 import ./family { Family }
 import ./main { play }
+import ./repairs { ring }
 
 pub fn wish_for(family: Family, who: TestClient, title: Str, is_favorite: Bool = false) {
   who.send(Server.wishes.add(family.id, WishDetails { title, is_favorite }))
@@ -84,5 +85,23 @@ test "a link that can't be followed is still shown" with scenarios, test_tabs {
     link = "https://shop.example or the market"
     family.ann.send(Server.wishes.add(family.id, WishDetails { title: "Kite", link }))
     expect family.ann.open_tab("/exchanges/{family.id}?tab=wishes").is_visible(link)
+  })
+}
+
+const link_parts: List<Text> = ["shop", ".example", "/", " or", ":", "80", "@", "\\", "?", "ü", "["]
+
+test "a giver is shown every part of any wish that's accepted" (picks: [u8; 4])
+    with scenarios, test_tabs {
+  link = "https://" + picks.map(it => copy link_parts[Int(it) % link_parts.size]).join("")
+  play(() => {
+    family = Family()
+    [ann, bo] = ring(family, ["Bo"]) else never
+    bo.send(Server.wishes.add(family.id, WishDetails { title: "Kite", hint: "Red", link }))
+    tab = ann.open_tab("/exchanges/{family.id}?tab=envelope")
+    tab.click("Open my envelope")
+    expect tab.is_visible("Kite") and tab.is_visible("Red")
+    expect tab.is_visible(link)
+      or (tab.count(css(".wish a")) == 1
+        and tab.attribute(css(".wish a"), "href") == link.replace(" ", "%20"))
   })
 }
