@@ -15,6 +15,8 @@ pub view WishText(wish: WishDetails) {
       <a href={link} target="_blank" rel="noopener noreferrer">
         {link.host_and_port()}<Icon name={icons.external_link}/>
       </a>
+    } else if not wish.link.is_empty() {
+      <p class="muted">{wish.link}</p>
     }
   </div>
 }
