@@ -59,3 +59,17 @@ test "a giver asks a question, and their recipient answers" with scenarios, test
     expect not recipient.is_visible("Read your giver's note")
   })
 }
+
+test "a half-written note lasts while the envelope is hidden" with scenarios, test_tabs {
+  play(() => {
+    family = Family()
+    _ = ring(family, ["Bo"])
+    tab = family.ann.open_tab("/exchanges/{family.id}?tab=envelope")
+    tab.click("Open my envelope")
+    tab.type("Your note", "What size")
+    tab.click("Group")
+    expect not tab.screen().contains("giving to Bo") and not tab.is_visible(css(".gift-tag"))
+    tab.click("Envelope")
+    expect tab.value("Your note") == "What size"
+  })
+}
