@@ -138,6 +138,39 @@ test "the first screen has the next exchange first, and past ones apart" with sc
   })
 }
 
+// A screen's text has each empty field as <Label: "">.
+fn empty_fields(screen: Str) -> List<Text> {
+  screen.split('<').list().filter_map(piece => {
+    (label, rest) = piece.cut_text(`: "">`)
+    rest.map(_ => Text(label))
+  })
+}
+
+// This finds the fields by itself, including any that's added later.
+test "each tab keeps what's typed in it while another is open" with scenarios, test_tabs {
+  play(() => {
+    family = Family()
+    _ = recipients(family, ring(family, ["Bo"]))
+    tab = family.open(family.ann)
+    parts = tab.texts(css("[role=tab]"))
+    var field_count = 0
+    for part in parts {
+      tab.click(part)
+      for label in empty_fields(tab.screen()) {
+        if tab.attribute(label, "role") == "combobox" { continue }  // That's only a search.
+        tab.type(label, "In {part}")
+        field_count += 1
+      }
+
+      as_left = tab.screen()
+      for other in parts + [part] { tab.click(other) }
+      expect tab.screen() == as_left
+    }
+
+    expect field_count >= 5
+  })
+}
+
 test "an edit doesn't overwrite one from another device" with scenarios, test_tabs {
   play(() => {
     ann = signed_up("Ann")
