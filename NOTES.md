@@ -41,6 +41,7 @@ Nobody is in charge of the whole site, so there's no admin who could see more.
 - An organizer who drops out goes on organizing. Handing over keeps the same link.
 - No two people who have ever joined an exchange share a name in it, ignoring case, extra spaces and invisible characters. A name is chosen on joining. Someone who comes back is offered their earlier one, and if they change it, it changes in their giver's envelope too.
 - A new giver sees what the recipient wrote to earlier givers, but not those givers' notes. Notes show no times, and can't be taken back.
+- A half-written wish or note lasts while you look at another tab. A note is never stored on the device, so a reload loses it.
 - A wish's link that isn't a valid address is shown as plain text.
 - The gift day can't be set to one that's over in every time zone. Once it passes, the exchange is listed as past, and everything in it still works.
 - People are emailed when they get a new name or a note, when their recipient leaves or comes back, when the draw is undone and when they're removed. The organizer is emailed when someone else's coming or going calls for a repair, and when they're handed a draw that needs one.

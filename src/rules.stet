@@ -13,9 +13,13 @@ pub fn only_organizer_edits(before: State, after: State, user_id: Str) -> Bool {
 }
 
 pub fn organizers_have_room(before: State, after: State) -> Bool {
-  after.exchanges.all_new_values(before.exchanges, exchange => exchange.organizer_id, id => {
-    after.exchanges.count_by(it => it.organizer, id) <= max_exchanges_organized
-  })
+  after.exchanges.all_new_values(
+    before.exchanges,
+    exchange => exchange.organizer_id,
+    id => {
+      after.exchanges.count_by(it => it.organizer, id) <= max_exchanges_organized
+    },
+  )
 }
 
 pub fn members_speak_for_themselves(before: State, after: State, user_id: Str) -> Bool {

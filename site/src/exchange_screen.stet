@@ -32,12 +32,14 @@ view ExchangeScreen(id: Text, edit tab: Tab = :group) at "/exchanges/{id}" in Sh
       view label(item) { {item.label} }
     </tabs.Tabs>
     <tabs.Panel id="parts">
-      match @tab {
-        :group => <GroupTab exchange={@exchange}/>
-        :wishes => <WishesTab exchange_id={id} is_drawn={@exchange.stage is not :gathering}/>
-        :exclusions => <ExclusionsTab exchange={@exchange}/>
-        :envelope => <EnvelopeTab exchange={@exchange}/>
-      }
+      if @tab is :group { <GroupTab exchange={@exchange}/> }
+      if @tab is :exclusions { <ExclusionsTab exchange={@exchange}/> }
+
+      // These are only hidden, so that they keep a half-written wish or note.
+      <div hidden={@tab is not :wishes}>
+        <WishesTab exchange_id={id} is_drawn={@exchange.stage is not :gathering}/>
+      </div>
+      <div hidden={@tab is not :envelope}><EnvelopeTab exchange={@exchange}/></div>
     </tabs.Panel>
   } else {
     <GroupTab exchange={@exchange}/>
