@@ -16,8 +16,9 @@ import ./access
 import ./draws
 import ./news
 import ./routes
-import ./secrecy/mutations  // so that the claims in these two are proved
+import ./secrecy/mutations  // so that the claims in these three are proved
 import ./secrecy/queries
+import ./secrecy/traces
 import ./state { database }
 
 // Only these can look inside a private row.
