@@ -26,6 +26,23 @@ test "a new giver sees the recipient's replies, but not the last giver's notes" 
   })
 }
 
+// The proofs of secrecy don't vary this.
+test "a new giver can't tell how many notes the last one sent" with scenarios {
+  play(() => {
+    family = Family()
+    [ann, bo, _] = ring(family, ["Bo", "Cy"]) else never
+    asking = Server.notes.send_to_recipient(family.id, family.id_of("Cy"), "What size?")
+    for _ in 0..each(0, 1, 50) { bo.send(asking) }
+    family.leave(bo)
+    draw_names(family)
+
+    expect recipients(family, [ann]) == ["Cy"]
+    expect ann.send(Server.giving.envelope(family.id)) is :opened(shown) and shown.notes.is_empty()
+    for _ in 0..50 { ann.send(asking) }
+    expect ann.send(asking) fails e and e.message.contains("50 notes")
+  })
+}
+
 test "each side may send 50 notes" with scenarios {
   play(() => {
     family = Family()

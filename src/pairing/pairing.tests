@@ -1,4 +1,5 @@
 // The claims only hold if the search's answer passes its check, so these show that it does.
+import random
 
 fn person(number: Int) -> Text { "person-{number}" }
 fn strangers(count: Int) -> List<Entrant> { List.filled_by(count, i => Entrant { id: person(i) }) }
@@ -112,4 +113,31 @@ test "it agrees with trying every draw, for every way that four people can exclu
     expect best_draw(entrants, "{pattern}").map(draw => changed_count(entrants, draw))
       == fewest_changes(entrants, entrants.map(it => it.id))
   }
+}
+
+type LargeHeadcount = Int where 8 <= it <= 60
+
+// These are too large to try every draw, so one valid draw is left open on purpose.
+test "it finds a draw for a larger group, and changes no more than it's known to need" (
+  count: LargeHeadcount,
+  strictness: u8,
+  seed: u32,
+) {
+  var rng = random.new(seed), entrants = strangers(count)
+  known = List.filled_by(count, i => person((i + 1) % count))
+  var previous = List.filled_by(count + 3, person)
+  rng.shuffle(edit previous)
+  for i in 0..count {
+    entrants[i].previous_id = previous[i]
+    for other in known {
+      if other != known[i] and rng.below(255) < strictness { entrants[i].excluded_ids.push(other) }
+    }
+  }
+
+  expect best_draw(entrants, "{seed}") is some(draw)
+    and changed_count(entrants, draw) <= changed_count(entrants, known)
+
+  // Three who may only give to the same two make it impossible.
+  for i in 0..3 { entrants[i].excluded_ids.extend(known[2..]) }
+  expect best_draw(entrants, "{seed}") is none
 }
