@@ -1,9 +1,12 @@
 # Notes
 
 ## Open questions
+- **May people join after the draw? Decide this before a release, since it lets the organizer peek.** The brief only mentions dropouts. Today they may, and the next repair fits them in with the fewest changes, so a latecomer takes over a dropout's recipient. An organizer who isn't in the draw can remove Bo, join, repair, and find Bo's recipient in their own envelope. If they then leave, invite Bo back and repair again, every pair is as it was. Bo is emailed that he was removed, and has to come back himself. Keeping only the organizer out wouldn't help, since they could use a second account. The alternatives are:
+  - Once names are drawn, let in only those who are in the draw. Anyone else then needs it to be undone.
+  - Mend the dropout's gap first, and then fit the latecomer in at random. That changes more pairs than the brief allows.
 - **Should a draw of two or three people be allowed?** Each of them can work out the rest from their own recipient. The brief says that a draw is only impossible when no valid one exists, so it's allowed, and the organizer is warned first.
 - **May someone exclude the person they have already drawn?** That would let anyone fish for another name, so it's refused. The organizer can undo the draw instead.
-- **May people join after the draw?** The brief only mentions dropouts. They may, and the next repair fits them in.
+- **Should a note be delayed?** It shows no time, but it appears and is emailed at once, so its recipient may see who has just put down their phone. Delivering notes once a day would hide that, and slow every conversation.
 
 ## Rules that must always hold
 ### The draw
@@ -33,7 +36,8 @@ Nobody is in charge of the whole site, so there's no admin who could see more.
 
 ## Other rules that a user would notice
 - An exclusion goes one way. Two spouses each name the other.
-- Two people may draw each other.
+- Two people may draw each other. Any valid draw can come up, though not all equally often.
+- If a fresh draw gives you the name that you last opened, your envelope is already open, and keeps your progress.
 - Only someone who has joined can be excluded, and the exclusion still holds if either of you leaves and comes back.
 - "Ready" is only a signal to the organizer, who may draw without it after a warning.
 - A dropout changes no pairs until the repair. Their giver is told to hold off, and if they come back first, the old pairs stand.

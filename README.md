@@ -28,6 +28,7 @@ The proofs are about the server, and about calls that end without a panic. They 
 Everyone else's recipient, exclusions and envelope are secret from you, and so are their wishes and notes unless you give to them. So is who wrote each note that you were sent. src/secrecy/alike.stet defines this.
 - **No screen depends on a secret.** Each of the nine queries gives you the same reply or refusal, whatever those secrets are. That goes for the organizer too.
 - **No mutation's reply or refusal does,** apart from the draw's. Nor does a call that's saved, whoever makes it, copy a saved secret to where you can see it.
+- **What you do in private leaves no trace.** Nothing that anyone else is shown changes when you exclude someone, open your envelope or mark your gift, and only your giver can tell that you've changed a wish or written to them. A note to your recipient shows to nobody else, and has just the words that you typed.
 - **The draw's reply depends on the secrets only through whether a valid draw exists.** So it doesn't say whose exclusions were in the way, or how many pairs changed. If you keep your recipient, nothing that you're shown depends on which other pairs changed.
 
 These proofs leave out the mutations for accounts and passwords, emails, how long a reply takes, and whether someone else's call is accepted. They don't vary how many notes an earlier giver sent to your recipient. An export that's added later needs a proof of its own.
@@ -37,16 +38,16 @@ These proofs leave out the mutations for accounts and passwords, emails, how lon
 
 All the rest is proved, in terms of the saved members, exclusions and old pairs (`NewDraw.save` in src/draws.stet). If the search's answer passes, both rules hold, and a draw that can be made is accepted whenever it's due and the organizer asks from a screen that's up to date.
 
-That the search passes is only tested. It's compared with trying every draw, for every set of exclusions among 4 people and for generated ones among up to 7. A script runs 200 through the built server.
+That the search passes is only tested. It's compared with trying every draw, for every set of exclusions among 4 people and for generated ones among up to 7. It also has to find a draw that's been left open among up to 60. A script runs 200 through the built server.
 
 ## What's only tested
 - That strangers and people who have left see nothing of an exchange.
-- Who is emailed what, and that no email names anyone. src/model.tests plays generated stories against a plain model, and compares every envelope and email after each step.
+- Who is emailed what, and that no email names anyone. src/model.tests plays generated stories against a plain model, and compares every envelope and email after each step. It also plays them with the mail relay down, to see that no email is sent once it's out of date.
 - The secrecy of any export that has no proof. src/secrecy.tests plays each scene with two secrets, and compares what outsiders are sent. It reaches every export but the one that resets a password.
-- That draws are fair and vary, saving wishes and notes, deleting an exchange, the accounts, the limits and all that the page shows.
+- That draws vary and favor no recipient, saving wishes and notes, telling names apart, deleting an exchange, the accounts, the limits and all that the page shows. The limit on exchanges is also checked on every change.
 
 ## What it can't hide
-People can still reason. With three people your recipient tells you the rest, and whoever inherits a name in a repair can guess that it was the dropout's. An impossible draw says something about the group's exclusions. Whoever runs the server can read its disk, and can learn who is emailed.
+People can still reason. With three people your recipient tells you the rest, and whoever inherits a name in a repair can guess that it was the dropout's. **An organizer can arrange that on purpose, and so learn a chosen person's recipient,** by removing them and taking their place. NOTES.md has that as its first open question. An impossible draw says something about the group's exclusions, and so does how long a large one takes. Someone who shares your inbox can match "Your recipient is back" with who has come back. A name can imitate another with letters from a different alphabet. Whoever runs the server can read its disk, and can learn who is emailed.
 
 ## Finding your way
 | Where | What |
@@ -54,7 +55,7 @@ People can still reason. With three people your recipient tells you the rest, an
 | src/rows.stet, state.stet, rules.stet | What's saved, and the rules that every change follows |
 | src/access.stet | Who may see what. src/main.stet lists every function that can read a private row |
 | src/facts.stet, draw_lemmas.stet | What the claims mean by a member or a valid draw, and how that ties in with the search |
-| src/secrecy/ | What's secret from whom, and a proof for each query and mutation |
+| src/secrecy/ | What's secret from whom, and the proofs for each query and mutation |
 | src/pairing/ | The search for a draw, its check and the proof |
 | The rest of src/ | A file of queries and mutations for each feature, with its tests beside it |
 | site/src/ | The screens, starting from app.stet |
