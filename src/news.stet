@@ -26,9 +26,10 @@ pub table News   | subject: Str                            | advice: Str {
 
 pub News is Json { is_saved = true }
 
-// A letter to someone's giver has that person as `about_id`.
-pub data Letter { exchange_id: Text, user_id: Text, news: News, about_id: Text? = none }
-pub Letter is Json { is_saved = true }
+// A letter to someone's giver has that person as `about_id`. The fields are private, so that other
+// modules can't make one up and have `is_still_true` test a guess at a pair.
+pub type Letter { exchange_id: Text, user_id: Text, news: News, about_id: Text? = none }
+Letter is Json { is_saved = true }
 
 data Outbox {}
 

@@ -16,9 +16,7 @@ pub fn organizers_have_room(before: State, after: State) -> Bool {
   after.exchanges.all_new_values(
     before.exchanges,
     exchange => exchange.organizer_id,
-    id => {
-      after.exchanges.count_by(it => it.organizer, id) <= max_exchanges_organized
-    },
+    id => after.exchanges.count_by(it => it.organizer, id) <= max_exchanges_organized,
   )
 }
 
