@@ -65,6 +65,27 @@ test "neither the organizer nor the person excluded can tell" with scenarios {
   })
 }
 
+// A rigged draw gives everyone a row of exclusions, which would hide a leak of who has one.
+test "nobody can tell that you've made your first exclusion, or opened your envelope"
+    with scenarios {
+  set_time_limit(5m)
+  is_drawn = each(false, true)
+  two_worlds.run(play, worlds => {
+    family = Family()
+    bo = family.add("Bo")
+    if is_drawn { draw_names(family) }
+    call = if is_drawn {
+      Server.giving.open_envelope(family.id)
+    } else {
+      Server.exclusions.set(family.id, family.id_of("Ann"), true)
+    }
+
+    _ = worlds.secretly(owner: bo, outsiders: [family.ann], () => bo.post_call(call))
+    _ = family.ann.post_call(Server.exclusions.set(family.id, family.id_of("Bo"), false))
+    make_guesses(family, [family.ann])
+  })
+}
+
 test "only your giver can tell what you've wished for or written" with scenarios {
   set_time_limit(5m)
   two_worlds.run(play, worlds => {
