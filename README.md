@@ -44,7 +44,7 @@ That the search passes is only tested. It's compared with trying every draw, for
 - That strangers and people who have left see nothing of an exchange.
 - Who is emailed what, and that no email names anyone. src/model.tests plays generated stories against a plain model, and compares every envelope and email after each step. It also plays them with the mail relay down, to see that no email is sent once it's out of date.
 - The secrecy of any export that has no proof. src/secrecy.tests plays each scene with two secrets, and compares what outsiders are sent. It reaches every export but the one that resets a password.
-- That draws vary and favor no recipient, saving wishes and notes, telling names apart, deleting an exchange, the accounts, the limits and all that the page shows. The limit on exchanges is also checked on every change.
+- That draws vary (evenly among recipients, if nobody is excluded), saving wishes and notes, telling names apart, deleting an exchange, the accounts, the limits and all that the page shows. The limit on exchanges is also checked on every change.
 
 ## What it can't hide
 People can still reason. With three people your recipient tells you the rest, and whoever inherits a name in a repair can guess that it was the dropout's. **An organizer can arrange that on purpose, and so learn a chosen person's recipient,** by removing them and taking their place. NOTES.md has that as its first open question. An impossible draw says something about the group's exclusions, and so does how long a large one takes. Someone who shares your inbox can match "Your recipient is back" with who has come back. A name can imitate another with letters from a different alphabet. Whoever runs the server can read its disk, and can learn who is emailed.
