@@ -29,6 +29,13 @@ pub fn Family.join(self, who: TestClient, name: Str) {
 
 pub fn Family.leave(self, who: TestClient) { who.send(Server.membership.leave(@id)) }
 
+pub fn Family.remove(self, name: Str) { @ann.send(Server.membership.remove(@id, @id_of(name))) }
+
+pub fn Family.replace_link(edit self) {
+  @ann.send(Server.invitations.replace_code(@id))
+  @code = @ann.send(Server.invitations.code(@id))
+}
+
 pub fn Family.overview(self) -> Overview { @ann.send(Server.overview.one(@id)) }
 
 pub fn Family.names(self) -> List<Text> { @overview().people.map(person => person.name) }
