@@ -2,10 +2,12 @@
 import server/scenarios { TestClient, checkpoint, wait }
 import ./account { signed_up }
 import ./draws { draw_names, recipients }
+import ./earlier_release { play_with_latecomer }
 import ./family { Family }
 import ./main { play }
 import ./repairs { rig_draw }
 import ./overview
+import ./membership
 
 const five: List<Text> = ["Bo", "Cy", "Di", "Ed", "Flo"]
 const too_late = "Names have been drawn, so Ann would have to undo the draw to add you."
@@ -46,5 +48,22 @@ test "a latecomer is refused, nothing changes, and nobody is emailed" with scena
     expect since.outgoing_calls("MAIL").is_empty()
     expect family.overview().stage is :drawn and family.names() == five
     expect gus.send(Server.overview.mine()).is_empty()
+  })
+}
+
+test "a latecomer in saved data stays, and the repair changes one pair for him" with scenarios {
+  play_with_latecomer(five, "Gus", (family, everyone) => {
+    expect family.names() == five + ["Gus"]
+    old_names = recipients(family, everyone)
+    expect old_names == ["Cy", "Di", "Ed", "Flo", "Bo", ""]
+
+    // Neither of these counts as joining.
+    everyone[5].send(Server.membership.set_ready(family.id, true))
+    family.join(everyone[5], "Gus")
+
+    draw_names(family)
+    new_names = recipients(family, everyone)
+    expect new_names.sorted() == five + ["Gus"]
+    expect [0, 1, 2, 3, 4].count(i => new_names[i] != old_names[i]) == 1
   })
 }

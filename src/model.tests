@@ -3,6 +3,7 @@
 import calls { Seen }
 import server/scenarios { TestClient, kill, set_peer, start, wait }
 import ./draws { Stage, Turnover, draw_names, recipients }
+import ./earlier_release { play_with_latecomer }
 import ./exclusions
 import ./family { Family }
 import ./giving
@@ -95,7 +96,10 @@ data Trial {
 
 fn Trial.new() -> Trial {
   family = Family()
-  clients = [family.ann] + names[1..].map(name => family.add(name))
+  Trial.of(family, [family.ann] + names[1..].map(name => family.add(name)))
+}
+
+fn Trial.of(family: Family, clients: List<TestClient>) -> Trial {
   Trial { family, clients, ids: names.map(name => family.id_of(name)) }
 }
 
@@ -243,14 +247,18 @@ fn Trial.take_step(edit self, step: Step) {
   }
 }
 
+fn Trial.follow(edit self, story: [Step]) {
+  for step in story {
+    sent = emails_after(() => @take_step(step))
+    expect sent.sorted() == @mail.map(it => it.line()).sorted()
+    @check_screens()
+  }
+}
+
 fn play_story(story: [Step]) {
   play(() => {
     var trial = Trial()
-    for step in story {
-      sent = emails_after(() => trial.take_step(step))
-      expect sent.sorted() == trial.mail.map(it => it.line()).sorted()
-      trial.check_screens()
-    }
+    trial.follow(story)
   })
 }
 
@@ -258,6 +266,16 @@ fn play_story(story: [Step]) {
 test "the server agrees with a plain model" (story: Story) with scenarios {
   set_time_limit(5m)
   play_story([Step.draw] + story + [Step.draw])
+}
+
+test "it agrees on saved data in which Ed has joined late" (story: Story) with scenarios {
+  set_time_limit(5m)
+  play_with_latecomer(names[..4], "Ed", (family, clients) => {
+    expect recipients(family, clients) == ["Bo", "Cy", "Di", "Ann", ""]
+    var trial = Trial.of(family, clients)
+    for giver in everyone[..4] { trial.model.pairs[giver] = (giver + 1) % 4 }
+    trial.follow(story + [Step.draw])
+  })
 }
 
 test "it agrees through an impossible draw, and as everyone leaves" with scenarios {

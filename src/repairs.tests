@@ -3,6 +3,7 @@ import calls { Seen }
 import test_tabs { css, role }
 import server/scenarios { TestClient, becomes_true, wait }
 import ./draws { Turnover, draw_names, recipients }
+import ./earlier_release { play_with_latecomer }
 import ./exclusions { exclude }
 import ./family { Family }
 import ./giving
@@ -50,11 +51,9 @@ test "a repair changes only the dropout's giver, and the others keep their progr
 }
 
 test "one repair covers a dropout and a latecomer" with scenarios {
-  play(() => {
-    family = Family()
-    [ann, bo, cy, di] = ring(family, ["Bo", "Cy", "Di"]) else never
+  play_with_latecomer(["Ann", "Bo", "Cy", "Di"], "Ed", (family, everyone) => {
+    [ann, bo, cy, di, ed] = everyone else never
     family.leave(cy)
-    ed = family.add("Ed")
     expect recipients(family, [ed]) == [""]
     expect family.overview().stage == :needs_repair(Turnover { left: ["Cy"], joined: ["Ed"] })
     draw_names(family)
@@ -131,10 +130,8 @@ test "a giver is told of the dropout, and then of their new recipient" with scen
 
 test "the organizer is told that a repair is impossible, and undoes the draw"
     with scenarios, test_tabs {
-  play(() => {
-    family = Family()
-    _ = ring(family, ["Bo"])
-    exclude(family, family.add("Cy"), ["Ann", "Bo"])
+  play_with_latecomer(["Ann", "Bo"], "Cy", (family, everyone) => {
+    exclude(family, everyone[2], ["Ann", "Bo"])
     expect recipients(family, [family.ann]) == ["Bo"]
     expect family.ann.open_tab("/").texts(css(".parcel .badge")) == ["Waiting for a repair"]
     tab = family.open(family.ann)
@@ -153,10 +150,9 @@ test "the organizer is told that a repair is impossible, and undoes the draw"
 
 test "a member can exclude a latecomer, but not the person they've drawn"
     with scenarios, test_tabs {
-  play(() => {
-    family = Family()
-    [ann, bo] = ring(family, ["Bo"]) else never
-    (cy, tab) = (family.add("Cy"), family.open(bo))
+  play_with_latecomer(["Ann", "Bo"], "Cy", (family, everyone) => {
+    [ann, bo, cy] = everyone else never
+    tab = family.open(bo)
     expect tab.has_text(css(".latecomers"), "Cy joined late")
     tab.click("Check your exclusions")
     for name in ["Cy", "Ann"] {
