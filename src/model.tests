@@ -106,8 +106,12 @@ fn Trial.of(family: Family, clients: List<TestClient>) -> Trial {
 fn Trial.come_or_go(edit self, person: Person) {
   if @model.members.has(person) {
     @family.leave(@clients[person])
-  } else {
+  } else if @model.pairs.is_empty() or @model.pairs.has(person) {
     @family.join(@clients[person], names[person])
+  } else {
+    expect @family.join(@clients[person], names[person]) fails e
+      and e.message.contains("{names[@model.organizer]} would have to undo the draw")
+    return
   }
 
   @flip_member(person, caller: person)
@@ -116,8 +120,7 @@ fn Trial.come_or_go(edit self, person: Person) {
 // The link is replaced too, so that they can come back.
 fn Trial.remove(edit self, person: Person) {
   if not @is_accepted_for(person, Server.membership.remove(@family.id, @ids[person])) { return }
-  @family.ann.send(Server.invitations.replace_code(@family.id))
-  @family.code = @family.ann.send(Server.invitations.code(@family.id))
+  @family.replace_link()
   @flip_member(person, caller: @model.organizer)
   @mail.push(Mail { to: person, news: :removed })
 }

@@ -27,6 +27,19 @@ pub fn members_speak_for_themselves(before: State, after: State, user_id: Str) -
   })
 }
 
+// A repair would give a newcomer someone else's recipient, and they could tell whose. This goes by
+// the draw as it was, so that one change can't both join and repair.
+pub fn outsiders_stay_out(before: State, after: State) -> Bool {
+  after.memberships.all_changes(before.memberships, (key, _, _) => {
+    draw = before.exchanges.get(key.0)?.last_draw else return true
+    draw.member_ids.has(key.1) or not joins(before, after, key)
+  })
+}
+
+fn joins(before: State, after: State, key: MemberKey) -> Bool {
+  after.takes_part(key.0, key.1) and not before.takes_part(key.0, key.1)
+}
+
 // Draws, exclusions and envelopes all look up names there, even of people who have left.
 pub fn memberships_last(before: State, after: State) -> Bool {
   after.memberships.all_changes(before.memberships, (key, _, new_row) => {

@@ -113,6 +113,10 @@ pub State is saved_state.Stored {
     )
     proved require kept_memberships
 
+    kept_closed =
+      tx.keeps_rule("nobody outside a draw joins it", rules.outsiders_stay_out(before, after))
+    proved require kept_closed
+
     kept_history =
       tx.keeps_rule("a membership lasts with its exchange", rules.memberships_last(before, after))
     proved require kept_history

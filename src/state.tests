@@ -18,6 +18,12 @@ fn sample_state() -> State {
   db
 }
 
+fn undrawn_state() -> State {
+  var db = sample_state()
+  undo_draw(edit db)
+  db
+}
+
 fn set_draw(edit db: State, giver_ids: List<Text>, recipient_ids: List<Text>) {
   db.draws.put("swap", Private("swap", Draw { giver_ids, recipient_ids }))
   set_record(edit db, giver_ids)
@@ -39,7 +45,10 @@ fn set_standing(edit db: State, id: Str, standing: rows.Standing) {
 
 // Returns the name of the rule that the edit breaks, or none.
 fn broken_rule(user_id: Str, make_edit: fn(edit State)) -> Text? {
-  before = sample_state()
+  broken_rule_in(sample_state(), user_id, make_edit)
+}
+
+fn broken_rule_in(before: State, user_id: Str, make_edit: fn(edit State)) -> Text? {
   var after = copy before, tx = saved_state.fake_tx(user_id, Moment.epoch())
   make_edit(edit after)
   saved_state.run_rules(before, after, edit tx)
@@ -70,11 +79,34 @@ test "nobody takes on too many exchanges" {
 
 test "nobody signs someone else up, and only the organizer removes them" {
   rule = "nobody signs someone else up, and only the organizer removes them"
-  expect broken_rule("di", db => set_standing(edit db, "di", :preparing)) is none
+  expect broken_rule_in(undrawn_state(), "di", db => set_standing(edit db, "di", :preparing))
+    is none
   expect broken_rule(each("ann", "bo"), db => set_standing(edit db, "bo", :out)) is none
   expect broken_rule("ann", db => set_standing(edit db, "di", :preparing)) == rule
   expect broken_rule("ann", db => set_standing(edit db, "bo", :ready)) == rule
   expect broken_rule("cy", db => set_standing(edit db, "bo", :out)) == rule
+}
+
+test "nobody outside a draw joins it" {
+  rule = "nobody outside a draw joins it"
+  var before = sample_state()
+  for id in ["bo", "di"] { set_standing(edit before, id, :out) }
+  set_standing(edit before, "gus", :preparing)
+
+  // Bo has left but is still in the draw, Di left before it, Ed is new, and Gus is already waiting.
+  (id, expected) = each(("bo", none), ("di", some(rule)), ("ed", some(rule)), ("gus", none))
+  expect broken_rule_in(before, id, db => set_standing(edit db, id, each(:preparing, :ready)))
+    == expected
+}
+
+test "an organizer can't join and repair in one change" {
+  var before = sample_state()
+  set_standing(edit before, "ann", :out)
+  set_draw(edit before, ["bo", "cy"], ["cy", "bo"])
+  expect broken_rule_in(before, "ann", db => {
+    set_standing(edit db, "ann", :preparing)
+    set_draw(edit db, ["ann", "bo", "cy"], ["bo", "cy", "ann"])
+  }) == "nobody outside a draw joins it"
 }
 
 test "only you change your wish list" {
