@@ -1,9 +1,6 @@
 # Notes
 
 ## Open questions
-- **May people join after the draw? Decide this before a release, since it lets the organizer peek.** The brief only mentions dropouts. Today they may, and the next repair fits them in with the fewest changes, so a latecomer takes over a dropout's recipient. An organizer who isn't in the draw can remove Bo, join, repair, and find Bo's recipient in their own envelope. If they then leave, invite Bo back and repair again, every pair is as it was. Bo is emailed that he was removed, and has to come back himself. Keeping only the organizer out wouldn't help, since they could use a second account. The alternatives are:
-  - Once names are drawn, let in only those who are in the draw. Anyone else then needs it to be undone.
-  - Mend the dropout's gap first, and then fit the latecomer in at random. That changes more pairs than the brief allows.
 - **Should a draw of two or three people be allowed?** Each of them can work out the rest from their own recipient. The brief says that a draw is only impossible when no valid one exists, so it's allowed, and the organizer is warned first.
 - **May someone exclude the person they have already drawn?** That would let anyone fish for another name, so it's refused. The organizer can undo the draw instead.
 - **Should a note be delayed?** It shows no time, but it appears and is emailed at once, so its recipient may see who has just put down their phone. Delivering notes once a day would hide that, and slow every conversation.
@@ -16,19 +13,20 @@
 4. A repair changes as few of the remaining pairs as it can.
 5. Only the organizer starts, repairs or undoes the draw.
 6. An exchange is shown as drawn, or as needing a repair, only when that's true of its saved draw.
+7. Once names are drawn, nobody outside the current draw starts taking part until it's undone. That includes the organizer.
 
 ### Secrets
-7. Nobody is shown another giver's recipient, and that includes the organizer. Nobody is told which other pairs a repair changed, or how many.
-8. Only you see or change your exclusions. An impossible draw doesn't say whose were in the way.
-9. Only you change your wish list, and only you and your giver see it.
-10. A note never says who the giver is, and your notes don't change when your giver does.
-11. No email names a recipient.
+8. Nobody is shown another giver's recipient, and that includes the organizer. Nobody is told which other pairs a repair changed, or how many.
+9. Only you see or change your exclusions. An impossible draw doesn't say whose were in the way.
+10. Only you change your wish list, and only you and your giver see it.
+11. A note never says who the giver is, and your notes don't change when your giver does.
+12. No email names a recipient.
 
 ### Who may do what
 | Who | May see | May do |
 |-|-|-|
 | A stranger | Nothing, not even that an exchange exists | Create an account, and organize their own exchange |
-| Someone with the invitation link | The exchange's details, its organizer's name and how many take part | Join, once they're signed in. Nobody can sign someone else up |
+| Someone with the invitation link | The exchange's details, its organizer's name and how many take part | Join, once they're signed in, unless names have been drawn without them. Nobody can sign someone else up |
 | A member | The details, who takes part and who is ready, their own wishes, exclusions and notes, and their recipient with that person's wishes | Change what's their own, write to their giver and their recipient, and drop out |
 | The organizer | The details, the people and the invitation link. If they take part, what any member sees | Edit or delete the exchange, replace the link, remove someone, hand over to a member, and run the draw |
 
@@ -40,8 +38,9 @@ Nobody is in charge of the whole site, so there's no admin who could see more.
 - If a fresh draw gives you the name that you last opened, your envelope is already open, and keeps your progress.
 - Only someone who has joined can be excluded, and the exclusion still holds if either of you leaves and comes back.
 - "Ready" is only a signal to the organizer, who may draw without it after a warning.
-- A dropout changes no pairs until the repair. Their giver is told to hold off, and if they come back first, the old pairs stand.
-- Someone who drops out can come back by the link, and finds their wishes, exclusions and notes as they left them. Someone who was removed needs a link that was made since.
+- Someone who drops out or is removed stays in the current draw until a repair succeeds. Their giver is told to hold off, and if they come back first, the old pairs stand. After it they're refused like anyone else.
+- A latecomer who is already waiting in saved data stays, and the next repair fits them in. They aren't in the draw until then, so if they leave first, they can't come back.
+- Someone who comes back does so by the link, and finds their wishes, exclusions and notes as they left them. Someone who was removed needs a link that was made since.
 - An organizer who drops out goes on organizing. Handing over keeps the same link.
 - No two people who have ever joined an exchange share a name in it, ignoring case, extra spaces and invisible characters. A name is chosen on joining. Someone who comes back is offered their earlier one, and if they change it, it changes in their giver's envelope too.
 - A new giver sees what the recipient wrote to earlier givers, but not those givers' notes. Notes show no times, and can't be taken back.

@@ -66,6 +66,13 @@ pub fn viewers(db: State, user: User) -> List<Viewer> {
   ever_joined.filter_map(id => find_viewer(db, user, id))
 }
 
+// Whether the draw leaves room for someone to join. Whoever has left is still in it until it's
+// repaired or undone.
+pub fn is_open_to(exchange: Exchange, user_id: Str) -> Bool {
+  draw = exchange.last_draw else return true
+  draw.member_ids.has(user_id)
+}
+
 // Returns the exchange that an invitation's code leads to, with its id.
 pub fn invited_to(db: State, user: User?, code: Str) -> (Text, Exchange) {
   if db.exchanges.find(it => it.code, code) is some((id, exchange)) {

@@ -1,13 +1,19 @@
 // Once names are drawn, only those who are in the draw may join.
+import calls { Seen }
+import tasks
 import server/scenarios { TestClient, checkpoint, wait }
 import ./account { signed_up }
 import ./draws { draw_names, recipients }
 import ./earlier_release { play_with_latecomer }
+import ./exclusions { exclude }
 import ./family { Family }
 import ./main { play }
 import ./repairs { rig_draw }
+import ./wishes { wish_for }
 import ./overview
 import ./membership
+import ./notes
+import ./invitations
 
 const five: List<Text> = ["Bo", "Cy", "Di", "Ed", "Flo"]
 const too_late = "Names have been drawn, so Ann would have to undo the draw to add you."
@@ -65,5 +71,69 @@ test "a latecomer in saved data stays, and the repair changes one pair for him" 
     new_names = recipients(family, everyone)
     expect new_names.sorted() == five + ["Gus"]
     expect [0, 1, 2, 3, 4].count(i => new_names[i] != old_names[i]) == 1
+  })
+}
+
+test "those who left can come back before a repair, and their pairs stand" with scenarios {
+  play(() => {
+    var family = Family()
+    givers = draw_five(family)
+    [bo, cy, ..] = givers else never
+    family.leave(bo)
+    family.join(bo, "Bo")
+
+    family.remove("Cy")
+    expect family.join(cy, "Cy") fails e and e.message.contains("Ask the organizer for a new one")
+    family.replace_link()
+    family.join(cy, "Cy")
+    expect family.overview().stage is :drawn
+    expect recipients(family, givers) == ["Cy", "Di", "Ed", "Flo", "Bo"]
+  })
+}
+
+test "a repair closes the way back, and undoing the draw opens it" with scenarios {
+  play(() => {
+    family = Family()
+    givers = draw_five(family)
+    bo = givers[0]
+    wish_for(family, bo, "Kite")
+    exclude(family, bo, ["Di"])
+    bo.send(Server.notes.send_to_giver(family.id, "A red one"))
+    family.leave(bo)
+    draw_names(family)
+    expect family.join(bo, "Bo") fails e and e.message == too_late
+
+    family.ann.send(Server.draws.undo(Seen.of(family.overview().roster)))
+    family.join(bo, "Bo")
+    gus = family.add("Gus")
+    expect bo.send(Server.wishes.mine(family.id)).map(it => it.details.title) == ["Kite"]
+    expect bo.send(Server.exclusions.mine(family.id)).map(it => it.name) == ["Di"]
+    expect bo.send(Server.notes.with_giver(family.id)).map(it => it.text) == ["A red one"]
+    draw_names(family)
+    expect recipients(family, givers + [gus]).sorted() == five + ["Gus"]
+  })
+}
+
+test "someone who races a draw or a repair is either in it or refused" with scenarios {
+  play(() => {
+    family = Family()
+    (_, cy) = (family.add("Bo"), family.add("Cy"))
+    if each(false, true) { draw_names(family) }
+    family.leave(cy)
+    drawing = Server.draws.run(Seen.of(family.overview().roster))
+    racers = [
+      family.ann.new_call(drawing),
+      cy.new_call(Server.invitations.accept(family.code, "Cy")),
+    ]
+    simulate(only: [], () => {
+      replies = tasks.map_index(2, i => racers[i].send())
+      if replies[0].status() == 200 {
+        expect replies[1].contains(too_late) and family.names() == ["Ann", "Bo"]
+      } else {
+        expect replies[1].status() == 200 and family.names() == ["Ann", "Bo", "Cy"]
+      }
+
+      expect family.overview().stage is not :needs_repair(_)
+    })
   })
 }

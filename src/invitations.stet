@@ -3,9 +3,11 @@ import calls
 import codec
 import server/backend { After, Tx, User }
 import ../share/limits { max_members }
+import ../share/wording { too_late_to_join }
 import ./access
 import ./account { Name }
 import ./exchanges { Details }
+import ./facts
 import ./group { Group }
 import ./news
 import ./rows { Exchange, Invitation, Membership }
@@ -61,8 +63,23 @@ export query preview(user: User?, db: State, code: Text) -> Preview by anyone {
 
 // Returns the exchange's id.
 export mutation accept(user: User, edit db: State, edit tx: Tx, code: Text, name: Name) -> Text {
-  (id, _) = access.invited_to(db, user, code)
+  // Whoever joins a draw already has a recipient in it, so they can't be there to take over
+  // another's.
+  claim if succeeds
+      and facts.records_are_true(old db)
+      and facts.saved_draw(old db, result) is not none {
+    facts.takes_part(old db, result, user.id)
+      or facts.recipient(old db, result, user.id) is not none
+  }
+
+  claim if fails { identical(db, old db) and news.tell never called }
+
+  (id, exchange) = access.invited_to(db, user, code)
   if db.takes_part(id, user.id) { return id }
+  if not access.is_open_to(exchange, user.id) {
+    fail calls.forbidden(too_late_to_join(db.name_in(id, exchange.organizer_id)))
+  }
+
   check_has_room(db, id)
   check_name_is_free(db.group(id), user.id, name)
   db.memberships.put((id, user.id), Membership { name })
