@@ -109,6 +109,26 @@ test "an organizer can't join and repair in one change" {
   }) == "nobody outside a draw joins it"
 }
 
+const stays_out = "someone who was removed stays out until the link is replaced"
+
+fn set_invitation(edit db: State, code: Text, barred_ids: List<Text>) {
+  _ = db.exchanges.update("swap", it => { it.invitation = rows.Invitation { code, barred_ids } })
+}
+
+fn with_bo_removed(take db: State) -> State {
+  set_standing(edit db, "bo", :out)
+  set_invitation(edit db, "ann", ["bo"])
+  db
+}
+
+test "someone who was removed stays out until the link is replaced" {
+  var before = with_bo_removed(each(undrawn_state(), sample_state()))
+  standing: rows.Standing = each(:preparing, :ready)
+  expect broken_rule_in(before, "bo", db => set_standing(edit db, "bo", standing)) == stays_out
+  set_invitation(edit before, "new", [])
+  expect broken_rule_in(before, "bo", db => set_standing(edit db, "bo", standing)) is none
+}
+
 test "only you change your wish list" {
   rule = "only you change your wish list"
   key = ("swap", "bo")
