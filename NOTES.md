@@ -23,6 +23,8 @@
 12. No email names a recipient.
 
 ### Who may do what
+13. Someone who was removed stays out until the link is replaced, even if the draw is undone.
+
 | Who | May see | May do |
 |-|-|-|
 | A stranger | Nothing, not even that an exchange exists | Create an account, and organize their own exchange |
@@ -40,7 +42,7 @@ Nobody is in charge of the whole site, so there's no admin who could see more.
 - "Ready" is only a signal to the organizer, who may draw without it after a warning.
 - Someone who drops out or is removed stays in the current draw until a repair succeeds. Their giver is told to hold off, and if they come back first, the old pairs stand. After it they're refused like anyone else.
 - A latecomer who is already waiting in saved data stays, and the next repair fits them in. They aren't in the draw until then, so if they leave first, they can't come back.
-- Someone who comes back does so by the link, and finds their wishes, exclusions and notes as they left them. Someone who was removed needs a link that was made since.
+- Someone who comes back does so by the link, and finds their wishes, exclusions and notes as they left them.
 - An organizer who drops out goes on organizing. Handing over keeps the same link.
 - No two people who have ever joined an exchange share a name in it, ignoring case, extra spaces and invisible characters. A name is chosen on joining. Someone who comes back is offered their earlier one, and if they change it, it changes in their giver's envelope too.
 - A new giver sees what the recipient wrote to earlier givers, but not those givers' notes. Notes show no times, and can't be taken back.

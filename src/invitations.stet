@@ -29,6 +29,7 @@ pub data NewCode { exchange_id: Text, code: Text }
 pub NewCode is backend.Change {
   fn save(self, user: User, edit db: State, edit _tx: Tx) {
     saved = access.organizer(db, user, @exchange_id).exchange
+    if @code == saved.invitation.code { panic("a random code doesn't repeat") }
     db.exchanges.put(@exchange_id, Exchange { ..saved, invitation: Invitation { code: @code } })
   }
 }

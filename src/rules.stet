@@ -36,6 +36,33 @@ pub fn outsiders_stay_out(before: State, after: State) -> Bool {
   })
 }
 
+// Removing someone bars them, nobody who's barred joins, and only a new link lifts a bar.
+pub fn removals_last(before: State, after: State, user_id: Str) -> Bool {
+  are_kept_out = after.memberships.all_changes(before.memberships, (key, _, _) => {
+    if joins(before, after, key) { return not is_barred(before, key) }
+    is_removed = key.1 != user_id and leaves(before, after, key)
+    not is_removed or is_barred(after, key) or not has_same_link(before, after, key.0)
+  })
+
+  are_kept_out and after.exchanges.all_changes(before.exchanges, (_, old_row, new_row) => {
+    old_link = old_row?.invitation else return true
+    new_link = new_row?.invitation else return true
+    new_link.code != old_link.code or old_link.barred_ids.all(id => new_link.barred_ids.has(id))
+  })
+}
+
+fn is_barred(db: State, key: MemberKey) -> Bool {
+  db.exchanges.get(key.0) is some(exchange) and exchange.invitation.barred_ids.has(key.1)
+}
+
+fn has_same_link(before: State, after: State, exchange_id: Str) -> Bool {
+  before.exchanges.get(exchange_id)?.invitation.code == after.exchanges.get(exchange_id)?.invitation.code
+}
+
+fn leaves(before: State, after: State, key: MemberKey) -> Bool {
+  before.takes_part(key.0, key.1) and not after.takes_part(key.0, key.1)
+}
+
 fn joins(before: State, after: State, key: MemberKey) -> Bool {
   after.takes_part(key.0, key.1) and not before.takes_part(key.0, key.1)
 }

@@ -121,6 +121,12 @@ pub State is saved_state.Stored {
       tx.keeps_rule("a membership lasts with its exchange", rules.memberships_last(before, after))
     proved require kept_history
 
+    kept_removals = tx.keeps_rule(
+      "someone who was removed stays out until the link is replaced",
+      rules.removals_last(before, after, user_id),
+    )
+    proved require kept_removals
+
     kept_wishes = tx.keeps_rule(
       "only you change your wish list",
       rules.only_owner_edits(before.wish_lists, wish_lists, user_id, after),

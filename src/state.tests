@@ -81,7 +81,8 @@ test "nobody signs someone else up, and only the organizer removes them" {
   rule = "nobody signs someone else up, and only the organizer removes them"
   expect broken_rule_in(undrawn_state(), "di", db => set_standing(edit db, "di", :preparing))
     is none
-  expect broken_rule(each("ann", "bo"), db => set_standing(edit db, "bo", :out)) is none
+  expect broken_rule("bo", db => set_standing(edit db, "bo", :out)) is none
+  expect broken_rule("ann", db => remove_bo(edit db)) is none
   expect broken_rule("ann", db => set_standing(edit db, "di", :preparing)) == rule
   expect broken_rule("ann", db => set_standing(edit db, "bo", :ready)) == rule
   expect broken_rule("cy", db => set_standing(edit db, "bo", :out)) == rule
@@ -115,18 +116,26 @@ fn set_invitation(edit db: State, code: Text, barred_ids: List<Text>) {
   _ = db.exchanges.update("swap", it => { it.invitation = rows.Invitation { code, barred_ids } })
 }
 
-fn with_bo_removed(take db: State) -> State {
+fn remove_bo(edit db: State) {
   set_standing(edit db, "bo", :out)
   set_invitation(edit db, "ann", ["bo"])
-  db
 }
 
 test "someone who was removed stays out until the link is replaced" {
-  var before = with_bo_removed(each(undrawn_state(), sample_state()))
+  var before = each(undrawn_state(), sample_state())
+  remove_bo(edit before)
   standing: rows.Standing = each(:preparing, :ready)
   expect broken_rule_in(before, "bo", db => set_standing(edit db, "bo", standing)) == stays_out
   set_invitation(edit before, "new", [])
   expect broken_rule_in(before, "bo", db => set_standing(edit db, "bo", standing)) is none
+}
+
+test "a removal has to bar its person, and only a new link lifts the bar" {
+  expect broken_rule("ann", db => set_standing(edit db, "bo", :out)) == stays_out
+  var before = sample_state()
+  remove_bo(edit before)
+  expect broken_rule_in(before, "ann", db => set_invitation(edit db, "ann", ["cy"])) == stays_out
+  expect broken_rule_in(before, "ann", db => set_invitation(edit db, "new", [])) is none
 }
 
 test "only you change your wish list" {
