@@ -28,7 +28,7 @@
 | Who | May see | May do |
 |-|-|-|
 | A stranger | Nothing, not even that an exchange exists | Create an account, and organize their own exchange |
-| Someone with the invitation link | The exchange's details, its organizer's name and how many take part | Join, once they're signed in, unless names have been drawn without them. Nobody can sign someone else up |
+| Someone with the invitation link | The exchange's details, its organizer's name, how many take part and whether names have been drawn | Join, once they're signed in, unless names have been drawn without them. Nobody can sign someone else up |
 | A member | The details, who takes part and who is ready, their own wishes, exclusions and notes, and their recipient with that person's wishes | Change what's their own, write to their giver and their recipient, and drop out |
 | The organizer | The details, the people and the invitation link. If they take part, what any member sees | Edit or delete the exchange, replace the link, remove someone, hand over to a member, and run the draw |
 
@@ -43,6 +43,7 @@ Nobody is in charge of the whole site, so there's no admin who could see more.
 - Someone who drops out or is removed stays in the current draw until a repair succeeds. Their giver is told to hold off, and if they come back first, the old pairs stand. After it they're refused like anyone else.
 - A latecomer who is already waiting in saved data stays, and the next repair fits them in. They aren't in the draw until then, so if they leave first, they can't come back.
 - Someone who comes back does so by the link, and finds their wishes, exclusions and notes as they left them.
+- The invitation's page tells someone who can't join that the organizer, by name, would have to undo the draw. A visitor reads that above the form to sign in. A link that's been replaced leads to no exchange, so it only says that this may be needed.
 - An organizer who drops out goes on organizing. Handing over keeps the same link.
 - No two people who have ever joined an exchange share a name in it, ignoring case, extra spaces and invisible characters. A name is chosen on joining. Someone who comes back is offered their earlier one, and if they change it, it changes in their giver's envelope too.
 - A new giver sees what the recipient wrote to earlier givers, but not those givers' notes. Notes show no times, and can't be taken back.

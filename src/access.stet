@@ -3,6 +3,7 @@
 import calls
 import server/backend { User }
 import server/private_rows { Private, read_as }
+import ../share/wording { too_late_to_join }
 import ./facts
 import ./notes { UnsignedNote }
 import ./rows { Exchange, Gift, WishList }
@@ -73,14 +74,21 @@ pub fn is_open_to(exchange: Exchange, user_id: Str) -> Bool {
   draw.member_ids.has(user_id)
 }
 
+const dead_link = "This invitation no longer works. Ask the organizer for a new one."
+
 // Returns the exchange that an invitation's code leads to, with its id.
 pub fn invited_to(db: State, user: User?, code: Str) -> (Text, Exchange) {
-  if db.exchanges.find(it => it.code, code) is some((id, exchange)) {
-    is_barred = user is some(known) and exchange.invitation.barred_ids.has(known.id)
-    if not is_barred { return (id, exchange) }
+  (id, exchange) = db.exchanges.find(it => it.code, code) else fail calls.not_found(
+    "{dead_link} If names have been drawn without you, they'd also have to undo the draw."
+  )
+
+  if user is some(known) and exchange.invitation.barred_ids.has(known.id) {
+    if is_open_to(exchange, known.id) { fail calls.not_found(dead_link) }
+    organizer_name = db.name_in(id, exchange.organizer_id)
+    fail calls.not_found("{too_late_to_join(organizer_name)} You'd also need a new link.")
   }
 
-  fail calls.not_found("This invitation no longer works. Ask the organizer for a new one.")
+  (id, exchange)
 }
 
 // ## Your own rows

@@ -1,8 +1,9 @@
 // Once names are drawn, only those who are in the draw may join.
 import calls { Seen }
 import tasks
+import test_tabs { css, open_tab }
 import server/scenarios { TestClient, checkpoint, wait }
-import ./account { signed_up }
+import ./account { sign_in_by_form, signed_up }
 import ./draws { draw_names, recipients }
 import ./earlier_release { play_with_latecomer }
 import ./exclusions { exclude }
@@ -135,5 +136,60 @@ test "someone who races a draw or a repair is either in it or refused" with scen
 
       expect family.overview().stage is not :needs_repair(_)
     })
+  })
+}
+
+// ## The invitation's page
+
+test "a latecomer reads why he can't join, before and after he signs in" with scenarios, test_tabs {
+  play(() => {
+    family = Family()
+    tab = open_tab("/join/{family.code}")
+    expect not tab.screen().contains("drawn")
+    (_, _) = (draw_five(family), signed_up("Gus"))
+    tab.reload()
+    expect tab.has_text(css(".alert"), too_late)
+
+    sign_in_by_form(tab, "Gus", "a-password")
+    expect tab.is_visible(too_late) and tab.count(css("form")) == 0
+    expect tab.is_visible("Organized by Ann") and tab.is_visible("5 people taking part")
+  })
+}
+
+test "a dropout signs in at the link, and comes back" with scenarios, test_tabs {
+  play(() => {
+    family = Family()
+    family.leave(draw_five(family)[0])
+    tab = open_tab("/join/{family.code}")
+    sign_in_by_form(tab, "Bo", "a-password")
+    tab.click("Join the exchange")
+    expect family.overview().stage is :drawn and family.names() == five
+  })
+}
+
+test "a form that was opened before the draw is refused after it" with scenarios, test_tabs {
+  play(() => {
+    family = Family()
+    tab = signed_up("Gus").open_tab("/join/{family.code}")
+    _ = draw_five(family)
+    tab.click("Join the exchange")
+    expect tab.is_visible(too_late)
+    expect family.overview().stage is :drawn and family.names() == five
+  })
+}
+
+test "nobody is told to get a new link as if that were enough" with scenarios, test_tabs {
+  play(() => {
+    var family = Family()
+    bo = draw_five(family)[0]
+    family.remove("Bo")
+    draw_names(family)
+    tab = bo.open_tab("/join/{family.code}")
+    expect tab.is_visible("{too_late} You'd also need a new link.")
+
+    family.replace_link()
+    tab.reload()
+    expect tab.has_text(css("h1"), "they'd also have to undo the draw")
+    expect family.join(bo, "Bo") fails e and e.message == too_late
   })
 }

@@ -34,10 +34,16 @@ pub NewCode is backend.Change {
   }
 }
 
-// Who has opened a link.
-pub type Guest = visitor | newcomer(name: Text) | member(exchange_id: Text)
+// Who has opened a link. A newcomer may join, and an outsider can't until the draw is undone.
+pub type Guest = visitor | newcomer(name: Text) | outsider | member(exchange_id: Text)
 
-pub data Preview { details: Details, organizer_name: Text, headcount: Int, guest: Guest }
+pub data Preview {
+  details: Details,
+  organizer_name: Text,
+  headcount: Int,
+  is_drawn: Bool,
+  guest: Guest,
+}
 
 // A visitor sees what they're invited to before they make an account.
 export query preview(user: User?, db: State, code: Text) -> Preview by anyone {
@@ -53,9 +59,11 @@ export query preview(user: User?, db: State, code: Text) -> Preview by anyone {
     details: exchange.details,
     organizer_name: db.name_in(id, exchange.organizer_id),
     headcount: db.member_ids(id).size,
+    is_drawn: exchange.last_draw is not none,
     guest: match user {
       none => :visitor
       some(known) if db.takes_part(id, known.id) => :member(id)
+      some(known) if not access.is_open_to(exchange, known.id) => :outsider
       some(known) =>
         :newcomer(db.memberships.get((id, known.id))?.name else account.name_of(db, known))
     },
