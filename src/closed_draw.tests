@@ -1,7 +1,7 @@
 // Once names are drawn, only those who are in the draw may join.
 import calls { Seen }
 import tasks
-import test_tabs { css, open_tab }
+import test_tabs { BrowserTab, css, open_tab }
 import server/scenarios { TestClient, checkpoint, wait }
 import ./account { sign_in_by_form, signed_up }
 import ./draws { draw_names, recipients }
@@ -191,5 +191,58 @@ test "nobody is told to get a new link as if that were enough" with scenarios, t
     tab.reload()
     expect tab.has_text(css("h1"), "they'd also have to undo the draw")
     expect family.join(bo, "Bo") fails e and e.message == too_late
+  })
+}
+
+// ## The exchange's screen
+
+// Makes the clicks that bring up a question, and returns its text without agreeing to it.
+fn question_after(tab: BrowserTab, clicks: [Str]) -> Text {
+  for target in clicks { tab.click(target) }
+  question = tab.texts(css("dialog")).join("")
+  tab.click("Cancel")
+  question
+}
+
+test "the organizer is warned before a draw and before a repair" with scenarios, test_tabs {
+  play(() => {
+    family = Family()
+    [bo, ..] = five.map(name => family.add(name)) else never
+    expect question_after(family.open(family.ann), ["Draw names"])
+      .contains("Nobody can be added afterward without undoing the draw.")
+
+    draw_names(family)
+    family.leave(bo)
+    expect question_after(family.open(family.ann), ["Repair the draw"])
+      .contains("Bo can't come back afterward, unless you undo the draw.")
+  })
+}
+
+test "dropping out or removing someone warns when the way back closes" with scenarios, test_tabs {
+  play(() => {
+    family = Family()
+    bo = family.add("Bo")
+    (is_drawn, warning) =
+      each((false, "only until names are drawn."), (true, "only until the draw is repaired."))
+    if is_drawn { draw_names(family) }
+    for who in [family.ann, bo] {
+      expect question_after(family.open(who), ["Exchange options", "Drop out"]).contains(warning)
+    }
+
+    expect question_after(family.open(family.ann), ["Options for Bo", "Remove from the exchange"])
+      .contains(warning)
+  })
+}
+
+test "a latecomer in saved data is warned that he has no way back" with scenarios, test_tabs {
+  play_with_latecomer(five, "Gus", (family, everyone) => {
+    (gus, warning) = (everyone[5], "only after the draw is undone.")
+    expect question_after(family.open(gus), ["Exchange options", "Drop out"]).contains(warning)
+    expect question_after(family.open(family.ann), ["Options for Gus", "Remove from the exchange"])
+      .contains(warning)
+
+    family.leave(gus)
+    expect family.join(gus, "Gus") fails e and e.message == too_late
+    expect family.overview().stage is :drawn
   })
 }

@@ -7,7 +7,6 @@ import ./earlier_release { play_with_latecomer }
 import ./exclusions
 import ./family { Family }
 import ./giving
-import ./invitations
 import ./main { play }
 import ./membership
 import ./news { News, emails_after, emails_after_outage, names }

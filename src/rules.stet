@@ -56,7 +56,8 @@ fn is_barred(db: State, key: MemberKey) -> Bool {
 }
 
 fn has_same_link(before: State, after: State, exchange_id: Str) -> Bool {
-  before.exchanges.get(exchange_id)?.invitation.code == after.exchanges.get(exchange_id)?.invitation.code
+  before.exchanges.get(exchange_id)?.invitation.code
+    == after.exchanges.get(exchange_id)?.invitation.code
 }
 
 fn leaves(before: State, after: State, key: MemberKey) -> Bool {

@@ -93,6 +93,14 @@ view RunButton(exchange: Overview, label: Text, accept: Text) {
 
 fn cautions(exchange: Overview) -> List<Text> {
   var found = List<Text>()
+  if exchange.stage is :gathering {
+    found.push("Nobody can be added afterward without undoing the draw.")
+  }
+
+  if exchange.stage is :needs_repair(turnover) and not turnover.left.is_empty() {
+    found.push("{locale.list(turnover.left)} can't come back afterward, unless you undo the draw.")
+  }
+
   unready = exchange.people.count(person => not person.is_ready and not person.is_drawn)
   if unready > 0 {
     who = unready.with_noun("person hasn't", "people haven't")

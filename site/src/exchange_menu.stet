@@ -8,23 +8,24 @@ import widgets/menus
 import ../../src/exchanges
 import ../../src/invitations
 import ../../src/membership
-import ../../src/overview { Overview }
+import ../../src/overview { Overview, Person }
 import ./details { DetailsFields }
+import ./way_back { way_back }
 
 pub view ExchangeMenu(exchange: Overview) {
   live decision = calls.deciding_on(exchange.roster)
   var is_editing = false
 
-  fn drop_out() {
-    way_back = if exchange.is_organizer {
-      "You'll still be the organizer."
+  fn drop_out(you: Person) {
+    how = if exchange.is_organizer {
+      "You'll still be the organizer. You can take part again"
     } else {
-      "You can come back with the invitation link."
+      "You can come back with the invitation link"
     }
 
     is_sure = await dialog.confirm(
       "Drop out of {exchange.details.title}?",
-      detail: "You won't give or receive a gift. {way_back}",
+      detail: "You won't give or receive a gift. {way_back(exchange, you, how)}",
       accept: "Yes, drop out",
       is_destructive: true,
     )
@@ -55,8 +56,8 @@ pub view ExchangeMenu(exchange: Overview) {
     if exchange.is_organizer {
       <menus.MenuItem on.click={@is_editing = true}>"Edit details"</menus.MenuItem>
     }
-    if exchange.people.any(person => person.is_you) {
-      <menus.MenuItem on.click={await drop_out()}>"Drop out"</menus.MenuItem>
+    if exchange.people.first_where(person => person.is_you) is some(you) {
+      <menus.MenuItem on.click={await drop_out(you)}>"Drop out"</menus.MenuItem>
     } else {
       <menus.MenuItem on.click={await take_part()}>"Take part"</menus.MenuItem>
     }

@@ -10,13 +10,19 @@ view JoinScreen(code: Text) at "/join/{code}" in Layout {
   live preview = await Server.invitations.preview(code)
   live is_closed = @preview.is_drawn and @preview.guest is :visitor | :outsider
 
-  <title>{if @is_closed { @preview.details.title } else { "Join {@preview.details.title}" }}</title>
+  <title>
+    {if @is_closed { @preview.details.title } else { "Join {@preview.details.title}" }}
+  </title>
   <main class="front-door">
     <div class="wrapping-paper stack">
       <Brand/>
       <div>
         <p class="eyebrow">
-          if @is_closed { "Organized by {@preview.organizer_name}" } else { "{@preview.organizer_name} invites you to" }
+          if @is_closed {
+            "Organized by {@preview.organizer_name}"
+          } else {
+            "{@preview.organizer_name} invites you to"
+          }
         </p>
         <h1>{@preview.details.title}</h1>
       </div>

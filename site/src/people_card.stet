@@ -5,6 +5,7 @@ import widgets/dialog
 import widgets/menus
 import ../../src/membership
 import ../../src/overview { Overview, Person }
+import ./way_back { way_back }
 
 pub view PeopleCard(exchange: Overview) {
   <section class="card stack">
@@ -31,30 +32,31 @@ view PersonRow(exchange: Overview, person: Person) {
     }
     if exchange.is_organizer {
       <span class="menu-slot">
-        if not person.is_you { <PersonMenu exchange_id={exchange.id} person={person}/> }
+        if not person.is_you { <PersonMenu exchange={exchange} person={person}/> }
       </span>
     }
   </li>
 }
 
-view PersonMenu(exchange_id: Text, person: Person) {
+view PersonMenu(exchange: Overview, person: Person) {
   fn hand_over() {
     is_sure = await dialog.confirm(
       "Make {person.name} the organizer?",
       detail: "They'll run this exchange in your place, and only they can hand it back.",
       accept: "Hand over",
     )
-    if is_sure { await Server.membership.hand_over(exchange_id, person.id) }
+    if is_sure { await Server.membership.hand_over(exchange.id, person.id) }
   }
 
   fn remove() {
+    how = "They can come back if you replace the link and send them the new one"
     is_sure = await dialog.confirm(
       "Remove {person.name}?",
-      detail: "They won't give or receive a gift, and can only come back if you replace the link and send them the new one.",
+      detail: "They won't give or receive a gift. {way_back(exchange, person, how)}",
       accept: "Remove {person.name}",
       is_destructive: true,
     )
-    if is_sure { await Server.membership.remove(exchange_id, person.id) }
+    if is_sure { await Server.membership.remove(exchange.id, person.id) }
   }
 
   <menus.Menu class="ghost icon" aria-label="Options for {person.name}">
