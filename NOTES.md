@@ -45,6 +45,7 @@ Nobody is in charge of the whole site, so there's no admin who could see more.
 - Someone who comes back does so by the link, and finds their wishes, exclusions and notes as they left them.
 - The invitation's page tells someone who can't join that the organizer, by name, would have to undo the draw. A visitor reads that above the form to sign in. A link that's been replaced leads to no exchange, so it only says that this may be needed.
 - The organizer is warned before a draw that nobody can be added without undoing it, and before a repair that those who left can't come back. Dropping out, or removing someone, warns when the way back closes.
+- No screen, message or email offers or advises a way in that would be refused. The organizer still has the link after the draw, for those who may come back.
 - An organizer who drops out goes on organizing. Handing over keeps the same link.
 - No two people who have ever joined an exchange share a name in it, ignoring case, extra spaces and invisible characters. A name is chosen on joining. Someone who comes back is offered their earlier one, and if they change it, it changes in their giver's envelope too.
 - A new giver sees what the recipient wrote to earlier givers, but not those givers' notes. Notes show no times, and can't be taken back.

@@ -115,6 +115,24 @@ test "a repair closes the way back, and undoing the draw opens it" with scenario
   })
 }
 
+test "an impossible repair says to undo before inviting, and leaves the way back open"
+    with scenarios {
+  play(() => {
+    family = Family()
+    family.leave(family.ann)
+    (bo, cy, di) = (family.add("Bo"), family.add("Cy"), family.add("Di"))
+    exclude(family, cy, ["Di"])
+    draw_names(family)
+    family.leave(bo)
+    expect draw_names(family) fails e
+      and e.message.ends_with("spare, or undo the draw first and then invite more people.")
+
+    family.join(bo, "Bo")
+    expect family.overview().stage is :drawn
+    expect recipients(family, [bo, cy, di]) == ["Di", "Bo", "Cy"]
+  })
+}
+
 test "someone who races a draw or a repair is either in it or refused" with scenarios {
   play(() => {
     family = Family()
@@ -244,5 +262,42 @@ test "a latecomer in saved data is warned that he has no way back" with scenario
     family.leave(gus)
     expect family.join(gus, "Gus") fails e and e.message == too_late
     expect family.overview().stage is :drawn
+  })
+}
+
+test "the organizer is only offered to take part while she's in the draw, or there's none"
+    with scenarios, test_tabs {
+  play(() => {
+    family = Family()
+    for name in five { _ = family.add(name) }
+    draw_names(family)
+    family.leave(family.ann)
+    expect is_offered_to_take_part(family)
+    draw_names(family)
+    expect not is_offered_to_take_part(family)
+    family.remove("Bo")
+    expect not is_offered_to_take_part(family)
+    family.ann.send(Server.draws.undo(Seen.of(family.overview().roster)))
+    expect is_offered_to_take_part(family)
+  })
+}
+
+fn is_offered_to_take_part(family: Family) -> Bool {
+  tab = family.open(family.ann)
+  tab.click("Exchange options")
+  tab.is_visible("Take part")
+}
+
+test "once names are drawn, no tab says that more can join" with scenarios, test_tabs {
+  play(() => {
+    family = Family()
+    (_, is_drawn) = (family.add("Bo"), each(false, true))
+    if is_drawn { draw_names(family) }
+    tab = family.open(family.ann)
+    expect tab.screen().contains("Anyone who has it can join") != is_drawn
+    expect tab.screen().contains("To add someone, undo the draw first.") == is_drawn
+    expect not tab.screen().contains("joins late")
+    tab.click("Exclusions")
+    expect tab.screen().contains("Anyone who joins later") != is_drawn
   })
 }

@@ -105,7 +105,15 @@ export mutation undo(user: User, edit db: State, edit tx: Tx, seen: Seen<Roster>
   }
 }
 
-const impossible = "No draw can respect everyone's exclusions, so nothing has changed. Ask the group to drop any that they can spare, or invite more people."
+fn impossible(exchange: Exchange?) -> Text {
+  way_out = if exchange?.last_draw is none {
+    "invite more people"
+  } else {
+    "undo the draw first and then invite more people"
+  }
+
+  "No draw can respect everyone's exclusions, so nothing has changed. Ask the group to drop any that they can spare, or {way_out}."
+}
 
 // This reads everyone's exclusions and the last draw, so it returns nothing.
 pub fn pair_up(edit db: State, edit tx: Tx, exchange_id: Str, secret: [u8]) {
@@ -127,8 +135,12 @@ pub fn pair_up(edit db: State, edit tx: Tx, exchange_id: Str, secret: [u8]) {
       and facts.is_best(old db, exchange_id, givers, draw.recipient_ids)
   }
 
-  // It has only one refusal, and touches only one row, so it gives nothing else away.
-  claim if fails refusal { identical(refusal, calls.invalid(impossible)) }
+  // Its refusal goes only by a public row, and it touches only one row, so it gives nothing else
+  // away.
+  claim if fails refusal {
+    identical(refusal, calls.invalid(impossible(db.exchanges.row(exchange_id))))
+  }
+
   claim identical(db, State { ..old db, draws: db.draws })
   claim every id: Text {
     id == exchange_id or identical(db.draws.row(id), (old db).draws.row(id))
@@ -144,7 +156,8 @@ pub fn pair_up(edit db: State, edit tx: Tx, exchange_id: Str, secret: [u8]) {
 
   proof draw_lemmas.entrants_stand_for_rows(db, exchange_id, giver_ids, entrants)
 
-  recipient_ids = best_draw(entrants, secret) else fail calls.invalid(impossible)
+  recipient_ids =
+    best_draw(entrants, secret) else fail calls.invalid(impossible(db.exchanges.get(exchange_id)))
   prove every id in giver_ids { recipient_ids.has(id) }
   for i, entrant in entrants {
     if entrant.previous_id != recipient_ids[i] {

@@ -56,7 +56,9 @@ test "an impossible draw changes nothing, and works once an exclusion is dropped
     expect draw_names(family) fails e and e.message == "A draw needs at least two people."
     (bo, cy) = (family.add("Bo"), family.add("Cy"))
     for who in [bo, cy] { exclude(family, who, ["Ann"]) }
-    expect draw_names(family) fails e and e.message == impossible
+    expect draw_names(family) fails e
+      and e.message
+        == "No draw can respect everyone's exclusions, so nothing has changed. Ask the group to drop any that they can spare, or invite more people."
     expect recipients(family, [bo, cy]) == ["", ""]
 
     bo.send(Server.exclusions.set(family.id, family.id_of("Ann"), false))

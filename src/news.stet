@@ -21,7 +21,7 @@ pub table News   | subject: Str                            | advice: Str {
   note           | "Your secret giver has sent you a note" | "It's under Wishes."
   reply          | "Your recipient has sent you a note"    | "It's in your envelope."
   removed        | "You're no longer in a gift exchange"   | "The organizer took you out, so you needn't bring a gift."
-  turnover       | "Your draw needs a repair"              | "Someone has dropped out or joined since names were drawn."
+  turnover       | "Your draw needs a repair"              | "The group has changed since names were drawn."
 }
 
 pub News is Json { is_saved = true }

@@ -26,6 +26,7 @@ pub data Overview {
   organizer_name: Text,
   people: List<Person>,
   is_organizer: Bool,
+  is_open_to_you: Bool,  // Whether the viewer could join, if they weren't taking part.
   stage: Stage,
   roster: Roster,
   has_news: Bool = false,  // Whether the viewer should look in their envelope.
@@ -82,6 +83,7 @@ fn public_part(viewer: Viewer, group: Group) -> Overview {
     organizer_name: group.membership(viewer.exchange.organizer_id).name,
     people: people(viewer, group),
     is_organizer: viewer.is_organizer(),
+    is_open_to_you: access.is_open_to(viewer.exchange, viewer.id),
     stage: stage_of(viewer.exchange, group),
     roster: Roster(viewer, group),
   }

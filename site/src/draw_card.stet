@@ -12,7 +12,7 @@ pub view DrawCard(exchange: Overview) {
       :gathering => <FirstDraw exchange={exchange}/>
       :drawn => <hgroup>
         <h2>"Everyone has a recipient"</h2>
-        <p>"If someone drops out or joins late, you can repair the draw here."</p>
+        <p>"If someone drops out, you can repair the draw here."</p>
       </hgroup>
       :needs_repair(turnover) => <Repair exchange={exchange} turnover={turnover}/>
     }

@@ -58,7 +58,7 @@ pub view ExchangeMenu(exchange: Overview) {
     }
     if exchange.people.first_where(person => person.is_you) is some(you) {
       <menus.MenuItem on.click={await drop_out(you)}>"Drop out"</menus.MenuItem>
-    } else {
+    } else if exchange.is_open_to_you {
       <menus.MenuItem on.click={await take_part()}>"Take part"</menus.MenuItem>
     }
     if exchange.is_organizer {

@@ -16,7 +16,11 @@ pub view ExclusionsTab(exchange: Overview) {
     )
     <div class="two-columns">
       <Picker exchange_id={exchange.id} excluded={excluded} drawable={drawable}/>
-      <Drawable people={drawable} is_alone={exchange.people.size == 1}/>
+      <Drawable
+        people={drawable}
+        is_alone={exchange.people.size == 1}
+        is_drawn={exchange.stage is not :gathering}
+      />
     </div>
   } else {
     <Loading failure={@mine.failure}/>
@@ -61,11 +65,13 @@ view Picker(exchange_id: Text, excluded: List<Excluded>, drawable: List<Person>)
   </section>
 }
 
-view Drawable(people: List<Person>, is_alone: Bool) {
+view Drawable(people: List<Person>, is_alone: Bool, is_drawn: Bool) {
   <section class="card stack">
     <hgroup>
       <h2>"You're happy to draw"</h2>
-      <p>"Anyone who joins later is added, so look again before the draw."</p>
+      if not is_drawn {
+        <p>"Anyone who joins later is added, so look again before the draw."</p>
+      }
     </hgroup>
     if is_alone {
       <p class="muted">"Nobody else has joined yet."</p>

@@ -8,16 +8,21 @@ import ./people_card { PeopleCard }
 pub view GroupTab(exchange: Overview) {
   // In a new exchange, inviting people comes before anything else.
   live is_new = exchange.people.size < 2
+  live is_drawn = exchange.stage is not :gathering
 
   <div class="two-columns">
     <div class="stack">
-      if exchange.is_organizer and @is_new { <InviteCard exchange_id={exchange.id}/> }
+      if exchange.is_organizer and @is_new {
+        <InviteCard exchange_id={exchange.id} is_drawn={@is_drawn}/>
+      }
       if exchange.people.first_where(person => person.is_you) is some(you) {
         <NextStepCard exchange={exchange} you={you}/>
       }
       if exchange.is_organizer {
         <DrawCard exchange={exchange}/>
-        if not @is_new { <InviteCard exchange_id={exchange.id}/> }
+        if not @is_new {
+          <InviteCard exchange_id={exchange.id} is_drawn={@is_drawn}/>
+        }
       }
     </div>
     <PeopleCard exchange={exchange}/>

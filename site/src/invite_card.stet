@@ -5,7 +5,7 @@ import widgets/dialog
 import widgets/toasts
 import ../../src/invitations
 
-pub view InviteCard(exchange_id: Text) {
+pub view InviteCard(exchange_id: Text, is_drawn: Bool) {
   live code = Server.invitations.code(exchange_id)
   var origin = ""
   live link = @code.map(it => "{@origin}/join/{it}") else ""
@@ -30,8 +30,15 @@ pub view InviteCard(exchange_id: Text) {
   }
 
   <section class="card stack">
-    <h2>"Invite people"</h2>
-    <p class="muted">"Send this link to your group. Anyone who has it can join."</p>
+    if is_drawn {
+      <h2>"Closed to new people"</h2>
+      <p class="muted">
+        "To add someone, undo the draw first. This link only lets those who have left the draw come back before it's repaired. Anyone you removed needs a new one."
+      </p>
+    } else {
+      <h2>"Invite people"</h2>
+      <p class="muted">"Send this link to your group. Anyone who has it can join."</p>
+    }
     <input aria-label="Invitation link" readonly value={@link}/>
     <div class="row">
       <button disabled={@code is none} on.click={await copy_link()}>
