@@ -101,12 +101,23 @@ async function main() {
   );
   await call(first, "membership/leave", { id });
   await timed("The impossible repair", () => assert.rejects(draw(), /No draw can respect/));
-  await call(second, "membership/leave", { id });
+
+  // There's room now, but only for someone who is in the draw.
+  await timed("Refusing a latecomer", () => assert.rejects(join(latecomer), /Names have been drawn/));
+  assert.equal((await call(latecomer, "invitations/preview", { code })).guest, "outsider");
+  await timed("Coming back", () => join(first));
+  assert.deepEqual(await openAll(people), before);
+
+  for (const dropout of [first, second]) await call(dropout, "membership/leave", { id });
   await timed("The repair", draw);
+  await assert.rejects(join(first), /Names have been drawn/);
 
   const remaining = people.filter(it => it !== first && it !== second);
   const after = await openAll(remaining);
   assert.equal(remaining.filter(giver => after.get(giver) !== before.get(giver)).length, 2);
+
+  const remove = person => call(organizer, "membership/remove", { id, person_id: person.id });
+  await timed("Removing everyone else", () => inBatches(remaining.slice(1), 20, remove));
 }
 
 try {
