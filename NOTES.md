@@ -1,9 +1,7 @@
 # Notes
 
 ## Open questions
-- **Should a draw of two or three people be allowed?** Each of them can work out the rest from their own recipient. The brief says that a draw is only impossible when no valid one exists, so it's allowed, and the organizer is warned first.
-- **May someone exclude the person they have already drawn?** That would let anyone fish for another name, so it's refused. The organizer can undo the draw instead.
-- **Should a note be delayed?** It shows no time, but it appears and is emailed at once, so its recipient may see who has just put down their phone. Delivering notes once a day would hide that, and slow every conversation.
+- **May a repair change more pairs than it must, to hide one?** If Bo and Cy have each other and Bo drops out, the repair fits Cy in as it would a latecomer. Flo then gets Cy, though her own recipient never left, and can work out that Cy has that person. It stays so, since the brief asks for the fewest changes. Hiding it would take a further change at random.
 
 ## Rules that must always hold
 ### The draw
@@ -36,7 +34,7 @@ Nobody is in charge of the whole site, so there's no admin who could see more.
 
 ## Other rules that a user would notice
 - An exclusion goes one way. Two spouses each name the other.
-- Two people may draw each other. Any valid draw can come up, though not all equally often.
+- Two people may draw each other.
 - If a fresh draw gives you the name that you last opened, your envelope is already open, and keeps your progress.
 - Only someone who has joined can be excluded, and the exclusion still holds if either of you leaves and comes back.
 - "Ready" is only a signal to the organizer, who may draw without it after a warning.
@@ -52,8 +50,14 @@ Nobody is in charge of the whole site, so there's no admin who could see more.
 - A half-written wish or note lasts while you look at another tab. A note is never stored on the device, so a reload loses it.
 - A wish's link that isn't a valid address is shown as plain text.
 - The gift day can't be set to one that's over in every time zone. Once it passes, the exchange is listed as past, and everything in it still works.
-- People are emailed when they get a new name or a note, when their recipient leaves or comes back, when the draw is undone and when they're removed. The organizer is emailed when someone else's coming or going calls for a repair, and when they're handed a draw that needs one.
+- People are emailed when they get a new name or a note, when their recipient leaves or comes back, when the draw is undone and when they're removed. The organizer is emailed when someone else leaves or comes back and the draw then needs a repair, and when they're handed a draw that needs one.
 - An email that's held up, as when the mail relay is down, isn't sent if it has stopped being true.
-- Nobody is sent more than 100 emails of one kind in 24 hours. The rest are dropped.
 - Deleting an exchange erases everything in it, and emails nobody.
 - An exchange has room for 200 people, a list for 30 wishes, and a conversation for 50 notes from each writer. Someone who organizes 50 exchanges can't set up another, or be handed one.
+
+### Settled by the owner
+- Two or three people may draw, after a warning that each can work out the rest.
+- Nobody may exclude their current recipient. The organizer can undo the draw instead.
+- A note appears and is emailed at once, though that can give its writer away.
+- Any valid draw can come up, but they needn't be equally likely.
+- Nobody is sent more than 100 emails of one kind in 24 hours. The rest are dropped.

@@ -2,7 +2,7 @@
 
 A gift draw for a family or an office, which even its organizer can't peek at.
 
-Anyone can set up an exchange and share its link. Members write wish lists, and privately name anyone they shouldn't draw. The organizer draws, and each member opens an envelope with one name and that person's wishes. Givers can ask questions in unsigned notes. If someone drops out or joins late, the organizer repairs the draw, and only the givers who get a new name are emailed. NOTES.md has the rules.
+Anyone can set up an exchange and share its link. Members write wish lists, and privately name anyone they shouldn't draw. The organizer draws, and each member opens an envelope with one name and that person's wishes. Givers can ask questions in unsigned notes. If someone drops out, the organizer repairs the draw, and only the givers who get a new name are emailed. Nobody new can join unless the draw is undone. NOTES.md has the rules.
 
     stet run --watch    # then open http://127.0.0.1:8081, and sign up with the code that it prints
     stet prove          # proves the claims
@@ -22,6 +22,8 @@ The proofs are about the server, and about calls that end without a panic. They 
 
 ### Who may do what
 - **Only the organizer** changes the exchange or its draw, or removes someone else. Nobody signs someone else up, writes a note as someone else, or changes another's wishes, exclusions or envelope, except by deleting the whole exchange. Only you and your giver add to your notes. These are in `State.rules` too.
+- **Once names are drawn, nobody outside the current draw starts taking part,** not even the organizer. A join that's refused changes nothing and emails nobody.
+- **Someone who was removed stays out until the link is replaced.** This and the rule above are in `State.rules`, so they cover any mutation that's added later.
 - **The checks for a member and for the organizer let in just those people.** That each query makes the right check is only tested, except for the envelope's.
 
 ### Secrets
@@ -42,12 +44,14 @@ That the search passes is only tested. It's compared with trying every draw, for
 
 ## What's only tested
 - That strangers and people who have left see nothing of an exchange.
+- That joining takes the link, since a rule can't see a call's arguments. And that those who may join or come back are let in.
+- That a latecomer in an earlier release's data stays a member until the repair. src/earlier_release.tests writes such data.
 - Who is emailed what, and that no email names anyone. src/model.tests plays generated stories against a plain model, and compares every envelope and email after each step. It also plays them with the mail relay down, to see that no email is sent once it's out of date.
 - The secrecy of any export that has no proof. src/secrecy.tests plays each scene with two secrets, and compares what outsiders are sent. It reaches every export but the one that resets a password.
 - That draws vary (evenly among recipients, if nobody is excluded), saving wishes and notes, telling names apart, deleting an exchange, the accounts, the limits and all that the page shows. The limit on exchanges is also checked on every change.
 
 ## What it can't hide
-People can still reason. With three people your recipient tells you the rest, and whoever inherits a name in a repair can guess that it was the dropout's. **An organizer can arrange that on purpose, and so learn a chosen person's recipient,** by removing them and taking their place. NOTES.md has that as its first open question. An impossible draw says something about the group's exclusions, and so does how long a large one takes. Someone who shares your inbox can match "Your recipient is back" with who has come back. A name can imitate another with letters from a different alphabet. Whoever runs the server can read its disk, and can learn who is emailed.
+People can still reason. With three people your recipient tells you the rest, and whoever inherits a name in a repair can guess that it was the dropout's. If the dropout and their giver had each other, a repair has to fit that giver in elsewhere, so if you get them, you can guess that they have your old recipient. NOTES.md has that as an open question. The same goes for a latecomer who is waiting in an earlier release's data. A note arrives at once, which can give its writer away to someone who sees them put down their phone. An impossible draw says something about the group's exclusions, and so does how long a large one takes. Someone who shares your inbox can match "Your recipient is back" with who has come back. A name can imitate another with letters from a different alphabet. Whoever runs the server can read its disk, and can learn who is emailed.
 
 ## Finding your way
 | Where | What |
