@@ -1,12 +1,12 @@
 # Notes
 
 ## Open questions
-- **May a repair change more pairs than it must, to hide one?** If Bo and Cy have each other and Bo drops out, the repair fits Cy in as it would a latecomer. Flo then gets Cy, though her own recipient never left, and can work out that Cy has that person. It stays so, since the brief asks for the fewest changes. Hiding it would take a further change at random.
+- **Is it all right that redrawing can hint at last time's pairs?** Say that Ann runs it again, and draws with just Bo and Cy. If she gets Cy however often she undoes the draw, she can guess that Bo had Cy last time, or excluded her. That follows from "as few repeats as any valid draw", so it stays. Every undo emails the group, so she can't do it unnoticed.
 
 ## Rules that must always hold
 ### The draw
 1. In every draw and every repair, everyone taking part gives one gift and receives one.
-2. Nobody draws themselves, or someone they excluded.
+2. Nobody draws themselves, or someone they excluded, whether the exclusion is new or carried over.
 3. A draw or a repair is called impossible only when no valid one exists. Nothing changes then.
 4. A repair changes as few of the remaining pairs as it can.
 5. Only the organizer starts, repairs or undoes the draw.
@@ -27,16 +27,25 @@
 |-|-|-|
 | A stranger | Nothing, not even that an exchange exists | Create an account, and organize their own exchange |
 | Someone with the invitation link | The exchange's details, its organizer's name, how many take part and whether names have been drawn | Join, once they're signed in, unless names have been drawn without them. Nobody can sign someone else up |
+| Someone who is invited to an exchange that's run again | What the link shows, on their home screen | Join or decline |
 | A member | The details, who takes part and who is ready, their own wishes, exclusions and notes, and their recipient with that person's wishes | Change what's their own, write to their giver and their recipient, and drop out |
-| The organizer | The details, the people and the invitation link. If they take part, what any member sees | Edit or delete the exchange, replace the link, remove someone, hand over to a member, and run the draw |
+| The organizer | The details, the people, the invitation link, and who has declined or hasn't answered. If they take part, what any member sees | Edit or delete the exchange, replace the link, remove someone, hand over to a member, run the draw, and run the exchange again |
 
 Nobody is in charge of the whole site, so there's no admin who could see more.
+
+### Running it again
+14. Only its organizer runs an exchange again, and only once its gift day is over in every time zone.
+15. That signs nobody else up, and shows nobody another person's recipient or exclusions from either exchange.
+16. What's carried over is fixed at that moment. Changing or deleting either exchange afterward does nothing to the other.
+17. No valid draw has fewer repeats than the one that's made. A repair leaves the fewest that it can without changing more pairs. Avoiding repeats never makes a draw impossible.
+18. Nobody is told whether anyone else has a repeat, or how many do.
+19. An invitation ends for good when it's answered, when names are drawn or when the link is replaced.
 
 ## Other rules that a user would notice
 - An exclusion goes one way. Two spouses each name the other.
 - Two people may draw each other.
 - If a fresh draw gives you the name that you last opened, your envelope is already open, and keeps your progress.
-- Only someone who has joined can be excluded, and the exclusion still holds if either of you leaves and comes back.
+- Only someone who has joined, this time or in an earlier run, can be excluded, and the exclusion still holds if either of you leaves and comes back.
 - "Ready" is only a signal to the organizer, who may draw without it after a warning.
 - Someone who drops out or is removed stays in the current draw until a repair succeeds. Their giver is told to hold off, and if they come back first, the old pairs stand. After it they're refused like anyone else.
 - A latecomer who is already waiting in saved data stays, and the next repair fits them in. They aren't in the draw until then, so if they leave first, they can't come back.
@@ -55,7 +64,20 @@ Nobody is in charge of the whole site, so there's no admin who could see more.
 - Deleting an exchange erases everything in it, and emails nobody.
 - An exchange has room for 200 people, a list for 30 wishes, and a conversation for 50 notes from each writer. Someone who organizes 50 exchanges can't set up another, or be handed one.
 
+### When an exchange is run again
+- The form has the old title, budget and description, and asks for a new day. The others who are taking part are listed and ticked. Each who stays ticked gets one email with the link, and an invitation on their home screen.
+- Each run is a separate exchange with its own link, under the usual limits. An invitation doesn't hold a place among the 200.
+- The organizer takes part, even if they had dropped out last time, and has the name that they had then.
+- Everyone who had ever joined keeps their name and their exclusions, invited or not, however many years they sit out. A kept name is free again once its owner joins by another.
+- Wishes, notes, envelopes, "ready" and removals aren't carried over.
+- You see a carried exclusion at once, and can drop it. The page only offers to add it again once that person takes part.
+- A repeat is a giver having the recipient that the earlier exchange's draw gave them as it last stood, even if that was waiting for a repair. A draw that was undone doesn't count, and nor do the years before.
+- If there was such a draw, the organizer and members read that its names are avoided where they can be, and the warning for two or three people covers four too. If there wasn't, neither is said.
+- A working link still admits someone whose invitation has ended. The organizer goes on seeing that they declined or never answered, until they join.
+- The warning before a draw names everyone who hasn't answered, even if their invitation has ended, since they'd still be shut out. The warning before the link is replaced names those whose invitations it would end.
+
 ### Settled by the owner
+- A repair never changes an extra pair to hide one. README.md says what a repair can give away.
 - Two or three people may draw, after a warning that each can work out the rest.
 - Nobody may exclude their current recipient. The organizer can undo the draw instead.
 - A note appears and is emailed at once, though that can give its writer away.
