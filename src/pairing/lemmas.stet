@@ -1,21 +1,25 @@
 // Why the cheapest way to pair everyone is the best valid draw, if there is one.
-import ./meaning { changes, is_cheapest, is_valid }
+import ./meaning { changes, is_cheapest, is_valid, repeats }
 import ./pairing { Entrant, Prices, price }
 
 pub proof fn cheapest_is_best(entrants: [Entrant], draw: [Text], prices: Prices) {
   require is_cheapest(entrants, draw, prices)
   claim every other: List<Text> {
-    if is_valid(entrants, other) {
-      is_valid(entrants, draw) and changes(entrants, draw) <= changes(entrants, other)
-    }
+    if is_valid(entrants, other) { is_valid(entrants, draw) and is_as_good(entrants, draw, other) }
   } by {
     beats(entrants, draw, prices, other)
   }
 }
 
+spec fn is_as_good(entrants: [Entrant], draw: [Text], other: [Text]) -> Bool {
+  changes(entrants, draw) < changes(entrants, other)
+    or (changes(entrants, draw) == changes(entrants, other)
+      and repeats(entrants, draw) <= repeats(entrants, other))
+}
+
 proof fn beats(entrants: [Entrant], draw: [Text], prices: Prices, other: [Text]) {
   require is_cheapest(entrants, draw, prices), is_valid(entrants, other)
-  claim is_valid(entrants, draw) and changes(entrants, draw) <= changes(entrants, other)
+  claim is_valid(entrants, draw) and is_as_good(entrants, draw, other)
 
   // Both pay every price once, so the prices cancel out, and the draw costs no more than the other.
   ids = entrants.map(entrant => entrant.id)
@@ -58,9 +62,11 @@ proof fn cost_counts_changes(entrants: [Entrant], draw: [Text], count: Int) {
     draw[i] != entrants[i].id and not entrants[i].excluded_ids.has(draw[i])
   } {
     total_cost(entrants, draw, count)
-      == range_list(0, count).count(i => entrants.get(i)?.previous_id != draw.get(i))
+      == (entrants.size + 1)
+        * range_list(0, count).count(i => entrants.get(i)?.previous_id != draw.get(i))
+        + range_list(0, count).count(i => entrants.get(i)?.last_time_id == draw.get(i))
   } else {
-    total_cost(entrants, draw, count) > entrants.size
+    total_cost(entrants, draw, count) >= (entrants.size + 1) * (entrants.size + 1)
   }
 
   if count > 0 { cost_counts_changes(entrants, draw, count - 1) }

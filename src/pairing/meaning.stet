@@ -14,6 +14,11 @@ pub spec fn changes(entrants: [Entrant], draw: [Text]) -> Int {
   range_list(0, entrants.size).count(i => entrants.get(i)?.previous_id != draw.get(i))
 }
 
+// How many givers have the recipient that they had last time.
+pub spec fn repeats(entrants: [Entrant], draw: [Text]) -> Int {
+  range_list(0, entrants.size).count(i => entrants.get(i)?.last_time_id == draw.get(i))
+}
+
 // Everyone is drawn once, and at these prices no giver has a cheaper choice.
 pub spec fn is_cheapest(entrants: [Entrant], draw: [Text], prices: Prices) -> Bool {
   ids = entrants.map(entrant => entrant.id)

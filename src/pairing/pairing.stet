@@ -1,16 +1,20 @@
 // Decides who gives to whom. A first draw is a repair in which nobody has a recipient yet.
 //
-// Each pair has a cost: nothing if it's kept, 1 if it's new, and more than a whole new draw if it's
-// forbidden. So the cheapest way to pair everyone is the best valid draw, and if even that has a
-// forbidden pair, there's no valid draw. assignment.stet searches for it, and this module checks
-// the answer.
+// Each pair has a cost. A repeat of last time costs 1, a change costs more than a whole draw of
+// repeats, and a forbidden pair more than any valid draw. So the cheapest way to pair everyone is
+// the best valid draw, and if even that has a forbidden pair, there's no valid draw.
+// assignment.stet searches for it, and this module checks the answer.
 import sha256
 import ./assignment
 import ./lemmas
-import ./meaning { changes, is_cheapest, is_valid }
+import ./meaning { changes, is_cheapest, is_valid, repeats }
 
-// `previous_id` is whom they had in the last draw.
-pub data Entrant { id: Text, excluded_ids: List<Text> = [], previous_id: Text? = none }
+pub data Entrant {
+  id: Text,
+  excluded_ids: List<Text> = [],
+  previous_id: Text? = none,   // Whom they have in the draw that's being repaired.
+  last_time_id: Text? = none,  // Whom they had in the exchange that this one runs again.
+}
 
 // Returns the id of each entrant's recipient. `secret` picks one of the equally good draws.
 pub fn best_draw(entrants: [Entrant], secret: [u8]) -> List<Text>? {
@@ -33,6 +37,15 @@ pub fn best_draw(entrants: [Entrant], secret: [u8]) -> List<Text>? {
     }
   }
 
+  // None that changes as few has fewer repeats.
+  claim if result is some(draw) {
+    every other: List<Text> {
+      if is_valid(entrants, other) and changes(entrants, other) == changes(entrants, draw) {
+        repeats(entrants, draw) <= repeats(entrants, other)
+      }
+    }
+  }
+
   (draw, prices) = search(entrants, secret)
   if not is_confirmed(entrants, draw, prices) { panic("the search gave a wrong answer") }
   proof lemmas.cheapest_is_best(entrants, draw, prices)
@@ -47,8 +60,10 @@ pub fn best_draw(entrants: [Entrant], secret: [u8]) -> List<Text>? {
 fn Entrant.may_give_to(self, id: Str) -> Bool { id != @id and not @excluded_ids.has(id) }
 
 pub fn Entrant.cost(self, recipient_id: Str, headcount: Size) -> Int {
-  if not @may_give_to(recipient_id) { return Int(headcount) + 1 }
-  if @previous_id == recipient_id { 0 } else { 1 }
+  change = Int(headcount) + 1
+  if not @may_give_to(recipient_id) { return change * change }
+  repeat = if @last_time_id == recipient_id { 1 } else { 0 }
+  if @previous_id == recipient_id { repeat } else { change + repeat }
 }
 
 // A price for each recipient, by id.

@@ -8,14 +8,22 @@ fn changed_count(entrants: [Entrant], draw: [Text]) -> Int {
   List.filled_by(draw.size, i => entrants[i].previous_id != draw[i]).count(it => it)
 }
 
+// How many pairs change, and then how many are repeats. The lower of two scores is the better.
+type Score = (Int, Int)
+
+fn score(entrants: [Entrant], draw: [Text]) -> Score {
+  repeat_count = List.filled_by(draw.size, i => entrants[i].last_time_id == draw[i]).count(it => it)
+  (changed_count(entrants, draw), repeat_count)
+}
+
 // Tries every way to hand out the names that are left. It's none if no way is valid.
-fn fewest_changes(givers: [Entrant], names_left: [Text]) -> Int? {
-  giver = givers.first() else return 0
-  var totals = List<Int>()
+fn best_score(givers: [Entrant], names_left: [Text]) -> Score? {
+  giver = givers.first() else return (0, 0)
+  var totals = List<Score>()
   for name in names_left {
     if name == giver.id or giver.excluded_ids.has(name) { continue }
-    rest = fewest_changes(givers[1..], names_left.filter(it => it != name)) else continue
-    totals.push(if giver.previous_id == name { rest } else { rest + 1 })
+    rest = best_score(givers[1..], names_left.filter(it => it != name)) else continue
+    totals.push((rest.0 + Int(giver.previous_id != name), rest.1 + Int(giver.last_time_id == name)))
   }
 
   totals.min()
@@ -27,18 +35,20 @@ test "it agrees with trying every draw" (
   count: Headcount,
   excluded: [[Bool; 7]; 7],
   previous: [u8; 7],
+  last_time: [u8?; 7],
   secret: List<u8>,
 ) {
   var entrants = strangers(count)
   for i in 0..count {
     entrants[i].previous_id = person(previous[i] % 8)
+    entrants[i].last_time_id = last_time[i].map(number => person(number % 8))
     for j in 0..7 {
       if excluded[i][j] { entrants[i].excluded_ids.push(person(j)) }
     }
   }
 
-  expect best_draw(entrants, secret).map(draw => changed_count(entrants, draw))
-    == fewest_changes(entrants, entrants.map(it => it.id))
+  expect best_draw(entrants, secret).map(draw => score(entrants, draw))
+    == best_score(entrants, entrants.map(it => it.id))
 }
 
 test "one person can't draw, and two draw each other" {
@@ -75,6 +85,23 @@ test "every valid draw comes up, and each recipient is as likely as another" {
   }
 }
 
+// Each gave to the next last time, and the last to the first.
+fn old_ring(count: Int) -> List<Entrant> {
+  List.filled_by(count, i => Entrant { id: person(i), last_time_id: person((i + 1) % count) })
+}
+
+test "every draw that has no repeat comes up, and no other does" {
+  draws = List.filled_by(1_000, i => best_draw(old_ring(5), "{i}") else panic("there are 13"))
+  expect Set.of(draws).size == 13 and draws.all(draw => score(old_ring(5), draw).1 == 0)
+}
+
+test "a repair keeps any number of repeats before it changes one more pair" {
+  var entrants = old_ring(each(2, 3, 60))
+  for edit entrant in entrants { entrant.previous_id = entrant.last_time_id }
+  entrants[0].previous_id = "dropout"
+  expect best_draw(entrants, "secret").map(draw => score(entrants, draw)) == (1, entrants.size)
+}
+
 test "it finds the only valid draw of a large group, and sees when that's gone" {
   // Each may give only to the next or a later one, and the last only to the first.
   var entrants = strangers(60)
@@ -90,7 +117,7 @@ test "it finds the only valid draw of a large group, and sees when that's gone" 
 }
 
 test "the check refuses an answer that repeats a name, or isn't the cheapest" {
-  prices = Map.of(["bo", "cy", "di"], id => (Text(id), 1))
+  prices = Map.of(["bo", "cy", "di"], id => (Text(id), 5))  // what a change costs among four
   expect is_confirmed(broken_ring(), ["bo", "cy", "di", "ann"], prices)
   expect not is_confirmed(broken_ring(), ["ann", "cy", "di", "ann"], prices)
   expect not is_confirmed(broken_ring(), ["bo", "ann", "di", "cy"], prices)
@@ -100,9 +127,11 @@ test "the check refuses an answer that repeats a name, or isn't the cheapest" {
 test "it agrees with trying every draw, for every way that four people can exclude each other" {
   set_time_limit(2m)
   previous: List<Int> = each([], [1, 2, 3, 4], [1, 0, 3, 4], [1, 2, 0, 4], [1, 2, 0])
+  last_time: List<Int> = each([], [1, 2, 3, 0], [3, 0, 4, 2])
   for pattern in 0..4_096 {
     var entrants = strangers(4)
     for i, number in previous { entrants[i].previous_id = person(number) }
+    for i, number in last_time { entrants[i].last_time_id = person(number) }
     for bit in 0..12 {
       (giver, step) = (bit / 3, bit % 3 + 1)
       if (pattern >> bit) % 2 == 1 {
@@ -110,8 +139,8 @@ test "it agrees with trying every draw, for every way that four people can exclu
       }
     }
 
-    expect best_draw(entrants, "{pattern}").map(draw => changed_count(entrants, draw))
-      == fewest_changes(entrants, entrants.map(it => it.id))
+    expect best_draw(entrants, "{pattern}").map(draw => score(entrants, draw))
+      == best_score(entrants, entrants.map(it => it.id))
   }
 }
 
