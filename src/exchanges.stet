@@ -3,6 +3,7 @@ import calls { Edit, Seen }
 import codec
 import time
 import server/backend { After, Tx, User }
+import ../share/calendar { is_over_everywhere }
 import ../share/limits { max_exchanges_organized }
 import ./access
 import ./account
@@ -15,22 +16,30 @@ pub type Details = rows.Details
 
 // Returns the new exchange's id.
 export mutation create(_user: User, details: Details) -> After<NewExchange, Text> {
-  After(NewExchange { id: codec.hex(Random.bytes(10)), code: invitations.new_code(), details })
+  After(NewExchange(details))
 }
 
 pub data NewExchange { id: Text, code: Text, details: Details }
 
+pub fn NewExchange.new(details: Details) -> NewExchange {
+  NewExchange { id: codec.hex(Random.bytes(10)), code: invitations.new_code(), details }
+}
+
+// Returns the row to save, if this user may set it up now.
+pub fn NewExchange.checked(self, db: State, user: User, now: Moment) -> Exchange {
+  check_not_past(@details.day, now)
+  if not can_organize_more(db, user.id) {
+    fail calls.invalid(
+      "You can organize up to {max_exchanges_organized} exchanges. Delete an old one first."
+    )
+  }
+
+  Exchange { details: @details, organizer_id: user.id, invitation: Invitation { code: @code } }
+}
+
 pub NewExchange is backend.Change {
   fn save(self, user: User, edit db: State, edit tx: Tx) -> Text {
-    check_not_past(@details.day, tx.now)
-    if not can_organize_more(db, user.id) {
-      fail calls.invalid(
-        "You can organize up to {max_exchanges_organized} exchanges. Delete an old one first."
-      )
-    }
-
-    invitation = Invitation { code: @code }
-    db.exchanges.insert(@id, Exchange { details: @details, organizer_id: user.id, invitation })
+    db.exchanges.insert(@id, @checked(db, user, tx.now))
     db.memberships.put((@id, user.id), Membership { name: account.name_of(db, user) })
     @id
   }
@@ -70,10 +79,8 @@ fn erase(edit db: State, id: Text) {
   _ = db.notes.remove_range(:under(id))
 }
 
-// The server doesn't know the organizer's time zone, so a day has only passed once it's over
-// everywhere, which is twelve hours after it ends in UTC.
 fn check_not_past(day: time.Date, now: Moment) {
-  if day < time.date(now - 12h) {
+  if is_over_everywhere(day, now) {
     fail calls.invalid("That day has already passed.", field: "day")
   }
 }

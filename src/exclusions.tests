@@ -9,7 +9,7 @@ pub fn exclude(family: Family, who: TestClient, names: [Str]) {
   }
 }
 
-fn excluded_names(family: Family, who: TestClient) -> List<Text> {
+pub fn excluded_names(family: Family, who: TestClient) -> List<Text> {
   who.send(Server.exclusions.mine(family.id)).map(person => person.name)
 }
 

@@ -1,7 +1,9 @@
 // The people that most scenes begin with.
+import calls { Seen }
 import test_tabs { BrowserTab }
 import server/scenarios { TestClient }
 import ./account { signed_up }
+import ./draws
 import ./exchanges { new_exchange }
 import ./invitations
 import ./membership
@@ -12,7 +14,10 @@ pub data Family { id: Text, code: Text, ann: TestClient }
 
 pub fn Family.new() -> Family {
   ann = signed_up("Ann")
-  id = new_exchange(ann)
+  Family.of(ann, new_exchange(ann))
+}
+
+pub fn Family.of(ann: TestClient, id: Text) -> Family {
   Family { id, code: ann.send(Server.invitations.code(id)), ann }
 }
 
@@ -35,6 +40,8 @@ pub fn Family.replace_link(edit self) {
   @ann.send(Server.invitations.replace_code(@id))
   @code = @ann.send(Server.invitations.code(@id))
 }
+
+pub fn Family.undo_draw(self) { @ann.send(Server.draws.undo(Seen.of(@overview().roster))) }
 
 pub fn Family.overview(self) -> Overview { @ann.send(Server.overview.one(@id)) }
 

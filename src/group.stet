@@ -1,5 +1,5 @@
-// Everyone who has ever joined one exchange. There are no secrets in it, so whatever is worked out
-// from a Group alone is safe to show to all of them.
+// Everyone who has ever joined one exchange, or an earlier run of it. There are no secrets in it, so
+// whatever is worked out from a Group alone is safe to show to all of them.
 import unicode
 import ./rows { Membership }
 import ./state { Memberships }
@@ -26,6 +26,8 @@ pub fn Group.new(memberships: Memberships, exchange_id: Str) -> Group {
   prove every i, row in joined { row.0 == keys[i] and row.0.0 == exchange_id }
   Group { everyone: joined.map(((key, membership)) => (key.1, membership)) }
 }
+
+pub fn Group.everyone_ids(self) -> List<Text> { @everyone.map(((id, _)) => id) }
 
 // The ids of those who take part, in order.
 pub fn Group.member_ids(self) -> List<Text> {

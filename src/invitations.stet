@@ -90,7 +90,7 @@ export mutation accept(user: User, edit db: State, edit tx: Tx, code: Text, name
   }
 
   check_has_room(db, id)
-  check_name_is_free(db.group(id), user.id, name)
+  check_name_is_free(db.group(id), user.id, name, is_rerun: exchange.earlier is not none)
   db.memberships.put((id, user.id), Membership { name })
   news.tell_giver(db, edit tx, id, user.id, :recipient_back)
   news.ask_for_repair(db, edit tx, id)
@@ -104,11 +104,14 @@ fn check_has_room(db: State, exchange_id: Str) {
 }
 
 // With two Sams, someone could exclude the wrong one, or shop for the wrong one.
-fn check_name_is_free(group: Group, user_id: Str, name: Str) {
+fn check_name_is_free(group: Group, user_id: Str, name: Str, is_rerun: Bool = false) {
   if group.has_namesake(user_id, name) {
-    fail calls.invalid(
-      "Someone has already joined by that name. Add an initial or a surname.",
-      field: "name",
-    )
+    reason = if is_rerun {
+      "Someone has joined by that name, this time or before."
+    } else {
+      "Someone has already joined by that name."
+    }
+
+    fail calls.invalid("{reason} Add an initial or a surname.", field: "name")
   }
 }

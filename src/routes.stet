@@ -12,6 +12,7 @@ import ./membership
 import ./news
 import ./notes
 import ./overview
+import ./reruns
 import ./reset
 import ./state { database }
 import ./wishes
@@ -34,6 +35,7 @@ pub fn add(edit router: backend.Router) {
   membership.add_routes(edit router)
   notes.add_routes(edit router)
   overview.add_routes(edit router)
+  reruns.add_routes(edit router)
   reset.add_routes(edit router)
   wishes.add_routes(edit router)
   backend.add_sign_out(edit router, database)

@@ -23,11 +23,15 @@ pub data Invitation { code: Text, barred_ids: List<Text> = [] }
 // All that the group may know of a draw or a repair: when it was, and who was in it.
 pub data DrawRecord { at: Moment, member_ids: List<Text> }
 
+// The exchange that one runs again, as it stood then. It may have been deleted since.
+pub data Earlier { id: Text, was_drawn: Bool }
+
 pub data Exchange {
   details: Details,
   organizer_id: Text,
   invitation: Invitation,
   last_draw: DrawRecord? = none,
+  earlier: Earlier? = none,
 }
 
 pub data ExchangeIndexes { organizer: store.Index<Text>, code: store.Index<Text> }
@@ -42,7 +46,8 @@ pub ExchangeIndexes is store.Indexes<Text, Exchange> {
 // ## Members
 
 // Someone who is `ready` has told the organizer that their wishes and exclusions are done. The row
-// of someone who is `out` stays, so that their giver can be told who has gone.
+// of someone who is `out` stays, so that their giver can be told who has gone. Those who are carried
+// over from an earlier exchange are `out` too, until they join.
 pub type Standing = preparing | ready | out
 
 // `name` is what this group calls them, such as "Grandma".

@@ -1,6 +1,7 @@
 // The tests behind the rules in state.stet. `before` and `after` are the tables around one change.
 import server/private_rows { Private, read_as }
 import server/store { Table }
+import ../share/calendar { is_over_everywhere }
 import ../share/limits { max_exchanges_organized }
 import ./facts
 import ./state { MemberKey, State }
@@ -10,6 +11,23 @@ pub fn only_organizer_edits(before: State, after: State, user_id: Str) -> Bool {
     some(exchange) => exchange.organizer_id == user_id
     none => new_row?.organizer_id == user_id
   })
+}
+
+// The rules below let a change copy rows from the exchange that it runs again, so this says when
+// it may name one.
+pub fn reruns_are_due(before: State, after: State, user_id: Str, now: Moment) -> Bool {
+  after.exchanges.all_changes(before.exchanges, (_, old_row, new_row) => {
+    exchange = new_row else return true
+    if old_row is some(saved) { return exchange.earlier == saved.earlier }
+    earlier = exchange.earlier else return true
+    last_time = before.exchanges.get(earlier.id) else return false
+    last_time.organizer_id == user_id and is_over_everywhere(last_time.details.day, now)
+  })
+}
+
+// The id of the earlier exchange, if this very change made one by running it again.
+fn copied_from(before: State, after: State, exchange_id: Str) -> Text? {
+  if before.exchanges.has(exchange_id) { none } else { after.exchanges.get(exchange_id)?.earlier?.id }
 }
 
 pub fn organizers_have_room(before: State, after: State) -> Bool {
@@ -23,7 +41,9 @@ pub fn organizers_have_room(before: State, after: State) -> Bool {
 pub fn members_speak_for_themselves(before: State, after: State, user_id: Str) -> Bool {
   after.memberships.all_changes(before.memberships, (key, _, new_row) => {
     is_gone = new_row is none or new_row?.standing == :out
-    key.1 == user_id or (is_gone and organizes(before, key.0, user_id))
+    is_carried = copied_from(before, after, key.0) is some(earlier_id)
+      and before.memberships.get((earlier_id, key.1))?.name == new_row?.name
+    key.1 == user_id or (is_gone and (organizes(before, key.0, user_id) or is_carried))
   })
 }
 
@@ -75,16 +95,30 @@ pub fn memberships_last(before: State, after: State) -> Bool {
   })
 }
 
-// A row only goes when its exchange does. `db` is the state after the change.
+// `db` is the state after the change.
 pub fn only_owner_edits<T: Copy + Owned + Equal + store.Row>(
   before: Table<MemberKey, Private<T>>,
   after: Table<MemberKey, Private<T>>,
   user_id: Str,
   db: State,
 ) -> Bool {
-  after.all_changes(before, (key, _, new_row) => match new_row {
+  after.all_changes(before, (key, _, new_row) => is_owners_edit(key, new_row, user_id, db))
+}
+
+// A row only goes when its exchange does.
+fn is_owners_edit<T>(key: MemberKey, new_row: Private<T>?, user_id: Str, db: State) -> Bool {
+  match new_row {
     some(row) => key.1 == user_id and row.owner == user_id
     none => not db.exchanges.has(key.0)
+  }
+}
+
+// An exchange that's run again starts with each person's own row, just as they left it.
+pub fn exclusions_are_own_or_carried(before: State, after: State, user_id: Str) -> Bool {
+  after.exclusions.all_changes(before.exclusions, (key, _, new_row) => {
+    if is_owners_edit(key, new_row, user_id, after) { return true }
+    earlier_id = copied_from(before, after, key.0) else return false
+    new_row == before.exclusions.get((earlier_id, key.1))
   })
 }
 

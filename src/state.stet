@@ -88,8 +88,17 @@ pub State is saved_state.Stored {
   // This runs after every change, and nothing is saved if a rule is broken.
   fn rules(before: State, after: State, edit tx: saved_state.Tx) {
     // A new table won't compile until it's listed here, as a reminder to give it a rule.
-    State { names, exchanges: _, memberships: _, wish_lists, exclusions, gifts, draws, notes: _ } =
-      after
+    State {
+      names,
+      exchanges: _,
+      memberships: _,
+      wish_lists,
+      exclusions: _,
+      gifts,
+      draws,
+      notes: _,
+    } = after
+
     user_id = copy tx.user_id
 
     kept_names = tx.keeps_rule(
@@ -103,6 +112,12 @@ pub State is saved_state.Stored {
       rules.only_organizer_edits(before, after, user_id),
     )
     proved require kept_exchanges
+
+    kept_reruns = tx.keeps_rule(
+      "only its organizer runs an exchange again, once its day is over",
+      rules.reruns_are_due(before, after, user_id, tx.now),
+    )
+    proved require kept_reruns
 
     // This one isn't proved, since the store claims nothing about an index's count.
     tx.guard_rule("nobody takes on too many exchanges", rules.organizers_have_room(before, after))
@@ -135,7 +150,7 @@ pub State is saved_state.Stored {
 
     kept_exclusions = tx.keeps_rule(
       "only you change your exclusions",
-      rules.only_owner_edits(before.exclusions, exclusions, user_id, after),
+      rules.exclusions_are_own_or_carried(before, after, user_id),
     )
     proved require kept_exclusions
 

@@ -241,3 +241,62 @@ test "a note is saved under its real author" {
   expect broken_rule("bo", db => db.notes.put(("swap", "cy", 0), forged))
     == "a note is saved under its real author"
 }
+
+// ## Running it again
+
+// As `sample_state`, but its gift day is over.
+fn past_state() -> State {
+  var db = sample_state()
+  _ = db.exchanges.update("swap", it => { it.details = details(day: "1969-12-25") })
+  db
+}
+
+fn add_rerun(edit db: State, organizer_id: Str, earlier_id: Str = "swap") {
+  earlier = rows.Earlier { id: earlier_id, was_drawn: true }
+  db.exchanges.put("next", Exchange { ..organized_by("next"), organizer_id, earlier })
+}
+
+// The rule that Ann would break by making this edit as she runs it again.
+fn broken_by_rerun(make_edit: fn(edit State)) -> Text? {
+  broken_rule_in(past_state(), "ann", db => {
+    add_rerun(edit db, "ann")
+    make_edit(edit db)
+  })
+}
+
+// The rule that she'd break by making it in a later change.
+fn broken_after_rerun(make_edit: fn(edit State)) -> Text? {
+  var before = past_state()
+  add_rerun(edit before, "ann")
+  broken_rule_in(before, "ann", make_edit)
+}
+
+test "only its organizer runs an exchange again, once its day is over" {
+  rule = "only its organizer runs an exchange again, once its day is over"
+  expect broken_by_rerun(_ => {}) is none
+  expect broken_rule("ann", db => add_rerun(edit db, "ann")) == rule
+  expect broken_rule_in(past_state(), "bo", db => add_rerun(edit db, "bo")) == rule
+  expect broken_by_rerun(db => add_rerun(edit db, "ann", earlier_id: "none")) == rule
+  expect broken_after_rerun(db => add_rerun(edit db, "ann", earlier_id: "other")) == rule
+}
+
+test "running it again keeps people's names, but signs nobody else up" {
+  rule = "nobody signs someone else up, and only the organizer removes them"
+  (id, row, expected) = each<(Text, Membership, Text?)>(
+    ("bo", Membership { name: "bo", standing: :out }, none),
+    ("bo", Membership { name: "bo", standing: :preparing }, some(rule)),
+    ("bo", Membership { name: "cy", standing: :out }, some(rule)),
+    ("di", Membership { name: "di", standing: :out }, some(rule)),
+  )
+  expect broken_by_rerun(db => db.memberships.put(("next", id), row)) == expected
+}
+
+test "exclusions are only carried over as they were, and only at the start" {
+  rule = "only you change your exclusions"
+  (kept, made_up) = (Exclusions { ids: ["bo"] }, Exclusions { ids: ["ann"] })
+  expect broken_by_rerun(db => db.exclusions.put(("next", "cy"), Private("cy", kept))) is none
+  expect broken_by_rerun(db => db.exclusions.put(("next", "cy"), Private("cy", made_up))) == rule
+  expect broken_by_rerun(db => db.exclusions.put(("next", "cy"), Private("ann", kept))) == rule
+  expect broken_by_rerun(db => db.exclusions.put(("next", "bo"), Private("cy", kept))) == rule
+  expect broken_after_rerun(db => db.exclusions.put(("next", "cy"), Private("cy", kept))) == rule
+}
