@@ -17,6 +17,7 @@ pub proof fn entrants_stand_for_rows(
   require givers.all_distinct(id => id), entrants.size == givers.size
   require every i, entrant in entrants {
     entrant.id == givers[i] and entrant.previous_id == facts.recipient(db, exchange_id, givers[i])
+      and entrant.last_time_id == facts.last_recipient(db, exchange_id, givers[i])
   }
 
   require every entrant in entrants {
@@ -33,7 +34,24 @@ pub proof fn entrants_stand_for_rows(
     meaning.changes(entrants, draw) == facts.changes(db, exchange_id, givers, draw)
   }
 
+  claim every draw: List<Text> {
+    meaning.repeats(entrants, draw) == facts.repeats(db, exchange_id, givers, draw)
+  }
+
   prove entrants.map(entrant => entrant.id) == givers
+}
+
+// A first draw changes every pair, so it's the repeats alone that decide it.
+pub proof fn a_first_draw_has_fewest_repeats(
+  db: State,
+  id: Text,
+  givers: [Text],
+  drawn: List<Text>,
+  other: List<Text>,
+) {
+  require facts.saved_draw(db, id) is none
+  require facts.is_best(db, id, givers, drawn), facts.is_valid(db, id, givers, other)
+  claim facts.repeats(db, id, givers, drawn) <= facts.repeats(db, id, givers, other)
 }
 
 // What a valid draw means for one person, going by the names that envelopes show.

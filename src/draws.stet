@@ -66,7 +66,7 @@ pub NewDraw is backend.Change {
     claim succeeds == (is_due and givers.size > 0 and facts.can_draw(old db, id, givers))
     claim if fails { identical(db, old db) }
 
-    // It's valid, and changes as few of the saved pairs as it can.
+    // It's valid, changes as few of the saved pairs as it can, and then has the fewest repeats.
     claim if succeeds {
       facts.saved_draw(db, id) is some(draw)
         and facts.is_best(old db, id, draw.giver_ids, draw.recipient_ids)
@@ -115,7 +115,7 @@ fn impossible(exchange: Exchange?) -> Text {
   "No draw can respect everyone's exclusions, so nothing has changed. Ask the group to drop any that they can spare, or {way_out}."
 }
 
-// This reads everyone's exclusions and the last draw, so it returns nothing.
+// This reads everyone's exclusions, the saved draw and last time's, so it returns nothing.
 pub fn pair_up(edit db: State, edit tx: Tx, exchange_id: Str, secret: [u8]) {
   claim if succeeds {
     rules.is_complete(db, exchange_id) and rules.is_allowed(db, exchange_id)
@@ -128,7 +128,7 @@ pub fn pair_up(edit db: State, edit tx: Tx, exchange_id: Str, secret: [u8]) {
     identical(db, old db) and not facts.can_draw(old db, exchange_id, givers)
   }
 
-  // What's saved is valid, and no valid draw would have changed fewer of the saved pairs.
+  // What's saved is valid, and no valid draw would have been better.
   claim if succeeds {
     facts.saved_draw(db, exchange_id) is some(draw)
       and draw.giver_ids == givers
@@ -148,10 +148,12 @@ pub fn pair_up(edit db: State, edit tx: Tx, exchange_id: Str, secret: [u8]) {
 
   giver_ids = db.member_ids(exchange_id)
   previous = db.draw(read_as(exchange_id))
+  last_time = earlier_draw(db, exchange_id)
   entrants = giver_ids.map(id => Entrant {
     id,
     excluded_ids: db.excluded_by(exchange_id, read_as(id)),
     previous_id: previous?.recipient_of(id),
+    last_time_id: last_time?.recipient_of(id),
   })
 
   proof draw_lemmas.entrants_stand_for_rows(db, exchange_id, giver_ids, entrants)
@@ -166,4 +168,10 @@ pub fn pair_up(edit db: State, edit tx: Tx, exchange_id: Str, secret: [u8]) {
   }
 
   db.draws.put(exchange_id, Private(exchange_id, Draw { giver_ids, recipient_ids }))
+}
+
+fn earlier_draw(db: State, exchange_id: Str) -> Draw? {
+  earlier = try db.exchanges.get(exchange_id)?.earlier
+  stored = try db.earlier_draws.get(exchange_id)
+  copy try stored.read(read_as(earlier.id))
 }

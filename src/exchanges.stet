@@ -72,6 +72,7 @@ export mutation delete(user: User, edit db: State, seen: Seen<Roster>) {
 fn erase(edit db: State, id: Text) {
   db.exchanges.remove(id)
   db.draws.remove(id)
+  db.earlier_draws.remove(id)
   _ = db.memberships.remove_range(:under(id))
   _ = db.wish_lists.remove_range(:under(id))
   _ = db.exclusions.remove_range(:under(id))

@@ -93,14 +93,26 @@ test "erasing an exchange takes all of its rows, and none of another's" {
     db.exclusions.put((id, "ann"), Private("ann", rows.Exclusions { ids: [] }))
     db.gifts.put((id, "ann"), Private("ann", rows.Gift { recipient_id: "bo" }))
     db.draws.put(id, Private(id, rows.Draw { giver_ids: [], recipient_ids: [] }))
+    db.earlier_draws.put(id, Private("old", rows.Draw { giver_ids: [], recipient_ids: [] }))
     db.notes.put((id, "ann", 0), Private(id, rows.Note { author_id: "ann", text: "Hello" }))
   }
 
   erase(edit db, "swap")
-  State { names: _, exchanges, memberships, wish_lists, exclusions, gifts, draws, notes } = db
+  State {
+    names: _,
+    exchanges,
+    memberships,
+    wish_lists,
+    exclusions,
+    gifts,
+    draws,
+    notes,
+    earlier_draws,
+  } = db
+
   expect exchanges.all().keys() == ["swap-2"]
   expect [memberships.size(), wish_lists.size(), exclusions.size()] == [1, 1, 1]
-  expect [gifts.size(), draws.size(), notes.size()] == [1, 1, 1]
+  expect [gifts.size(), draws.size(), notes.size(), earlier_draws.size()] == [1, 1, 1, 1]
 }
 
 // ## Through the page

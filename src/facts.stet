@@ -45,6 +45,12 @@ pub spec fn recipient(db: State, exchange_id: Str, giver_id: Str) -> Text? {
   saved_draw(db, exchange_id)?.recipient_of(giver_id)
 }
 
+// Whom they had in the exchange that this one runs again.
+pub spec fn last_recipient(db: State, exchange_id: Str, giver_id: Str) -> Text? {
+  earlier = try db.exchanges.row(exchange_id)?.earlier
+  inside(db.earlier_draws.row(exchange_id), earlier.id)?.recipient_of(giver_id)
+}
+
 pub spec fn gives_to(db: State, exchange_id: Str, giver_id: Str, recipient_id: Str) -> Bool {
   saved_draw(db, exchange_id) is some(draw) and any i in 0..draw.giver_ids.size {
     draw.giver_ids[i] == giver_id and draw.recipient_ids[i] == recipient_id
@@ -74,10 +80,21 @@ pub spec fn changes(db: State, exchange_id: Str, givers: [Text], recipients: [Te
   )
 }
 
+// How many of these pairs were also last time's.
+pub spec fn repeats(db: State, exchange_id: Str, givers: [Text], recipients: [Text]) -> Int {
+  range_list(0, givers.size).count(
+    i => givers.get(i) is some(giver) and last_recipient(db, exchange_id, giver) == recipients.get(i)
+  )
+}
+
+// No valid draw changes fewer pairs, and none that changes as few has fewer repeats.
 pub spec fn is_best(db: State, exchange_id: Str, givers: [Text], recipients: [Text]) -> Bool {
   is_valid(db, exchange_id, givers, recipients) and every other: List<Text> {
     if is_valid(db, exchange_id, givers, other) {
       changes(db, exchange_id, givers, recipients) <= changes(db, exchange_id, givers, other)
+        and if changes(db, exchange_id, givers, recipients) == changes(db, exchange_id, givers, other) {
+          repeats(db, exchange_id, givers, recipients) <= repeats(db, exchange_id, givers, other)
+        }
     }
   }
 }

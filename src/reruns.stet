@@ -25,6 +25,7 @@ pub Rerun is backend.Change {
 
     earlier = Earlier { id: @earlier_id, was_drawn: last_time.last_draw is not none }
     db.exchanges.insert(@next.id, Exchange { ..@next.checked(db, user, tx.now), earlier })
+    if db.draws.get(@earlier_id) is some(draw) { db.earlier_draws.put(@next.id, draw) }
     carry_over(edit db, @earlier_id, @next.id, user.id)
     @next.id
   }

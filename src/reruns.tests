@@ -129,7 +129,7 @@ test "exclusions and names are carried over, and outlast the earlier exchange" w
     expect excluded_names(family, bo) == ["Diana"] and excluded_names(family, di).is_empty()
     for _ in 0..20 {
       draw_names(family)
-      expect recipients(family, [bo]) is ["Ann" | "Cy" | "Ed"]
+      expect recipients(family, [bo]) is ["Ann" | "Ed"]
       family.undo_draw()
     }
   })

@@ -170,6 +170,14 @@ pub fn is_allowed(db: State, exchange_id: Str) -> Bool {
   true
 }
 
+pub fn earlier_draws_are_copies(before: State, after: State) -> Bool {
+  after.earlier_draws.all_changes(before.earlier_draws, (id, _, new_row) => {
+    earlier_id = copied_from(before, after, id)
+      else return new_row is none and not after.exchanges.has(id)
+    new_row == before.draws.get(earlier_id)
+  })
+}
+
 pub fn exclusions_respect_draws(before: State, after: State) -> Bool {
   after.exclusions.all_changes(before.exclusions, (key, _, _) => {
     drawn_id = after.draw(read_as(key.0))?.recipient_of(key.1) else return true

@@ -32,6 +32,9 @@ pub type State {
   // These show who gives to whom, so their owner is the exchange, and not any person.
   pub draws: Table<Text, Private<Draw>> = Table(),  // by exchange id
   pub notes: Table<NoteKey, Private<Note>> = Table(),
+
+  // By the id of an exchange that's run again. Each row still has the earlier one as its owner.
+  pub earlier_draws: Table<Text, Private<Draw>> = Table(),
 }
 
 pub State is store.Tables
@@ -97,6 +100,7 @@ pub State is saved_state.Stored {
       gifts,
       draws,
       notes: _,
+      earlier_draws: _,
     } = after
 
     user_id = copy tx.user_id
@@ -183,6 +187,12 @@ pub State is saved_state.Stored {
       draws.all_changes(before.draws, (id, _, _) => rules.organizes(before, id, user_id)),
     )
     proved require kept_draws
+
+    kept_last_time = tx.keeps_rule(
+      "last time's pairs are the earlier draw's, and never change",
+      rules.earlier_draws_are_copies(before, after),
+    )
+    proved require kept_last_time
 
     kept_one_each = tx.keeps_rule(
       "everyone gives one gift and receives one",

@@ -300,3 +300,17 @@ test "exclusions are only carried over as they were, and only at the start" {
   expect broken_by_rerun(db => db.exclusions.put(("next", "bo"), Private("cy", kept))) == rule
   expect broken_after_rerun(db => db.exclusions.put(("next", "cy"), Private("cy", kept))) == rule
 }
+
+test "last time's pairs are the earlier draw's, and never change" {
+  rule = "last time's pairs are the earlier draw's, and never change"
+  real = past_state().draws.get("swap") else panic("it's drawn")
+  made_up = Private("swap", Draw { giver_ids: ["bo"], recipient_ids: ["ann"] })
+  expect broken_by_rerun(db => db.earlier_draws.put("next", real)) is none
+  expect broken_by_rerun(db => db.earlier_draws.put("next", made_up)) == rule
+  expect broken_after_rerun(db => db.earlier_draws.put("next", real)) == rule
+
+  var before = past_state()
+  add_rerun(edit before, "ann")
+  before.earlier_draws.put("next", real)
+  expect broken_rule_in(before, "ann", db => db.earlier_draws.remove("next")) == rule
+}

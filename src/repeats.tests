@@ -1,0 +1,120 @@
+// How the draw of an exchange that's run again avoids last time's names.
+import calls { Seen }
+import server/scenarios { TestClient }
+import ./draws { draw_names, recipients }
+import ./exclusions { exclude }
+import ./family { Family }
+import ./main { play }
+import ./news { names }
+import ./repairs { rig_draw }
+import ./reruns { last_time, run_again }
+
+const had: List<Text> = ["Bo", "Cy", "Di", "Ed", "Ann"]
+
+fn all_join(family: Family, everyone: [TestClient]) {
+  for i, who in everyone { family.join(who, names[i]) }
+}
+
+fn repeaters(drawn: [Text]) -> List<Text> {
+  List.filled_by(drawn.size, i => i).filter(i => drawn[i] == had[i]).map(i => copy names[i])
+}
+
+// Returns the body of the organizer's reply.
+fn draw_reply(family: Family) -> Text {
+  reply = family.ann.post_call(Server.draws.run(Seen.of(family.overview().roster)))
+  expect reply.status() == 200
+  copy reply.body
+}
+
+test "nobody has a repeat unless they must, and the reply doesn't say" with scenarios {
+  set_time_limit(2m)
+  play(() => {
+    (earlier, everyone) = last_time()
+    family = run_again(earlier)
+    earlier.undo_draw()  // It's too late for that to matter.
+    all_join(family, everyone)
+    var seen = Set<List<Text>>(), replies = Set<Text>()
+    for _ in 0..50 {
+      _ = replies.add(draw_reply(family))
+      drawn = recipients(family, everyone)
+      expect repeaters(drawn).is_empty()
+      _ = seen.add(drawn)
+      family.undo_draw()
+    }
+
+    expect seen.size > 1
+    exclude(family, everyone[1], ["Ann", "Di", "Ed"])
+    for _ in 0..20 {
+      _ = replies.add(draw_reply(family))
+      expect repeaters(recipients(family, everyone)) == ["Bo"]
+      family.undo_draw()
+    }
+
+    expect replies.size == 1
+  })
+}
+
+test "a repair takes a repeat before it changes another pair" with scenarios {
+  play(() => {
+    (earlier, everyone) = last_time()
+    [ann, bo, cy, di, ed] = everyone else never
+    family = run_again(earlier)
+    all_join(family, everyone)
+    rig_draw(family, everyone, ["Cy", "Ed", "Bo", "Ann", "Di"])
+    family.leave(cy)
+    draw_names(family)
+    expect recipients(family, [ann, bo, di, ed]) == ["Bo", "Ed", "Ann", "Di"]
+  })
+}
+
+test "of the smallest repairs, the one with the fewest repeats is made" with scenarios {
+  set_time_limit(2m)
+  play(() => {
+    (earlier, everyone) = last_time()
+    family = run_again(earlier)
+    for _ in 0..12 {
+      all_join(family, everyone)
+      rig_draw(family, everyone, ["Cy", "Ed", "Ann", "Bo", "Di"])
+      family.leave(family.ann)
+      draw_names(family)
+      expect recipients(family, everyone[1..]) == ["Ed", "Bo", "Cy", "Di"]
+      family.undo_draw()
+    }
+  })
+}
+
+// Every way that three people's draw comes out, in 20 tries.
+fn anns_recipients(family: Family) -> List<Text> {
+  var seen = Set<Text>()
+  for _ in 0..20 {
+    draw_names(family)
+    _ = seen.add(recipients(family, [family.ann])[0])
+    family.undo_draw()
+  }
+
+  names.filter(name => seen.has(name))
+}
+
+test "only the earlier exchange's draw counts, as it last stood" with scenarios {
+  set_time_limit(2m)
+  play(() => {
+    (first, everyone) = last_time()
+    three = everyone[..3]
+    for who in everyone[3..] { first.leave(who) }
+
+    // Ann had Bo and Bo had Cy, though that draw is waiting for a repair.
+    second = run_again(first)
+    all_join(second, three)
+    expect anns_recipients(second) == ["Cy"]
+
+    // The second's draw was undone, and the year before doesn't count.
+    third = run_again(second)
+    all_join(third, three)
+    expect anns_recipients(third) == ["Bo", "Cy"]
+
+    draw_names(second)
+    another_third = run_again(second)
+    all_join(another_third, three)
+    expect anns_recipients(another_third) == ["Bo"]
+  })
+}
