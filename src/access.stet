@@ -6,7 +6,7 @@ import server/private_rows { Private, read_as }
 import ../share/wording { too_late_to_join }
 import ./facts
 import ./notes { UnsignedNote }
-import ./rows { Exchange, Gift, WishList }
+import ./rows { Answer, Exchange, Gift, WishList }
 import ./secrecy/alike
 import ./secrecy/lemmas
 import ./state { MemberKey, NoteKey, State }
@@ -61,10 +61,14 @@ pub fn organizer(db: State, user: User, exchange_id: Str) -> Viewer {
   found
 }
 
+// Each exchange that the user has ever joined, or been carried over to. They may not see them all.
+pub fn exchange_ids(db: State, user: User) -> List<Text> {
+  db.memberships.all_with_key(it => it.user, user.id).keys().map(key => key.0)
+}
+
 // Returns a Viewer for each exchange that the user may see.
 pub fn viewers(db: State, user: User) -> List<Viewer> {
-  ever_joined = db.memberships.all_with_key(it => it.user, user.id).keys().map(key => key.0)
-  ever_joined.filter_map(id => find_viewer(db, user, id))
+  exchange_ids(db, user).filter_map(id => find_viewer(db, user, id))
 }
 
 // Whether the draw leaves room for someone to join. Whoever has left is still in it until it's
@@ -89,6 +93,17 @@ pub fn invited_to(db: State, user: User?, code: Str) -> (Text, Exchange) {
   }
 
   (id, exchange)
+}
+
+// Returns the exchange while the user has an invitation to it, which lets them see what its link
+// shows.
+pub fn inviting(db: State, user: User, exchange_id: Str) -> Exchange? {
+  if db.is_invited(exchange_id, user.id) { db.exchanges.get(exchange_id) } else { none }
+}
+
+// Only the organizer sees who has declined, and who hasn't answered.
+pub fn answer_of(db: State, viewer: Viewer, person_id: Str) -> Answer? {
+  if viewer.is_organizer() { db.answers.get((viewer.exchange_id, person_id)) } else { none }
 }
 
 // ## Your own rows

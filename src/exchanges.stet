@@ -74,6 +74,7 @@ fn erase(edit db: State, id: Text) {
   db.draws.remove(id)
   db.earlier_draws.remove(id)
   _ = db.memberships.remove_range(:under(id))
+  _ = db.answers.remove_range(:under(id))
   _ = db.wish_lists.remove_range(:under(id))
   _ = db.exclusions.remove_range(:under(id))
   _ = db.gifts.remove_range(:under(id))

@@ -89,6 +89,7 @@ test "erasing an exchange takes all of its rows, and none of another's" {
     invitation = Invitation { code: id }
     db.exchanges.put(id, Exchange { details: details(), organizer_id: "ann", invitation })
     db.memberships.put((id, "ann"), Membership { name: "Ann" })
+    db.answers.put((id, "bo"), :declined)
     db.wish_lists.put((id, "ann"), Private("ann", rows.WishList {}))
     db.exclusions.put((id, "ann"), Private("ann", rows.Exclusions { ids: [] }))
     db.gifts.put((id, "ann"), Private("ann", rows.Gift { recipient_id: "bo" }))
@@ -102,6 +103,7 @@ test "erasing an exchange takes all of its rows, and none of another's" {
     names: _,
     exchanges,
     memberships,
+    answers,
     wish_lists,
     exclusions,
     gifts,
@@ -111,7 +113,7 @@ test "erasing an exchange takes all of its rows, and none of another's" {
   } = db
 
   expect exchanges.all().keys() == ["swap-2"]
-  expect [memberships.size(), wish_lists.size(), exclusions.size()] == [1, 1, 1]
+  expect [memberships.size(), answers.size(), wish_lists.size(), exclusions.size()] == [1, 1, 1, 1]
   expect [gifts.size(), draws.size(), notes.size(), earlier_draws.size()] == [1, 1, 1, 1]
 }
 

@@ -23,6 +23,12 @@ pub spec fn is_member(db: State, exchange_id: Str, user_id: Str) -> Bool {
   db.exchanges.row(exchange_id) is not none and takes_part(db, exchange_id, user_id)
 }
 
+pub spec fn is_invited(db: State, exchange_id: Str, user_id: Str) -> Bool {
+  db.exchanges.row(exchange_id) is some(exchange)
+    and exchange.is_inviting
+    and db.answers.row((exchange_id, user_id)) is some(:unanswered)
+}
+
 pub spec fn has_excluded(db: State, exchange_id: Str, giver_id: Str, other_id: Str) -> Bool {
   inside(db.exclusions.row((exchange_id, giver_id)), giver_id) is some(row)
     and row.ids.has(other_id)

@@ -19,7 +19,7 @@ export query code(user: User, db: State, id: Text) -> Text {
   access.organizer(db, user, id).exchange.invitation.code
 }
 
-// The old link stops working.
+// The old link stops working, and the invitations that have it end.
 export mutation replace_code(_user: User, id: Text) -> After<NewCode, ()> {
   After(NewCode { exchange_id: id, code: new_code() })
 }
@@ -30,7 +30,8 @@ pub NewCode is backend.Change {
   fn save(self, user: User, edit db: State, edit _tx: Tx) {
     saved = access.organizer(db, user, @exchange_id).exchange
     if @code == saved.invitation.code { panic("a random code doesn't repeat") }
-    db.exchanges.put(@exchange_id, Exchange { ..saved, invitation: Invitation { code: @code } })
+    invitation = Invitation { code: @code }
+    db.exchanges.put(@exchange_id, Exchange { ..saved, invitation, is_inviting: false })
   }
 }
 
@@ -92,6 +93,7 @@ export mutation accept(user: User, edit db: State, edit tx: Tx, code: Text, name
   check_has_room(db, id)
   check_name_is_free(db.group(id), user.id, name, is_rerun: exchange.earlier is not none)
   db.memberships.put((id, user.id), Membership { name })
+  db.answers.remove((id, user.id))
   news.tell_giver(db, edit tx, id, user.id, :recipient_back)
   news.ask_for_repair(db, edit tx, id)
   id

@@ -79,7 +79,7 @@ fn Model.bears_out(self, mail: Mail) -> Bool {
     :undone => is_in and @pairs.is_empty()
     :removed => not is_in
     :turnover => mail.to == @organizer and @stage() is :needs_repair(_)
-    :note | :reply => panic("stories have no notes")
+    :note | :reply | :invited => panic("no step sends these")
   }
 }
 

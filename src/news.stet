@@ -22,6 +22,7 @@ pub table News   | subject: Str                            | advice: Str {
   reply          | "Your recipient has sent you a note"    | "It's in your envelope."
   removed        | "You're no longer in a gift exchange"   | "The organizer took you out, so you needn't bring a gift."
   turnover       | "Your draw needs a repair"              | "The group has changed since names were drawn."
+  invited        | "You're invited to a gift exchange"     | "It's being run again, and you can join by this link."
 }
 
 pub News is Json { is_saved = true }
@@ -81,6 +82,7 @@ pub fn is_still_true(db: State, letter: Letter) -> Bool {
     :undone => takes_part and exchange.last_draw is none
     :note => takes_part
     :removed => not takes_part
+    :invited => db.is_invited(id, letter.user_id)
     :turnover => exchange.organizer_id == letter.user_id
       and stage_of(exchange, db.group(id)) is :needs_repair(_)
   }
@@ -101,18 +103,23 @@ fn send(mailer: Mailer, site_url: Href, job: jobs.Job<Letter>) {
   is_retry = job.earlier_tries > 0
   if not (is_retry or rate.spend(daily_emails, "{letter.user_id} {letter.news.name}", 1)) { return }
 
-  title = db.exchanges.get(letter.exchange_id)?.details.title else return
+  exchange = db.exchanges.get(letter.exchange_id) else return
   email = database.members().get(letter.user_id)?.name else return
   address =
     smtp.Address.parse_international(email) else fail jobs.give_up(error.other("bad address"))
 
-  link: Href = "{site_url}/exchanges/{letter.exchange_id}"
+  link: Href = if letter.news is :invited {
+    "{site_url}/join/{exchange.invitation.code}"
+  } else {
+    "{site_url}/exchanges/{letter.exchange_id}"
+  }
+
   closing = if letter.news is :removed { "" } else { "\n{link}\n" }
   message = smtp.Mail {
     sender: smtp.Mailbox { name: "Secret Gift Exchange", address: mailer.sender },
     to: [smtp.Mailbox { name: "", address }],
     subject: letter.news.subject,
-    text: "{title}\n\n{letter.news.subject}. {letter.news.advice}\n{closing}",
+    text: "{exchange.details.title}\n\n{letter.news.subject}. {letter.news.advice}\n{closing}",
   }
 
   jobs.require_sent(mail.try_send_smtp(mailer.relay, "", message))

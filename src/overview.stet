@@ -7,6 +7,7 @@ import ./exchanges { Details }
 import ./facts
 import ./giving
 import ./group { Group }
+import ./invitees { Invitee }
 import ./notes
 import ./state { State }
 
@@ -31,6 +32,7 @@ pub data Overview {
   roster: Roster,
   has_news: Bool = false,  // Whether the viewer should look in their envelope.
   has_unanswered_note: Bool = false,
+  invitees: List<Invitee> = [],  // Only the organizer is sent these.
 }
 
 // Whether it says "drawn" or "needs a repair" is true of the saved draw, which `stage_of` never
@@ -73,6 +75,7 @@ pub fn describe(db: State, viewer: Viewer) -> Overview {
     ..public_part(viewer, db.group(viewer.exchange_id)),
     has_news: giving.has_news(db, viewer),
     has_unanswered_note: notes.awaits_reply(db, viewer),
+    invitees: invitees.not_joined(db, viewer),
   }
 }
 

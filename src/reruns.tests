@@ -30,13 +30,15 @@ pub fn end_gift_day(family: Family) {
   wait(36h)
 }
 
-pub fn rerunning(family: Family) -> calls.ExportCall<Text> {
-  Server.reruns.start(family.id, details(day: "2028-03-20"))
+pub fn rerunning(family: Family, invited_ids: List<Text> = []) -> calls.ExportCall<Text> {
+  Server.reruns.start(family.id, details(day: "2028-03-20"), invited_ids)
 }
 
+// Ann invites all the others who are taking part.
 pub fn run_again(family: Family) -> Family {
   end_gift_day(family)
-  Family.of(family.ann, family.ann.send(rerunning(family)))
+  others = family.overview().people.filter(it => not it.is_you)
+  Family.of(family.ann, family.ann.send(rerunning(family, others.map(it => it.id))))
 }
 
 fn delete(family: Family) {
@@ -83,7 +85,7 @@ test "each run is an exchange of its own, under the usual limits" with scenarios
   play(() => {
     earlier = Family()
     end_gift_day(earlier)
-    expect earlier.ann.send(Server.reruns.start(earlier.id, details(day: "2027-03-01"))) fails e
+    expect earlier.ann.send(Server.reruns.start(earlier.id, details(day: "2027-03-01"), [])) fails e
       and e.message == "That day has already passed."
 
     call = rerunning(earlier)

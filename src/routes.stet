@@ -8,6 +8,7 @@ import ./exchanges
 import ./exclusions
 import ./giving
 import ./invitations
+import ./invitees
 import ./membership
 import ./news
 import ./notes
@@ -32,6 +33,7 @@ pub fn add(edit router: backend.Router) {
   exclusions.add_routes(edit router)
   giving.add_routes(edit router)
   invitations.add_routes(edit router)
+  invitees.add_routes(edit router)
   membership.add_routes(edit router)
   notes.add_routes(edit router)
   overview.add_routes(edit router)

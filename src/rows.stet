@@ -32,6 +32,7 @@ pub data Exchange {
   invitation: Invitation,
   last_draw: DrawRecord? = none,
   earlier: Earlier? = none,
+  is_inviting: Bool = false,  // From when it's run again until its first draw or a new link.
 }
 
 pub data ExchangeIndexes { organizer: store.Index<Text>, code: store.Index<Text> }
@@ -58,6 +59,9 @@ pub data MembershipIndexes { user: store.Index<Text> }
 pub MembershipIndexes is store.Indexes<(Text, Text), Membership> {
   fn add_keys(edit self, key: (Text, Text), _membership: Membership) { @user.add(key.1) }
 }
+
+// What has been heard from someone who was invited by name. Their row goes when they join.
+pub type Answer = unanswered | declined
 
 // ## Wishes
 

@@ -88,6 +88,30 @@ fn joins(before: State, after: State, key: MemberKey) -> Bool {
   after.takes_part(key.0, key.1) and not before.takes_part(key.0, key.1)
 }
 
+// Nobody is invited after the change that runs an exchange again, so an answer can't be unsaid.
+pub fn invitees_speak_for_themselves(before: State, after: State, user_id: Str) -> Bool {
+  after.answers.all_changes(before.answers, (key, old_row, new_row) => match new_row {
+    some(:unanswered) => copied_from(before, after, key.0) is some(earlier_id)
+      and before.takes_part(earlier_id, key.1)
+    some(:declined) => key.1 == user_id and old_row is not none
+    none => key.1 == user_id or not after.exchanges.has(key.0)
+  })
+}
+
+// Joining ends your own invitation, and a draw or a new link ends everyone's.
+pub fn invitations_end_for_good(before: State, after: State) -> Bool {
+  end_on_joining = after.memberships.all_changes(before.memberships, (key, _, _) => {
+    not (before.exchanges.has(key.0) and joins(before, after, key) and after.answers.has(key))
+  })
+
+  end_on_joining and after.exchanges.all_changes(before.exchanges, (id, old_row, new_row) => {
+    (some(saved), some(exchange)) = (old_row, new_row) else return true
+    has_new_draw = exchange.last_draw is not none and exchange.last_draw != saved.last_draw
+    not exchange.is_inviting
+      or (saved.is_inviting and has_same_link(before, after, id) and not has_new_draw)
+  })
+}
+
 // Draws, exclusions and envelopes all look up names there, even of people who have left.
 pub fn memberships_last(before: State, after: State) -> Bool {
   after.memberships.all_changes(before.memberships, (key, _, new_row) => {

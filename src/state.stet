@@ -6,8 +6,8 @@ import server/store { InMemory, Table }
 import ./facts
 import ./group { Group }
 import ./rows {
-  Draw, Exchange, ExchangeIndexes, Exclusions, Gift, Membership, MembershipIndexes, Name, Note,
-  WishList,
+  Answer, Draw, Exchange, ExchangeIndexes, Exclusions, Gift, Membership, MembershipIndexes, Name,
+  Note, WishList,
 }
 import ./rules
 
@@ -23,6 +23,7 @@ pub type State {
   pub names: Table<Text, Name> = Table(),  // by user id
   pub exchanges: Table<Text, Exchange, InMemory, ExchangeIndexes> = Table(),
   pub memberships: Memberships = Table(),
+  pub answers: Table<MemberKey, Answer> = Table(),
 
   // main.stet lists the only functions that can look inside these rows.
   pub wish_lists: Table<MemberKey, Private<WishList>> = Table(),
@@ -43,6 +44,13 @@ pub fn State.takes_part(self, exchange_id: Str, user_id: Str) -> Bool {
   claim result == facts.takes_part(self, exchange_id, user_id)
 
   @memberships.get((exchange_id, user_id)) is some(member) and member.standing != :out
+}
+
+pub fn State.is_invited(self, exchange_id: Str, user_id: Str) -> Bool {
+  claim result == facts.is_invited(self, exchange_id, user_id)
+
+  @answers.get((exchange_id, user_id)) is some(:unanswered)
+    and @exchanges.get(exchange_id)?.is_inviting == true
 }
 
 pub fn State.group(self, exchange_id: Str) -> Group { Group(@memberships, exchange_id) }
@@ -95,6 +103,7 @@ pub State is saved_state.Stored {
       names,
       exchanges: _,
       memberships: _,
+      answers: _,
       wish_lists,
       exclusions: _,
       gifts,
@@ -145,6 +154,16 @@ pub State is saved_state.Stored {
       rules.removals_last(before, after, user_id),
     )
     proved require kept_removals
+
+    kept_answers = tx.keeps_rule(
+      "only last time's people are invited, and only you answer for yourself",
+      rules.invitees_speak_for_themselves(before, after, user_id),
+    )
+    proved require kept_answers
+
+    kept_endings =
+      tx.keeps_rule("an invitation ends for good", rules.invitations_end_for_good(before, after))
+    proved require kept_endings
 
     kept_wishes = tx.keeps_rule(
       "only you change your wish list",

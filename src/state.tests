@@ -314,3 +314,45 @@ test "last time's pairs are the earlier draw's, and never change" {
   before.earlier_draws.put("next", real)
   expect broken_rule_in(before, "ann", db => db.earlier_draws.remove("next")) == rule
 }
+
+// Ann has run it again and invited Bo and Cy, and Cy has declined.
+fn inviting_state() -> State {
+  var db = past_state()
+  add_rerun(edit db, "ann")
+  _ = db.exchanges.update("next", it => { it.is_inviting = true })
+  db.answers.put(("next", "bo"), :unanswered)
+  db.answers.put(("next", "cy"), :declined)
+  db
+}
+
+test "only last time's people are invited, and only you answer for yourself" {
+  rule = "only last time's people are invited, and only you answer for yourself"
+  before = inviting_state()
+  bo: MemberKey = ("next", "bo")
+  cy: MemberKey = ("next", "cy")
+  expect broken_by_rerun(db => db.answers.put(bo, :unanswered)) is none
+  expect broken_by_rerun(db => db.answers.put(("next", "di"), :unanswered)) == rule
+  expect broken_after_rerun(db => db.answers.put(bo, :unanswered)) == rule
+  expect broken_rule_in(before, "bo", db => db.answers.put(bo, :declined)) is none
+  expect broken_rule_in(before, "ann", db => db.answers.put(bo, :declined)) == rule
+  expect broken_rule_in(before, "ann", db => db.answers.remove(bo)) == rule
+  expect broken_rule_in(before, each("ann", "cy"), db => db.answers.put(cy, :unanswered)) == rule
+}
+
+fn broken_by_ann(before: State, make_edit: fn(edit Exchange)) -> Text? {
+  broken_rule_in(before, "ann", db => { _ = db.exchanges.update("next", it => make_edit(edit it)) })
+}
+
+test "an invitation ends for good" {
+  rule = "an invitation ends for good"
+  var before = inviting_state()
+  joined = Membership { name: "bo" }
+  expect broken_rule_in(before, "bo", db => db.memberships.put(("next", "bo"), joined)) == rule
+  expect broken_by_ann(before, it => { it.invitation.code = "new" }) == rule
+  record = rows.DrawRecord { at: Moment.epoch(), member_ids: [] }
+  expect broken_by_ann(before, it => { it.last_draw = record }) == rule
+  expect broken_by_ann(before, it => { it.is_inviting = false }) is none
+
+  _ = before.exchanges.update("next", it => { it.is_inviting = false })
+  expect broken_by_ann(before, it => { it.is_inviting = true }) == rule
+}

@@ -1,0 +1,59 @@
+// The people that an organizer invites when they run an exchange again, and their answers.
+import calls
+import unicode
+import server/backend { User }
+import ./access
+import ./access { Viewer }
+import ./exchanges { Details }
+import ./facts
+import ./state { State }
+
+// This has only what its link shows. They join by that link, as anyone does.
+pub data OpenInvitation { key code: Text, details: Details, organizer_name: Text, headcount: Int }
+
+export query mine(user: User, db: State) -> List<OpenInvitation> {
+  access.exchange_ids(db, user).filter_map(id => open_invitation(db, user, id))
+}
+
+pub fn open_invitation(db: State, user: User, id: Str) -> OpenInvitation? {
+  claim (result is not none) == facts.is_invited(db, id, user.id)
+
+  exchange = try access.inviting(db, user, id)
+  OpenInvitation {
+    code: exchange.invitation.code,
+    details: exchange.details,
+    organizer_name: db.name_in(id, exchange.organizer_id),
+    headcount: db.member_ids(id).size,
+  }
+}
+
+export mutation decline(user: User, edit db: State, code: Text) {
+  (id, _) = access.invited_to(db, user, code)
+  if access.inviting(db, user, id) is none { fail calls.not_found("This invitation has ended.") }
+  db.answers.put((id, user.id), :declined)
+}
+
+// Someone has `lapsed` if their invitation ended before they answered.
+pub type Status = waiting | lapsed | declined
+
+pub data Invitee { key id: Text, name: Text, status: Status }
+
+// Those who were invited and haven't joined. It's empty for anyone but the organizer.
+pub fn not_joined(db: State, viewer: Viewer) -> List<Invitee> {
+  if viewer.exchange.earlier is none { return [] }
+  everyone = db.group(viewer.exchange_id).everyone_ids()
+  by_name(everyone.filter_map(id => invitee(db, viewer, id)))
+}
+
+pub fn invitee(db: State, viewer: Viewer, id: Str) -> Invitee? {
+  status: Status = match try access.answer_of(db, viewer, id) {
+    :declined => :declined
+    :unanswered => if viewer.exchange.is_inviting { :waiting } else { :lapsed }
+  }
+
+  Invitee { id, name: db.name_in(viewer.exchange_id, id), status }
+}
+
+fn by_name(invitees: [Invitee]) -> List<Invitee> {
+  invitees.sorted_by(it => unicode.name_key(it.name))
+}
