@@ -215,7 +215,7 @@ test "nobody is told to get a new link as if that were enough" with scenarios, t
 // ## The exchange's screen
 
 // Makes the clicks that bring up a question, and returns its text without agreeing to it.
-fn question_after(tab: BrowserTab, clicks: [Str]) -> Text {
+pub fn question_after(tab: BrowserTab, clicks: [Str]) -> Text {
   for target in clicks { tab.click(target) }
   question = tab.texts(css("dialog")).join("")
   tab.click("Cancel")

@@ -16,7 +16,8 @@ pub proof fn entrants_stand_for_rows(
   require every id: Text { givers.has(id) == facts.takes_part(db, exchange_id, id) }
   require givers.all_distinct(id => id), entrants.size == givers.size
   require every i, entrant in entrants {
-    entrant.id == givers[i] and entrant.previous_id == facts.recipient(db, exchange_id, givers[i])
+    entrant.id == givers[i]
+      and entrant.previous_id == facts.recipient(db, exchange_id, givers[i])
       and entrant.last_time_id == facts.last_recipient(db, exchange_id, givers[i])
   }
 

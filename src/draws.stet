@@ -77,7 +77,11 @@ pub NewDraw is backend.Change {
     check_is_due(organizer, group, @seen)
     pair_up(edit db, edit tx, organizer.exchange_id, @secret)
     last_draw = DrawRecord { at: tx.now, member_ids: group.member_ids() }
-    db.exchanges.put(organizer.exchange_id, Exchange { ..organizer.exchange, last_draw, is_inviting: false })
+    db.exchanges.put(organizer.exchange_id, Exchange {
+      ..organizer.exchange,
+      last_draw,
+      is_inviting: false,
+    })
   }
 }
 

@@ -89,7 +89,8 @@ pub spec fn changes(db: State, exchange_id: Str, givers: [Text], recipients: [Te
 // How many of these pairs were also last time's.
 pub spec fn repeats(db: State, exchange_id: Str, givers: [Text], recipients: [Text]) -> Int {
   range_list(0, givers.size).count(
-    i => givers.get(i) is some(giver) and last_recipient(db, exchange_id, giver) == recipients.get(i)
+    i => givers.get(i) is some(giver)
+      and last_recipient(db, exchange_id, giver) == recipients.get(i)
   )
 }
 
@@ -98,9 +99,11 @@ pub spec fn is_best(db: State, exchange_id: Str, givers: [Text], recipients: [Te
   is_valid(db, exchange_id, givers, recipients) and every other: List<Text> {
     if is_valid(db, exchange_id, givers, other) {
       changes(db, exchange_id, givers, recipients) <= changes(db, exchange_id, givers, other)
-        and if changes(db, exchange_id, givers, recipients) == changes(db, exchange_id, givers, other) {
-          repeats(db, exchange_id, givers, recipients) <= repeats(db, exchange_id, givers, other)
-        }
+        and if changes(db, exchange_id, givers, recipients)
+            == changes(db, exchange_id, givers, other) {
+              repeats(db, exchange_id, givers, recipients)
+                <= repeats(db, exchange_id, givers, other)
+            }
     }
   }
 }

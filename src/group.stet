@@ -1,5 +1,5 @@
-// Everyone who has ever joined one exchange, or an earlier run of it. There are no secrets in it, so
-// whatever is worked out from a Group alone is safe to show to all of them.
+// Everyone who has ever joined one exchange, or an earlier run of it. There are no secrets in it,
+// so whatever is worked out from a Group alone is safe to show to all of them.
 import unicode
 import ./rows { Membership }
 import ./state { Memberships }

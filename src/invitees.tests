@@ -1,7 +1,6 @@
 // The invitations to an exchange that's run again.
 import tasks
 import server/scenarios { TestClient, checkpoint, last_as_reply, set_peer, wait }
-import ./account { signed_up }
 import ./draws { draw_names, recipients }
 import ./earlier_release { play_with_latecomer }
 import ./exchanges { details }

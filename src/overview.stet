@@ -28,6 +28,7 @@ pub data Overview {
   people: List<Person>,
   is_organizer: Bool,
   is_open_to_you: Bool,  // Whether the viewer could join, if they weren't taking part.
+  avoids_repeats: Bool,  // Whether there's an earlier draw. It doesn't say if any were avoided.
   stage: Stage,
   roster: Roster,
   has_news: Bool = false,  // Whether the viewer should look in their envelope.
@@ -87,6 +88,7 @@ fn public_part(viewer: Viewer, group: Group) -> Overview {
     people: people(viewer, group),
     is_organizer: viewer.is_organizer(),
     is_open_to_you: access.is_open_to(viewer.exchange, viewer.id),
+    avoids_repeats: viewer.exchange.earlier?.was_drawn == true,
     stage: stage_of(viewer.exchange, group),
     roster: Roster(viewer, group),
   }

@@ -1,6 +1,8 @@
 // How the draw of an exchange that's run again avoids last time's names.
 import calls { Seen }
+import test_tabs
 import server/scenarios { TestClient }
+import ./closed_draw { question_after }
 import ./draws { draw_names, recipients }
 import ./exclusions { exclude }
 import ./family { Family }
@@ -116,5 +118,28 @@ test "only the earlier exchange's draw counts, as it last stood" with scenarios 
     another_third = run_again(second)
     all_join(another_third, three)
     expect anns_recipients(another_third) == ["Bo"]
+  })
+}
+
+test "if there's an earlier draw, everyone reads that it's avoided, and four are warned"
+    with scenarios, test_tabs {
+  play(() => {
+    (earlier, everyone) = last_time()
+    was_drawn = each(true, false)
+    if not was_drawn { earlier.undo_draw() }
+    family = run_again(earlier)
+    for (count, warning) in [(3, "everyone can work out"), (4, "may work out the rest"), (5, "")] {
+      all_join(family, everyone[..count])
+      question = question_after(family.open(family.ann), ["Draw names"])
+      is_warned = count == 3 or (count == 4 and was_drawn)
+      expect question.contains("work out") == is_warned
+      expect question.contains(warning) or not is_warned
+    }
+
+    notice = "The draw avoids last time's names where it can."
+    for who in everyone[..2] {
+      expect family.open(who).is_visible(notice) == was_drawn
+      expect not earlier.open(who).is_visible(notice)
+    }
   })
 }

@@ -1,6 +1,7 @@
 // Starting an exchange again, and what's carried over.
 import calls { Edit, Seen }
 import tasks
+import test_tabs { css }
 import time
 import server/scenarios { TestClient, kill, start, wait }
 import ./account { signed_up }
@@ -192,5 +193,66 @@ test "changing or deleting either exchange does nothing to the other" with scena
     delete(family)
     expect excluded_names(earlier, bo) == ["Ed"]
     expect recipients(earlier, everyone) == ["Bo", "Cy", "Dee", "Ed", "Ann"]
+  })
+}
+
+// ## Through the page
+
+test "only the organizer is offered to run it again, once its day is over"
+    with scenarios, test_tabs {
+  play(() => {
+    ann = signed_up("Ann")
+    family = Family.of(ann, ann.send(Server.exchanges.create(details(day: "2027-03-01"))))
+    bo = family.add("Bo")
+    (delay, is_over) = each((0s, false), (26h + 50m, false), (27h, true))
+    wait(delay)
+    expect family.open(ann).is_visible("Run it again") == is_over
+    expect not family.open(bo).is_visible("Run it again")
+  })
+}
+
+test "the form has the old details and everyone ticked, and asks for a day"
+    with scenarios, test_tabs {
+  play(() => {
+    (earlier, everyone) = last_time()
+    saved = earlier.overview().details
+    described = Edit.of(saved, Details { ..saved, description: "At Gran's" })
+    _ = earlier.ann.send(Server.exchanges.update(earlier.id, described))
+    earlier.leave(everyone[2])
+    end_gift_day(earlier)
+
+    tab = earlier.open(earlier.ann)
+    tab.click("Run it again")
+    expect tab.value("Name of the exchange") == "Family swap" and tab.value("Gift day") == ""
+    expect tab.texts(css(".to-invite label")) == ["Bo", "Di", "Ed"]
+    expect ["Bo", "Di", "Ed"].all(name => tab.is_checked(name))
+    for name in ["Ed", "Di", "Di"] { tab.click(name) }
+    tab.type("Gift day", "2027-01-01")
+    tab.click("Create exchange")
+    expect tab.is_visible("That day has already passed.")
+    tab.type("Gift day", "2028-03-20")
+    tab.click("Create exchange")
+    expect tab.texts(css(".people .name")) == ["Ann (you)"] and not tab.is_visible("Run it again")
+
+    [_, made] = earlier.ann.send(Server.overview.mine()) else never
+    expect made.details == Details { ..details(day: "2028-03-20"), description: "At Gran's" }
+    expect made.invitees.map(it => it.name) == ["Bo", "Di"]
+  })
+}
+
+test "a member sees and drops a carried exclusion before that person joins"
+    with scenarios, test_tabs {
+  play(() => {
+    (earlier, everyone) = last_time()
+    bo = everyone[1]
+    exclude(earlier, bo, ["Di", "Ed"])
+    family = run_again(earlier)
+    family.join(bo, "Bo")
+    tab = family.open(bo)
+    tab.click("Exclusions")
+    expect tab.count(css(".chip-remove")) == 2
+    expect not tab.screen().contains("whoever you had last year")
+    tab.click(css(".chip-remove[aria-label*=Ed]"))
+    expect tab.count(css(".chip-remove")) == 1 and excluded_names(family, bo) == ["Di"]
   })
 }

@@ -47,8 +47,8 @@ pub ExchangeIndexes is store.Indexes<Text, Exchange> {
 // ## Members
 
 // Someone who is `ready` has told the organizer that their wishes and exclusions are done. The row
-// of someone who is `out` stays, so that their giver can be told who has gone. Those who are carried
-// over from an earlier exchange are `out` too, until they join.
+// of someone who is `out` stays, so that their giver can be told who has gone. Those who are
+// carried over from an earlier exchange are `out` too, until they join.
 pub type Standing = preparing | ready | out
 
 // `name` is what this group calls them, such as "Grandma".

@@ -27,7 +27,11 @@ pub fn reruns_are_due(before: State, after: State, user_id: Str, now: Moment) ->
 
 // The id of the earlier exchange, if this very change made one by running it again.
 fn copied_from(before: State, after: State, exchange_id: Str) -> Text? {
-  if before.exchanges.has(exchange_id) { none } else { after.exchanges.get(exchange_id)?.earlier?.id }
+  if before.exchanges.has(exchange_id) {
+    none
+  } else {
+    after.exchanges.get(exchange_id)?.earlier?.id
+  }
 }
 
 pub fn organizers_have_room(before: State, after: State) -> Bool {
@@ -91,8 +95,8 @@ fn joins(before: State, after: State, key: MemberKey) -> Bool {
 // Nobody is invited after the change that runs an exchange again, so an answer can't be unsaid.
 pub fn invitees_speak_for_themselves(before: State, after: State, user_id: Str) -> Bool {
   after.answers.all_changes(before.answers, (key, old_row, new_row) => match new_row {
-    some(:unanswered) => copied_from(before, after, key.0) is some(earlier_id)
-      and before.takes_part(earlier_id, key.1)
+    some(:unanswered) =>
+      copied_from(before, after, key.0) is some(earlier_id) and before.takes_part(earlier_id, key.1)
     some(:declined) => key.1 == user_id and old_row is not none
     none => key.1 == user_id or not after.exchanges.has(key.0)
   })
@@ -196,8 +200,8 @@ pub fn is_allowed(db: State, exchange_id: Str) -> Bool {
 
 pub fn earlier_draws_are_copies(before: State, after: State) -> Bool {
   after.earlier_draws.all_changes(before.earlier_draws, (id, _, new_row) => {
-    earlier_id = copied_from(before, after, id)
-      else return new_row is none and not after.exchanges.has(id)
+    earlier_id =
+      copied_from(before, after, id) else return new_row is none and not after.exchanges.has(id)
     new_row == before.draws.get(earlier_id)
   })
 }

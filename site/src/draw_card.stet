@@ -113,6 +113,8 @@ fn cautions(exchange: Overview) -> List<Text> {
 
   if exchange.people.size < 4 {
     found.push("With fewer than four people, everyone can work out who has whom.")
+  } else if exchange.people.size == 4 and exchange.avoids_repeats {
+    found.push("With four people, anyone who remembers last time's pairs may work out the rest.")
   }
 
   found

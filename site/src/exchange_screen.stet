@@ -55,6 +55,9 @@ view Banner(exchange: Overview, is_full: Bool) {
       if is_full and not exchange.details.description.is_blank() {
         <p class="description">{exchange.details.description}</p>
       }
+      if is_full and exchange.avoids_repeats {
+        <p>"The draw avoids last time's names where it can."</p>
+      }
     </div>
     <ExchangeMenu exchange={exchange}/>
   </header>

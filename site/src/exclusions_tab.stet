@@ -15,7 +15,12 @@ pub view ExclusionsTab(exchange: Overview) {
       person => not person.is_you and not excluded.any(it => it.id == person.id)
     )
     <div class="two-columns">
-      <Picker exchange_id={exchange.id} excluded={excluded} drawable={drawable}/>
+      <Picker
+        exchange_id={exchange.id}
+        avoids_repeats={exchange.avoids_repeats}
+        excluded={excluded}
+        drawable={drawable}
+      />
       <Drawable
         people={drawable}
         is_alone={exchange.people.size == 1}
@@ -27,7 +32,12 @@ pub view ExclusionsTab(exchange: Overview) {
   }
 }
 
-view Picker(exchange_id: Text, excluded: List<Excluded>, drawable: List<Person>) {
+view Picker(
+  exchange_id: Text,
+  avoids_repeats: Bool,
+  excluded: List<Excluded>,
+  drawable: List<Person>,
+) {
   var search = ""
   live chosen = excluded.map(person => Option { value: person.id, label: person.name })
   live matches = drawable
@@ -46,7 +56,12 @@ view Picker(exchange_id: Text, excluded: List<Excluded>, drawable: List<Person>)
     <hgroup>
       <h2>"Anyone you shouldn't draw?"</h2>
       <p>
-        "Perhaps your partner, or whoever you had last year. They can still draw you, unless they name you too."
+        if avoids_repeats {
+          "Perhaps your partner. Exclusions last from year to year, and the draw already avoids last time's names where it can."
+        } else {
+          "Perhaps your partner, or whoever you had last year."
+        }
+        " They can still draw you, unless they name you too."
       </p>
     </hgroup>
     <combobox.MultiSelect

@@ -1,17 +1,24 @@
 // The first tab has what to do next, and who takes part.
+import ../../share/calendar { is_over_everywhere }
 import ../../src/overview { Overview }
 import ./draw_card { DrawCard }
 import ./invite_card { InviteCard }
 import ./next_step_card { NextStepCard }
 import ./people_card { PeopleCard }
+import ./rerun_card { RerunCard }
 
 pub view GroupTab(exchange: Overview) {
+  var opened_at = Clock.now()
+
   // In a new exchange, inviting people comes before anything else.
   live is_new = exchange.people.size < 2
   live is_drawn = exchange.stage is not :gathering
 
   <div class="two-columns">
     <div class="stack">
+      if exchange.is_organizer and is_over_everywhere(exchange.details.day, @opened_at) {
+        <RerunCard exchange={exchange}/>
+      }
       if exchange.is_organizer and @is_new {
         <InviteCard exchange_id={exchange.id} is_drawn={@is_drawn}/>
       }

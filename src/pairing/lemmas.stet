@@ -5,7 +5,9 @@ import ./pairing { Entrant, Prices, price }
 pub proof fn cheapest_is_best(entrants: [Entrant], draw: [Text], prices: Prices) {
   require is_cheapest(entrants, draw, prices)
   claim every other: List<Text> {
-    if is_valid(entrants, other) { is_valid(entrants, draw) and is_as_good(entrants, draw, other) }
+    if is_valid(entrants, other) {
+      is_valid(entrants, draw) and is_as_good(entrants, draw, other)
+    }
   } by {
     beats(entrants, draw, prices, other)
   }
@@ -62,8 +64,8 @@ proof fn cost_counts_changes(entrants: [Entrant], draw: [Text], count: Int) {
     draw[i] != entrants[i].id and not entrants[i].excluded_ids.has(draw[i])
   } {
     total_cost(entrants, draw, count)
-      == (entrants.size + 1)
-        * range_list(0, count).count(i => entrants.get(i)?.previous_id != draw.get(i))
+      == (entrants.size + 1) * range_list(0, count)
+          .count(i => entrants.get(i)?.previous_id != draw.get(i))
         + range_list(0, count).count(i => entrants.get(i)?.last_time_id == draw.get(i))
   } else {
     total_cost(entrants, draw, count) >= (entrants.size + 1) * (entrants.size + 1)
