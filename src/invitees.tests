@@ -1,6 +1,8 @@
 // The invitations to an exchange that's run again.
 import tasks
+import test_tabs { css }
 import server/scenarios { TestClient, checkpoint, last_as_reply, set_peer, wait }
+import ./closed_draw { question_after }
 import ./draws { draw_names, recipients }
 import ./earlier_release { play_with_latecomer }
 import ./exchanges { details }
@@ -158,5 +160,69 @@ test "an exchange that was saved earlier is run again, and a new link ends its i
     expect emailed.join(cy, "Cy") fails e and e.kind is :not_found
     family.join(cy, "Cy")
     expect family.names() == ["Ann", "Cy"]
+  })
+}
+
+// ## Through the page
+
+test "people join or decline from their home screen" with scenarios, test_tabs {
+  play(() => {
+    (earlier, everyone) = last_time()
+    [ann, bo, cy, ..] = everyone else never
+    family = run_again(earlier)
+
+    tab = bo.open_tab("/")
+    expect tab.has_text(css(".invitations"), "March 20, 2028")
+    expect tab.has_text(css(".invitations"), "1 person so far · Ann invites you")
+    expect not tab.is_visible("Nothing coming up")
+    tab.click("Join")
+    expect tab.value("What does this group call you?") == "Bo"
+    tab.click("Join the exchange")
+
+    declining = cy.open_tab("/")
+    declining.click("Decline")
+    declining.click("Yes, decline")
+    expect declining.count(css(".invitations")) == 0 and declining.is_visible("Nothing coming up")
+
+    tab.reload()
+    expect tab.texts(css(".name")) == ["Ann", "Bo (you)"] and not tab.is_visible("Invited")
+    organizing = family.open(ann)
+    expect organizing.texts(css(".invitees .name")) == ["Cy", "Di", "Ed"]
+    expect organizing.texts(css(".invitees .badge")) == ["Declined", "No answer", "No answer"]
+  })
+}
+
+test "the organizer is warned of those whom a draw or a new link would leave out"
+    with scenarios, test_tabs {
+  play(() => {
+    (earlier, everyone) = last_time()
+    var family = run_again(earlier)
+    family.join(everyone[1], "Bo")
+    say_no(family, everyone[2])
+    tab = family.open(family.ann)
+    expect question_after(tab, ["Draw names"])
+      .contains("the draw. Di and Ed haven't answered, and would be shut out.")
+    expect question_after(tab, ["Replace this link"]).contains("ends the invitation for Di and Ed,")
+
+    family.replace_link()
+    family.join(everyone[3], "Di")
+    tab.reload()
+    expect tab.texts(css(".invitees small")) == ["Their invitation has ended"]
+    expect question_after(tab, ["Draw names"]).contains("the draw. Ed hasn't answered")
+    expect not question_after(tab, ["Replace this link"]).contains("ends the invitation")
+    for who in everyone[1..] { expect who.open_tab("/").count(css("a[href*=join]")) == 0 }
+  })
+}
+
+test "someone who sat the last one out isn't listed to be invited" with scenarios, test_tabs {
+  play(() => {
+    (first, everyone) = last_time()
+    second = run_again(first)
+    for (i, name) in [(1, "Bo"), (2, "Cy"), (4, "Ed")] { second.join(everyone[i], name) }
+    draw_names(second)
+    end_gift_day(second)
+    tab = second.open(second.ann)
+    tab.click("Run it again")
+    expect tab.texts(css(".to-invite label")) == ["Bo", "Cy", "Ed"]
   })
 }

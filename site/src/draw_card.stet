@@ -95,6 +95,11 @@ fn cautions(exchange: Overview) -> List<Text> {
   var found = List<Text>()
   if exchange.stage is :gathering {
     found.push("Nobody can be added afterward without undoing the draw.")
+    silent = exchange.invitees.filter(it => it.status is not :declined).map(it => it.name)
+    if not silent.is_empty() {
+      verb = if silent.size == 1 { "hasn't" } else { "haven't" }
+      found.push("{locale.list(silent)} {verb} answered, and would be shut out.")
+    }
   }
 
   if exchange.stage is :needs_repair(turnover) and not turnover.left.is_empty() {

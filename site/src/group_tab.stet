@@ -3,6 +3,7 @@ import ../../share/calendar { is_over_everywhere }
 import ../../src/overview { Overview }
 import ./draw_card { DrawCard }
 import ./invite_card { InviteCard }
+import ./invitees_card { InviteesCard }
 import ./next_step_card { NextStepCard }
 import ./people_card { PeopleCard }
 import ./rerun_card { RerunCard }
@@ -12,7 +13,6 @@ pub view GroupTab(exchange: Overview) {
 
   // In a new exchange, inviting people comes before anything else.
   live is_new = exchange.people.size < 2
-  live is_drawn = exchange.stage is not :gathering
 
   <div class="two-columns">
     <div class="stack">
@@ -20,7 +20,7 @@ pub view GroupTab(exchange: Overview) {
         <RerunCard exchange={exchange}/>
       }
       if exchange.is_organizer and @is_new {
-        <InviteCard exchange_id={exchange.id} is_drawn={@is_drawn}/>
+        <InviteCard exchange={exchange}/>
       }
       if exchange.people.first_where(person => person.is_you) is some(you) {
         <NextStepCard exchange={exchange} you={you}/>
@@ -28,10 +28,13 @@ pub view GroupTab(exchange: Overview) {
       if exchange.is_organizer {
         <DrawCard exchange={exchange}/>
         if not @is_new {
-          <InviteCard exchange_id={exchange.id} is_drawn={@is_drawn}/>
+          <InviteCard exchange={exchange}/>
         }
       }
     </div>
-    <PeopleCard exchange={exchange}/>
+    <div class="stack">
+      <PeopleCard exchange={exchange}/>
+      if not exchange.invitees.is_empty() { <InviteesCard invitees={exchange.invitees}/> }
+    </div>
   </div>
 }

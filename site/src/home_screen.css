@@ -12,4 +12,5 @@
   background: linear-gradient(var(--ribbon) 0 0) 1.25rem 0 / 1rem 100% no-repeat, var(--card);
 }
 .parcel:hover { border-color: var(--ribbon) }
+.invitations .parcel { --ribbon: var(--gold) }
 .past .parcel { --ribbon: var(--input) }

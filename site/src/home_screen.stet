@@ -1,11 +1,14 @@
 // The first screen lists the exchanges that someone is in.
 import icons { Icon }
+import widgets/dialog
+import ../../src/invitees { OpenInvitation }
 import ../../src/overview { Overview }
 import ./details { Facts, local_today }
 import ./layout { Shell }
 
 view Home() at "/" in Shell {
   live all = await Server.overview.mine()
+  live invitations = await Server.invitees.mine()
   var today = local_today()
   live upcoming = @all.filter(exchange => exchange.details.day >= @today)
   live past = @all.filter(exchange => exchange.details.day < @today).reversed()
@@ -14,7 +17,12 @@ view Home() at "/" in Shell {
     <h1>"Your exchanges"</h1>
     <a class="button primary" href="/new"><Icon name={icons.plus}/>"New exchange"</a>
   </header>
-  if @upcoming.is_empty() {
+  if not @invitations.is_empty() {
+    <div class="parcels invitations">
+      for invitation in @invitations { <InvitationCard invitation={invitation}/> }
+    </div>
+  }
+  if @upcoming.is_empty() and @invitations.is_empty() {
     <div class="card placeholder">
       <Icon name={icons.gift}/>
       <h2>
@@ -24,7 +32,7 @@ view Home() at "/" in Shell {
         "Set one up for your family or office. If you've been invited, open the link you were sent."
       </p>
     </div>
-  } else {
+  } else if not @upcoming.is_empty() {
     <div class="parcels upcoming">
       for exchange in @upcoming { <ExchangeCard exchange={exchange}/> }
     </div>
@@ -35,6 +43,29 @@ view Home() at "/" in Shell {
       for exchange in @past { <ExchangeCard exchange={exchange}/> }
     </div>
   }
+}
+
+view InvitationCard(invitation: OpenInvitation) {
+  fn decline() {
+    is_sure = await dialog.confirm(
+      "Decline {invitation.details.title}?",
+      detail: "The invitation will go, and {invitation.organizer_name} will see that you declined.",
+      accept: "Yes, decline",
+    )
+    if is_sure { await Server.invitees.decline(invitation.code) }
+  }
+
+  <section class="card parcel" aria-label="Invitation to {invitation.details.title}">
+    <h3>{invitation.details.title}</h3>
+    <Facts details={invitation.details}/>
+    <p class="muted">
+      "{invitation.headcount.with_noun("person", "people")} so far · {invitation.organizer_name} invites you"
+    </p>
+    <div class="row">
+      <a class="button primary" href="/join/{invitation.code}">"Join"</a>
+      <button on.click={await decline()}>"Decline"</button>
+    </div>
+  </section>
 }
 
 view ExchangeCard(exchange: Overview) {

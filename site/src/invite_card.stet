@@ -1,12 +1,14 @@
 // The link that the organizer hands out.
 import browser { window }
 import icons { Icon }
+import locale
 import widgets/dialog
 import widgets/toasts
 import ../../src/invitations
+import ../../src/overview { Overview }
 
-pub view InviteCard(exchange_id: Text, is_drawn: Bool) {
-  live code = Server.invitations.code(exchange_id)
+pub view InviteCard(exchange: Overview) {
+  live code = Server.invitations.code(exchange.id)
   var origin = ""
   live link = @code.map(it => "{@origin}/join/{it}") else ""
 
@@ -21,16 +23,21 @@ pub view InviteCard(exchange_id: Text, is_drawn: Bool) {
   }
 
   fn replace_link() {
-    is_sure = await dialog.confirm(
-      "Replace the invitation link?",
-      detail: "The old link will stop working. Everyone who has joined stays in.",
-      accept: "Replace it",
-    )
-    if is_sure { await Server.invitations.replace_code(exchange_id) }
+    var detail = "The old link will stop working. Everyone who has joined stays in."
+    waiting = exchange.invitees.filter(it => it.status is :waiting).map(it => it.name)
+    if not waiting.is_empty() {
+      detail.add(
+        " It ends the invitation for {locale.list(waiting)}, so send them the new link yourself."
+      )
+    }
+
+    is_sure =
+      await dialog.confirm("Replace the invitation link?", detail: detail, accept: "Replace it")
+    if is_sure { await Server.invitations.replace_code(exchange.id) }
   }
 
   <section class="card stack">
-    if is_drawn {
+    if exchange.stage is not :gathering {
       <h2>"Closed to new people"</h2>
       <p class="muted">
         "To add someone, undo the draw first. This link only lets those who have left the draw come back before it's repaired. Anyone you removed needs a new one."
