@@ -1,5 +1,5 @@
 // Plays generated stories on the real server and on a plain model of NOTES.md. After each step it
-// compares every envelope, what the organizer is told, and who was emailed.
+// compares every envelope and invitation, what the organizer is told, and who was emailed.
 import calls { Seen }
 import server/scenarios { TestClient, kill, set_peer, start, wait }
 import ./draws { Stage, Turnover, draw_names, recipients }
@@ -7,9 +7,11 @@ import ./earlier_release { play_with_latecomer }
 import ./exclusions
 import ./family { Family }
 import ./giving
+import ./invitees { Status, say_no, statuses }
 import ./main { play }
 import ./membership
 import ./news { News, emails_after, emails_after_outage, names }
+import ./reruns { end_gift_day, rerunning }
 
 // A position in `names`. The first is Ann, who begins as the organizer.
 type Person = Int where 0 <= it <= 4
@@ -31,6 +33,14 @@ data Model {
   members: List<Person> = everyone,
   exclusions: List<(Person, Person)> = [],
   pairs: Map<Person, Person> = Map(),
+  last_time: Map<Person, Person> = Map(),
+  invitees: Map<Person, Status> = Map(),
+}
+
+fn Model.end_invitations(edit self) {
+  for person in everyone {
+    if @invitees.get(person) is some(:waiting) { @invitees[person] = :lapsed }
+  }
 }
 
 fn flip<T: Equal + Copy + Owned>(edit items: List<T>, item: T) {
@@ -41,12 +51,20 @@ fn Model.allows(self, giver: Person, recipient: Person) -> Bool {
   giver != recipient and not @exclusions.has((giver, recipient))
 }
 
+// How many pairs are kept, and then how many aren't repeats. The higher of two scores is the
+// better.
+type Score = (Int, Int)
+
+fn Model.add_pair(self, score: Score, giver: Person, recipient: Person) -> Score {
+  (score.0 + Int(@pairs.get(giver) == recipient), score.1 + Int(@last_time.get(giver) != recipient))
+}
+
 // Tries every way to hand out the names that are left. It's none if no way is valid.
-fn Model.most_kept(self, givers: [Person], left: [Person]) -> Int? {
-  giver = givers.first() else return 0
+fn Model.best_score(self, givers: [Person], left: [Person]) -> Score? {
+  giver = givers.first() else return (0, 0)
   totals = left.filter(it => @allows(giver, it)).filter_map(recipient => {
-    rest = try @most_kept(givers[1..], left.filter(it => it != recipient))
-    some(if @pairs.get(giver) == recipient { rest + 1 } else { rest })
+    rest = try @best_score(givers[1..], left.filter(it => it != recipient))
+    some(@add_pair(rest, giver, recipient))
   })
 
   totals.max()
@@ -107,6 +125,7 @@ fn Trial.come_or_go(edit self, person: Person) {
     @family.leave(@clients[person])
   } else if @model.pairs.is_empty() or @model.pairs.has(person) {
     @family.join(@clients[person], names[person])
+    _ = @model.invitees.swap_remove(person)
   } else {
     expect @family.join(@clients[person], names[person]) fails e
       and e.message.contains("{names[@model.organizer]} would have to undo the draw")
@@ -120,6 +139,7 @@ fn Trial.come_or_go(edit self, person: Person) {
 fn Trial.remove(edit self, person: Person) {
   if not @is_accepted_for(person, Server.membership.remove(@family.id, @ids[person])) { return }
   @family.replace_link()
+  @model.end_invitations()
   @flip_member(person, caller: @model.organizer)
   @mail.push(Mail { to: person, news: :removed })
 }
@@ -164,9 +184,9 @@ fn Trial.flip_exclusion(edit self, giver: Person, other: Person) {
 // The server may pick any of the best draws, so the model checks its choice and adopts it.
 fn Trial.draw(edit self) {
   givers = copy @model.members
-  most_kept = @model.most_kept(givers, givers)
-  if givers.size < 2 or @model.stage() is :drawn or most_kept is none {
-    is_impossible = givers.size >= 2 and most_kept is none
+  best = @model.best_score(givers, givers)
+  if givers.size < 2 or @model.stage() is :drawn or best is none {
+    is_impossible = givers.size >= 2 and best is none
     expect draw_names(@family) fails e
       and e.kind is :invalid
       and e.message.starts_with("No draw can") == is_impossible
@@ -177,21 +197,18 @@ fn Trial.draw(edit self) {
   drawn = recipients(@family, givers.map(it => copy @clients[it]))
   expect drawn.sorted() == givers.map(it => copy names[it]).sorted()
 
-  var pairs = Map<Person, Person>(), kept = 0
+  var pairs = Map<Person, Person>(), score: Score = (0, 0)
   for i, giver in givers {
     recipient = everyone.first_where(it => names[it] == drawn[i]) else never
     expect @model.allows(giver, recipient)
-    if @model.pairs.get(giver) == recipient {
-      kept += 1
-    } else {
-      @mail.push(Mail { to: giver, news: :new_name })
-    }
-
+    score = @model.add_pair(score, giver, recipient)
+    if @model.pairs.get(giver) != recipient { @mail.push(Mail { to: giver, news: :new_name }) }
     pairs[giver] = recipient
   }
 
-  expect most_kept == kept
+  expect best == score
   @model.pairs = pairs
+  @model.end_invitations()
 }
 
 fn Trial.undo(edit self) {
@@ -206,7 +223,45 @@ fn Trial.undo(edit self) {
   for person in @model.members { @mail.push(Mail { to: person, news: :undone }) }
 }
 
+// What becomes of someone when it's run again. Only those who were taking part can be invited.
+type Response = joins | joins_late | declines | is_unticked
+
+fn Trial.run_again(edit self, responses: [Response]) {
+  Model { organizer, members, exclusions, pairs, .. } = copy @model
+  invited =
+    everyone.filter(it => it != organizer and members.has(it) and responses[it] != :is_unticked)
+  end_gift_day(@family)
+  call = rerunning(@family, invited.map(it => copy @ids[it]))
+  sent = emails_after(() => { @family = Family.of(@family.ann, @family.ann.send(call)) })
+  expect sent == invited.map(to => Mail { to, news: :invited }.line())
+
+  @model = Model { organizer, members: [organizer], exclusions, last_time: pairs }
+  for person in invited { @model.invitees[person] = :waiting }
+  for person in invited.filter(it => responses[it] is :declines) {
+    say_no(@family, @clients[person])
+    @model.invitees[person] = :declined
+  }
+
+  @check_screens()
+  @follow(
+    everyone
+      .filter(it => it != organizer and responses[it] is :joins)
+      .map(it => Step.come_or_go(it))
+  )
+}
+
+fn Trial.check_invitations(self) {
+  expect statuses(@family, @family.ann) == everyone.filter_map(
+    it => @model.invitees.get(it).map(status => "{names[it]}: {status.name}")
+  )
+  for person in everyone {
+    is_invited = @clients[person].send(Server.invitees.mine()).any(it => it.code == @family.code)
+    expect is_invited == (@model.invitees.get(person) is some(:waiting))
+  }
+}
+
 fn Trial.check_screens(self) {
+  @check_invitations()
   var stage = @family.overview().stage
   if edit stage is :needs_repair(turnover) {
     turnover.left.sort()
@@ -277,6 +332,28 @@ test "it agrees on saved data in which Ed has joined late" (story: Story) with s
     var trial = Trial.of(family, clients)
     for giver in everyone[..4] { trial.model.pairs[giver] = (giver + 1) % 4 }
     trial.follow(story + [Step.draw])
+  })
+}
+
+type ShortStory = List<Step> where it.size <= 8
+
+test "it agrees as an exchange is run again, twice" (
+  stories: [ShortStory; 3],
+  responses: [[Response; 5]; 2],
+) with scenarios {
+  set_time_limit(5m)
+  play(() => {
+    var trial = Trial()
+    trial.follow([Step.draw] + stories[0])
+    for year in 0..2 {
+      trial.run_again(responses[year])
+      trial.follow(stories[year + 1])
+
+      // Others try to join before a last draw or repair, so that most have a choice of pairs.
+      absent = everyone.filter(it => not trial.model.members.has(it))
+      late = absent.filter(it => responses[year][it] is :joins_late | :is_unticked)
+      trial.follow(late.map(it => Step.come_or_go(it)) + [Step.draw])
+    }
   })
 }
 
