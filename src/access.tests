@@ -4,31 +4,51 @@ import server/request_search
 import server/scenarios
 import ./account { signed_up }
 import ./draws { draw_names }
-import ./exchanges { new_exchange }
+import ./exchanges { details, new_exchange }
 import ./exclusions { exclude }
 import ./family { Family }
 import ./invitations
+import ./invitees { say_no }
 import ./main { play }
 import ./membership
 import ./notes
+import ./reruns { end_gift_day }
 import ./wishes { WishDetails }
+
+const open_to_all: List<access_test.Exception> = [
+  :shared("/_calls/account/join"),
+  :shared("/_calls/reset/*"),
+  :shared_input("POST /_calls/invitations/preview", "code"),
+  :shared_input("POST /_calls/invitations/accept", "code"),
+]
 
 // This fails if anyone can see or change an exchange that they aren't in. It finds each export by
 // itself, including any that's added later.
 test "each route keeps families apart" with scenarios {
   set_time_limit(5m)
-  access_test.run(play, set_up_family, [
-    :shared("/_calls/account/join"),
-    :shared("/_calls/reset/*"),
-    :shared_input("POST /_calls/invitations/preview", "code"),
-    :shared_input("POST /_calls/invitations/accept", "code"),
-  ])
+  left_to_next_test: List<access_test.Exception> = [
+    :untested("/_calls/reruns/*"), :untested("/_calls/invitees/*"),
+  ]
+  access_test.run(play, set_up_family, open_to_all + left_to_next_test)
+}
+
+// This has no leaver. Once a set-up has let a gift day pass, the test takes an exchange that a
+// leaver sets up for himself to be the family's.
+test "each route keeps families apart when they've run it again" with scenarios {
+  set_time_limit(5m)
+  access_test.run(play, set_up_rerun, open_to_all)
 }
 
 // This sends generated requests, and fails if one breaks a rule, panics or gets a 500.
 test "no request breaks a rule" (seed: request_search.Seed) with scenarios {
   set_time_limit(5m)
   request_search.run(play, seed, set_up_family)
+}
+
+test "no request breaks a rule of an exchange that's run again" (seed: request_search.Seed)
+    with scenarios {
+  set_time_limit(5m)
+  request_search.run(play, seed, set_up_rerun)
 }
 
 // This is called for each of two families, on one server.
@@ -52,4 +72,22 @@ fn set_up_family(name: Str) -> Customer {
     refused: [(signed_out, "/_calls/account/my_name")],
     leavers: [(leaver, organizer.new_call(removal))],
   }
+}
+
+// One of the three who are invited joins, one declines and one doesn't answer.
+fn set_up_rerun(name: Str) -> Customer {
+  organizer = signed_up(name)
+  earlier = Family.of(organizer, new_exchange(organizer))
+  names: List<Text> = ["kin-{name}", "busy-{name}", "silent-{name}"]
+  [member, busy, silent] = names.map(it => earlier.add(it)) else never
+  exclude(earlier, member, ["busy-{name}"])
+  draw_names(earlier)
+  end_gift_day(earlier)
+
+  next_time = details("Swap for {name}", day: "2028-03-20")
+  starting = Server.reruns.start(earlier.id, next_time, names.map(it => earlier.id_of(it)))
+  family = Family.of(organizer, organizer.send(starting))
+  family.join(member, "kin-{name}")
+  say_no(family, busy)
+  Customer { people: [organizer, member, silent, busy] }
 }

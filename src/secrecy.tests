@@ -5,12 +5,15 @@ import server/scenarios { Reply, TestClient, anonymous }
 import server/two_worlds
 import ./draws { draw_names, recipients }
 import ./family { Family }
+import ./invitees { say_no }
 import ./main { play }
 import ./repairs { rig_draw, ring }
+import ./reruns { end_gift_day, last_time, rerunning, run_again }
 import ./wishes { WishDetails }
 import ./giving
 import ./notes
 import ./exclusions
+import ./invitations
 
 fn draw_and_open(family: Family, everyone: [TestClient], drawn: [Str]) -> Reply {
   rig_draw(family, everyone, drawn)
@@ -121,5 +124,42 @@ test "a note doesn't tell its recipient who sent it" with scenarios {
     )
 
     make_guesses(family, [family.ann])
+  })
+}
+
+test "running it again shows its organizer nothing of last time's pairs or exclusions"
+    with scenarios {
+  set_time_limit(5m)
+  two_worlds.run(play, worlds => {
+    earlier = Family()
+    everyone = [earlier.ann] + ["Bo", "Cy", "Di"].map(name => earlier.add(name))
+    excluding = Server.exclusions.set(earlier.id, earlier.id_of("Ann"), true)
+    _ = worlds.secretly_either(
+      owner: everyone[1],
+      outsiders: [earlier.ann],
+      () => draw_and_open(earlier, everyone, ["Bo", "Ann", "Di", "Cy"]),
+      () => {
+        _ = draw_and_open(earlier, everyone, ["Bo", "Cy", "Di", "Ann"])
+        everyone[1].post_call(excluding)
+      },
+    )
+
+    family = run_again(earlier)
+    family.join(everyone[1], "Bo")
+    make_guesses(earlier, [earlier.ann])
+  })
+}
+
+test "neither a member nor another invitee can tell who has declined" with scenarios {
+  set_time_limit(5m)
+  two_worlds.run(play, worlds => {
+    earlier = Family()
+    [bo, cy, di] = ["Bo", "Cy", "Di"].map(name => earlier.add(name)) else never
+    family = run_again(earlier)
+    family.join(bo, "Bo")
+    declining = Server.invitees.decline(family.code)
+    _ = worlds.secretly(owner: cy, outsiders: [bo, di], () => cy.post_call(declining))
+    _ = di.post_call(Server.invitations.preview(family.code))
+    _ = bo.post_call(declining)
   })
 }
