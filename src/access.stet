@@ -102,8 +102,9 @@ pub fn inviting(db: State, user: User, exchange_id: Str) -> Exchange? {
 }
 
 // Only the organizer sees who has declined, and who hasn't answered.
-pub fn answer_of(db: State, viewer: Viewer, person_id: Str) -> Answer? {
-  if viewer.is_organizer() { db.answers.get((viewer.exchange_id, person_id)) } else { none }
+pub fn answers(db: State, viewer: Viewer, person_ids: [Text]) -> List<(Text, Answer)> {
+  if not viewer.is_organizer() { return [] }
+  person_ids.filter_map(id => db.answer(viewer.exchange_id, id))
 }
 
 // ## Your own rows

@@ -108,12 +108,12 @@ fn check_has_room(db: State, exchange_id: Str) {
 // With two Sams, someone could exclude the wrong one, or shop for the wrong one.
 fn check_name_is_free(group: Group, user_id: Str, name: Str, is_rerun: Bool = false) {
   if group.has_namesake(user_id, name) {
-    reason = if is_rerun {
-      "Someone has joined by that name, this time or before."
+    message: Str = if is_rerun {
+      "Someone has joined by that name, this time or before. Add an initial or a surname."
     } else {
-      "Someone has already joined by that name."
+      "Someone has already joined by that name. Add an initial or a surname."
     }
 
-    fail calls.invalid("{reason} Add an initial or a surname.", field: "name")
+    fail calls.invalid(message, field: "name")
   }
 }

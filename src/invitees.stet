@@ -6,6 +6,8 @@ import ./access
 import ./access { Viewer }
 import ./exchanges { Details }
 import ./facts
+import ./group { Group }
+import ./rows { Answer, Exchange }
 import ./state { State }
 
 // This has only what its link shows. They join by that link, as anyone does.
@@ -41,19 +43,19 @@ pub data Invitee { key id: Text, name: Text, status: Status }
 // Those who were invited and haven't joined. It's empty for anyone but the organizer.
 pub fn not_joined(db: State, viewer: Viewer) -> List<Invitee> {
   if viewer.exchange.earlier is none { return [] }
-  everyone = db.group(viewer.exchange_id).everyone_ids()
-  by_name(everyone.filter_map(id => invitee(db, viewer, id)))
+  group = db.group(viewer.exchange_id)
+  by_name(viewer.exchange, group, access.answers(db, viewer, group.everyone_ids()))
 }
 
-pub fn invitee(db: State, viewer: Viewer, id: Str) -> Invitee? {
-  status: Status = match try access.answer_of(db, viewer, id) {
-    :declined => :declined
-    :unanswered => if viewer.exchange.is_inviting { :waiting } else { :lapsed }
-  }
+fn by_name(exchange: Exchange, group: Group, answers: [(Text, Answer)]) -> List<Invitee> {
+  everyone = answers.map(((id, answer)) => Invitee {
+    id,
+    name: group.membership(id).name,
+    status: match answer {
+      :declined => :declined
+      :unanswered => if exchange.is_inviting { :waiting } else { :lapsed }
+    },
+  })
 
-  Invitee { id, name: db.name_in(viewer.exchange_id, id), status }
-}
-
-fn by_name(invitees: [Invitee]) -> List<Invitee> {
-  invitees.sorted_by(it => unicode.name_key(it.name))
+  everyone.sorted_by(invitee => unicode.name_key(invitee.name))
 }

@@ -43,7 +43,7 @@ export mutation hand_over(user: User, edit db: State, edit tx: Tx, id: Text, per
   news.ask_for_repair(db, edit tx, id)
 }
 
-pub fn check_other_member(db: State, viewer: Viewer, person_id: Str) {
+fn check_other_member(db: State, viewer: Viewer, person_id: Str) {
   if person_id == viewer.id { fail calls.invalid("Choose someone other than yourself.") }
   if not db.takes_part(viewer.exchange_id, person_id) {
     fail calls.invalid("That person is no longer taking part.")

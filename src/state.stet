@@ -53,6 +53,10 @@ pub fn State.is_invited(self, exchange_id: Str, user_id: Str) -> Bool {
     and @exchanges.get(exchange_id)?.is_inviting == true
 }
 
+pub fn State.answer(self, exchange_id: Str, user_id: Text) -> (Text, Answer)? {
+  (user_id, try @answers.get((exchange_id, user_id)))
+}
+
 pub fn State.group(self, exchange_id: Str) -> Group { Group(@memberships, exchange_id) }
 
 pub fn State.member_ids(self, exchange_id: Str) -> List<Text> {

@@ -1,5 +1,5 @@
 // Why the cheapest way to pair everyone is the best valid draw, if there is one.
-import ./meaning { changes, is_cheapest, is_valid, repeats }
+import ./meaning { changes, cost, is_cheapest, is_valid, repeats }
 import ./pairing { Entrant, Prices, price }
 
 pub proof fn cheapest_is_best(entrants: [Entrant], draw: [Text], prices: Prices) {
@@ -40,7 +40,7 @@ spec fn total_cost(entrants: [Entrant], draw: [Text], count: Int) -> Int {
   claim result >= 0
 
   if count == 0 { return 0 }
-  total_cost(entrants, draw, count - 1) + entrants[count - 1].cost(draw[count - 1], entrants.size)
+  total_cost(entrants, draw, count - 1) + cost(entrants[count - 1], draw[count - 1], entrants.size)
 }
 
 proof fn pays_no_more(

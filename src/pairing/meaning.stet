@@ -19,13 +19,25 @@ pub spec fn repeats(entrants: [Entrant], draw: [Text]) -> Int {
   range_list(0, entrants.size).count(i => entrants.get(i)?.last_time_id == draw.get(i))
 }
 
+// This is `Entrant.cost` in numbers that can't overflow.
+pub spec fn cost(giver: Entrant, recipient_id: Str, headcount: Size) -> Int {
+  claim result >= 0
+
+  if recipient_id == giver.id or giver.excluded_ids.has(recipient_id) {
+    return (headcount + 1) * (headcount + 1)
+  }
+
+  change = if giver.previous_id == recipient_id { 0 } else { headcount + 1 }
+  change + if giver.last_time_id == recipient_id { 1 } else { 0 }
+}
+
 // Everyone is drawn once, and at these prices no giver has a cheaper choice.
 pub spec fn is_cheapest(entrants: [Entrant], draw: [Text], prices: Prices) -> Bool {
   ids = entrants.map(entrant => entrant.id)
   draw.size == entrants.size and is_permutation(draw, ids) and every i, giver in entrants {
     every id in ids {
-      giver.cost(draw[i], entrants.size) + price(prices, draw[i])
-        <= giver.cost(id, entrants.size) + price(prices, id)
+      cost(giver, draw[i], entrants.size) + price(prices, draw[i])
+        <= cost(giver, id, entrants.size) + price(prices, id)
     }
   }
 }

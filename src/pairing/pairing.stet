@@ -7,6 +7,7 @@
 import sha256
 import ./assignment
 import ./lemmas
+import ./meaning
 import ./meaning { changes, is_cheapest, is_valid, repeats }
 
 pub data Entrant {
@@ -60,6 +61,8 @@ pub fn best_draw(entrants: [Entrant], secret: [u8]) -> List<Text>? {
 fn Entrant.may_give_to(self, id: Str) -> Bool { id != @id and not @excluded_ids.has(id) }
 
 pub fn Entrant.cost(self, recipient_id: Str, headcount: Size) -> Int {
+  claim result == meaning.cost(self, recipient_id, headcount)
+
   change = Int(headcount) + 1
   if not @may_give_to(recipient_id) { return change * change }
   repeat = if @last_time_id == recipient_id { 1 } else { 0 }

@@ -3,12 +3,13 @@
 import server/private_rows { Private, read_as }
 import ../facts { inside }
 import ../notes { UnsignedNote }
-import ../rows { Draw, Exclusions, Gift, Note, WishList }
+import ../rows { Answer, Draw, Exclusions, Gift, Note, WishList }
 import ../state { MemberKey, NoteKey, State }
 
 // Whether two states differ only in what's secret from this person. So they may differ in everyone
 // else's pairs, exclusions and envelopes, in every wish list but their own and their recipient's,
-// in other people's conversations, and in who wrote the notes that they were sent.
+// in other people's conversations, in who wrote the notes that they were sent, in all of last
+// time's pairs, and in how others have answered an invitation, unless they organize that exchange.
 pub spec fn look_alike(one: State, other: State, user_id: Str) -> Bool {
   same_public_rows(one, other)
     and every id: Text {
@@ -25,6 +26,11 @@ pub spec fn look_alike(one: State, other: State, user_id: Str) -> Bool {
         identical(one.wish_lists.row(key), other.wish_lists.row(key))
       }
     }
+    and every key: MemberKey {
+      if key.1 == user_id or not is_run_by_another(one, key.0, user_id) {
+        identical(one.answers.row(key), other.answers.row(key))
+      }
+    }
     and every key: NoteKey {
       if is_self_or_recipient(one, key.0, user_id, key.1) {
         (one.notes.row(key) is none) == (other.notes.row(key) is none)
@@ -38,6 +44,10 @@ pub spec fn same_public_rows(one: State, other: State) -> Bool {
   identical(one.names, other.names)
     and identical(one.exchanges, other.exchanges)
     and identical(one.memberships, other.memberships)
+}
+
+spec fn is_run_by_another(db: State, exchange_id: Str, user_id: Str) -> Bool {
+  db.exchanges.row(exchange_id) is some(exchange) and exchange.organizer_id != user_id
 }
 
 pub spec fn is_self_or_recipient(
@@ -61,6 +71,8 @@ pub spec fn note_as_seen(stored: Private<Note>?, key: NoteKey, user_id: Str) -> 
 
 pub type Secret =
   | draw(draw: Draw)
+  | earlier_draw(draw: Private<Draw>)
+  | answer(answer: Answer)
   | exclusions(exclusions: Exclusions)
   | envelope(gift: Gift)
   | wishes(list: WishList)
@@ -77,6 +89,11 @@ pub fn no_secret_shows(edit db: State, user_id: Text, id: Text, person_id: Text,
   drawn_id = db.draw(read_as(id))?.recipient_of(user_id)
   match secret {
     :draw(draw) => if draw.recipient_of(user_id) == drawn_id { db.draws.put(id, Private(id, draw)) }
+    :earlier_draw(draw) => db.earlier_draws.put(id, draw)
+    :answer(answer) => if db.exchanges.get(id) is some(exchange)
+        and exchange.organizer_id != user_id {
+      db.answers.put((id, person_id), answer)
+    }
     :exclusions(row) => db.exclusions.put((id, person_id), Private(person_id, row))
     :envelope(gift) => db.gifts.put((id, person_id), Private(person_id, gift))
     :wishes(list) => if drawn_id != person_id {

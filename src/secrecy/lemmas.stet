@@ -29,13 +29,31 @@ pub proof fn same_conversation(one: State, other: State, viewer: Viewer, person_
   }
 }
 
+pub proof fn same_answers(one: State, other: State, viewer: Viewer) {
+  require look_alike(one, other, viewer.id)
+  require identical(one.exchanges.row(viewer.exchange_id), some(viewer.exchange))
+  claim every ids: List<Text> {
+    identical(access.answers(one, viewer, ids), access.answers(other, viewer, ids))
+  } by {
+    if viewer.is_organizer() {
+      filter_map_same(
+        ids,
+        id => one.answer(viewer.exchange_id, id),
+        id => other.answer(viewer.exchange_id, id),
+      )
+    }
+  }
+}
+
 pub proof fn same_overview(one: State, other: State, viewer: Viewer) {
   require look_alike(one, other, viewer.id)
+  require identical(one.exchanges.row(viewer.exchange_id), some(viewer.exchange))
   claim if overview.describe(one, viewer) returns first {
     if overview.describe(other, viewer) returns second { identical(first, second) }
   }
 
   same_conversation(one, other, viewer, viewer.id)
+  same_answers(one, other, viewer)
 }
 
 pub proof fn filter_map_same<T: Exact, U: Exact>(items: [T], f: fn(T) -> U?, g: fn(T) -> U?) {

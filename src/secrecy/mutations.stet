@@ -9,8 +9,10 @@ import ../exclusions
 import ../facts
 import ../giving
 import ../invitations { NewCode }
+import ../invitees
 import ../membership
 import ../notes
+import ../reruns { Rerun }
 import ../rows { Details, Name, NoteText, Progress, Wish, WishDetails }
 import ../state { State }
 import ../wishes
@@ -64,6 +66,27 @@ pub fn delete(edit worlds: Worlds, user: User, seen: Seen<Roster>) -> ProofOnly<
   worlds.hide(user, (db, _) => exchanges.delete(user, edit db, seen))
 }
 
+// This is `hide` written out, so that it can have steps. Its reply is the same whoever calls.
+pub fn rerun(edit worlds: Worlds, user: User, change: Rerun) -> ProofOnly<Bool> fails nothing {
+  proved require worlds.look_alike()
+  claim result
+
+  first = outcome(() => change.save(user, edit worlds.one.db, edit worlds.one.tx))
+  second = outcome(() => change.save(user, edit worlds.other.db, edit worlds.other.tx))
+  spec is_saved = first is :replied(_) and second is :replied(_)
+  prove if is_saved {
+    identical(worlds.one.db.exchanges, worlds.other.db.exchanges)
+  }
+
+  prove identical(first, second)
+  prove if is_saved {
+    identical(worlds.one.db.memberships, worlds.other.db.memberships)
+  }
+
+  prove if is_saved { worlds.look_alike() }
+  proof_only(identical(first, second) and if is_saved { worlds.look_alike() })
+}
+
 // ## People
 
 pub fn replace_code(edit worlds: Worlds, user: User, change: NewCode) -> ProofOnly<Bool> {
@@ -76,6 +99,12 @@ pub fn accept(edit worlds: Worlds, user: User, code: Text, name: Name) -> ProofO
   claim result
 
   worlds.hide(user, (db, tx) => invitations.accept(user, edit db, edit tx, code, name))
+}
+
+pub fn decline(edit worlds: Worlds, user: User, code: Text) -> ProofOnly<Bool> {
+  claim result
+
+  worlds.hide(user, (db, _) => invitees.decline(user, edit db, code))
 }
 
 pub fn set_ready(edit worlds: Worlds, user: User, id: Text, is_ready: Bool) -> ProofOnly<Bool> {
@@ -97,6 +126,14 @@ pub fn remove(edit worlds: Worlds, user: User, id: Text, person_id: Text) -> Pro
 }
 
 pub fn hand_over(edit worlds: Worlds, user: User, id: Text, person_id: Text) -> ProofOnly<Bool> {
+  // Its invitees' answers are no longer secret from whoever takes over. All the rest still is.
+  proved require person_id != worlds.observer_id or every invitee_id: Text {
+    identical(
+      worlds.one.db.answers.row((id, invitee_id)),
+      worlds.other.db.answers.row((id, invitee_id)),
+    )
+  }
+
   claim result
 
   worlds.hide(user, (db, tx) => membership.hand_over(user, edit db, edit tx, id, person_id))

@@ -6,6 +6,7 @@ import ../account
 import ../exclusions
 import ../giving
 import ../invitations
+import ../invitees
 import ../notes
 import ../overview
 import ../state { State }
@@ -43,6 +44,7 @@ pub fn overview_keeps_secrets(one: State, other: State, user: User, id: Text) ->
 
   if access.find_viewer(one, user, id) is some(viewer) {
     proof same_conversation(one, other, viewer, user.id)
+    proof lemmas.same_answers(one, other, viewer)
   }
 
   same_reply(one, other, db => overview.one(user, db, id))
@@ -102,6 +104,18 @@ pub fn invitation_keeps_secrets(
   same_reply(one, other, db => invitations.preview(user, db, code))
 }
 
+pub fn own_invitations_keep_secrets(one: State, other: State, user: User) -> ProofOnly<Bool> {
+  proved require look_alike(one, other, user.id)
+  claim result
+
+  proof lemmas.filter_map_same(
+    access.exchange_ids(one, user),
+    id => invitees.open_invitation(one, user, id),
+    id => invitees.open_invitation(other, user, id),
+  )
+  same_reply(one, other, db => invitees.mine(user, db))
+}
+
 pub fn name_keeps_secrets(one: State, other: State, user: User) -> ProofOnly<Bool> {
   proved require alike.same_public_rows(one, other)
   claim result
@@ -115,7 +129,7 @@ pub fn home_keeps_secrets(one: State, other: State, user: User) -> ProofOnly<Boo
 
   (viewers, other_viewers) = (access.viewers(one, user), access.viewers(other, user))
   proof lemmas.filter_map_same(
-    one.memberships.all_with_key(it => it.user, user.id).keys().map(key => key.0),
+    access.exchange_ids(one, user),
     id => access.find_viewer(one, user, id),
     id => access.find_viewer(other, user, id),
   )

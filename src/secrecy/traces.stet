@@ -3,9 +3,11 @@
 // compare before and after instead. Nothing calls these functions.
 import calls { Edit, Seen }
 import server/backend { Tx, User }
+import ../access
 import ../exclusions
 import ../facts
 import ../giving
+import ../invitees
 import ../notes
 import ../rows { NoteText, Progress, Wish, WishDetails }
 import ../state { NoteKey, State }
@@ -26,6 +28,16 @@ pub fn nobody_else_can_tell(edit db: State, user: User, id: Text, act: OwnAct, o
     :set_progress(person_id, progress) =>
       giving.set_progress(user, edit db, id, person_id, progress)
   }
+}
+
+pub fn only_the_organizer_can_tell(edit db: State, user: User, code: Text, observer_id: Text) {
+  claim if succeeds
+      and observer_id != user.id
+      and access.invited_to(old db, user, code).1.organizer_id != observer_id {
+    look_alike(old db, db, observer_id)
+  }
+
+  invitees.decline(user, edit db, code)
 }
 
 pub type HintToGiver =
