@@ -2,62 +2,9 @@
 // Runs the largest exchange through the built server. Its 200 people work in two offices, and each
 // excludes everyone in their own, so a draw is only possible while the offices are the same size.
 import assert from "node:assert/strict";
-import { spawn } from "node:child_process";
-import { randomUUID } from "node:crypto";
-import { setTimeout as sleep } from "node:timers/promises";
-
-const server = spawn(process.env.PROGRAM, { env: { ...process.env, SMTP: "log" }, timeout: 300_000 });
-let log = "";
-for (const stream of [server.stdout, server.stderr]) stream.on("data", text => (log += text));
-
-async function until(find) {
-  for (let tries = 0; tries < 1200; tries++) {
-    const found = await find();
-    if (found) return found;
-    await sleep(50);
-  }
-  throw new Error(`Gave up waiting. The log ends:\n${log.slice(-2000)}`);
-}
-
-async function call(person, name, args) {
-  const reply = await fetch(`${process.env.URL}/_calls/${name}`, {
-    method: "POST",
-    headers: { "content-type": "application/json", "idempotency-key": randomUUID(), cookie: person.cookie },
-    body: JSON.stringify(args),
-  });
-  const body = await reply.text();
-  if (!reply.ok) throw new Error(`${name}: ${reply.status} ${body}`);
-  person.cookie ||= reply.headers.getSetCookie().map(line => line.split(";")[0]).join("; ");
-  return JSON.parse(body);
-}
-
-async function inBatches(items, size, step) {
-  const results = [];
-  for (let at = 0; at < items.length; at += size) {
-    results.push(...(await Promise.all(items.slice(at, at + size).map(step))));
-  }
-  return results;
-}
-
-async function signUp(number) {
-  const person = { name: `Person ${number}`, office: number % 2, cookie: "" };
-  const account = { name: person.name, email: `p${number}@example.com`, password: "a-long-password" };
-  await call({ cookie: "" }, "account/join", account);
-  const mail = new RegExp(`"${account.email}": "Your code to join"\\n.*?mail: +([\\w-]+)\\n`, "s");
-  const [, code] = await until(() => log.match(mail));
-  await call(person, "account/join", { ...account, code });
-  return person;
-}
-
-async function timed(label, step) {
-  const start = performance.now();
-  await step();
-  console.log(`${label} took ${Math.round(performance.now() - start)} ms`);
-}
+import { call, inBatches, signUp, timed, withServer } from "./built_server.mjs";
 
 async function main() {
-  await until(() => fetch(`${process.env.URL}/healthz`).catch(() => false));
-
   // They sign up one at a time, so that the lines of two emails aren't mixed in the log.
   const [latecomer, ...people] = await inBatches([...Array(201).keys()], 1, signUp);
   const [organizer] = people;
@@ -120,8 +67,4 @@ async function main() {
   await timed("Removing everyone else", () => inBatches(remaining.slice(1), 20, remove));
 }
 
-try {
-  await main();
-} finally {
-  server.kill();
-}
+await withServer(process.env.PROGRAM, main);
