@@ -2,11 +2,11 @@
 
 A gift draw for a family or an office, which even its organizer can't peek at.
 
-Anyone can set up an exchange and share its link. Members write wish lists, and privately name anyone they shouldn't draw. The organizer draws, and each member opens an envelope with one name and that person's wishes. Givers can ask questions in unsigned notes. If someone drops out, the organizer repairs the draw, and only the givers who get a new name are emailed. Nobody new can join unless the draw is undone. NOTES.md has the rules.
+Anyone can set up an exchange and share its link. Members write wish lists, and privately name anyone they shouldn't draw. The organizer draws, and each member opens an envelope with one name and that person's wishes. Givers can ask questions in unsigned notes. If someone drops out, the organizer repairs the draw, and only the givers who get a new name are emailed. Nobody new can join unless the draw is undone. Once the gift day is over, the organizer can run it again: last time's people are invited, they keep their names and exclusions, and the draw avoids last time's names where it can. NOTES.md has the rules.
 
     stet run --watch    # then open http://127.0.0.1:8081, and sign up with the code that it prints
     stet prove          # proves the claims
-    stet test --scripts # runs the tests
+    stet test --scripts # runs the tests, apart from the script in slow/
 
 It needs no settings. Its tests and `stet run --watch` need Node 22.15 or later.
 
@@ -21,37 +21,45 @@ The proofs are about the server, and about calls that end without a panic. They 
 - **An email for someone's giver goes to nobody but their giver.** That it's sent at all, and about the right person, is only tested.
 
 ### Who may do what
-- **Only the organizer** changes the exchange or its draw, or removes someone else. Nobody signs someone else up, writes a note as someone else, or changes another's wishes, exclusions or envelope, except by deleting the whole exchange. Only you and your giver add to your notes. These are in `State.rules` too.
+- **Only the organizer** changes the exchange or its draw, or removes someone else. Nobody signs someone else up, writes a note as someone else, or changes another's wishes, exclusions or envelope, except by deleting the whole exchange. Running one again can only copy each person's exclusions as they are. Only you and your giver add to your notes. These are in `State.rules` too.
 - **Once names are drawn, nobody outside the current draw starts taking part,** not even the organizer. A join that's refused changes nothing and emails nobody.
 - **Someone who was removed stays out until the link is replaced.** This and the rule above are in `State.rules`, so they cover any mutation that's added later.
 - **The checks for a member and for the organizer let in just those people.** That each query makes the right check is only tested, except for the envelope's.
 
+### Running it again
+- **Only its organizer runs an exchange again,** once its gift day is over, and that signs nobody else up. When a day counts as over, and that they aren't refused after that, are only tested.
+- **Everyone starts with just the exclusions that they had,** and with their name. These are saved where new ones are, so all that's proved of the draw covers them.
+- **Last time's pairs are a copy of the earlier draw as it stood,** and nothing changes them until the new exchange is deleted.
+- **Everyone who's ticked is invited,** and only people who were taking part can be. Nobody answers for someone else.
+- **An invitation ends for good** on declining or joining, at a draw and when the link is replaced. This is in `State.rules`. That a home screen lists all that are open is only tested.
+
 ### Secrets
-Everyone else's recipient, exclusions and envelope are secret from you, and so are their wishes and notes unless you give to them. So is who wrote each note that you were sent. src/secrecy/alike.stet defines this.
-- **No screen depends on a secret.** Each of the nine queries gives you the same reply or refusal, whatever those secrets are. That goes for the organizer too.
+Everyone else's recipient, exclusions and envelope are secret from you, and so are their wishes and notes unless you give to them. So is who wrote each note that you were sent, and the copy of last time's pairs. How others have answered an invitation is secret unless you organize that exchange, or are handed it. src/secrecy/alike.stet defines this.
+- **No screen depends on a secret.** Each of the ten queries gives you the same reply or refusal, whatever those secrets are. That goes for the organizer too.
 - **No mutation's reply or refusal does,** apart from the draw's. Nor does a call that's saved, whoever makes it, copy a saved secret to where you can see it.
-- **What you do in private leaves no trace.** Nothing that anyone else is shown changes when you exclude someone, open your envelope or mark your gift, and only your giver can tell that you've changed a wish or written to them. A note to your recipient shows to nobody else, and has just the words that you typed.
-- **The draw's reply depends on the secrets only through whether a valid draw exists.** So it doesn't say whose exclusions were in the way, or how many pairs changed. If you keep your recipient, nothing that you're shown depends on which other pairs changed.
+- **What you do in private leaves no trace.** Nothing that anyone else is shown changes when you exclude someone, open your envelope or mark your gift, and only your giver can tell that you've changed a wish or written to them. Only the organizer can tell that you've declined. A note to your recipient shows to nobody else, and has just the words that you typed.
+- **The draw's reply depends on the secrets only through whether a valid draw exists.** So it doesn't say whose exclusions were in the way, how many pairs changed or whether any is a repeat. If you keep your recipient, nothing that you're shown depends on which other pairs changed.
 
 These proofs leave out the mutations for accounts and passwords, emails, how long a reply takes, and whether someone else's call is accepted. They don't vary how many notes an earlier giver sent to your recipient. An export that's added later needs a proof of its own.
 
 ## What's checked on every draw
-**A draw is called impossible only when no valid one exists, and a repair changes as few pairs as it can.** The search isn't proved. Its answer is checked on every call, and one that failed would give an error and save nothing.
+**A draw is called impossible only when no valid one exists, and a repair changes as few pairs as it can. No valid draw has fewer repeats, and nor does any repair that's as small.** The search isn't proved. Its answer is checked on every call, and one that failed would give an error and save nothing.
 
-All the rest is proved, in terms of the saved members, exclusions and old pairs (`NewDraw.save` in src/draws.stet). If the search's answer passes, both rules hold, and a draw that can be made is accepted whenever it's due and the organizer asks from a screen that's up to date.
+All the rest is proved, in terms of the saved members, exclusions, old pairs and last time's pairs (`NewDraw.save` in src/draws.stet). If the search's answer passes, these rules hold, and a draw that can be made is accepted whenever it's due and the organizer asks from a screen that's up to date.
 
-That the search passes is only tested. It's compared with trying every draw, for every set of exclusions among 4 people and for generated ones among up to 7. It also has to find a draw that's been left open among up to 60. A script runs 200 through the built server.
+That the search passes is only tested. It's compared with trying every draw, for every set of exclusions among 4 people and for generated ones among up to 7. It also has to find a draw that's been left open among up to 60. A script runs 200 through the built server, and slow/largest_rerun.mjs runs their exchange again.
 
 ## What's only tested
 - That strangers and people who have left see nothing of an exchange.
 - That joining takes the link, since a rule can't see a call's arguments. And that those who may join or come back are let in.
 - That a latecomer in an earlier release's data stays a member until the repair. src/earlier_release.tests writes such data.
-- Who is emailed what, and that no email names anyone. src/model.tests plays generated stories against a plain model, and compares every envelope and email after each step. It also plays them with the mail relay down, to see that no email is sent once it's out of date.
-- The secrecy of any export that has no proof. src/secrecy.tests plays each scene with two secrets, and compares what outsiders are sent. It reaches every export but the one that resets a password.
+- That running it again leaves the earlier exchange as it was, that changing either does nothing to the other, and that wishes, notes, envelopes, "ready" and removals are left behind.
+- Who is emailed what, and that no email names anyone. src/model.tests plays generated stories against a plain model, and compares every envelope, invitation and email after each step, over as many as three years. It also plays them with the mail relay down, to see that no email is sent once it's out of date.
+- The secrecy of any export that has no proof. src/secrecy.tests plays each scene with two secrets, and compares what outsiders are sent. Between them, its scenes reach every export but the one that resets a password.
 - That draws vary (evenly among recipients, if nobody is excluded), saving wishes and notes, telling names apart, deleting an exchange, the accounts, the limits and all that the page shows. The limit on exchanges is also checked on every change.
 
 ## What it can't hide
-People can still reason. With three people your recipient tells you the rest, and whoever inherits a name in a repair can guess that it was the dropout's. If the dropout and their giver had each other, a repair has to fit that giver in elsewhere, so if you get them, you can guess that they have your old recipient. NOTES.md has that as an open question. The same goes for a latecomer who is waiting in an earlier release's data. A note arrives at once, which can give its writer away to someone who sees them put down their phone. An impossible draw says something about the group's exclusions, and so does how long a large one takes. Someone who shares your inbox can match "Your recipient is back" with who has come back. A name can imitate another with letters from a different alphabet. Whoever runs the server can read its disk, and can learn who is emailed.
+People can still reason. With three people your recipient tells you the rest, and whoever inherits a name in a repair can guess that it was the dropout's. If the dropout and their giver had each other, a repair has to fit that giver in elsewhere, so if you get them, you can guess that they have your old recipient. A repair never changes an extra pair to hide that. The same goes for a latecomer who is waiting in an earlier release's data. When an exchange is run again, four people who remember last time's pairs may work out the rest, and a repeat of your own tells you that it couldn't be avoided. An organizer who redraws a small group many times can guess at last time's pairs, which NOTES.md has as an open question. Anyone with the link can find out that a name is kept, by trying to take it. A note arrives at once, which can give its writer away to someone who sees them put down their phone. An impossible draw says something about the group's exclusions, and so does how long a large one takes. Someone who shares your inbox can match "Your recipient is back" with who has come back. A name can imitate another with letters from a different alphabet. Whoever runs the server can read its disk, and can learn who is emailed.
 
 ## Finding your way
 | Where | What |
@@ -67,6 +75,8 @@ People can still reason. With three people your recipient tells you the rest, an
 The page uses Stet's look, icons, avatars, tabs, menus, dialogs, toasts and MultiSelect. It leaves out extra/data_table, since people and wishes are lists with no columns to sort, and extra/sortable, since a "top wish" mark tells a giver enough without asking anyone to rank a whole list.
 
 ## Putting it online
+A release from before "Run it again" won't open data that this one has written, so take a backup before you upgrade.
+
 Stet's pages are experimental, and `stet doc KNOWN.pages` lists their known bugs.
 
 For a hosting service, run `stet release --verify --target x86_64-linux-gnu` and then `stet deploy docker`, which adds a Dockerfile and out/backup. Ship everything in out/, and give it these settings. `stet doc DEPLOY BACKUPS` has the rest.
