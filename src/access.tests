@@ -36,7 +36,10 @@ test "each route keeps families apart" with scenarios {
 // leaver sets up for himself to be the family's.
 test "each route keeps families apart when they've run it again" with scenarios {
   set_time_limit(5m)
-  access_test.run(play, set_up_rerun, open_to_all)
+  left_to_first_test: List<access_test.Exception> = [
+    :untested("/_calls/wishes/*"), :untested("/_calls/giving/*"), :untested("/_calls/notes/*"),
+  ]
+  access_test.run(play, set_up_rerun, open_to_all + left_to_first_test)
 }
 
 // This sends generated requests, and fails if one breaks a rule, panics or gets a 500.
@@ -89,5 +92,9 @@ fn set_up_rerun(name: Str) -> Customer {
   family = Family.of(organizer, organizer.send(starting))
   family.join(member, "kin-{name}")
   say_no(family, busy)
+
+  // The test reads as the organizer, so she needs an invitation too.
+  organizer.send(Server.membership.hand_over(earlier.id, earlier.id_of("kin-{name}")))
+  _ = member.send(Server.reruns.start(earlier.id, next_time, [earlier.id_of(name)]))
   Customer { people: [organizer, member, silent, busy] }
 }

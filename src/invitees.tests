@@ -123,9 +123,10 @@ test "an invitation that ends while the relay is down isn't emailed" with scenar
 
 test "answers that race a new link are saved or refused, and never show it" with scenarios {
   play(() => {
-    (earlier, everyone) = last_time()
-    [ann, bo, cy, di, _] = everyone else never
-    family = run_again(earlier)
+    earlier = Family()
+    [bo, cy, di] = ["Bo", "Cy", "Di"].map(name => earlier.add(name)) else never
+    (ann, family) = (earlier.ann, run_again(earlier))
+    wait(10s)
     simulate(only: [], () => {
       replies = tasks.map_index(4, i => match i {
         0 => bo.post_call(Server.invitations.accept(family.code, "Bo"))
@@ -137,7 +138,7 @@ test "answers that race a new link are saved or refused, and never show it" with
       var expected = List<Text>()
       if replies[0].status() != 200 { expected.push("Bo: lapsed") }
       expected.push(if replies[1].status() == 200 { "Cy: declined" } else { "Cy: lapsed" })
-      expect statuses(family, ann) == expected + ["Di: lapsed", "Ed: lapsed"]
+      expect statuses(family, ann) == expected + ["Di: lapsed"]
       expect not replies[2].contains(ann.send(Server.invitations.code(family.id)))
     })
   })
