@@ -208,7 +208,7 @@ test "the organizer is warned of those whom a draw or a new link would leave out
     family.replace_link()
     family.join(everyone[3], "Di")
     tab.reload()
-    expect tab.texts(css(".invitees small")) == ["Their invitation has ended"]
+    expect tab.texts(css(".invitees small")) == ["Invitation ended"]
     expect question_after(tab, ["Draw names"]).contains("the draw. Ed hasn't answered")
     expect not question_after(tab, ["Replace this link"]).contains("ends the invitation")
     for who in everyone[1..] { expect who.open_tab("/").count(css("a[href*=join]")) == 0 }

@@ -11,7 +11,7 @@ pub view InviteesCard(invitees: List<Invitee>) {
           <Avatar name={invitee.name}/>
           <div>
             <span class="name">{invitee.name}</span>
-            if invitee.status is :lapsed { <small>"Their invitation has ended"</small> }
+            if invitee.status is :lapsed { <small>"Invitation ended"</small> }
           </div>
           <span class="badge" class.warning={invitee.status is :waiting}>
             if invitee.status is :declined { "Declined" } else { "No answer" }
