@@ -1,7 +1,7 @@
 # Notes
 
 ## Open questions
-- **Is it all right that redrawing can hint at last time's pairs?** Say that Ann runs it again, and draws with just Bo and Cy. If she gets Cy however often she undoes the draw, she can guess that Bo had Cy last time, or excluded her. That follows from "as few repeats as any valid draw", so it stays. Every undo emails the group, so she can't do it unnoticed.
+- **Is it all right that your own new name can hint at other people's marks?** Say that Bo has marked "Got it", and a repair takes his name though his recipient is still there. He can guess that the others have bought theirs too, or that exclusions left no choice. Nobody is told anything, and it follows from sparing those who have bought, so it stays.
 
 ## Rules that must always hold
 ### The draw
@@ -37,14 +37,23 @@ Nobody is in charge of the whole site, so there's no admin who could see more.
 14. Only its organizer runs an exchange again, and only once its gift day is over in every time zone.
 15. That signs nobody else up, and shows nobody another person's recipient or exclusions from either exchange.
 16. What's carried over is fixed at that moment. Changing or deleting either exchange afterward does nothing to the other.
-17. No valid draw has fewer repeats than the one that's made. A repair leaves the fewest that it can without changing more pairs. Avoiding repeats never makes a draw impossible.
+17. No valid draw has fewer repeats than the one that's made. A repair leaves the fewest that it can without changing more pairs or wasting more gifts. Avoiding repeats never makes a draw impossible.
 18. Nobody is told whether anyone else has a repeat, or how many do.
 19. An invitation ends for good when it's answered, when names are drawn or when the link is replaced.
+
+### Gifts that have been bought
+A giver has bought their gift if they've marked it "Got it" or "Wrapped" for the recipient that they have now.
+
+20. Of the repairs that change the fewest pairs, the one that's made takes names from the fewest givers who have bought their gift. So it never takes such a name when it could just as well take that of someone who hasn't.
+21. Nobody is told who else has bought their gift, or how many have. That includes the organizer.
 
 ## Other rules that a user would notice
 - An exclusion goes one way. Two spouses each name the other.
 - Two people may draw each other.
 - If a fresh draw gives you the name that you last opened, your envelope is already open, and keeps your progress.
+- A repair goes by the marks as they stand when the organizer asks, and chance settles ties. Someone whose recipient has dropped out gets a new name, whatever they've marked. A fresh draw takes no notice of marks.
+- A mark lasts until you change it or open another name. So it counts again if a draw or a repair gives that name back first, or if you drop out and come back.
+- Beside the marks, a giver reads that only they see them, and that marking a gift helps them keep that name in a repair, with no promise. Above the button for a repair, the organizer reads that it spares those who have bought their gift where it can.
 - Only someone who has joined, this time or in an earlier run, can be excluded, and the exclusion still holds if either of you leaves and comes back.
 - "Ready" is only a signal to the organizer, who may draw without it after a warning.
 - Someone who drops out or is removed stays in the current draw until a repair succeeds. Their giver is told to hold off, and if they come back first, the old pairs stand. After it they're refused like anyone else.
@@ -78,6 +87,7 @@ Nobody is in charge of the whole site, so there's no admin who could see more.
 
 ### Settled by the owner
 - A repair never changes an extra pair to hide one. README.md says what a repair can give away.
+- Redrawing may hint at last time's pairs. README.md says so.
 - Two or three people may draw, after a warning that each can work out the rest.
 - Nobody may exclude their current recipient. The organizer can undo the draw instead.
 - A note appears and is emailed at once, though that can give its writer away.
