@@ -14,6 +14,12 @@ pub spec fn changes(entrants: [Entrant], draw: [Text]) -> Int {
   range_list(0, entrants.size).count(i => entrants.get(i)?.previous_id != draw.get(i))
 }
 
+// How many of those have already bought a gift for that recipient.
+pub spec fn wasted_gifts(entrants: [Entrant], draw: [Text]) -> Int {
+  range_list(0, entrants.size)
+    .count(i => entrants.get(i)?.has_bought == true and entrants.get(i)?.previous_id != draw.get(i))
+}
+
 // How many givers have the recipient that they had last time.
 pub spec fn repeats(entrants: [Entrant], draw: [Text]) -> Int {
   range_list(0, entrants.size).count(i => entrants.get(i)?.last_time_id == draw.get(i))
@@ -24,11 +30,12 @@ pub spec fn cost(giver: Entrant, recipient_id: Str, headcount: Size) -> Int {
   claim result >= 0
 
   if recipient_id == giver.id or giver.excluded_ids.has(recipient_id) {
-    return (headcount + 1) * (headcount + 1)
+    return (headcount + 1) * (headcount + 1) * (headcount + 1)
   }
 
-  change = if giver.previous_id == recipient_id { 0 } else { headcount + 1 }
-  change + if giver.last_time_id == recipient_id { 1 } else { 0 }
+  change = if giver.previous_id == recipient_id { 0 } else { (headcount + 1) * (headcount + 1) }
+  waste = if giver.has_bought and giver.previous_id != recipient_id { headcount + 1 } else { 0 }
+  change + waste + if giver.last_time_id == recipient_id { 1 } else { 0 }
 }
 
 // Everyone is drawn once, and at these prices no giver has a cheaper choice.

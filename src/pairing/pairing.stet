@@ -1,19 +1,20 @@
 // Decides who gives to whom. A first draw is a repair in which nobody has a recipient yet.
 //
-// Each pair has a cost. A repeat of last time costs 1, a change costs more than a whole draw of
-// repeats, and a forbidden pair more than any valid draw. So the cheapest way to pair everyone is
-// the best valid draw, and if even that has a forbidden pair, there's no valid draw.
-// assignment.stet searches for it, and this module checks the answer.
+// Each pair has a cost. From least to most, that's for a repeat of last time, a wasted gift, a
+// change and a forbidden pair, and each costs more than a whole draw of those before it. So the
+// cheapest way to pair everyone is the best valid draw, and if even that has a forbidden pair,
+// there's no valid draw. assignment.stet searches for it, and this module checks the answer.
 import sha256
 import ./assignment
 import ./lemmas
 import ./meaning
-import ./meaning { changes, is_cheapest, is_valid, repeats }
+import ./meaning { changes, is_cheapest, is_valid, repeats, wasted_gifts }
 
 pub data Entrant {
   id: Text,
   excluded_ids: List<Text> = [],
   previous_id: Text? = none,   // Whom they have in the draw that's being repaired.
+  has_bought: Bool = false,    // Whether they've bought that person's gift.
   last_time_id: Text? = none,  // Whom they had in the exchange that this one runs again.
 }
 
@@ -38,10 +39,21 @@ pub fn best_draw(entrants: [Entrant], secret: [u8]) -> List<Text>? {
     }
   }
 
-  // None that changes as few has fewer repeats.
+  // None that changes as few wastes fewer gifts.
   claim if result is some(draw) {
     every other: List<Text> {
       if is_valid(entrants, other) and changes(entrants, other) == changes(entrants, draw) {
+        wasted_gifts(entrants, draw) <= wasted_gifts(entrants, other)
+      }
+    }
+  }
+
+  // None that ties on both has fewer repeats.
+  claim if result is some(draw) {
+    every other: List<Text> {
+      if is_valid(entrants, other)
+          and changes(entrants, other) == changes(entrants, draw)
+          and wasted_gifts(entrants, other) == wasted_gifts(entrants, draw) {
         repeats(entrants, draw) <= repeats(entrants, other)
       }
     }
@@ -63,10 +75,12 @@ fn Entrant.may_give_to(self, id: Str) -> Bool { id != @id and not @excluded_ids.
 pub fn Entrant.cost(self, recipient_id: Str, headcount: Size) -> Int {
   claim result == meaning.cost(self, recipient_id, headcount)
 
-  change = Int(headcount) + 1
-  if not @may_give_to(recipient_id) { return change * change }
+  base = Int(headcount) + 1
+  if not @may_give_to(recipient_id) { return base * base * base }
   repeat = if @last_time_id == recipient_id { 1 } else { 0 }
-  if @previous_id == recipient_id { repeat } else { change + repeat }
+  if @previous_id == recipient_id { return repeat }
+  waste = if @has_bought { base } else { 0 }
+  base * base + waste + repeat
 }
 
 // A price for each recipient, by id.

@@ -8,22 +8,33 @@ fn changed_count(entrants: [Entrant], draw: [Text]) -> Int {
   List.filled_by(draw.size, i => entrants[i].previous_id != draw[i]).count(it => it)
 }
 
-// How many pairs change, and then how many are repeats. The lower of two scores is the better.
-type Score = (Int, Int)
+// How many pairs change, then how many gifts are wasted, and then how many pairs are repeats. The
+// lower of two scores is the better.
+type Score = (Int, Int, Int)
 
 fn score(entrants: [Entrant], draw: [Text]) -> Score {
   repeat_count = List.filled_by(draw.size, i => entrants[i].last_time_id == draw[i]).count(it => it)
-  (changed_count(entrants, draw), repeat_count)
+  wasted_count = List
+    .filled_by(draw.size, i => entrants[i].has_bought and entrants[i].previous_id != draw[i])
+    .count(it => it)
+  (changed_count(entrants, draw), wasted_count, repeat_count)
 }
 
 // Tries every way to hand out the names that are left. It's none if no way is valid.
 fn best_score(givers: [Entrant], names_left: [Text]) -> Score? {
-  giver = givers.first() else return (0, 0)
+  giver = givers.first() else return (0, 0, 0)
   var totals = List<Score>()
   for name in names_left {
     if name == giver.id or giver.excluded_ids.has(name) { continue }
     rest = best_score(givers[1..], names_left.filter(it => it != name)) else continue
-    totals.push((rest.0 + Int(giver.previous_id != name), rest.1 + Int(giver.last_time_id == name)))
+    is_changed = giver.previous_id != name
+    totals.push(
+      (
+        rest.0 + Int(is_changed),
+        rest.1 + Int(is_changed and giver.has_bought),
+        rest.2 + Int(giver.last_time_id == name),
+      )
+    )
   }
 
   totals.min()
@@ -35,12 +46,14 @@ test "it agrees with trying every draw" (
   count: Headcount,
   excluded: [[Bool; 7]; 7],
   previous: [u8; 7],
+  has_bought: [Bool; 7],
   last_time: [u8?; 7],
   secret: List<u8>,
 ) {
   var entrants = strangers(count)
   for i in 0..count {
     entrants[i].previous_id = person(previous[i] % 8)
+    entrants[i].has_bought = has_bought[i]
     entrants[i].last_time_id = last_time[i].map(number => person(number % 8))
     for j in 0..7 {
       if excluded[i][j] { entrants[i].excluded_ids.push(person(j)) }
@@ -92,14 +105,55 @@ fn old_ring(count: Int) -> List<Entrant> {
 
 test "every draw that has no repeat comes up, and no other does" {
   draws = List.filled_by(1_000, i => best_draw(old_ring(5), "{i}") else panic("there are 13"))
-  expect Set.of(draws).size == 13 and draws.all(draw => score(old_ring(5), draw).1 == 0)
+  expect Set.of(draws).size == 13 and draws.all(draw => score(old_ring(5), draw).2 == 0)
 }
 
 test "a repair keeps any number of repeats before it changes one more pair" {
   var entrants = old_ring(each(2, 3, 60))
   for edit entrant in entrants { entrant.previous_id = entrant.last_time_id }
   entrants[0].previous_id = "dropout"
-  expect best_draw(entrants, "secret").map(draw => score(entrants, draw)) == (1, entrants.size)
+  expect best_draw(entrants, "secret").map(draw => score(entrants, draw)) == (1, 0, entrants.size)
+}
+
+// Person 0 and a dropout had each other, and the others form a ring. Any one of those can make
+// room.
+fn stranded_beside_ring(count: Int) -> List<Entrant> {
+  var entrants = strangers(count)
+  entrants[0].previous_id = "dropout"
+  for i in 1..count { entrants[i].previous_id = person(i % (count - 1) + 1) }
+  entrants
+}
+
+test "a repair wastes a gift before it changes one more pair" {
+  var entrants = stranded_beside_ring(4)
+  entrants[0].excluded_ids = [person(1)]
+  entrants[1].has_bought = true
+  entrants[2].excluded_ids = [person(0)]
+  expect best_draw(entrants, "{each(0..20)}") == [2, 0, 3, 1].map(number => person(number))
+
+  // This is the repair that would have spared person 1.
+  entrants[1].excluded_ids = [person(0)]
+  expect best_draw(entrants, "secret") == [3, 2, 1, 0].map(number => person(number))
+}
+
+test "a repair takes repeats before it wastes a gift" {
+  var entrants = stranded_beside_ring(each(3, 4, 60))
+  for edit entrant in entrants[2..] { entrant.has_bought = true }
+  entrants[0].last_time_id = person(2)
+  entrants[1].last_time_id = person(0)
+  expect best_draw(entrants, "secret").map(draw => score(entrants, draw)) == (2, 0, 2)
+}
+
+test "each giver who could make room at the same cost is as likely to as another" {
+  var entrants = stranded_beside_ring(5)
+  buyers: List<Int> = each([1], [1, 3], [1, 2, 3, 4])
+  for i in buyers { entrants[i].has_bought = true }
+  candidates = [1, 2, 3, 4].filter(i => buyers.size == 4 or not buyers.has(i))
+  draws = List.filled_by(
+    500 * candidates.size,
+    i => best_draw(entrants, "{i}") else panic("there are four"),
+  )
+  for i in candidates { expect 420 < draws.count(draw => draw[i] == person(0)) < 580 }
 }
 
 test "it finds the only valid draw of a large group, and sees when that's gone" {
@@ -117,7 +171,7 @@ test "it finds the only valid draw of a large group, and sees when that's gone" 
 }
 
 test "the check refuses an answer that repeats a name, or isn't the cheapest" {
-  prices = Map.of(["bo", "cy", "di"], id => (Text(id), 5))  // what a change costs among four
+  prices = Map.of(["bo", "cy", "di"], id => (Text(id), 25))  // what a change costs among four
   expect is_confirmed(broken_ring(), ["bo", "cy", "di", "ann"], prices)
   expect not is_confirmed(broken_ring(), ["ann", "cy", "di", "ann"], prices)
   expect not is_confirmed(broken_ring(), ["bo", "ann", "di", "cy"], prices)
@@ -128,9 +182,11 @@ test "it agrees with trying every draw, for every way that four people can exclu
   set_time_limit(2m)
   previous: List<Int> = each([], [1, 2, 3, 4], [1, 0, 3, 4], [1, 2, 0, 4], [1, 2, 0])
   last_time: List<Int> = each([], [1, 2, 3, 0], [3, 0, 4, 2])
+  buyers: List<Int> = each([], [0, 2])
   for pattern in 0..4_096 {
     var entrants = strangers(4)
     for i, number in previous { entrants[i].previous_id = person(number) }
+    for i in buyers { entrants[i].has_bought = true }
     for i, number in last_time { entrants[i].last_time_id = person(number) }
     for bit in 0..12 {
       (giver, step) = (bit / 3, bit % 3 + 1)
@@ -158,6 +214,7 @@ test "it finds a draw for a larger group, and changes no more than it's known to
   rng.shuffle(edit previous)
   for i in 0..count {
     entrants[i].previous_id = previous[i]
+    entrants[i].has_bought = rng.below(2) == 1
     for other in known {
       if other != known[i] and rng.below(255) < strictness { entrants[i].excluded_ids.push(other) }
     }
