@@ -119,7 +119,7 @@ fn impossible(exchange: Exchange?) -> Text {
   "No draw can respect everyone's exclusions, so nothing has changed. Ask the group to drop any that they can spare, or {way_out}."
 }
 
-// This reads everyone's exclusions, the saved draw and last time's, so it returns nothing.
+// This reads everyone's exclusions and marks, this draw and last time's, so it returns nothing.
 pub fn pair_up(edit db: State, edit tx: Tx, exchange_id: Str, secret: [u8]) {
   claim if succeeds {
     rules.is_complete(db, exchange_id) and rules.is_allowed(db, exchange_id)
@@ -157,6 +157,8 @@ pub fn pair_up(edit db: State, edit tx: Tx, exchange_id: Str, secret: [u8]) {
     id,
     excluded_ids: db.excluded_by(exchange_id, read_as(id)),
     previous_id: previous?.recipient_of(id),
+    has_bought: previous?.recipient_of(id) is some(drawn_id)
+      and db.bought_for(exchange_id, read_as(id)) == drawn_id,
     last_time_id: last_time?.recipient_of(id),
   })
 

@@ -13,7 +13,7 @@ import ./reruns { last_time, run_again }
 
 const had: List<Text> = ["Bo", "Cy", "Di", "Ed", "Ann"]
 
-fn all_join(family: Family, everyone: [TestClient]) {
+pub fn all_join(family: Family, everyone: [TestClient]) {
   for i, who in everyone { family.join(who, names[i]) }
 }
 

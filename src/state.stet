@@ -81,6 +81,14 @@ pub fn State.excluded_by(self, exchange_id: Str, reader: Reader) -> List<Text> {
   stored.read(reader)?.ids else []
 }
 
+// The id of the person whose gift the reader's owner has marked as bought. They may have a new name
+// by now.
+pub fn State.bought_for(self, exchange_id: Str, reader: Reader) -> Text? {
+  stored = try @gifts.get((exchange_id, reader.owner))
+  gift = try stored.read(reader)
+  if gift.progress is :looking { none } else { gift.recipient_id }
+}
+
 // The draw of the exchange that the reader is for.
 pub fn State.draw(self, reader: Reader) -> Draw? {
   claim result == facts.saved_draw(self, reader.owner)

@@ -1,0 +1,226 @@
+// How a repair spares those who have already bought their gift.
+import calls { Seen }
+import server/scenarios { TestClient, kill, start }
+import ./account { signed_up }
+import ./draws { draw_names, recipients }
+import ./exchanges { new_exchange }
+import ./family { Family }
+import ./giving { Progress }
+import ./main { play }
+import ./news { emails_after, names }
+import ./repairs { rig_draw, ring }
+import ./repeats { all_join }
+import ./reruns { last_time, run_again }
+
+// Has a giver open their envelope, and mark that person's gift.
+pub fn mark(family: Family, giver: TestClient, progress: Progress) {
+  recipient_id = family.id_of(recipients(family, [giver])[0])
+  giver.send(Server.giving.set_progress(family.id, recipient_id, progress))
+}
+
+fn mark_of(family: Family, giver: TestClient) -> Progress? {
+  :opened(recipient) = giver.send(Server.giving.envelope(family.id)) else return none
+  recipient.progress
+}
+
+fn five_people() -> List<TestClient> { names.map(name => signed_up(name)) }
+
+// Ann and Cy have each other, Bo has Ed, Ed has Di and Di has Bo. So if Ann drops out, one of those
+// three has to take Cy, who then gets their old recipient.
+pub const pair_and_ring: List<Text> = ["Cy", "Ed", "Ann", "Bo", "Di"]
+
+// A new exchange with that draw, in which nobody has opened their envelope.
+fn drawn_exchange(everyone: [TestClient]) -> Family {
+  family = Family.of(everyone[0], new_exchange(everyone[0]))
+  all_join(family, everyone)
+  rig_draw(family, everyone, pair_and_ring)
+  family
+}
+
+// Ann drops out and repairs the draw. This returns who made room for Cy.
+fn repair_without_ann(family: Family, everyone: [TestClient]) -> Text {
+  family.leave(family.ann)
+  draw_names(family)
+  giver_of_cy(family, everyone)
+}
+
+fn giver_of_cy(family: Family, everyone: [TestClient]) -> Text {
+  match recipients(family, everyone[1..5]).join(" ") {
+    "Cy Ed Bo Di" => "Bo"
+    "Ed Bo Cy Di" => "Di"
+    "Ed Di Bo Cy" => "Ed"
+    else => panic("the repair changed more than it had to")
+  }
+}
+
+// Everything that comes up in that many tries, in order.
+fn outcomes(tries: Int, attempt: fn() -> Text) -> List<Text> {
+  var seen = List<Text>()
+  for _ in 0..tries {
+    outcome = attempt()
+    if not seen.has(outcome) { seen.push(outcome) }
+  }
+
+  seen.sorted()
+}
+
+test "those who have bought keep their names and their marks, and get no email" with scenarios {
+  set_time_limit(2m)
+  play(() => {
+    everyone = five_people()
+    [ann, bo, _, _, ed] = everyone else never
+    for _ in 0..12 {
+      family = drawn_exchange(everyone)
+      mark(family, bo, :bought)
+      mark(family, ed, :wrapped)
+      family.leave(ann)
+      expect emails_after(() => draw_names(family)) == ["Cy: new_name", "Di: new_name"]
+      expect mark_of(family, bo) == :bought and mark_of(family, ed) == :wrapped
+      expect giver_of_cy(family, everyone) == "Di"
+    }
+  })
+}
+
+test "chance picks among those who haven't bought" with scenarios {
+  set_time_limit(2m)
+  play(() => {
+    everyone = five_people()
+    movers = outcomes(30, () => {
+      family = drawn_exchange(everyone)
+      mark(family, everyone[1], :bought)
+      repair_without_ann(family, everyone)
+    })
+
+    expect movers == ["Di", "Ed"]
+  })
+}
+
+test "if all have bought, any may lose their name, and the two marks count the same"
+    with scenarios {
+  set_time_limit(2m)
+  play(() => {
+    everyone = five_people()
+    [_, bo, _, di, ed] = everyone else never
+    movers = outcomes(50, () => {
+      family = drawn_exchange(everyone)
+      mark(family, bo, :bought)
+      for who in [di, ed] { mark(family, who, :wrapped) }
+      repair_without_ann(family, everyone)
+    })
+
+    expect movers == ["Bo", "Di", "Ed"]
+  })
+}
+
+test "a repair goes by the marks as they stand when it's asked for" with scenarios {
+  set_time_limit(2m)
+  play(() => {
+    everyone = five_people()
+    [ann, bo, _, di, ed] = everyone else never
+    for _ in 0..12 {
+      family = drawn_exchange(everyone)
+      for who in [bo, di, ed] { mark(family, who, :bought) }
+      family.leave(ann)
+
+      // Ann's screen is from before Ed changed his mind, and her call isn't refused for that.
+      repairing = Server.draws.run(Seen.of(family.overview().roster))
+      mark(family, ed, :looking)
+      ann.send(repairing)
+      expect giver_of_cy(family, everyone) == "Ed"
+    }
+  })
+}
+
+test "a mark for an earlier recipient doesn't count" with scenarios {
+  set_time_limit(2m)
+  play(() => {
+    everyone = five_people() + [signed_up("Flo")]
+    [ann, bo, _, di, ed, flo] = everyone else never
+    for _ in 0..12 {
+      family = Family.of(ann, new_exchange(ann))
+      all_join(family, everyone[..5])
+      family.join(flo, "Flo")
+      rig_draw(family, everyone, ["Cy", "Ed", "Ann", "Flo", "Di", "Bo"])
+      mark(family, di, :wrapped)
+      family.leave(flo)
+      draw_names(family)
+      for who in [bo, ed] { mark(family, who, :bought) }
+      expect di.send(Server.giving.envelope(family.id)) == :sealed("Flo")
+      expect repair_without_ann(family, everyone) == "Di"
+    }
+  })
+}
+
+test "sparing a gift comes before avoiding last time's names" with scenarios {
+  set_time_limit(2m)
+  play(() => {
+    (earlier, everyone) = last_time()
+    di = everyone[3]
+    mark(earlier, di, :wrapped)
+    family = run_again(earlier)
+    has_bought = each(false, true)
+    movers = outcomes(20, () => {
+      all_join(family, everyone)
+      rig_draw(family, everyone, pair_and_ring)
+      if has_bought { mark(family, di, :bought) }
+      mover = repair_without_ann(family, everyone)
+      family.undo_draw()
+      mover
+    })
+
+    expect movers.join(" ") == if has_bought { "Bo Ed" } else { "Di" }
+  })
+}
+
+test "a dropout's giver gets a new name, whatever they've marked" with scenarios {
+  play(() => {
+    family = Family()
+    everyone = ring(family, ["Bo", "Cy", "Di", "Ed"])
+    [ann, bo, cy, di, ed] = everyone else never
+    for who in everyone { mark(family, who, :wrapped) }
+    family.leave(bo)
+    expect emails_after(() => draw_names(family)) == ["Ann: new_name"]
+    expect recipients(family, [ann, cy, di, ed]) == ["Cy", "Di", "Ed", "Ann"]
+    expect mark_of(family, ann) == :looking
+    for who in [cy, di, ed] { expect mark_of(family, who) == :wrapped }
+  })
+}
+
+test "a mark still counts after a restart, a return, or a new draw that gives the same name"
+    with scenarios {
+  set_time_limit(2m)
+  play(() => {
+    everyone = five_people()
+    [_, bo, _, _, ed] = everyone else never
+    for _ in 0..8 {
+      family = drawn_exchange(everyone)
+      for who in [bo, ed] { mark(family, who, :bought) }
+      family.undo_draw()
+      rig_draw(family, everyone, pair_and_ring)
+      family.leave(bo)
+      family.join(bo, "Bo")
+      kill()
+      start([])
+      expect repair_without_ann(family, everyone) == "Di"
+    }
+  })
+}
+
+test "a fresh draw takes no notice of marks" with scenarios {
+  set_time_limit(2m)
+  play(() => {
+    family = Family()
+    everyone = ring(family, ["Bo", "Cy"])
+    for who in everyone { mark(family, who, :wrapped) }
+
+    // Nobody opens a new name, so the marks stay as they are.
+    var kept_count = 0
+    for _ in 0..40 {
+      family.undo_draw()
+      draw_names(family)
+      if mark_of(family, family.ann) == :wrapped { kept_count += 1 }
+    }
+
+    expect 10 < kept_count < 30
+  })
+}
