@@ -22,7 +22,7 @@ fn repeaters(drawn: [Text]) -> List<Text> {
 }
 
 // Returns the body of the organizer's reply.
-fn draw_reply(family: Family) -> Text {
+pub fn draw_reply(family: Family) -> Text {
   reply = family.ann.post_call(Server.draws.run(Seen.of(family.overview().roster)))
   expect reply.status() == 200
   copy reply.body

@@ -1,6 +1,7 @@
 // How a repair spares those who have already bought their gift.
 import calls { Seen }
-import server/scenarios { TestClient, kill, start }
+import test_tabs { css }
+import server/scenarios { TestClient, kill, start, wait }
 import ./account { signed_up }
 import ./draws { draw_names, recipients }
 import ./exchanges { new_exchange }
@@ -9,7 +10,7 @@ import ./giving { Progress }
 import ./main { play }
 import ./news { emails_after, names }
 import ./repairs { rig_draw, ring }
-import ./repeats { all_join }
+import ./repeats { all_join, draw_reply }
 import ./reruns { last_time, run_again }
 
 // Has a giver open their envelope, and mark that person's gift.
@@ -222,5 +223,56 @@ test "a fresh draw takes no notice of marks" with scenarios {
     }
 
     expect 10 < kept_count < 30
+  })
+}
+
+// ## Through the page
+
+test "a giver reads what their mark does, and it spares them" with scenarios, test_tabs {
+  play(() => {
+    everyone = five_people()
+    [_, bo, _, _, ed] = everyone else never
+    family = drawn_exchange(everyone)
+    tab = family.open(bo)
+    tab.click("Go to my envelope")
+    tab.click("Open my envelope")
+    expect tab.is_visible(
+      "Only you see this. Marking your gift “Got it” or “Wrapped” helps you keep this name if the draw is repaired, though it may still have to change."
+    )
+    tab.click("Got it")
+    mark(family, ed, :wrapped)
+    expect repair_without_ann(family, everyone) == "Di"
+    wait(2s)
+    expect tab.texts(css(".gift-tag h2")) == ["Ed"]
+    expect tab.texts(css("[aria-pressed=true]")) == ["Got it"]
+  })
+}
+
+test "the organizer reads that a repair spares them, and sees the same whoever has bought"
+    with scenarios, test_tabs {
+  play(() => {
+    everyone = five_people()
+    [ann, bo, _, di, ed] = everyone else never
+    var seen = Set<List<Text>>()
+    marks: List<List<TestClient>> = [[], [bo, ed], [bo, di, ed]]
+    for buyers in marks {
+      family = drawn_exchange(everyone)
+      for who in buyers { mark(family, who, :bought) }
+      family.leave(ann)
+      tab = family.open(ann)
+      expect tab.has_text(css("main"), "spares those who have bought their gift where it can")
+      (before, reply) = (tab.screen(), draw_reply(family))
+      wait(2s)
+      expect tab.is_visible("Everyone has a recipient")
+
+      // Each exchange has its own address and link.
+      _ = seen.add(
+        [before, reply, tab.screen()].map(
+          text => text.replace(family.id, "").replace(family.code, "")
+        )
+      )
+    }
+
+    expect seen.size == 1
   })
 }
