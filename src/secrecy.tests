@@ -9,6 +9,7 @@ import ./invitees { say_no }
 import ./main { play }
 import ./repairs { rig_draw, ring }
 import ./reruns { end_gift_day, last_time, rerunning, run_again }
+import ./sparing { mark, pair_and_ring }
 import ./wishes { WishDetails }
 import ./giving
 import ./notes
@@ -86,6 +87,36 @@ test "nobody can tell that you've made your first exclusion, or opened your enve
     _ = worlds.secretly(owner: bo, outsiders: [family.ann], () => bo.post_call(call))
     _ = family.ann.post_call(Server.exclusions.set(family.id, family.id_of("Bo"), false))
     make_guesses(family, [family.ann])
+  })
+}
+
+// Bo keeps Ed in both worlds, but the repair takes Di's name in one, and Ed's in the other.
+test "nobody can tell who has bought their gift, or how many have, even after a repair"
+    with scenarios {
+  set_time_limit(5m)
+  is_repaired = each(false, true)
+  two_worlds.run(play, worlds => {
+    family = Family()
+    everyone = [family.ann] + ["Bo", "Cy", "Di", "Ed"].map(name => family.add(name))
+    [ann, bo, cy, di, ed] = everyone else never
+    _ = draw_and_open(family, everyone, pair_and_ring)
+    mark(family, bo, :bought)
+    _ = worlds.secretly_either(
+      owner: di,
+      outsiders: [ann, bo],
+      () => {
+        mark(family, ed, :wrapped)
+        di.post_call(Server.giving.envelope(family.id))
+      },
+      () => {
+        for who in [cy, di] { mark(family, who, :bought) }
+        di.post_call(Server.giving.envelope(family.id))
+      },
+    )
+
+    family.leave(ann)
+    if is_repaired { draw_names(family) }
+    _ = bo.post_call(Server.giving.set_progress(family.id, family.id_of("Ed"), :wrapped))
   })
 }
 

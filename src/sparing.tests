@@ -1,5 +1,6 @@
 // How a repair spares those who have already bought their gift.
 import calls { Seen }
+import tasks
 import test_tabs { css }
 import server/scenarios { TestClient, kill, start, wait }
 import ./account { signed_up }
@@ -129,6 +130,33 @@ test "a repair goes by the marks as they stand when it's asked for" with scenari
       ann.send(repairing)
       expect giver_of_cy(family, everyone) == "Ed"
     }
+  })
+}
+
+test "a mark that races the repair either keeps its name or is refused" with scenarios {
+  set_time_limit(2m)
+  play(() => {
+    everyone = five_people()
+    [ann, bo, _, di, ed] = everyone else never
+    family = drawn_exchange(everyone)
+    mark(family, bo, :bought)
+    family.leave(ann)
+    (name, giver, recipient) = each(("Di", di, "Bo"), ("Ed", ed, "Di"))
+    racers = [
+      (ann, Server.draws.run(Seen.of(family.overview().roster))),
+      (giver, Server.giving.set_progress(family.id, family.id_of(recipient), :bought)),
+    ]
+    simulate(only: [], () => {
+      replies = tasks.map_index(2, i => racers[i].0.post_call(racers[i].1))
+      expect replies[0].status() == 200
+      mover = giver_of_cy(family, everyone)
+      expect mover != "Bo"
+      if mover == name {
+        expect replies[1].contains("isn't your recipient now")
+      } else {
+        expect replies[1].status() == 200 and mark_of(family, giver) == :bought
+      }
+    })
   })
 }
 
