@@ -6,11 +6,12 @@ import ./draws { Stage, Turnover, draw_names, recipients }
 import ./earlier_release { play_with_latecomer }
 import ./exclusions
 import ./family { Family }
-import ./giving
+import ./giving { Progress }
 import ./invitees { Status, say_no, statuses }
 import ./main { play }
 import ./membership
 import ./news { News, emails_after, emails_after_outage, names }
+import ./repairs { rig_draw }
 import ./reruns { end_gift_day, rerunning }
 
 // A position in `names`. The first is Ann, who begins as the organizer.
@@ -22,17 +23,21 @@ type Step =
   | remove(Person)
   | hand_over(Person)
   | flip_exclusion(Person, Person)
+  | mark(Person, Progress)
   | draw
   | undo
   | crash
 
 type Story = List<Step> where it.size <= 16
 
+data Mark { recipient: Person, progress: Progress }
+
 data Model {
   organizer: Person = 0,
   members: List<Person> = everyone,
   exclusions: List<(Person, Person)> = [],
   pairs: Map<Person, Person> = Map(),
+  marks: Map<Person, Mark> = Map(),
   last_time: Map<Person, Person> = Map(),
   invitees: Map<Person, Status> = Map(),
 }
@@ -51,17 +56,26 @@ fn Model.allows(self, giver: Person, recipient: Person) -> Bool {
   giver != recipient and not @exclusions.has((giver, recipient))
 }
 
-// How many pairs are kept, and then how many aren't repeats. The higher of two scores is the
-// better.
-type Score = (Int, Int)
+// What they've marked for the recipient that they have now.
+fn Model.progress(self, giver: Person) -> Progress {
+  mark = @marks.get(giver) else return :looking
+  if @pairs.get(giver) == mark.recipient { mark.progress } else { :looking }
+}
+
+// How many pairs are kept, then how many of those have a gift that's bought, and then how many
+// pairs aren't repeats. The higher of two scores is the better.
+type Score = (Int, Int, Int)
 
 fn Model.add_pair(self, score: Score, giver: Person, recipient: Person) -> Score {
-  (score.0 + Int(@pairs.get(giver) == recipient), score.1 + Int(@last_time.get(giver) != recipient))
+  is_kept = @pairs.get(giver) == recipient
+  is_spared = is_kept and @progress(giver) is :bought | :wrapped
+  is_new = @last_time.get(giver) != recipient
+  (score.0 + Int(is_kept), score.1 + Int(is_spared), score.2 + Int(is_new))
 }
 
 // Tries every way to hand out the names that are left. It's none if no way is valid.
 fn Model.best_score(self, givers: [Person], left: [Person]) -> Score? {
-  giver = givers.first() else return (0, 0)
+  giver = givers.first() else return (0, 0, 0)
   totals = left.filter(it => @allows(giver, it)).filter_map(recipient => {
     rest = try @best_score(givers[1..], left.filter(it => it != recipient))
     some(@add_pair(rest, giver, recipient))
@@ -181,6 +195,16 @@ fn Trial.flip_exclusion(edit self, giver: Person, other: Person) {
   if is_accepted { flip(edit @model.exclusions, (giver, other)) }
 }
 
+// Someone who has no recipient tries to mark a gift for themselves.
+fn Trial.mark(edit self, giver: Person, progress: Progress) {
+  recipient = @model.pairs.get(giver) else giver
+  call = Server.giving.set_progress(@family.id, @ids[recipient], progress)
+  is_accepted = @clients[giver].post_call(call).status() == 200
+  expect is_accepted
+    == (giver != recipient and @model.members.has(giver) and @model.members.has(recipient))
+  if is_accepted { @model.marks[giver] = Mark { recipient, progress } }
+}
+
 // The server may pick any of the best draws, so the model checks its choice and adopts it.
 fn Trial.draw(edit self) {
   givers = copy @model.members
@@ -197,7 +221,7 @@ fn Trial.draw(edit self) {
   drawn = recipients(@family, givers.map(it => copy @clients[it]))
   expect drawn.sorted() == givers.map(it => copy names[it]).sorted()
 
-  var pairs = Map<Person, Person>(), score: Score = (0, 0)
+  var pairs = Map<Person, Person>(), score: Score = (0, 0, 0)
   for i, giver in givers {
     recipient = everyone.first_where(it => names[it] == drawn[i]) else never
     expect @model.allows(giver, recipient)
@@ -208,6 +232,9 @@ fn Trial.draw(edit self) {
 
   expect best == score
   @model.pairs = pairs
+
+  // They've all just opened their envelopes, which ends a mark for anyone else.
+  @model.marks.retain((giver, mark) => not pairs.has(giver) or pairs.get(giver) == mark.recipient)
   @model.end_invitations()
 }
 
@@ -281,7 +308,9 @@ fn Trial.check_screens(self) {
     match @model.pairs.get(person) {
       none => { expect envelope is :empty }
       some(drawn) if @model.members.has(drawn) => {
-        expect envelope is :opened(shown) and shown.name == names[drawn]
+        expect envelope is :opened(shown)
+          and shown.name == names[drawn]
+          and shown.progress == @model.progress(person)
       }
       some(drawn) => { expect envelope == :dropped_out(names[drawn]) }
     }
@@ -295,6 +324,7 @@ fn Trial.take_step(edit self, step: Step) {
     :remove(person) => @remove(person)
     :hand_over(person) => @hand_over(person)
     :flip_exclusion(giver, other) => @flip_exclusion(giver, other)
+    :mark(giver, progress) => @mark(giver, progress)
     :draw => @draw()
     :undo => @undo()
     :crash => {
@@ -336,6 +366,31 @@ test "it agrees on saved data in which Ed has joined late" (story: Story) with s
 }
 
 type ShortStory = List<Step> where it.size <= 8
+
+// Few stories reach a repair that has a choice. Here the dropout and their giver had each other,
+// so any of the other three could make room.
+test "it agrees on whose name a repair takes, whatever is marked" (
+  marks: [Progress; 5],
+  story: ShortStory,
+  is_rerun: Bool,
+) with scenarios {
+  set_time_limit(5m)
+  play(() => {
+    var trial = Trial()
+    if is_rerun {
+      trial.follow([Step.draw])
+      trial.run_again(List.filled(5, Response.joins))
+    }
+
+    drawn: List<Person> = [2, 4, 0, 1, 3]
+    drawn_names = drawn.map(it => copy names[it])
+    rig_draw(trial.family, trial.clients, drawn_names)
+    _ = recipients(trial.family, trial.clients)
+    for giver in everyone { trial.model.pairs[giver] = drawn[giver] }
+    trial.follow(everyone.map(it => Step.mark(it, marks[it])))
+    trial.follow([Step.come_or_go(0)] + story + [Step.draw])
+  })
+}
 
 test "it agrees as an exchange is run again, twice" (
   stories: [ShortStory; 3],
