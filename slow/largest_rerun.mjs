@@ -5,12 +5,13 @@
 //     slow/largest_rerun.mjs [REVISION]
 //
 // A script can't wait for a gift day to pass, so last time's data is written by a build of REVISION
-// (HEAD by default) that's been patched to accept a day in the year 2000.
+// (HEAD by default) that's been patched to accept a day in the year 2000. That build also saves some
+// marks, which today's repair has to go by.
 import assert from "node:assert/strict";
 import { execFileSync } from "node:child_process";
 import { mkdtempSync, readFileSync, rmSync, writeFileSync } from "node:fs";
 import { tmpdir } from "node:os";
-import { call, inBatches, log, signUp, timed, until, withServer } from "../test/built_server.mjs";
+import { call, dropOutAfterShopping, inBatches, log, signUp, timed, until, withServer } from "../test/built_server.mjs";
 
 const folder = mkdtempSync(`${tmpdir()}/rerun-`);
 const port = process.env.PORT ?? 8097;
@@ -60,7 +61,22 @@ async function lastTime() {
   });
 
   await timed("Last time's draw", () => draw(organizer, id));
-  return { earlierId: id, people, had: await openAll(people, id) };
+
+  // The marks go in a copy, so that this exchange still has all its people.
+  const copyId = await call(organizer, "reruns/start", { id, details: details("2099-12-20"), invited_ids: [] });
+  await join(people, await call(organizer, "invitations/code", { id: copyId }));
+  await draw(organizer, copyId);
+  const pairs = await openAll(people, copyId);
+  const marked = { id: copyId, pairs, ...(await dropOutAfterShopping(copyId, pairs)) };
+  return { earlierId: id, people, had: await openAll(people, id), marked };
+}
+
+async function repairMarked({ id, pairs, remaining, moved }) {
+  const [organizer] = remaining;
+  await timed("The repair that goes by saved marks", () => draw(organizer, id));
+  const after = await openAll(remaining, id);
+  assert.deepEqual(remaining.filter(giver => after.get(giver) !== pairs.get(giver)), moved);
+  await call(organizer, "exchanges/delete", { seen: (await overview(organizer, id)).roster });
 }
 
 async function thisTime({ earlierId, people, had }) {
@@ -98,7 +114,10 @@ async function thisTime({ earlierId, people, had }) {
 
 try {
   const saved = await withServer(buildEarlier(process.argv[2] ?? "HEAD"), lastTime);
-  await withServer("tmp/main", () => thisTime(saved));
+  await withServer("tmp/main", async () => {
+    await repairMarked(saved.marked);
+    await thisTime(saved);
+  });
 } finally {
   rmSync(folder, { recursive: true });
 }

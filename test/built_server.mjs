@@ -59,6 +59,28 @@ export async function signUp(number) {
   return person;
 }
 
+// Two people drop out of a draw between two offices, and an exclusion makes the repair take a third
+// name. About a hundred givers could make room, and all but one have bought their gift. This returns
+// who is left, and who should get a new name.
+export async function dropOutAfterShopping(id, pairs) {
+  const people = [...pairs.keys()];
+  const giverOf = person => people.find(it => pairs.get(it) === person);
+  const first = people[1];
+  const second = people.findLast(
+    it => it.office !== first.office && pairs.get(it) !== first && pairs.get(first) !== it,
+  );
+  const stranded = [giverOf(first), giverOf(second)];
+  const remaining = people.filter(it => it !== first && it !== second);
+  const idler = remaining.findLast(it => it.office === second.office && !stranded.includes(it));
+
+  await inBatches(people.filter(it => it !== idler), 20, giver =>
+    call(giver, "giving/set_progress", { id, recipient_id: pairs.get(giver).id, progress: "wrapped" }),
+  );
+  await call(giverOf(first), "exclusions/set", { id, person_id: pairs.get(second).id, is_excluded: true });
+  for (const dropout of [first, second]) await call(dropout, "membership/leave", { id });
+  return { remaining, moved: remaining.filter(it => it === idler || stranded.includes(it)) };
+}
+
 export async function timed(label, step) {
   const start = performance.now();
   await step();

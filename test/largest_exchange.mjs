@@ -2,7 +2,7 @@
 // Runs the largest exchange through the built server. Its 200 people work in two offices, and each
 // excludes everyone in their own, so a draw is only possible while the offices are the same size.
 import assert from "node:assert/strict";
-import { call, inBatches, signUp, timed, withServer } from "./built_server.mjs";
+import { call, dropOutAfterShopping, inBatches, signUp, timed, withServer } from "./built_server.mjs";
 
 async function main() {
   // They sign up one at a time, so that the lines of two emails aren't mixed in the log.
@@ -63,8 +63,13 @@ async function main() {
   const after = await openAll(remaining);
   assert.equal(remaining.filter(giver => after.get(giver) !== before.get(giver)).length, 2);
 
+  const shoppers = await dropOutAfterShopping(id, after);
+  await timed("The repair that spares bought gifts", draw);
+  const spared = await openAll(shoppers.remaining);
+  assert.deepEqual(shoppers.remaining.filter(giver => spared.get(giver) !== after.get(giver)), shoppers.moved);
+
   const remove = person => call(organizer, "membership/remove", { id, person_id: person.id });
-  await timed("Removing everyone else", () => inBatches(remaining.slice(1), 20, remove));
+  await timed("Removing everyone else", () => inBatches(shoppers.remaining.slice(1), 20, remove));
 }
 
 await withServer(process.env.PROGRAM, main);
