@@ -52,7 +52,9 @@ view Repair(exchange: Overview, turnover: Turnover) {
   if exchange.people.size < 2 {
     <p>"There aren't enough people left. A draw needs at least two."</p>
   } else {
-    <p>"A repair changes as few pairs as it can, and spares those who have bought their gift where it can. Only the givers who get a new name are told."</p>
+    <p>
+      "A repair changes as few pairs as it can, and spares those who have bought their gift where it can. Only the givers who get a new name are told."
+    </p>
   }
   <RunButton exchange={exchange} label="Repair the draw" accept="Repair now"/>
 }

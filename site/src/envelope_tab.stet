@@ -87,7 +87,9 @@ view ProgressCard(exchange_id: Text, recipient: Recipient) {
   <section class="card stack">
     <hgroup>
       <h2>"Your gift"</h2>
-      <p>"Only you see this. Marking your gift “Got it” or “Wrapped” helps you keep this name if the draw is repaired, though it may still have to change."</p>
+      <p>
+        "Only you see this. Marking your gift “Got it” or “Wrapped” helps you keep this name if the draw is repaired, though it may still have to change."
+      </p>
     </hgroup>
     <div class="segmented" role="group" aria-label="Your gift">
       for progress in Progress.all {
