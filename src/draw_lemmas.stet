@@ -18,6 +18,7 @@ pub proof fn entrants_stand_for_rows(
   require every i, entrant in entrants {
     entrant.id == givers[i]
       and entrant.previous_id == facts.recipient(db, exchange_id, givers[i])
+      and entrant.has_bought == facts.has_bought(db, exchange_id, givers[i])
       and entrant.last_time_id == facts.last_recipient(db, exchange_id, givers[i])
   }
 
@@ -36,13 +37,17 @@ pub proof fn entrants_stand_for_rows(
   }
 
   claim every draw: List<Text> {
+    meaning.wasted_gifts(entrants, draw) == facts.wasted_gifts(db, exchange_id, givers, draw)
+  }
+
+  claim every draw: List<Text> {
     meaning.repeats(entrants, draw) == facts.repeats(db, exchange_id, givers, draw)
   }
 
   prove entrants.map(entrant => entrant.id) == givers
 }
 
-// A first draw changes every pair, so it's the repeats alone that decide it.
+// A first draw changes every pair and wastes no gift, so it's the repeats alone that decide it.
 pub proof fn a_first_draw_has_fewest_repeats(
   db: State,
   id: Text,
@@ -53,6 +58,51 @@ pub proof fn a_first_draw_has_fewest_repeats(
   require facts.saved_draw(db, id) is none
   require facts.is_best(db, id, givers, drawn), facts.is_valid(db, id, givers, other)
   claim facts.repeats(db, id, givers, drawn) <= facts.repeats(db, id, givers, other)
+}
+
+// What a repair means for someone who has bought their gift, and loses that name. Any other way
+// that lets them keep it would change more pairs, or take the name of someone else who has bought.
+pub proof fn no_gift_is_wasted_needlessly(
+  db: State,
+  id: Text,
+  givers: [Text],
+  drawn: List<Text>,
+  other: List<Text>,
+  loser: Int,
+) {
+  require facts.is_best(db, id, givers, drawn), facts.is_valid(db, id, givers, other)
+  require 0 <= loser < givers.size, facts.has_bought(db, id, givers[loser])
+  require facts.recipient(db, id, givers[loser]) != drawn[loser]
+  require facts.recipient(db, id, givers[loser]) == other[loser]
+  claim facts.changes(db, id, givers, other) > facts.changes(db, id, givers, drawn)
+    or any i, giver in givers {
+      facts.has_bought(db, id, giver)
+        and facts.recipient(db, id, giver) == drawn[i]
+        and facts.recipient(db, id, giver) != other[i]
+    }
+
+  // Otherwise the other way would waste fewer gifts.
+  fewer_pass(
+    givers.size,
+    loser,
+    i => givers.get(i) is some(giver)
+      and facts.has_bought(db, id, giver)
+      and facts.recipient(db, id, giver) != other.get(i),
+    i => givers.get(i) is some(giver)
+      and facts.has_bought(db, id, giver)
+      and facts.recipient(db, id, giver) != drawn.get(i),
+  )
+}
+
+// If all that pass the narrow test pass the wide one, and `extra` passes only that, fewer pass the
+// narrow one.
+proof fn fewer_pass(size: Int, extra: Int, narrow: fn(Int) -> Bool, wide: fn(Int) -> Bool) {
+  require size >= 0, extra >= 0, wide(extra), not narrow(extra)
+  claim if every i in 0..size { wide(i) or not narrow(i) } {
+    range_list(0, size).count(narrow) + Int(extra < size) <= range_list(0, size).count(wide)
+  }
+
+  if size > 0 { fewer_pass(size - 1, extra, narrow, wide) }
 }
 
 // What a valid draw means for one person, going by the names that envelopes show.

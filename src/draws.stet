@@ -66,7 +66,8 @@ pub NewDraw is backend.Change {
     claim succeeds == (is_due and givers.size > 0 and facts.can_draw(old db, id, givers))
     claim if fails { identical(db, old db) }
 
-    // It's valid, changes as few of the saved pairs as it can, and then has the fewest repeats.
+    // It's valid, and changes as few of the saved pairs as it can. After that it wastes the fewest
+    // gifts, and then it has the fewest repeats.
     claim if succeeds {
       facts.saved_draw(db, id) is some(draw)
         and facts.is_best(old db, id, draw.giver_ids, draw.recipient_ids)

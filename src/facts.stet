@@ -51,6 +51,13 @@ pub spec fn recipient(db: State, exchange_id: Str, giver_id: Str) -> Text? {
   saved_draw(db, exchange_id)?.recipient_of(giver_id)
 }
 
+// Whether they've marked "Got it" or "Wrapped" for the recipient that they have now.
+pub spec fn has_bought(db: State, exchange_id: Str, giver_id: Str) -> Bool {
+  inside(db.gifts.row((exchange_id, giver_id)), giver_id) is some(gift)
+    and gift.progress is :bought | :wrapped
+    and recipient(db, exchange_id, giver_id) == gift.recipient_id
+}
+
 // Whom they had in the exchange that this one runs again.
 pub spec fn last_recipient(db: State, exchange_id: Str, giver_id: Str) -> Text? {
   earlier = try db.exchanges.row(exchange_id)?.earlier
@@ -86,6 +93,15 @@ pub spec fn changes(db: State, exchange_id: Str, givers: [Text], recipients: [Te
   )
 }
 
+// How many givers would lose the name that they've bought a gift for.
+pub spec fn wasted_gifts(db: State, exchange_id: Str, givers: [Text], recipients: [Text]) -> Int {
+  range_list(0, givers.size).count(
+    i => givers.get(i) is some(giver)
+      and has_bought(db, exchange_id, giver)
+      and recipient(db, exchange_id, giver) != recipients.get(i)
+  )
+}
+
 // How many of these pairs were also last time's.
 pub spec fn repeats(db: State, exchange_id: Str, givers: [Text], recipients: [Text]) -> Int {
   range_list(0, givers.size).count(
@@ -94,16 +110,21 @@ pub spec fn repeats(db: State, exchange_id: Str, givers: [Text], recipients: [Te
   )
 }
 
-// No valid draw changes fewer pairs, and none that changes as few has fewer repeats.
+// No valid draw changes fewer pairs. None that changes as few wastes fewer gifts, and none that
+// ties on both has fewer repeats.
 pub spec fn is_best(db: State, exchange_id: Str, givers: [Text], recipients: [Text]) -> Bool {
+  changed = changes(db, exchange_id, givers, recipients)
+  wasted = wasted_gifts(db, exchange_id, givers, recipients)
+  repeated = repeats(db, exchange_id, givers, recipients)
   is_valid(db, exchange_id, givers, recipients) and every other: List<Text> {
     if is_valid(db, exchange_id, givers, other) {
-      changes(db, exchange_id, givers, recipients) <= changes(db, exchange_id, givers, other)
-        and if changes(db, exchange_id, givers, recipients)
-            == changes(db, exchange_id, givers, other) {
-              repeats(db, exchange_id, givers, recipients)
-                <= repeats(db, exchange_id, givers, other)
+      changed <= changes(db, exchange_id, givers, other)
+        and if changed == changes(db, exchange_id, givers, other) {
+          wasted <= wasted_gifts(db, exchange_id, givers, other)
+            and if wasted == wasted_gifts(db, exchange_id, givers, other) {
+              repeated <= repeats(db, exchange_id, givers, other)
             }
+        }
     }
   }
 }

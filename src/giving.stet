@@ -39,6 +39,7 @@ export query envelope(user: User, db: State, id: Text) -> Envelope {
       some(person_id) => result is :opened(shown)
         and shown.id == person_id
         and db.memberships.row((id, person_id))?.name == shown.name
+        and (shown.progress != :looking) == facts.has_bought(db, id, user.id)
         and is_permutation(shown.wishes, facts.wishes(db, id, person_id))
     }
   }
@@ -91,6 +92,9 @@ export mutation set_progress(
   recipient_id: Text,
   progress: Progress,
 ) {
+  // A repair goes by the mark that was set last.
+  claim if succeeds { facts.has_bought(db, id, user.id) == (progress != :looking) }
+
   giver = access.giver_of(db, user, id, recipient_id)
   db.gifts.put(giver.key(), Private(giver.id, Gift { recipient_id, progress }))
 }

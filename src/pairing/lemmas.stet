@@ -1,5 +1,5 @@
 // Why the cheapest way to pair everyone is the best valid draw, if there is one.
-import ./meaning { changes, cost, is_cheapest, is_valid, repeats }
+import ./meaning { changes, cost, is_cheapest, is_valid, repeats, wasted_gifts }
 import ./pairing { Entrant, Prices, price }
 
 pub proof fn cheapest_is_best(entrants: [Entrant], draw: [Text], prices: Prices) {
@@ -16,7 +16,9 @@ pub proof fn cheapest_is_best(entrants: [Entrant], draw: [Text], prices: Prices)
 spec fn is_as_good(entrants: [Entrant], draw: [Text], other: [Text]) -> Bool {
   changes(entrants, draw) < changes(entrants, other)
     or (changes(entrants, draw) == changes(entrants, other)
-      and repeats(entrants, draw) <= repeats(entrants, other))
+      and (wasted_gifts(entrants, draw) < wasted_gifts(entrants, other)
+        or (wasted_gifts(entrants, draw) == wasted_gifts(entrants, other)
+          and repeats(entrants, draw) <= repeats(entrants, other))))
 }
 
 proof fn beats(entrants: [Entrant], draw: [Text], prices: Prices, other: [Text]) {
@@ -64,11 +66,15 @@ proof fn cost_counts_changes(entrants: [Entrant], draw: [Text], count: Int) {
     draw[i] != entrants[i].id and not entrants[i].excluded_ids.has(draw[i])
   } {
     total_cost(entrants, draw, count)
-      == (entrants.size + 1) * range_list(0, count)
-          .count(i => entrants.get(i)?.previous_id != draw.get(i))
+      == (entrants.size + 1) * (entrants.size + 1)
+          * range_list(0, count).count(i => entrants.get(i)?.previous_id != draw.get(i))
+        + (entrants.size + 1) * range_list(0, count).count(
+          i => entrants.get(i)?.has_bought == true and entrants.get(i)?.previous_id != draw.get(i)
+        )
         + range_list(0, count).count(i => entrants.get(i)?.last_time_id == draw.get(i))
   } else {
-    total_cost(entrants, draw, count) >= (entrants.size + 1) * (entrants.size + 1)
+    total_cost(entrants, draw, count)
+      >= (entrants.size + 1) * (entrants.size + 1) * (entrants.size + 1)
   }
 
   if count > 0 { cost_counts_changes(entrants, draw, count - 1) }
