@@ -2,7 +2,7 @@
 
 A gift draw for a family or an office, which even its organizer can't peek at.
 
-Anyone can set up an exchange and share its link. Members write wish lists, and privately name anyone they shouldn't draw. The organizer draws, and each member opens an envelope with one name and that person's wishes. Givers can ask questions in unsigned notes. If someone drops out, the organizer repairs the draw, and only the givers who get a new name are emailed. Nobody new can join unless the draw is undone. Once the gift day is over, the organizer can run it again: last time's people are invited, they keep their names and exclusions, and the draw avoids last time's names where it can. NOTES.md has the rules.
+Anyone can set up an exchange and share its link. Members write wish lists, and privately name anyone they shouldn't draw. The organizer draws, and each member opens an envelope with one name and that person's wishes. Givers can ask questions in unsigned notes. If someone drops out, the organizer repairs the draw, which spares those who have bought their gift where it can, and only the givers who get a new name are emailed. Nobody new can join unless the draw is undone. Once the gift day is over, the organizer can run it again: last time's people are invited, they keep their names and exclusions, and the draw avoids last time's names where it can. NOTES.md has the rules.
 
     stet run --watch    # then open http://127.0.0.1:8081, and sign up with the code that it prints
     stet prove          # proves the claims
@@ -16,6 +16,7 @@ The proofs are about the server, and about calls that end without a panic. They 
 ### The draw
 - **Every draw or repair that's saved is valid.** Everyone then taking part gives one gift and receives one, and nobody has themselves or someone they excluded. Nor can anyone exclude their recipient afterward. This is proved for every mutation, in `State.rules`.
 - **The exclusions that you choose are the ones that the draw goes by,** and the ones that you're shown.
+- **The mark that you set is the one that a repair goes by,** and your envelope shows "Got it" or "Wrapped" just when it counts. A mark for anyone but your current recipient doesn't. That setting a mark is accepted, and which of those two is shown, are only tested.
 - **Your envelope has your own recipient.** Once it's opened, it shows that person's name and just their wishes, unless they have dropped out.
 - **"Drawn" is true of the saved draw.** The exchange's screen and the home screen are told "drawn" just when that draw lists the people who now take part, and "needs a repair" when its list differs. That both lists always come in the same order is only tested.
 - **An email for someone's giver goes to nobody but their giver.** That it's sent at all, and about the right person, is only tested.
@@ -34,32 +35,33 @@ The proofs are about the server, and about calls that end without a panic. They 
 - **An invitation ends for good** on declining or joining, at a draw and when the link is replaced. This is in `State.rules`. That a home screen lists all that are open is only tested.
 
 ### Secrets
-Everyone else's recipient, exclusions and envelope are secret from you, and so are their wishes and notes unless you give to them. So is who wrote each note that you were sent, and the copy of last time's pairs. How others have answered an invitation is secret unless you organize that exchange, or are handed it. src/secrecy/alike.stet defines this.
+Everyone else's recipient, exclusions, envelope and mark are secret from you, and so are their wishes and notes unless you give to them. So is who wrote each note that you were sent, and the copy of last time's pairs. How others have answered an invitation is secret unless you organize that exchange, or are handed it. src/secrecy/alike.stet defines this.
 - **No screen depends on a secret.** Each of the ten queries gives you the same reply or refusal, whatever those secrets are. That goes for the organizer too.
 - **No mutation's reply or refusal does,** apart from the draw's. Nor does a call that's saved, whoever makes it, copy a saved secret to where you can see it.
 - **What you do in private leaves no trace.** Nothing that anyone else is shown changes when you exclude someone, open your envelope or mark your gift, and only your giver can tell that you've changed a wish or written to them. Only the organizer can tell that you've declined. A note to your recipient shows to nobody else, and has just the words that you typed.
-- **The draw's reply depends on the secrets only through whether a valid draw exists.** So it doesn't say whose exclusions were in the way, how many pairs changed or whether any is a repeat. If you keep your recipient, nothing that you're shown depends on which other pairs changed.
+- **The draw's reply depends on the secrets only through whether a valid draw exists.** So it doesn't say whose exclusions were in the way, how many pairs changed, who has bought their gift or whether any pair is a repeat. If you keep your recipient, nothing that you're shown depends on which other pairs changed.
 
 These proofs leave out the mutations for accounts and passwords, emails, how long a reply takes, and whether someone else's call is accepted. They don't vary how many notes an earlier giver sent to your recipient. An export that's added later needs a proof of its own.
 
 ## What's checked on every draw
-**A draw is called impossible only when no valid one exists, and a repair changes as few pairs as it can. No valid draw has fewer repeats, and nor does any repair that's as small.** The search isn't proved. Its answer is checked on every call, and one that failed would give an error and save nothing.
+**A draw is called impossible only when no valid one exists, and a repair changes as few pairs as it can. No repair that's as small takes names from fewer givers who have bought their gift, and none that ties on both has fewer repeats. Nor does any valid draw have fewer repeats than a fresh one.** So if you've bought your gift and lose that name, any way to let you keep it would have changed more pairs, or cost someone else who has bought theirs. The search isn't proved. Its answer is checked on every call, and one that failed would give an error and save nothing.
 
-All the rest is proved, in terms of the saved members, exclusions, old pairs and last time's pairs (`NewDraw.save` in src/draws.stet). If the search's answer passes, these rules hold, and a draw that can be made is accepted whenever it's due and the organizer asks from a screen that's up to date.
+All the rest is proved, in terms of the saved members, exclusions, marks, old pairs and last time's pairs (`NewDraw.save` in src/draws.stet). If the search's answer passes, these rules hold, and a draw that can be made is accepted whenever it's due and the organizer asks from a screen that's up to date.
 
-That the search passes is only tested. It's compared with trying every draw, for every set of exclusions among 4 people and for generated ones among up to 7. It also has to find a draw that's been left open among up to 60. A script runs 200 through the built server, and slow/largest_rerun.mjs runs their exchange again.
+That the search passes is only tested. It's compared with trying every draw, for every set of exclusions among 4 people and for generated ones among up to 7. It also has to find a draw that's been left open among up to 60. A script runs 200 through the built server, and slow/largest_rerun.mjs runs their exchange again. It also repairs a draw whose marks were saved by another build, which can be an earlier release.
 
 ## What's only tested
 - That strangers and people who have left see nothing of an exchange.
 - That joining takes the link, since a rule can't see a call's arguments. And that those who may join or come back are let in.
 - That a latecomer in an earlier release's data stays a member until the repair. src/earlier_release.tests writes such data.
 - That running it again leaves the earlier exchange as it was, that changing either does nothing to the other, and that wishes, notes, envelopes, "ready" and removals are left behind.
-- Who is emailed what, and that no email names anyone. src/model.tests plays generated stories against a plain model, and compares every envelope, invitation and email after each step, over as many as three years. It also plays them with the mail relay down, to see that no email is sent once it's out of date.
+- Who is emailed what, and that no email names anyone. src/model.tests plays generated stories against a plain model, and compares every envelope, mark, invitation and email after each step, over as many as three years. It also plays them with the mail relay down, to see that no email is sent once it's out of date.
 - The secrecy of any export that has no proof. src/secrecy.tests plays each scene with two secrets, and compares what outsiders are sent. Between them, its scenes reach every export but the one that resets a password.
+- That chance settles a repair's ties, and that a fresh draw is no likelier to give you a name that you've marked.
 - That draws vary (evenly among recipients, if nobody is excluded), saving wishes and notes, telling names apart, deleting an exchange, the accounts, the limits and all that the page shows. The limit on exchanges is also checked on every change.
 
 ## What it can't hide
-People can still reason. With three people your recipient tells you the rest, and whoever inherits a name in a repair can guess that it was the dropout's. If the dropout and their giver had each other, a repair has to fit that giver in elsewhere, so if you get them, you can guess that they have your old recipient. A repair never changes an extra pair to hide that. The same goes for a latecomer who is waiting in an earlier release's data. When an exchange is run again, four people who remember last time's pairs may work out the rest, and a repeat of your own tells you that it couldn't be avoided. An organizer who redraws a small group many times can guess at last time's pairs, which NOTES.md has as an open question. Anyone with the link can find out that a name is kept, by trying to take it. A note arrives at once, which can give its writer away to someone who sees them put down their phone. An impossible draw says something about the group's exclusions, and so does how long a large one takes. Someone who shares your inbox can match "Your recipient is back" with who has come back. A name can imitate another with letters from a different alphabet. Whoever runs the server can read its disk, and can learn who is emailed.
+People can still reason. With three people your recipient tells you the rest, and whoever inherits a name in a repair can guess that it was the dropout's. If the dropout and their giver had each other, a repair has to fit that giver in elsewhere, so if you get them, you can guess that they have your old recipient. A repair never changes an extra pair to hide that. The same goes for a latecomer who is waiting in an earlier release's data. A new name can hint at other people's marks, which NOTES.md has as an open question: if you lose yours though you'd bought the gift, you can guess that others have bought theirs, and if you're fitted in elsewhere, that your new recipient's last giver hadn't. When an exchange is run again, four people who remember last time's pairs may work out the rest, and a repeat of your own tells you that it couldn't be avoided or, in a repair, that it spared a pair or a gift. An organizer who redraws a small group many times can guess at last time's pairs. Anyone with the link can find out that a name is kept, by trying to take it. A note arrives at once, which can give its writer away to someone who sees them put down their phone. An impossible draw says something about the group's exclusions, and so does how long a large one takes. Someone who shares your inbox can match "Your recipient is back" with who has come back. A name can imitate another with letters from a different alphabet. Whoever runs the server can read its disk, and can learn who is emailed.
 
 ## Finding your way
 | Where | What |
