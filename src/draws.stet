@@ -168,6 +168,7 @@ pub fn pair_up(edit db: State, edit tx: Tx, exchange_id: Str, secret: [u8]) {
   recipient_ids =
     best_draw(entrants, secret) else fail calls.invalid(impossible(db.exchanges.get(exchange_id)))
   prove every id in giver_ids { recipient_ids.has(id) }
+  prove facts.is_best(db, exchange_id, giver_ids, recipient_ids)
   for i, entrant in entrants {
     if entrant.previous_id != recipient_ids[i] {
       news.tell(edit tx, exchange_id, entrant.id, :new_name)
