@@ -11,37 +11,41 @@ Anyone can set up an exchange and share its link. Members write wish lists, and 
 It needs no settings. Its tests and `stet run --watch` need Node 22.15 or later.
 
 ## What's proved
-The proofs are about the server, and about calls that end without a panic. They trust Stet's store, and that signing in finds the right person.
+The proofs are about the server, and about calls that end without a panic. They trust Stet's store, and that signing in finds the right person. The page and the sending of emails are only tested, and REVIEWS.md lists the bugs that have been found.
+
+Most of these rules say what can't happen. Unless one says more, it's only tested that an allowed action is accepted and takes effect. The rules in `State.rules` (src/state.stet) also cover any action that's added later.
 
 ### The draw
-- **Every draw or repair that's saved is valid.** Everyone then taking part gives one gift and receives one, and nobody has themselves or someone they excluded. Nor can anyone exclude their recipient afterward. This is proved for every mutation, in `State.rules`.
-- **The exclusions that you choose are the ones that the draw goes by,** and the ones that you're shown.
-- **The mark that you set is the one that a repair goes by,** and your envelope shows "Got it" or "Wrapped" just when it counts. A mark for anyone but your current recipient doesn't. That setting a mark is accepted, and which of those two is shown, are only tested.
+- **Every draw or repair that's saved is valid.** Everyone then taking part gives one gift and receives one, and nobody has themselves or someone they excluded. Nor can anyone exclude their recipient afterward. This is in `State.rules`.
+- **The draw goes by the exclusions that you chose, and a repair by the mark that you set.** You're shown those same exclusions, and your envelope shows your gift as bought exactly when a repair would count it. Only a mark for your current recipient counts. It's only tested that both last through your other actions, such as leaving and coming back, and that "Got it" and "Wrapped" aren't mixed up.
 - **Your envelope has your own recipient.** Once it's opened, it shows that person's name and just their wishes, unless they have dropped out.
-- **"Drawn" is true of the saved draw.** The exchange's screen and the home screen are told "drawn" just when that draw lists the people who now take part, and "needs a repair" when its list differs. That both lists always come in the same order is only tested.
-- **An email for someone's giver goes to nobody but their giver.** That it's sent at all, and about the right person, is only tested.
+- **An exchange is only shown as drawn if its draw has exactly the people who now take part.** If it has any other draw, it's shown as needing a repair. That it never asks for a needless repair is only tested.
+- **When your giver is to be emailed, the person who's picked really is your giver.**
 
 ### Who may do what
-- **Only the organizer** changes the exchange or its draw, or removes someone else. Nobody signs someone else up, writes a note as someone else, or changes another's wishes, exclusions or envelope, except by deleting the whole exchange. Running one again can only copy each person's exclusions as they are. Only you and your giver add to your notes. These are in `State.rules` too.
+- **Only the organizer** changes the exchange or its draw, or removes someone else.
+- **Nobody acts for someone else.** They can't sign you up, write a note as you, or change your wishes, exclusions or envelope, though deleting the exchange erases them. Only you and your giver add to your notes.
 - **Once names are drawn, nobody outside the current draw starts taking part,** not even the organizer. A join that's refused changes nothing and emails nobody.
-- **Someone who was removed stays out until the link is replaced.** This and the rule above are in `State.rules`, so they cover any mutation that's added later.
-- **The checks for a member and for the organizer let in just those people.** That each query makes the right check is only tested, except for the envelope's.
+- **An account that was removed stays out until the link is replaced.** Its owner could still join from another account.
+
+Those four are in `State.rules`, apart from what a refused join does. It's also proved that the checks for a member and for the organizer let in just those people. That each query makes the right check is only tested, except for the envelope's. So it's only tested that strangers can't see who takes part, and that only the organizer can look up the link.
 
 ### Running it again
-- **Only its organizer runs an exchange again,** once its gift day is over, and that signs nobody else up. When a day counts as over, and that they aren't refused after that, are only tested.
+- **Only its organizer runs an exchange again,** once its gift day is over, and that signs nobody else up. The organizer can move that day. When a day counts as over is only tested.
 - **Everyone starts with just the exclusions that they had,** and with their name. These are saved where new ones are, so all that's proved of the draw covers them.
 - **Last time's pairs are a copy of the earlier draw as it stood,** and nothing changes them until the new exchange is deleted.
-- **Everyone who's ticked is invited,** and only people who were taking part can be. Nobody answers for someone else.
-- **An invitation ends for good** on declining or joining, at a draw and when the link is replaced. This is in `State.rules`. That a home screen lists all that are open is only tested.
+- **Everyone who's ticked is invited,** and only people who were taking part can be. That the unticked aren't is only tested. Nobody answers for someone else.
+- **An invitation that has ended never comes back.** It ends on joining, at a draw and when the link is replaced. This is in `State.rules`. It's only tested that declining ends it too, and that a home screen lists all that are open.
 
 ### Secrets
 Everyone else's recipient, exclusions, envelope and mark are secret from you, and so are their wishes and notes unless you give to them. So is who wrote each note that you were sent, and the copy of last time's pairs. How others have answered an invitation is secret unless you organize that exchange, or are handed it. src/secrecy/alike.stet defines this.
 - **No screen depends on a secret.** Each of the ten queries gives you the same reply or refusal, whatever those secrets are. That goes for the organizer too.
-- **No mutation's reply or refusal does,** apart from the draw's. Nor does a call that's saved, whoever makes it, copy a saved secret to where you can see it.
-- **What you do in private leaves no trace.** Nothing that anyone else is shown changes when you exclude someone, open your envelope or mark your gift, and only your giver can tell that you've changed a wish or written to them. Only the organizer can tell that you've declined. A note to your recipient shows to nobody else, and has just the words that you typed.
-- **The draw's reply depends on the secrets only through whether a valid draw exists.** So it doesn't say whose exclusions were in the way, how many pairs changed, who has bought their gift or whether any pair is a repeat. If you keep your recipient, nothing that you're shown depends on which other pairs changed.
+- **No action gives a secret away, leaving aside draws and repairs.** The reply or refusal that you get doesn't depend on one, and nothing that anyone does copies one to where you can see it.
+- **What you do in private leaves no trace until a draw or a repair goes by it.** Nothing that anyone else is shown changes when you exclude someone, open your envelope or mark your gift. Only your giver can tell that you've changed a wish or written to them. Only the organizer can tell that you've declined. A note to your recipient shows to nobody else, and has just the words that you typed.
+- **The reply to a draw or a repair says only whether it was possible.** It doesn't say whose exclusions were in the way, how many pairs changed, who has bought their gift or whether any pair is a repeat. But in a small group the organizer may work out an exclusion from that, and with just one other person they can be sure.
+- **If a repair leaves you your recipient, nothing that you're shown depends on which other pairs changed.** That someone who gets a new name is shown nothing more is only tested.
 
-These proofs leave out the mutations for accounts and passwords, emails, how long a reply takes, and whether someone else's call is accepted. They don't vary how many notes an earlier giver sent to your recipient. An export that's added later needs a proof of its own.
+These proofs don't show that the pairs can't be guessed. It's only tested that draws vary, and "What it can't hide" says what people can work out. The proofs also leave out accounts and passwords, emails, how long a reply takes, whether someone else's call is accepted, and whether you can tell how many notes an earlier giver sent to your recipient. An export that's added later needs a proof of its own.
 
 ## What's checked on every draw
 **A draw is called impossible only when no valid one exists, and a repair changes as few pairs as it can. No repair that's as small takes names from fewer givers who have bought their gift, and none that ties on both has fewer repeats. Nor does any valid draw have fewer repeats than a fresh one.** So if you've bought your gift and lose that name, any way to let you keep it would have changed more pairs, or cost someone else who has bought theirs. The search isn't proved. Its answer is checked on every call, and one that failed would give an error and save nothing.
