@@ -1,6 +1,7 @@
 // What the saved rows mean, for claims to use. These read the rows themselves, so that a slip in
 // the code that they judge can't change them too. They share only `Draw.recipient_of`, which has a
 // claim of its own. None of this is compiled.
+import time
 import server/private_rows { Private, read_as }
 import ./rows { Draw, Wish }
 import ./state { State }
@@ -21,6 +22,11 @@ pub spec fn organizes(db: State, exchange_id: Str, user_id: Str) -> Bool {
 
 pub spec fn is_member(db: State, exchange_id: Str, user_id: Str) -> Bool {
   db.exchanges.row(exchange_id) is not none and takes_part(db, exchange_id, user_id)
+}
+
+// The last time zone is twelve hours behind UTC.
+pub spec fn is_past(db: State, exchange_id: Str, now: Moment) -> Bool {
+  db.exchanges.row(exchange_id) is some(exchange) and exchange.details.day < time.date(now - 12h)
 }
 
 pub spec fn is_invited(db: State, exchange_id: Str, user_id: Str) -> Bool {

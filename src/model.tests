@@ -6,6 +6,7 @@ import ./draws { Stage, Turnover, draw_names, recipients }
 import ./earlier_release { play_with_latecomer }
 import ./exclusions
 import ./family { Family }
+import ./gift_day { move_gift_day }
 import ./giving { Progress }
 import ./invitees { Status, say_no, statuses }
 import ./main { play }
@@ -40,6 +41,7 @@ data Model {
   marks: Map<Person, Mark> = Map(),
   last_time: Map<Person, Person> = Map(),
   invitees: Map<Person, Status> = Map(),
+  is_past: Bool = false,
 }
 
 fn Model.end_invitations(edit self) {
@@ -332,6 +334,9 @@ fn Trial.take_step(edit self, step: Step) {
       start([])
     }
   }
+
+  // No step writes a note.
+  if @model.is_past { @mail.clear() }
 }
 
 fn Trial.follow(edit self, story: [Step]) {
@@ -409,6 +414,27 @@ test "it agrees as an exchange is run again, twice" (
       late = absent.filter(it => responses[year][it] is :joins_late | :is_unticked)
       trial.follow(late.map(it => Step.come_or_go(it)) + [Step.draw])
     }
+  })
+}
+
+test "it agrees before the gift day, after it, and once it's moved later" (
+  stories: [ShortStory; 3],
+  is_relay_down: Bool,
+) with scenarios {
+  set_time_limit(5m)
+  play(() => {
+    var trial = Trial()
+    trial.follow([Step.draw])
+    if is_relay_down { set_peer("smtp", :down, optional: true) }
+    for step in stories[0] { trial.take_step(step) }
+    end_gift_day(trial.family)
+    trial.model.is_past = true
+    expect emails_after_outage().is_empty()
+    trial.follow(stories[1])
+
+    expect emails_after(() => move_gift_day(trial.family, 30)).is_empty()
+    trial.model.is_past = false
+    trial.follow(stories[2] + [Step.draw])
   })
 }
 

@@ -68,7 +68,10 @@ pub fn ask_for_repair(db: State, edit tx: Tx, exchange_id: Str) {
 }
 
 // A letter can wait for days, and be overtaken by a later one. By then its advice may be wrong.
-pub fn is_still_true(db: State, letter: Letter) -> Bool {
+pub fn is_still_true(db: State, letter: Letter, now: Moment) -> Bool {
+  // Next year's exchange may have the same title, so anything else would pass for its advice.
+  claim if result and facts.is_past(db, letter.exchange_id, now) { letter.news is :note | :reply }
+
   id = letter.exchange_id
   exchange = db.exchanges.get(id) else return false
   drawn_id = db.draw(read_as(id))?.recipient_of(letter.user_id)
@@ -98,8 +101,12 @@ pub fn send_queued() {
 const daily_emails = rate.Rate { name: "news", n: max_daily_emails, per: 24h }
 
 fn send(mailer: Mailer, site_url: Href, job: jobs.Job<Letter>) {
+  claim before mail.try_send_smtp(_, _, _) {
+    any Clock.now() returned now { is_still_true(_, job.value, now) returned true }
+  }
+
   (db, letter) = (database.state(), job.value)
-  if not is_still_true(db, letter) { return }
+  if not is_still_true(db, letter, Clock.now()) { return }
   is_retry = job.earlier_tries > 0
   if not (is_retry or rate.spend(daily_emails, "{letter.user_id} {letter.news.name}", 1)) { return }
 
