@@ -47,6 +47,9 @@ A giver has bought their gift if they've marked it "Got it" or "Wrapped" for the
 20. Of the repairs that change the fewest pairs, the one that's made takes names from the fewest givers who have bought their gift. So it never takes such a name when it could just as well take that of someone who hasn't.
 21. Nobody is told who else has bought their gift, or how many have. That includes the organizer.
 
+### What a giver is told
+22. An exchange whose gift day is over in every time zone never emails advice about shopping. It emails people only about notes, and that goes for held-up emails too.
+
 ## Other rules that a user would notice
 - An exclusion goes one way. Two spouses each name the other.
 - Two people may draw each other.
@@ -68,7 +71,8 @@ A giver has bought their gift if they've marked it "Got it" or "Wrapped" for the
 - A half-written wish or note lasts while you look at another tab. A note is never stored on the device, so a reload loses it.
 - A wish's link that isn't a valid address is shown as plain text.
 - The gift day can't be set to one that's over in every time zone. Once it passes, the exchange is listed as past, and everything in it still works.
-- People are emailed when they get a new name or a note, when their recipient leaves or comes back, when the draw is undone and when they're removed. The organizer is emailed when someone else leaves or comes back and the draw then needs a repair, and when they're handed a draw that needs one.
+- Moving a past gift day later sends nothing by itself, not even news of what happened while it was over. What happens afterward is emailed as usual.
+- Until the gift day is over, people are emailed when they get a new name or a note, when their recipient leaves or comes back, when the draw is undone and when they're removed. The organizer is emailed when someone else leaves or comes back and the draw then needs a repair, and when they're handed a draw that needs one.
 - An email that's held up, as when the mail relay is down, isn't sent if it has stopped being true.
 - Deleting an exchange erases everything in it, and emails nobody.
 - An exchange has room for 200 people, a list for 30 wishes, and a conversation for 50 notes from each writer. Someone who organizes 50 exchanges can't set up another, or be handed one.

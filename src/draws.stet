@@ -106,7 +106,7 @@ export mutation undo(user: User, edit db: State, edit tx: Tx, seen: Seen<Roster>
   db.draws.remove(organizer.exchange_id)
   db.exchanges.put(organizer.exchange_id, Exchange { ..organizer.exchange, last_draw: none })
   for id in db.member_ids(organizer.exchange_id) {
-    news.tell(edit tx, organizer.exchange_id, id, :undone)
+    news.tell(db, edit tx, organizer.exchange_id, id, :undone)
   }
 }
 
@@ -171,7 +171,7 @@ pub fn pair_up(edit db: State, edit tx: Tx, exchange_id: Str, secret: [u8]) {
   prove facts.is_best(db, exchange_id, giver_ids, recipient_ids)
   for i, entrant in entrants {
     if entrant.previous_id != recipient_ids[i] {
-      news.tell(edit tx, exchange_id, entrant.id, :new_name)
+      news.tell(db, edit tx, exchange_id, entrant.id, :new_name)
     }
   }
 

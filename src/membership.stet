@@ -27,7 +27,7 @@ export mutation remove(user: User, edit db: State, edit tx: Tx, id: Text, person
   exchange.invitation.barred_ids.push(person_id)
   db.exchanges.put(id, exchange)
   drop_out(edit db, edit tx, id, person_id)
-  news.tell(edit tx, id, person_id, :removed)
+  news.tell(db, edit tx, id, person_id, :removed)
 }
 
 export mutation hand_over(user: User, edit db: State, edit tx: Tx, id: Text, person_id: Text) {

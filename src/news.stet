@@ -7,10 +7,12 @@ import server/mail
 import server/private_rows { read_as }
 import server/rate
 import server/saved_state { Tx }
+import ../share/calendar { is_over_everywhere }
 import ../share/limits { max_daily_emails }
 import ./draws { stage_of }
 import ./facts
 import ./mail_settings { Mailer }
+import ./rows { Exchange }
 import ./state { State, database }
 
 pub table News   | subject: Str                            | advice: Str {
@@ -39,22 +41,38 @@ Outbox is jobs.Queue {
   Value = Letter
 }
 
+fn is_too_late(news: News, exchange: Exchange, now: Moment) -> Bool {
+  is_over_everywhere(exchange.details.day, now) and news is not :note | :reply
+}
+
 // The email is saved with this change, and sent once that's on the disk.
-pub fn tell(edit tx: Tx, exchange_id: Str, user_id: Str, news: News, about_id: Text? = none) {
+pub fn tell(
+  db: State,
+  edit tx: Tx,
+  exchange_id: Str,
+  user_id: Str,
+  news: News,
+  about_id: Text? = none,
+) {
+  // If this were left until it's sent, moving the day later could let it through.
+  if db.exchanges.get(exchange_id) is some(exchange) and is_too_late(news, exchange, tx.now) {
+    return
+  }
+
   Outbox {}.add(edit tx, exchange_id, Letter { exchange_id, user_id, news, about_id })
 }
 
 // This looks up who gives to someone, so it returns nothing.
 pub fn tell_giver(db: State, edit tx: Tx, exchange_id: Str, recipient_id: Str, news: News) {
   // Anyone else would be told about a person who isn't their recipient.
-  claim before tell(_, _, told_id, _, _) {
+  claim before tell(_, _, _, told_id, _, _) {
     facts.gives_to(db, exchange_id, told_id, recipient_id)
       and facts.takes_part(db, exchange_id, told_id)
   }
 
   giver_id = db.draw(read_as(exchange_id))?.giver_of(recipient_id) else return
   if db.takes_part(exchange_id, giver_id) {
-    tell(edit tx, exchange_id, giver_id, news, about_id: recipient_id)
+    tell(db, edit tx, exchange_id, giver_id, news, about_id: recipient_id)
   }
 }
 
@@ -63,7 +81,7 @@ pub fn ask_for_repair(db: State, edit tx: Tx, exchange_id: Str) {
   exchange = db.exchanges.get(exchange_id) else return
   stage = stage_of(exchange, db.group(exchange_id))
   if stage is :needs_repair(_) and exchange.organizer_id != tx.user_id {
-    tell(edit tx, exchange_id, exchange.organizer_id, :turnover)
+    tell(db, edit tx, exchange_id, exchange.organizer_id, :turnover)
   }
 }
 
@@ -74,6 +92,8 @@ pub fn is_still_true(db: State, letter: Letter, now: Moment) -> Bool {
 
   id = letter.exchange_id
   exchange = db.exchanges.get(id) else return false
+  if is_too_late(letter.news, exchange, now) { return false }
+
   drawn_id = db.draw(read_as(id))?.recipient_of(letter.user_id)
   if letter.about_id is not none and letter.about_id != drawn_id { return false }
 

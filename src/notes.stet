@@ -36,7 +36,7 @@ export mutation send_to_recipient(
   text: NoteText,
 ) {
   append(edit db, access.giver_of(db, user, id, recipient_id), recipient_id, text)
-  news.tell(edit tx, id, recipient_id, :note)
+  news.tell(db, edit tx, id, recipient_id, :note)
 }
 
 // Whether the viewer's giver had the last word.

@@ -77,7 +77,8 @@ pub Rerun is backend.Change {
     if db.draws.get(@earlier_id) is some(draw) { db.earlier_draws.put(@next.id, draw) }
     keep_names(edit db.memberships, @earlier_id, @next.id, user.id)
     keep_exclusions(edit db.exclusions, @earlier_id, @next.id)
-    invite(edit db.answers, edit tx, @next.id, @invited_ids)
+    invite(edit db.answers, @next.id, @invited_ids)
+    for person_id in Set.of(@invited_ids) { news.tell(db, edit tx, @next.id, person_id, :invited) }
     @next.id
   }
 }
@@ -146,7 +147,7 @@ fn keep_exclusions(
   }
 }
 
-fn invite(edit answers: Table<MemberKey, Answer>, edit tx: Tx, id: Str, invited_ids: [Text]) {
+fn invite(edit answers: Table<MemberKey, Answer>, id: Str, invited_ids: [Text]) {
   claim every key: MemberKey {
     if key.0 == id and invited_ids.has(key.1) {
       answers.row(key) is some(:unanswered)
@@ -166,6 +167,5 @@ fn invite(edit answers: Table<MemberKey, Answer>, edit tx: Tx, id: Str, invited_
     }
 
     answers.put((id, person_id), :unanswered)
-    news.tell(edit tx, id, person_id, :invited)
   }
 }
