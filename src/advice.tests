@@ -1,9 +1,10 @@
 // A giver's latest email about their recipient has to be right, whoever has come and gone.
-import server/scenarios { TestClient, set_peer, wait }
+import server/scenarios { TestClient, kill, set_peer, start, wait }
 import ./draws { draw_names, recipients }
 import ./family { Family }
 import ./main { play }
-import ./news { emails_after, emails_after_outage, names }
+import ./giving { Envelope }
+import ./news { News, emails_after, emails_after_outage, names }
 import ./reruns { last_time }
 
 // Ann has Bo, Bo has Cy, Cy has Di, Di has Ed and Ed has Ann, and all have opened their envelopes.
@@ -78,5 +79,110 @@ test "an email that's held up until a giver has left is made up for when they co
     family.leave(everyone[1])
     expect to_bo(emails_after_outage()) == ""
     expect bo_hears(family, everyone, ["Bo", "Bo", "Bo"]) == [news, "", ""]
+  })
+}
+
+// ## Any story
+//
+// This has no rule for who is emailed when. It only holds each inbox against its owner's envelope.
+
+// Most of these are about Bo, since it takes several in a row to mislead someone.
+type Event =
+  | bo_comes_or_goes
+  | his_recipient_comes_or_goes
+  | someone_comes_or_goes(Person)
+  | draw
+  | undo
+  | relay_fails_or_recovers
+  | crash
+
+type Person = Int where 0 <= it <= 4
+
+const about_recipient: List<News> = [:new_name, :recipient_left, :recipient_back, :undone]
+
+table agrees(latest: News, envelope: Envelope) -> Bool {
+  :undone                      | :empty                   => true
+  :recipient_left              | :dropped_out(_)          => true
+  :new_name or :recipient_back | :sealed(_) or :opened(_) => true
+  _                            | _                        => false
+}
+
+data Watch {
+  family: Family,
+  everyone: List<TestClient>,
+  latest: List<News> = List.filled(5, News.new_name),
+  bo_has: Text = "Cy",
+  is_relay_down: Bool = false,
+}
+
+fn Watch.present(self) -> List<Text> { @family.names() }
+
+// Those who are shut out by a draw stay away.
+fn Watch.come_or_go(self, name: Str) {
+  _ = come_or_go(@family, @everyone, name) catch e {
+    expect e.message.starts_with("Names have been drawn")
+  }
+}
+
+// All the others come back for a fresh draw, so that a story doesn't run out of people.
+fn Watch.draw(edit self) {
+  if @family.overview().stage is :gathering {
+    for name in names.filter(it => it != "Bo" and not @present().has(it)) { @come_or_go(name) }
+  }
+
+  if @family.overview().stage is :drawn or @present().size < 2 { return }
+  draw_names(@family)
+  if @present().has("Bo") { @bo_has = recipients(@family, [@everyone[1]])[0] }
+}
+
+fn Watch.act(edit self, event: Event) {
+  match event {
+    :bo_comes_or_goes => @come_or_go("Bo")
+    :his_recipient_comes_or_goes => @come_or_go(@bo_has)
+    :someone_comes_or_goes(person) => @come_or_go(names[person])
+    :draw => @draw()
+    :undo => if @family.overview().stage is not :gathering { @family.undo_draw() }
+    :relay_fails_or_recovers => {
+      @is_relay_down = not @is_relay_down
+      set_peer("smtp", if @is_relay_down { :down } else { :ok }, optional: true)
+      wait(30m)
+    }
+    :crash => {
+      kill()
+      start([])
+    }
+  }
+}
+
+fn Watch.follow(edit self, event: Event) {
+  sent = emails_after(() => @act(event))
+  if @is_relay_down { return }
+
+  present = @present()
+  for i, name in names {
+    heard = sent.filter_map(line => about_recipient.first_where(it => line == "{name}: {it.name}"))
+    if not present.has(name) {
+      expect heard.is_empty()
+      continue
+    }
+
+    if heard.last() is some(news) { @latest[i] = news }
+    envelope = @everyone[i].send(Server.giving.envelope(@family.id))
+    for news in heard + [@latest[i]] { expect agrees(news, envelope) }
+  }
+}
+
+test "whoever takes part has a latest email that agrees with their envelope" (
+  stories: [[Event; 8]; 10],
+) with scenarios {
+  set_time_limit(5m)
+  play(() => {
+    (family, everyone) = opened_ring()
+    var watch = Watch { family, everyone }
+    for story in stories {
+      for event in story { watch.follow(event) }
+      if watch.is_relay_down { watch.follow(:relay_fails_or_recovers) }
+      if not watch.present().has("Bo") { watch.follow(:bo_comes_or_goes) }
+    }
   })
 }

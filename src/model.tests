@@ -42,6 +42,7 @@ data Model {
   last_time: Map<Person, Person> = Map(),
   invitees: Map<Person, Status> = Map(),
   is_past: Bool = false,
+  left_knowing: Map<Person, News> = Map(),
 }
 
 fn Model.end_invitations(edit self) {
@@ -95,6 +96,12 @@ fn Model.stage(self) -> Stage {
   } else {
     :needs_repair(Turnover { left, joined })
   }
+}
+
+// The news that would tell a giver where their recipient stands.
+fn Model.state_of_play(self, giver: Person) -> News {
+  recipient = @pairs.get(giver) else return :undone
+  if @members.has(recipient) { :recipient_back } else { :recipient_left }
 }
 
 // `about` is the recipient who left or came back.
@@ -177,6 +184,14 @@ fn Trial.is_accepted_for(self, person: Person, call: calls.ExportCall<()>) -> Bo
 fn Trial.flip_member(edit self, person: Person, caller: Person) {
   is_leaving = @model.members.has(person)
   flip(edit @model.members, person)
+
+  // Whoever comes back is told if things aren't as they left them.
+  found = @model.state_of_play(person)
+  if is_leaving {
+    @model.left_knowing[person] = found
+  } else if @model.left_knowing.get(person) is some(known) and known != found {
+    @mail.push(Mail { to: person, news: found, about: @model.pairs.get(person) })
+  }
 
   for giver in @model.members.filter(it => @model.pairs.get(it) == person) {
     news: News = if is_leaving { :recipient_left } else { :recipient_back }
