@@ -49,6 +49,7 @@ A giver has bought their gift if they've marked it "Got it" or "Wrapped" for the
 
 ### What a giver is told
 22. An exchange whose gift day is over in every time zone never emails advice about shopping. It emails people only about notes, and that goes for held-up emails too.
+23. Until then, a giver's latest email about their recipient never leaves them shopping for the wrong person, or waiting for nothing, whatever order people leave and come back in. Only the daily limit and an outage of days excuse a missing one.
 
 ## Other rules that a user would notice
 - An exclusion goes one way. Two spouses each name the other.
@@ -73,6 +74,8 @@ A giver has bought their gift if they've marked it "Got it" or "Wrapped" for the
 - The gift day can't be set to one that's over in every time zone. Once it passes, the exchange is listed as past, and everything in it still works.
 - Moving a past gift day later sends nothing by itself, not even news of what happened while it was over. What happens afterward is emailed as usual.
 - Until the gift day is over, people are emailed when they get a new name or a note, when their recipient leaves or comes back, when the draw is undone and when they're removed. The organizer is emailed when someone else leaves or comes back and the draw then needs a repair, and when they're handed a draw that needs one.
+- Someone who has left hears nothing about their recipient while they're away. On coming back, they're told if their recipient has left or come back meanwhile, or if the draw has been undone, and they get any such email that was held up when they left and is still true. If things are as they left them, they get nothing new.
+- An earlier release didn't record how things stood when someone left. So whoever left under it is told how they stand on coming back, even if nothing has changed. If there's no draw, that's only if they had ever opened their envelope.
 - An email that's held up, as when the mail relay is down, isn't sent if it has stopped being true.
 - Deleting an exchange erases everything in it, and emails nobody.
 - An exchange has room for 200 people, a list for 30 wishes, and a conversation for 50 notes from each writer. Someone who organizes 50 exchanges can't set up another, or be handed one.

@@ -78,6 +78,7 @@ fn erase(edit db: State, id: Text) {
   _ = db.wish_lists.remove_range(:under(id))
   _ = db.exclusions.remove_range(:under(id))
   _ = db.gifts.remove_range(:under(id))
+  _ = db.absences.remove_range(:under(id))
   _ = db.notes.remove_range(:under(id))
 }
 

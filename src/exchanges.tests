@@ -10,6 +10,7 @@ import ./overview
 import ./repairs { ring }
 import ./wishes { wish_for }
 import ./membership
+import ./news
 
 // A scene starts on 2027-03-01, just after 09:00 UTC.
 pub fn details(title: Str = "Family swap", day: Str = "2027-03-20") -> Details {
@@ -93,6 +94,7 @@ test "erasing an exchange takes all of its rows, and none of another's" {
     db.wish_lists.put((id, "ann"), Private("ann", rows.WishList {}))
     db.exclusions.put((id, "ann"), Private("ann", rows.Exclusions { ids: [] }))
     db.gifts.put((id, "ann"), Private("ann", rows.Gift { recipient_id: "bo" }))
+    news.note_absence(edit db, id, "bo")
     db.draws.put(id, Private(id, rows.Draw { giver_ids: [], recipient_ids: [] }))
     db.earlier_draws.put(id, Private("old", rows.Draw { giver_ids: [], recipient_ids: [] }))
     db.notes.put((id, "ann", 0), Private(id, rows.Note { author_id: "ann", text: "Hello" }))
@@ -107,6 +109,7 @@ test "erasing an exchange takes all of its rows, and none of another's" {
     wish_lists,
     exclusions,
     gifts,
+    absences,
     draws,
     notes,
     earlier_draws,
@@ -115,6 +118,7 @@ test "erasing an exchange takes all of its rows, and none of another's" {
   expect exchanges.all().keys() == ["swap-2"]
   expect [memberships.size(), answers.size(), wish_lists.size(), exclusions.size()] == [1, 1, 1, 1]
   expect [gifts.size(), draws.size(), notes.size(), earlier_draws.size()] == [1, 1, 1, 1]
+  expect absences.size() == 1
 }
 
 // ## Through the page

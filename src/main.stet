@@ -29,6 +29,9 @@ claim never uses private_rows.read_as except [
   access.conversation,
   draws.pair_up,
   news.tell_giver,
+  news.note_absence,
+  news.catch_up,
+  news.hold,
   news.is_still_true,
   state.State.rules,
   state.State.invariants,

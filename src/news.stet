@@ -4,7 +4,7 @@ import json { Json }
 import smtp
 import server/jobs
 import server/mail
-import server/private_rows { read_as }
+import server/private_rows { Private, read_as }
 import server/rate
 import server/saved_state { Tx }
 import ../share/calendar { is_over_everywhere }
@@ -28,6 +28,10 @@ pub table News   | subject: Str                            | advice: Str {
 }
 
 pub News is Json { is_saved = true }
+
+fn News.is_about_recipient(self) -> Bool {
+  self is :new_name | :recipient_left | :recipient_back | :undone
+}
 
 // A letter to someone's giver has that person as `about_id`. The fields are private, so that other
 // modules can't make one up and have `is_still_true` test a guess at a pair.
@@ -85,6 +89,72 @@ pub fn ask_for_repair(db: State, edit tx: Tx, exchange_id: Str) {
   }
 }
 
+// ## While someone is away
+
+pub data Advice { news: News, about_id: Text? }
+
+// Someone who has left isn't emailed about their recipient, so this is kept to catch them up.
+pub data Absence {
+  left_with: News?,  // `state_of_play` as they left, unless that was under an earlier release.
+  held: List<Advice> = [],  // These hadn't been sent by then.
+}
+
+pub fn note_absence(edit db: State, exchange_id: Str, user_id: Str) {
+  absence = Absence { left_with: state_of_play(db, exchange_id, user_id).news }
+  db.absences.put((exchange_id, user_id), Private(user_id, absence))
+}
+
+// Tells someone who has just joined or come back what they've missed, if anything.
+pub fn catch_up(edit db: State, edit tx: Tx, exchange_id: Str, user_id: Str) {
+  Absence { left_with, held } = absence_of(db, exchange_id, user_id)
+  db.absences.remove((exchange_id, user_id))
+  for advice in held {
+    tell(db, edit tx, exchange_id, user_id, advice.news, advice.about_id)
+  }
+
+  latest = state_of_play(db, exchange_id, user_id)
+  if latest.news != left_with and not held.has(latest) {
+    tell(db, edit tx, exchange_id, user_id, latest.news, latest.about_id)
+  }
+}
+
+// Keeps a letter whose turn came while its reader was away. They may be back by now.
+pub fn hold(edit db: State, edit tx: Tx, letter: Letter) {
+  Letter { exchange_id, user_id, news, about_id } = letter
+  if db.takes_part(exchange_id, user_id) {
+    tell(db, edit tx, exchange_id, user_id, news, about_id)
+  } else if db.exchanges.has(exchange_id) {
+    var absence = absence_of(db, exchange_id, user_id)
+    advice = Advice { news, about_id }
+    if not absence.held.has(advice) { absence.held.push(advice) }
+    db.absences.put((exchange_id, user_id), Private(user_id, absence))
+  }
+}
+
+// What would tell a giver where their recipient stands. Whoever can come back has the
+// recipient that they left, or none.
+fn state_of_play(db: State, exchange_id: Str, user_id: Str) -> Advice {
+  about_id = db.draw(read_as(exchange_id))?.recipient_of(user_id)
+  news: News = match about_id {
+    none => :undone
+    some(id) => if db.takes_part(exchange_id, id) { :recipient_back } else { :recipient_left }
+  }
+
+  Advice { news, about_id }
+}
+
+fn absence_of(db: State, exchange_id: Str, user_id: Str) -> Absence {
+  if db.absences.get((exchange_id, user_id)) is some(stored) {
+    return stored.read(read_as(user_id)) else panic("an absence is saved under its owner")
+  }
+
+  // They're new, or left under an earlier release. With no draw, only someone who once opened an
+  // envelope could be shopping.
+  Absence { left_with: if db.gifts.has((exchange_id, user_id)) { none } else { :undone } }
+}
+
+// ## Sending
+
 // A letter can wait for days, and be overtaken by a later one. By then its advice may be wrong.
 pub fn is_still_true(db: State, letter: Letter, now: Moment) -> Bool {
   // Next year's exchange may have the same title, so anything else would pass for its advice.
@@ -114,11 +184,27 @@ pub fn is_still_true(db: State, letter: Letter, now: Moment) -> Bool {
 // Sends the emails until the server stops. account_mail.stet logs what's wrong with the settings.
 pub fn send_queued() {
   (mailer, site_url) = (mail_settings.mailer(), mail_settings.site_url()) catch _ { return }
-  Outbox {}.run_calls(database, :one_peer, job => send(mailer, site_url, job))
+  Outbox {}.run(
+    database,
+    :one_peer,
+    job => send_unless_away(mailer, site_url, job),
+    (db, tx, letter, is_away) => {
+      if is_away { hold(edit db, edit tx, letter) }
+    },
+  )
 }
 
 // Each kind of news is counted apart, so that a flood of one can't keep out the others.
 const daily_emails = rate.Rate { name: "news", n: max_daily_emails, per: 24h }
+
+// Returns whether the letter has to wait for its reader to come back.
+fn send_unless_away(mailer: Mailer, site_url: Href, job: jobs.Job<Letter>) -> Bool {
+  (db, letter) = (database.state(), job.value)
+  is_away =
+    letter.news.is_about_recipient() and not db.takes_part(letter.exchange_id, letter.user_id)
+  if not is_away { send(mailer, site_url, job) }
+  is_away
+}
 
 fn send(mailer: Mailer, site_url: Href, job: jobs.Job<Letter>) {
   claim before mail.try_send_smtp(_, _, _) {

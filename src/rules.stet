@@ -159,6 +159,14 @@ pub fn envelopes_follow_draws(before: State, after: State) -> Bool {
   })
 }
 
+// A row is only saved for someone who is away, and goes when they're back or the exchange does.
+pub fn absences_last(before: State, after: State) -> Bool {
+  after.absences.all_changes(before.absences, (key, _, new_row) => {
+    is_away = after.exchanges.has(key.0) and not after.takes_part(key.0, key.1)
+    if is_away { new_row?.owner == key.1 } else { new_row is none }
+  })
+}
+
 pub fn only_pair_adds_notes(before: State, after: State, user_id: Str) -> Bool {
   after.notes.all_changes(before.notes, (key, old_row, new_row) => {
     if new_row is none { return not after.exchanges.has(key.0) }

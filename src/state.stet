@@ -5,6 +5,7 @@ import server/saved_state
 import server/store { InMemory, Table }
 import ./facts
 import ./group { Group }
+import ./news { Absence }
 import ./rows {
   Answer, Draw, Exchange, ExchangeIndexes, Exclusions, Gift, Membership, MembershipIndexes, Name,
   Note, WishList,
@@ -29,6 +30,7 @@ pub type State {
   pub wish_lists: Table<MemberKey, Private<WishList>> = Table(),
   pub exclusions: Table<MemberKey, Private<Exclusions>> = Table(),
   pub gifts: Table<MemberKey, Private<Gift>> = Table(),
+  pub absences: Table<MemberKey, Private<Absence>> = Table(),
 
   // These show who gives to whom, so their owner is the exchange, and not any person.
   pub draws: Table<Text, Private<Draw>> = Table(),  // by exchange id
@@ -119,6 +121,7 @@ pub State is saved_state.Stored {
       wish_lists,
       exclusions: _,
       gifts,
+      absences: _,
       draws,
       notes: _,
       earlier_draws: _,
@@ -200,6 +203,12 @@ pub State is saved_state.Stored {
       rules.envelopes_follow_draws(before, after),
     )
     proved require kept_envelopes
+
+    kept_absences = tx.keeps_rule(
+      "what someone has missed is kept for them until they're back",
+      rules.absences_last(before, after),
+    )
+    proved require kept_absences
 
     kept_notes = tx.keeps_rule(
       "only you and your giver add to your notes",

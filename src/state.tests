@@ -194,6 +194,24 @@ test "only you open your envelope" {
     == "only you open your envelope"
 }
 
+test "what someone has missed is kept for them until they're back" {
+  rule = "what someone has missed is kept for them until they're back"
+  key: MemberKey = ("swap", "bo")
+  expect broken_rule("bo", db => news.note_absence(edit db, "swap", "bo")) == rule
+  expect broken_rule("bo", db => news.note_absence(edit db, "deleted", "bo")) == rule
+
+  var before = sample_state()
+  set_standing(edit before, "bo", :out)
+  news.note_absence(edit before, "swap", "bo")
+  row = before.absences.get(key) else never
+  expect broken_rule_in(before, "ann", db => db.absences.remove(key)) == rule
+  expect broken_rule_in(before, "bo", db => db.absences.put(("swap", "di"), row)) == rule
+  expect broken_rule_in(before, "bo", db => {
+    set_standing(edit db, "bo", :preparing)
+    db.absences.remove(key)
+  }) is none
+}
+
 test "only you and your giver add to your notes" {
   key = ("swap", "cy", 0)
   author_id = each("bo", "cy")

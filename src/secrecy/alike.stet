@@ -2,6 +2,7 @@
 // definition, so it never calls access.stet. Nothing here runs.
 import server/private_rows { Private, read_as }
 import ../facts { inside }
+import ../news { Absence }
 import ../notes { UnsignedNote }
 import ../rows { Answer, Draw, Exclusions, Gift, Note, WishList }
 import ../state { MemberKey, NoteKey, State }
@@ -9,7 +10,8 @@ import ../state { MemberKey, NoteKey, State }
 // Whether two states differ only in what's secret from this person. So they may differ in everyone
 // else's pairs, exclusions and envelopes, in every wish list but their own and their recipient's,
 // in other people's conversations, in who wrote the notes that they were sent, in all of last
-// time's pairs, and in how others have answered an invitation, unless they organize that exchange.
+// time's pairs, in what's kept for those who are away, and in how others have answered an
+// invitation, unless they organize that exchange.
 pub spec fn look_alike(one: State, other: State, user_id: Str) -> Bool {
   same_public_rows(one, other)
     and every id: Text {
@@ -75,6 +77,7 @@ pub type Secret =
   | answer(answer: Answer)
   | exclusions(exclusions: Exclusions)
   | envelope(gift: Gift)
+  | absence(absence: Absence)
   | wishes(list: WishList)
   | note(number: Int, note: Note)
   | author(number: Int)  // of a note that the user was sent
@@ -96,6 +99,7 @@ pub fn no_secret_shows(edit db: State, user_id: Text, id: Text, person_id: Text,
     }
     :exclusions(row) => db.exclusions.put((id, person_id), Private(person_id, row))
     :envelope(gift) => db.gifts.put((id, person_id), Private(person_id, gift))
+    :absence(absence) => db.absences.put((id, person_id), Private(person_id, absence))
     :wishes(list) => if drawn_id != person_id {
       db.wish_lists.put((id, person_id), Private(person_id, list))
     }
