@@ -5,7 +5,9 @@ import ./family { Family }
 import ./main { play }
 import ./giving { Envelope }
 import ./news { News, emails_after, emails_after_outage, names }
+import ./repairs { rig_draw }
 import ./reruns { last_time }
+import ./sparing { mark, pair_and_ring }
 
 // Ann has Bo, Bo has Cy, Cy has Di, Di has Ed and Ed has Ann, and all have opened their envelopes.
 fn opened_ring() -> (Family, List<TestClient>) {
@@ -79,6 +81,40 @@ test "an email that's held up until a giver has left is made up for when they co
     family.leave(everyone[1])
     expect to_bo(emails_after_outage()) == ""
     expect bo_hears(family, everyone, ["Bo", "Bo", "Bo"]) == [news, "", ""]
+  })
+}
+
+test "a giver whose new name was never emailed isn't told to carry on" with scenarios {
+  play(() => {
+    family = Family()
+    everyone = [family.ann] + names[1..].map(name => family.add(name))
+    [ann, bo, cy, di, ed] = everyone else never
+    rig_draw(family, everyone, pair_and_ring)
+    _ = recipients(family, everyone)
+    for who in [di, ed] { mark(family, who, :bought) }
+    _ = emails_after(() => family.leave(ann))
+
+    set_peer("smtp", :down)
+    draw_names(family)
+    family.leave(cy)
+    expect to_bo(emails_after_outage()) == "recipient_left"
+    wait(1h)
+    expect bo_hears(family, everyone, ["Cy"]) == ["new_name"]
+    expect bo.send(Server.giving.envelope(family.id)) == :sealed("Ed")
+  })
+}
+
+test "a giver is only told to carry on once they've opened their new name" with scenarios {
+  play(() => {
+    (family, everyone) = opened_ring()
+    family.leave(everyone[2])
+    expect to_bo(emails_after(() => draw_names(family))) == "new_name"
+    expect bo_hears(family, everyone, ["Di", "Di"]) == ["recipient_left", "new_name"]
+    expect bo_hears(family, everyone, ["Di", "Bo", "Di", "Bo"])
+      == ["recipient_left", "", "", "new_name"]
+
+    expect recipients(family, [everyone[1]]) == ["Di"]
+    expect bo_hears(family, everyone, ["Di", "Di"]) == ["recipient_left", "recipient_back"]
   })
 }
 
