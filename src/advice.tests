@@ -8,6 +8,7 @@ import ./news { News, emails_after, emails_after_outage, names }
 import ./repairs { rig_draw }
 import ./reruns { last_time }
 import ./sparing { mark, pair_and_ring }
+import ./exclusions
 
 // Ann has Bo, Bo has Cy, Cy has Di, Di has Ed and Ed has Ann, and all have opened their envelopes.
 fn opened_ring() -> (Family, List<TestClient>) {
@@ -127,6 +128,7 @@ type Event =
   | bo_comes_or_goes
   | his_recipient_comes_or_goes
   | someone_comes_or_goes(Person)
+  | envelopes_are_opened
   | draw
   | undo
   | relay_fails_or_recovers
@@ -137,10 +139,11 @@ type Person = Int where 0 <= it <= 4
 const about_recipient: List<News> = [:new_name, :recipient_left, :recipient_back, :undone]
 
 table agrees(latest: News, envelope: Envelope) -> Bool {
-  :undone                      | :empty                   => true
-  :recipient_left              | :dropped_out(_)          => true
-  :new_name or :recipient_back | :sealed(_) or :opened(_) => true
-  _                            | _                        => false
+  :undone         | :empty                      => true
+  :recipient_left | :dropped_out(_)             => true
+  :new_name       | :sealed(_) or :opened(_)    => true
+  :recipient_back | :sealed(none) or :opened(_) => true
+  _               | _                           => false
 }
 
 data Watch {
@@ -163,7 +166,18 @@ fn Watch.come_or_go(self, name: Str) {
 fn Watch.draw(edit self) {
   if @family.overview().stage is :drawn or @present().size < 2 { return }
   draw_names(@family)
-  if @present().has("Bo") { @bo_has = recipients(@family, [@everyone[1]])[0] }
+  if @present().has("Bo") {
+    @bo_has = @present().first_where(name => @has_bo_drawn(name)) else never
+  }
+}
+
+// This leaves his envelope sealed, by going on the rule that he can't exclude his recipient.
+fn Watch.has_bo_drawn(self, name: Str) -> Bool {
+  replies = [true, false].map(is_excluded => {
+    @everyone[1].post_call(Server.exclusions.set(@family.id, @family.id_of(name), is_excluded))
+  })
+
+  replies[0].contains("You've already drawn")
 }
 
 fn Watch.act(edit self, event: Event) {
@@ -171,6 +185,8 @@ fn Watch.act(edit self, event: Event) {
     :bo_comes_or_goes => @come_or_go("Bo")
     :his_recipient_comes_or_goes => @come_or_go(@bo_has)
     :someone_comes_or_goes(person) => @come_or_go(names[person])
+    :envelopes_are_opened =>
+      _ = recipients(@family, @present().map(name => copy @everyone[names.find(name) else never]))
     :draw => @draw()
     :undo => if @family.overview().stage is not :gathering { @family.undo_draw() }
     :relay_fails_or_recovers => {

@@ -32,7 +32,7 @@ claim never uses private_rows.read_as except [
   news.note_absence,
   news.catch_up,
   news.hold,
-  news.is_still_true,
+  news.news_to_send,
   state.State.rules,
   state.State.invariants,
 ]

@@ -34,7 +34,7 @@ fn News.is_about_recipient(self) -> Bool {
 }
 
 // A letter to someone's giver has that person as `about_id`. The fields are private, so that other
-// modules can't make one up and have `is_still_true` test a guess at a pair.
+// modules can't make one up and have `news_to_send` test a guess at a pair.
 pub type Letter { exchange_id: Text, user_id: Text, news: News, about_id: Text? = none }
 Letter is Json { is_saved = true }
 
@@ -155,11 +155,42 @@ fn absence_of(db: State, exchange_id: Str, user_id: Str) -> Absence {
 
 // ## Sending
 
-// A letter can wait for days, and be overtaken by a later one. By then its advice may be wrong.
-pub fn is_still_true(db: State, letter: Letter, now: Moment) -> Bool {
-  // Next year's exchange may have the same title, so anything else would pass for its advice.
-  claim if result and facts.is_past(db, letter.exchange_id, now) { letter.news is :note | :reply }
+// What a letter should say if it's sent now, or none if it shouldn't be.
+pub fn news_to_send(db: State, letter: Letter, now: Moment) -> News? {
+  spec id = letter.exchange_id
+  spec drawn_id = facts.recipient(db, id, letter.user_id)
+  spec is_in = facts.is_member(db, id, letter.user_id)
+  spec can_shop = drawn_id is some(person_id) and facts.takes_part(db, id, person_id)
+  spec opened_id = facts.last_opened(db, id, letter.user_id)
 
+  // Next year's exchange may have the same title, so anything else would pass for its advice.
+  claim if facts.is_past(db, id, now) { result is none | some(:note | :reply) }
+
+  // Nobody is sent shopping for the wrong person, or told to wait when there's no need.
+  claim match result {
+    some(:new_name) => is_in and can_shop
+    some(:recipient_back) => is_in and can_shop and (opened_id is none or opened_id == drawn_id)
+    some(:recipient_left) => is_in and not can_shop
+    some(:undone) => is_in and db.exchanges.row(id)?.last_draw is none
+    else => true
+  }
+
+  // Sending nothing would pass those, so advice that's still true isn't dropped.
+  claim if is_in and not facts.is_past(db, id, now) and (letter.about_id is none or letter.about_id == drawn_id) {
+    match letter.news {
+      :new_name => if can_shop { result is some(:new_name) }
+      :recipient_back => if can_shop { result is some(:recipient_back | :new_name) }
+      :recipient_left => if not can_shop { result is some(:recipient_left) }
+      :undone => if db.exchanges.row(id)?.last_draw is none { result is some(:undone) }
+      else => true
+    }
+  }
+
+  if is_still_true(db, letter, now) { letter.news } else { none }
+}
+
+// A letter can wait for days, and be overtaken by a later one. By then its advice may be wrong.
+fn is_still_true(db: State, letter: Letter, now: Moment) -> Bool {
   id = letter.exchange_id
   exchange = db.exchanges.get(id) else return false
   if is_too_late(letter.news, exchange, now) { return false }
@@ -207,32 +238,32 @@ fn send_unless_away(mailer: Mailer, site_url: Href, job: jobs.Job<Letter>) -> Bo
 }
 
 fn send(mailer: Mailer, site_url: Href, job: jobs.Job<Letter>) {
-  claim before mail.try_send_smtp(_, _, _) {
-    any Clock.now() returned now { is_still_true(_, job.value, now) returned true }
+  claim before mail.try_send_smtp(_, _, sent) {
+    any Clock.now() returned now { any news_to_send(_, checked, at) returned due { checked == job.value and at == now and due?.subject == sent.subject } }
   }
 
   (db, letter) = (database.state(), job.value)
-  if not is_still_true(db, letter, Clock.now()) { return }
+  news = news_to_send(db, letter, Clock.now()) else return
   is_retry = job.earlier_tries > 0
-  if not (is_retry or rate.spend(daily_emails, "{letter.user_id} {letter.news.name}", 1)) { return }
+  if not (is_retry or rate.spend(daily_emails, "{letter.user_id} {news.name}", 1)) { return }
 
   exchange = db.exchanges.get(letter.exchange_id) else return
   email = database.members().get(letter.user_id)?.name else return
   address =
     smtp.Address.parse_international(email) else fail jobs.give_up(error.other("bad address"))
 
-  link: Href = if letter.news is :invited {
+  link: Href = if news is :invited {
     "{site_url}/join/{exchange.invitation.code}"
   } else {
     "{site_url}/exchanges/{letter.exchange_id}"
   }
 
-  closing = if letter.news is :removed { "" } else { "\n{link}\n" }
+  closing = if news is :removed { "" } else { "\n{link}\n" }
   message = smtp.Mail {
     sender: smtp.Mailbox { name: "Secret Gift Exchange", address: mailer.sender },
     to: [smtp.Mailbox { name: "", address }],
-    subject: letter.news.subject,
-    text: "{exchange.details.title}\n\n{letter.news.subject}. {letter.news.advice}\n{closing}",
+    subject: news.subject,
+    text: "{exchange.details.title}\n\n{news.subject}. {news.advice}\n{closing}",
   }
 
   jobs.require_sent(mail.try_send_smtp(mailer.relay, "", message))
