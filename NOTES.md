@@ -75,6 +75,7 @@ A giver has bought their gift if they've marked it "Got it" or "Wrapped" for the
 - Moving a past gift day later sends nothing by itself, not even news of what happened while it was over. What happens afterward is emailed as usual.
 - Until the gift day is over, people are emailed when they get a new name or a note, when their recipient leaves or comes back, when the draw is undone and when they're removed. The organizer is emailed when someone else leaves or comes back and the draw then needs a repair, and when they're handed a draw that needs one.
 - Someone who has left hears nothing about their recipient while they're away. On coming back, they're told if their recipient has left or come back meanwhile, or if the draw has been undone, and they get any such email that was held up when they left and is still true. If things are as they left them, they get nothing new.
+- When a recipient comes back, a giver who last opened another name is told that there's a new one in their envelope, and not to carry on. One who has never opened it is told that their recipient is back, and to open it first.
 - An earlier release didn't record how things stood when someone left. So whoever left under it is told how they stand on coming back, even if nothing has changed. If there's no draw, that's only if they had ever opened their envelope.
 - An email that's held up, as when the mail relay is down, isn't sent if it has stopped being true.
 - Deleting an exchange erases everything in it, and emails nobody.

@@ -1,5 +1,5 @@
 // A giver's latest email about their recipient has to be right, whoever has come and gone.
-import server/scenarios { TestClient, kill, set_peer, start, wait }
+import server/scenarios { TestClient, checkpoint, kill, last_as_reply, set_peer, start, wait }
 import ./draws { draw_names, recipients }
 import ./family { Family }
 import ./main { play }
@@ -116,6 +116,19 @@ test "a giver is only told to carry on once they've opened their new name" with 
 
     expect recipients(family, [everyone[1]]) == ["Di"]
     expect bo_hears(family, everyone, ["Di", "Di"]) == ["recipient_left", "recipient_back"]
+  })
+}
+
+test "a giver who has never opened their envelope is sent there before they carry on"
+    with scenarios {
+  play(() => {
+    (family, everyone) = last_time()
+    has_opened = each(false, true)
+    if has_opened { _ = recipients(family, everyone) }
+    since = checkpoint()
+    expect bo_hears(family, everyone, ["Cy", "Cy"]) == ["recipient_left", "recipient_back"]
+    email = last_as_reply(since.outgoing_calls("MAIL Bo@example.com"))
+    expect email.contains("Open your envelope first") == not has_opened
   })
 }
 

@@ -176,7 +176,9 @@ pub fn news_to_send(db: State, letter: Letter, now: Moment) -> News? {
   }
 
   // Sending nothing would pass those, so advice that's still true isn't dropped.
-  claim if is_in and not facts.is_past(db, id, now) and (letter.about_id is none or letter.about_id == drawn_id) {
+  claim if is_in
+      and not facts.is_past(db, id, now)
+      and (letter.about_id is none or letter.about_id == drawn_id) {
     match letter.news {
       :new_name => if can_shop { result is some(:new_name) }
       :recipient_back => if can_shop { result is some(:recipient_back | :new_name) }
@@ -186,7 +188,19 @@ pub fn news_to_send(db: State, letter: Letter, now: Moment) -> News? {
     }
   }
 
-  if is_still_true(db, letter, now) { letter.news } else { none }
+  if not is_still_true(db, letter, now) { return none }
+  if letter.news is :recipient_back and knows_another_name(db, letter) {
+    :new_name
+  } else {
+    letter.news
+  }
+}
+
+// Whether the name that its reader last opened is no longer the one that they have.
+fn knows_another_name(db: State, letter: Letter) -> Bool {
+  stored = db.gifts.get((letter.exchange_id, letter.user_id)) else return false
+  gift = stored.read(read_as(letter.user_id)) else return false
+  db.draw(read_as(letter.exchange_id))?.recipient_of(letter.user_id) != gift.recipient_id
 }
 
 // A letter can wait for days, and be overtaken by a later one. By then its advice may be wrong.
@@ -239,7 +253,11 @@ fn send_unless_away(mailer: Mailer, site_url: Href, job: jobs.Job<Letter>) -> Bo
 
 fn send(mailer: Mailer, site_url: Href, job: jobs.Job<Letter>) {
   claim before mail.try_send_smtp(_, _, sent) {
-    any Clock.now() returned now { any news_to_send(_, checked, at) returned due { checked == job.value and at == now and due?.subject == sent.subject } }
+    any Clock.now() returned now {
+      any news_to_send(_, checked, at) returned due {
+        checked == job.value and at == now and due?.subject == sent.subject
+      }
+    }
   }
 
   (db, letter) = (database.state(), job.value)
@@ -258,12 +276,15 @@ fn send(mailer: Mailer, site_url: Href, job: jobs.Job<Letter>) {
     "{site_url}/exchanges/{letter.exchange_id}"
   }
 
+  // The only name that they've seen may be that of an earlier recipient who dropped out.
+  is_sealed = news is :recipient_back and not db.gifts.has((letter.exchange_id, letter.user_id))
+  caution = if is_sealed { " Open your envelope first, to see who it is." } else { "" }
   closing = if news is :removed { "" } else { "\n{link}\n" }
   message = smtp.Mail {
     sender: smtp.Mailbox { name: "Secret Gift Exchange", address: mailer.sender },
     to: [smtp.Mailbox { name: "", address }],
     subject: news.subject,
-    text: "{exchange.details.title}\n\n{news.subject}. {news.advice}\n{closing}",
+    text: "{exchange.details.title}\n\n{news.subject}. {news.advice}{caution}\n{closing}",
   }
 
   jobs.require_sent(mail.try_send_smtp(mailer.relay, "", message))
