@@ -132,6 +132,24 @@ test "a giver who has never opened their envelope is sent there before they carr
   })
 }
 
+// The fake relay lists an email when it's offered, which is five seconds before it takes this one.
+test "an email that the relay is slow to take isn't overtaken by a later one" with scenarios {
+  play(() => {
+    (family, everyone) = opened_ring()
+    since = checkpoint()
+    set_peer("smtp", :slow(5s))
+    family.leave(everyone[2])
+    wait(1s)
+    set_peer("smtp", :ok)
+    family.join(everyone[2], "Cy")
+    wait(1m)
+
+    [first, second] = since.outgoing_calls("MAIL Bo@example.com") else never
+    expect first.contains("has dropped out") and second.contains("is back")
+    expect second.at >= first.at + 5_000
+  })
+}
+
 // ## Any story
 //
 // This has no rule for who is emailed when. It only holds each inbox against its owner's envelope.
