@@ -77,7 +77,7 @@ A giver has bought their gift if they've marked it "Got it" or "Wrapped" for the
 - Someone who has left hears nothing about their recipient while they're away. On coming back, they're told if their recipient has left or come back meanwhile, or if the draw has been undone, and they get any such email that was held up when they left and is still true. If things are as they left them, they get nothing new.
 - When a recipient comes back, a giver who last opened another name is told that there's a new one in their envelope, and not to carry on. One who has never opened it is told that their recipient is back, and to open it first.
 - An earlier release didn't record how things stood when someone left. So whoever left under it is told how they stand on coming back, even if nothing has changed. If there's no draw, that's only if they had ever opened their envelope.
-- An email that's held up, as when the mail relay is down, isn't sent if it has stopped being true.
+- An email that's held up, as when the mail relay is down, isn't sent if it has stopped being true. Nor does a slow one arrive after a later one from the same exchange.
 - Deleting an exchange erases everything in it, and emails nobody.
 - An exchange has room for 200 people, a list for 30 wishes, and a conversation for 50 notes from each writer. Someone who organizes 50 exchanges can't set up another, or be handed one.
 

@@ -63,7 +63,7 @@ pub fn tell(
     return
   }
 
-  Outbox {}.add(edit tx, exchange_id, Letter { exchange_id, user_id, news, about_id })
+  Outbox {}.add(edit tx, "{exchange_id} {user_id}", Letter { exchange_id, user_id, news, about_id })
 }
 
 // This looks up who gives to someone, so it returns nothing.
@@ -236,6 +236,8 @@ pub fn send_queued() {
     (db, tx, letter, is_away) => {
       if is_away { hold(edit db, edit tx, letter) }
     },
+    // Each reader's letters go one at a time, so that a slow one can't arrive after newer advice.
+    options: jobs.Options { max_concurrent_per_owner: 1 },
   )
 }
 
