@@ -249,11 +249,11 @@ fn send_unless_away(mailer: Mailer, site_url: Href, job: jobs.Job<Letter>) -> Bo
   (db, letter) = (database.state(), job.value)
   is_away =
     letter.news.is_about_recipient() and not db.takes_part(letter.exchange_id, letter.user_id)
-  if not is_away { send(mailer, site_url, job) }
+  if not is_away { send(mailer, site_url, db, job) }
   is_away
 }
 
-fn send(mailer: Mailer, site_url: Href, job: jobs.Job<Letter>) {
+fn send(mailer: Mailer, site_url: Href, db: State, job: jobs.Job<Letter>) {
   claim before mail.try_send_smtp(_, _, sent) {
     any Clock.now() returned now {
       any news_to_send(_, checked, at) returned due {
@@ -262,7 +262,7 @@ fn send(mailer: Mailer, site_url: Href, job: jobs.Job<Letter>) {
     }
   }
 
-  (db, letter) = (database.state(), job.value)
+  letter = job.value
   news = news_to_send(db, letter, Clock.now()) else return
   is_retry = job.earlier_tries > 0
   if not (is_retry or rate.spend(daily_emails, "{letter.user_id} {news.name}", 1)) { return }
