@@ -1,10 +1,12 @@
 // The mark that a giver pressed last is the one that's saved, or they're told that it wasn't.
+import test_server { NetworkMode }
 import test_tabs { BrowserTab, css }
 import server/scenarios { TestClient, wait }
 import ./draws { draw_names, recipients }
 import ./family { Family }
 import ./main { play }
 import ./reruns { last_time }
+import ./giving
 
 fn open_envelope_tab(family: Family, giver: TestClient) -> BrowserTab {
   _ = recipients(family, [giver])
@@ -45,5 +47,61 @@ test "a press that a repair overtakes is said not to be saved" with scenarios, t
 
     tab.click("Open my envelope")
     expect tab.texts(css(".gift-tag h2")) == ["Di"] and shown_marks(tab) == ["Still looking"]
+  })
+}
+
+table Mark | label: Str {
+  looking  | "Still looking"
+  bought   | "Got it"
+  wrapped  | "Wrapped"
+}
+
+type Trouble =
+  | none_at_all
+  | late_request
+  | late_reply
+  | lost_request
+  | lost_reply
+  | repeat
+  | offline
+
+table network(trouble: Trouble) -> NetworkMode {
+  :none_at_all  => :ok
+  :late_request => :late_request(5s)
+  :late_reply   => :late_reply(5s)
+  :lost_request => :lost_request(1)
+  :lost_reply   => :lost_reply(1)
+  :repeat       => :repeat(5s)
+  :offline      => :offline
+}
+
+table Pause | length: Duration {
+  instant   | 100ms
+  short     | 600ms
+  long      | 3s
+  very_long | 40s
+}
+
+data Press { trouble: Trouble, mark: Mark, pause: Pause }
+
+test "whatever the network does, the last press is saved or said not to be" (presses: [Press; 4])
+    with scenarios, test_tabs {
+  set_time_limit(2m)
+  play(() => {
+    (family, everyone) = last_time()
+    tab = open_envelope_tab(family, everyone[1])
+    for press in presses {
+      tab.set_network(network(press.trouble), optional: true)
+      tab.click(press.mark.label)
+      wait(press.pause.length)
+    }
+
+    tab.set_network(:ok)
+    wait(1m)
+    :opened(saved) = everyone[1].send(Server.giving.envelope(family.id)) else never
+    expect shown_marks(tab) == [Mark.from_name(saved.progress.name)?.label else never]
+    if saved.progress.name != presses[3].mark.name {
+      expect presses.any(it => it.trouble is :offline) and tab.has_text(css("body"), "wasn't saved")
+    }
   })
 }
