@@ -46,16 +46,18 @@ A giver has bought their gift if they've marked it "Got it" or "Wrapped" for the
 
 20. Of the repairs that change the fewest pairs, the one that's made takes names from the fewest givers who have bought their gift. So it never takes such a name when it could just as well take that of someone who hasn't.
 21. Nobody is told who else has bought their gift, or how many have. That includes the organizer.
+22. The mark that you pressed last is the one that's saved, or you're told that it wasn't.
 
 ### What a giver is told
-22. An exchange whose gift day is over in every time zone never emails advice about shopping. It emails people only about notes, and that goes for held-up emails too.
-23. Until then, a giver's latest email about their recipient never leaves them shopping for the wrong person, or waiting for nothing, whatever order people leave and come back in. Only the daily limit and an outage of days excuse a missing one.
+23. An exchange whose gift day is over in every time zone never emails advice about shopping. It emails people only about notes, and that goes for held-up emails too.
+24. Until then, a giver's latest email about their recipient never leaves them shopping for the wrong person, or waiting for nothing, whatever order people leave and come back in. Only the daily limit and an outage of days excuse a missing one.
 
 ## Other rules that a user would notice
 - An exclusion goes one way. Two spouses each name the other.
 - Two people may draw each other.
 - If a fresh draw gives you the name that you last opened, your envelope is already open, and keeps your progress.
 - A repair goes by the marks as they stand when the organizer asks, and chance settles ties. Someone whose recipient has dropped out gets a new name, whatever they've marked. A fresh draw takes no notice of marks.
+- A mark shows as soon as it's pressed, and goes back if it can't be saved. Of presses in two tabs or on two devices, the one that reaches the server last counts.
 - A mark lasts until you change it or open another name. So it counts again if a draw or a repair gives that name back first, or if you drop out and come back.
 - Beside the marks, a giver reads that only they see them, and that marking a gift helps them keep that name in a repair, with no promise. Above the button for a repair, the organizer reads that it spares those who have bought their gift where it can.
 - Only someone who has joined, this time or in an earlier run, can be excluded, and the exclusion still holds if either of you leaves and comes back.

@@ -34,6 +34,23 @@ test "on a slow connection, the last of three presses is saved" with scenarios, 
   })
 }
 
+test "quick presses all count, and the last shows at once" with scenarios, test_tabs {
+  play(() => {
+    (family, everyone) = last_time()
+    tab = open_envelope_tab(family, everyone[1])
+    tab.set_network(:late_request(2s))
+    for label in ["Got it", "Still looking", "Got it", "Wrapped", "Got it"] {
+      tab.click(label)
+      expect shown_marks(tab) == [label]
+      wait(100ms)
+    }
+
+    wait(10s)
+    tab.reload()
+    expect shown_marks(tab) == ["Got it"]
+  })
+}
+
 test "a press that a repair overtakes is said not to be saved" with scenarios, test_tabs {
   play(() => {
     (family, everyone) = last_time()
@@ -47,6 +64,24 @@ test "a press that a repair overtakes is said not to be saved" with scenarios, t
 
     tab.click("Open my envelope")
     expect tab.texts(css(".gift-tag h2")) == ["Di"] and shown_marks(tab) == ["Still looking"]
+  })
+}
+
+test "a press in an outage is said not to be saved" with scenarios, test_tabs {
+  play(() => {
+    (family, everyone) = last_time()
+    tab = open_envelope_tab(family, everyone[1])
+    tab.set_network(:offline)
+    for label in ["Wrapped", "Got it"] { tab.click(label) }
+    wait(1m)
+    tab.set_network(:ok)
+    wait(1m)
+    expect tab.has_text(css("body"), "Your mark wasn't saved")
+    expect shown_marks(tab) == ["Still looking"]
+
+    tab.click("Got it")
+    wait(2s)
+    expect not tab.has_text(css("body"), "wasn't saved") and shown_marks(tab) == ["Got it"]
   })
 }
 

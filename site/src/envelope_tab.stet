@@ -1,4 +1,5 @@
 // The only place that shows a giver their recipient, so the other tabs are safe to show to others.
+import calls { CallError }
 import icons { Icon }
 import ../../src/giving { Progress, Recipient }
 import ../../src/overview { Overview }
@@ -83,7 +84,23 @@ table progress_label(progress: Progress) -> Str {
   :wrapped => "Wrapped"
 }
 
+// A button that awaited this itself would ignore another press until the reply came. It's outside
+// the card, since a repair can take that away before the press is refused.
+action save_mark(exchange_id: Text, recipient_id: Text, progress: Progress) {
+  restart if running for exchange_id
+
+  await Server.giving.set_progress(exchange_id, recipient_id, progress) catch error {
+    outcome = if error.kind is :uncertain { "may not have been saved" } else { "wasn't saved" }
+    fail CallError { ..error, message: "Your mark {outcome}. {error.message}" }
+  }
+}
+
 view ProgressCard(exchange_id: Text, recipient: Recipient) {
+  live chosen = match Server.giving.set_progress.pending_for(exchange_id) {
+    some(press) if press.recipient_id == recipient.id => press.progress
+    else => recipient.progress
+  }
+
   <section class="card stack">
     <hgroup>
       <h2>"Your gift"</h2>
@@ -94,8 +111,8 @@ view ProgressCard(exchange_id: Text, recipient: Recipient) {
     <div class="segmented" role="group" aria-label="Your gift">
       for progress in Progress.all {
         <button
-          aria-pressed={progress == recipient.progress}
-          on.click={await Server.giving.set_progress(exchange_id, recipient.id, progress)}
+          aria-pressed={progress == @chosen}
+          on.click={save_mark(exchange_id, recipient.id, progress)}
         >
           {progress_label(progress)}
         </button>
