@@ -1,0 +1,55 @@
+// What a screen shows by today's date keeps up in a tab that's left open.
+import test_tabs { BrowserTab, css, open_blank_tab, open_tab }
+import time
+import server/scenarios { wait }
+import ./account { sign_in_by_form }
+import ./family { Family }
+import ./gift_day { move_gift_day }
+import ./main { play }
+
+// Someone's browser in that time zone, with a tab for each address.
+fn open_tabs(name: Str, zone: Str, addresses: [Text]) -> List<BrowserTab> {
+  first = open_blank_tab(browser: name)
+  first.set_time_zone(zone)
+  first.visit("/")
+  sign_in_by_form(first, name, "a-password")
+  first.close()
+  addresses.map(address => open_tab(address, browser: name))
+}
+
+fn wait_until(moment: Str) { wait((time.parse(moment) else never) - Clock.now()) }
+
+test "the countdown keeps up with each of Bo's midnights" with scenarios, test_tabs {
+  set_time_limit(2m)
+  play(() => {
+    family = Family()
+    _ = family.add("Bo")
+    move_gift_day(family, 3)
+    [exchange, home] =
+      open_tabs("Bo", "America/New_York", ["/exchanges/{family.id}", "/"]) else never
+    for (day, before, after) in [
+      (2, "In 3 days", "In 2 days"), (3, "In 2 days", "Tomorrow"), (4, "Tomorrow", "Today"),
+      (5, "Today", ""),
+    ] {
+      wait_until("2027-03-0{day}T04:59:00Z")
+      for tab in [exchange, home] { expect tab.texts(css(".countdown")).join("") == before }
+      wait(2m)
+      for tab in [exchange, home] { expect tab.texts(css(".countdown")).join("") == after }
+    }
+
+    expect home.texts(css(".past h3")) == ["Family swap"] and home.is_visible("Nothing coming up")
+  })
+}
+
+test "the organizer is offered a rerun once the day is over everywhere" with scenarios, test_tabs {
+  set_time_limit(2m)
+  play(() => {
+    family = Family()
+    move_gift_day(family, 0)
+    tab = family.open(family.ann)
+    wait_until("2027-03-02T11:59:00Z")
+    expect not tab.is_visible("Run it again")
+    wait(2m)
+    expect tab.is_visible("Run it again")
+  })
+}
