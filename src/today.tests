@@ -53,3 +53,25 @@ test "the organizer is offered a rerun once the day is over everywhere" with sce
     expect tab.is_visible("Run it again")
   })
 }
+
+// This compares whole screens, so it covers anything that's later shown by the date.
+test "each screen that's left open shows what a reload would, once it's shown again"
+    with scenarios, test_tabs {
+  set_time_limit(5m)
+  play(() => {
+    family = Family()
+    move_gift_day(family, 1)
+    addresses: List<Text> = ["/", "/exchanges/{family.id}", "/join/{family.code}"]
+    tabs = open_tabs("Ann", each("Etc/GMT+12", "Asia/Kolkata", "Pacific/Kiritimati"), addresses)
+    for _ in 0..6 {
+      for tab in tabs { tab.hide() }
+      wait(10h)
+      for i, tab in tabs {
+        tab.show()
+        fresh = open_tab(addresses[i], browser: "Ann")
+        expect tab.screen() == fresh.screen()
+        fresh.close()
+      }
+    }
+  })
+}

@@ -8,7 +8,11 @@ import ./join_screen
 import ./layout { Brand, Layout }
 import ./new_exchange_screen
 import ./reset_screens
+import ./today
 import ./welcome { Welcome }
+
+// A screen that read the clock itself would go on showing the day on which it was opened.
+claim never uses Clock.now except [today.read_clock]
 
 const config = site.Config {}
 

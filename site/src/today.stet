@@ -1,0 +1,3 @@
+// The page's only clock.
+
+pub fn read_clock() -> Moment { Clock.now() }
