@@ -74,6 +74,7 @@ A giver has bought their gift if they've marked it "Got it" or "Wrapped" for the
 - A half-written wish or note lasts while you look at another tab. A note is never stored on the device, so a reload loses it.
 - A wish's link that isn't a valid address is shown as plain text.
 - The gift day can't be set to one that's over in every time zone. Once it passes, the exchange is listed as past, and everything in it still works.
+- Whatever a screen shows by today's date keeps up without a reload, within a minute of midnight or of the tab being shown again. The countdown and the list of past exchanges go by the reader's own time zone.
 - Moving a past gift day later sends nothing by itself, not even news of what happened while it was over. What happens afterward is emailed as usual.
 - Until the gift day is over, people are emailed when they get a new name or a note, when their recipient leaves or comes back, when the draw is undone and when they're removed. The organizer is emailed when someone else leaves or comes back and the draw then needs a repair, and when they're handed a draw that needs one.
 - Someone who has left hears nothing about their recipient while they're away. On coming back, they're told if their recipient has left or come back meanwhile, or if the draw has been undone, and they get any such email that was held up when they left and is still true. If things are as they left them, they get nothing new.

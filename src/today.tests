@@ -1,7 +1,7 @@
 // What a screen shows by today's date keeps up in a tab that's left open.
 import test_tabs { BrowserTab, css, open_blank_tab, open_tab }
 import time
-import server/scenarios { wait }
+import server/scenarios { move_clock, wait }
 import ./account { sign_in_by_form }
 import ./family { Family }
 import ./gift_day { move_gift_day }
@@ -17,7 +17,11 @@ fn open_tabs(name: Str, zone: Str, addresses: [Text]) -> List<BrowserTab> {
   addresses.map(address => open_tab(address, browser: name))
 }
 
-fn wait_until(moment: Str) { wait((time.parse(moment) else never) - Clock.now()) }
+// No timer runs until the last minute, as on a device that has been asleep.
+fn wait_until(moment: Str) {
+  move_clock((time.parse(moment) else never) - Clock.now() - 1m)
+  wait(1m)
+}
 
 test "the countdown keeps up with each of Bo's midnights" with scenarios, test_tabs {
   set_time_limit(2m)
@@ -57,7 +61,7 @@ test "the organizer is offered a rerun once the day is over everywhere" with sce
 // This compares whole screens, so it covers anything that's later shown by the date.
 test "each screen that's left open shows what a reload would, once it's shown again"
     with scenarios, test_tabs {
-  set_time_limit(5m)
+  set_time_limit(2m)
   play(() => {
     family = Family()
     move_gift_day(family, 1)
@@ -65,7 +69,7 @@ test "each screen that's left open shows what a reload would, once it's shown ag
     tabs = open_tabs("Ann", each("Etc/GMT+12", "Asia/Kolkata", "Pacific/Kiritimati"), addresses)
     for _ in 0..6 {
       for tab in tabs { tab.hide() }
-      wait(10h)
+      move_clock(10h)
       for i, tab in tabs {
         tab.show()
         fresh = open_tab(addresses[i], browser: "Ann")

@@ -2,19 +2,13 @@
 import editing { Draft }
 import icons { Icon }
 import locale
-import time
 import ../../src/exchanges { Details }
 import ./layout { Field }
-
-pub fn local_today() -> time.Date {
-  now = Clock.now()
-  locale.local_date(now) else time.date(now)
-}
+import ./today
 
 // The day, how far off it is, and the budget.
 pub view Facts(details: Details) {
-  var today = local_today()
-  live days_left = Int(details.day.day_number()) - Int(@today.day_number())
+  live days_left = Int(details.day.day_number()) - Int(today.date.day_number())
 
   <ul class="facts">
     <li><Icon name={icons.calendar}/>{locale.date(details.day, :long)}</li>

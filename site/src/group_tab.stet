@@ -7,16 +7,15 @@ import ./invitees_card { InviteesCard }
 import ./next_step_card { NextStepCard }
 import ./people_card { PeopleCard }
 import ./rerun_card { RerunCard }
+import ./today
 
 pub view GroupTab(exchange: Overview) {
-  var opened_at = Clock.now()
-
   // In a new exchange, inviting people comes before anything else.
   live is_new = exchange.people.size < 2
 
   <div class="two-columns">
     <div class="stack">
-      if exchange.is_organizer and is_over_everywhere(exchange.details.day, @opened_at) {
+      if exchange.is_organizer and is_over_everywhere(exchange.details.day, today.now) {
         <RerunCard exchange={exchange}/>
       }
       if exchange.is_organizer and @is_new {

@@ -3,15 +3,15 @@ import icons { Icon }
 import widgets/dialog
 import ../../src/invitees { OpenInvitation }
 import ../../src/overview { Overview }
-import ./details { Facts, local_today }
+import ./details { Facts }
 import ./layout { Shell }
+import ./today
 
 view Home() at "/" in Shell {
   live all = await Server.overview.mine()
   live invitations = await Server.invitees.mine()
-  var today = local_today()
-  live upcoming = @all.filter(exchange => exchange.details.day >= @today)
-  live past = @all.filter(exchange => exchange.details.day < @today).reversed()
+  live upcoming = @all.filter(exchange => exchange.details.day >= today.date)
+  live past = @all.filter(exchange => exchange.details.day < today.date).reversed()
 
   <header class="heading">
     <h1>"Your exchanges"</h1>
