@@ -1,4 +1,5 @@
 // A giver's latest email about their recipient has to be right, whoever has come and gone.
+import tasks
 import server/scenarios { TestClient, checkpoint, kill, last_as_reply, set_peer, start, wait }
 import ./draws { draw_names, recipients }
 import ./family { Family }
@@ -8,6 +9,7 @@ import ./news { News, emails_after, emails_after_outage, names }
 import ./repairs { rig_draw }
 import ./reruns { last_time }
 import ./sparing { mark, pair_and_ring }
+import ./earlier_release { play_with_dropouts }
 import ./exclusions
 
 // Ann has Bo, Bo has Cy, Cy has Di, Di has Ed and Ed has Ann, and all have opened their envelopes.
@@ -82,6 +84,33 @@ test "an email that's held up until a giver has left is made up for when they co
     family.leave(everyone[1])
     expect to_bo(emails_after_outage()) == ""
     expect bo_hears(family, everyone, ["Bo", "Bo", "Bo"]) == [news, "", ""]
+  })
+}
+
+test "a giver who left under an earlier release is told how things stand" with scenarios {
+  play_with_dropouts(names, ["Bo", "Cy"], (family, everyone) => {
+    if each(false, true) {
+      expect bo_hears(family, everyone, ["Bo", "Bo", "Bo"]) == ["recipient_left", "", ""]
+    } else {
+      expect bo_hears(family, everyone, ["Cy", "Bo"]) == ["", "recipient_back"]
+    }
+  })
+}
+
+test "Bo and his recipient come back at the same time, and he's told once" with scenarios {
+  play(() => {
+    (family, everyone) = opened_ring()
+    expect bo_hears(family, everyone, ["Cy"]) == ["recipient_left"]
+    simulate(only: [], () => {
+      sent = emails_after(() => {
+        _ = tasks.map_index(2, i => {
+          if i == 0 { family.leave(everyone[1]) }
+          family.join(everyone[1 + i], names[1 + i])
+        })
+      })
+
+      expect to_bo(sent) == "recipient_back"
+    })
   })
 }
 

@@ -36,11 +36,20 @@ const code = "earlier-link"
 // Starts the server on an exchange that Ann organizes. Each of `drawn` gives to the next, and the
 // last to the first. The scene gets their clients, and then the latecomer's.
 pub fn play_with_latecomer(drawn: [Text], latecomer: Text, scene: fn(Family, List<TestClient>)) {
+  play_on(drawn, [latecomer], [], scene)
+}
+
+// The same, with no latecomer. Those who are `away` have left, and nothing says how things stood then.
+pub fn play_with_dropouts(drawn: [Text], away: [Text], scene: fn(Family, List<TestClient>)) {
+  play_on(drawn, [], away, scene)
+}
+
+fn play_on(drawn: [Text], latecomers: [Text], away: [Text], scene: fn(Family, List<TestClient>)) {
   install(() => {
-    main_host().run_function(() => save_exchange(drawn, latecomer))
+    main_host().run_function(() => save_exchange(drawn, latecomers, away))
     start([])
     family = Family { id: exchange_id, code, ann: signed_in("Ann") }
-    scene(family, (drawn + [latecomer]).map(name => signed_in(name)))
+    scene(family, (drawn + latecomers).map(name => signed_in(name)))
   })
 }
 
@@ -49,13 +58,13 @@ fn signed_in(name: Str) -> TestClient {
   as_user(name).with_login(reply)
 }
 
-fn save_exchange(drawn: [Text], latecomer: Text) {
+fn save_exchange(drawn: [Text], latecomers: [Text], away: [Text]) {
   with saved_state.Store = database.open_in("data", state.store_options) {
     password = members.hash_password("a-password", database)
     database.change(rules.no_caller(), (db, tx) => {
-      taking_part = drawn + [latecomer]
+      taking_part = (drawn + latecomers).filter(name => not away.has(name))
       var ids = Map<Text, Text>()
-      for name in Set.of(taking_part + ["Ann"]) {
+      for name in Set.of(drawn + latecomers + ["Ann"]) {
         id = members.add_account(edit tx, "{name}@example.com", password, database).id
         standing: rows.Standing = if taking_part.has(name) { :preparing } else { :out }
         db.names.put(id, name)

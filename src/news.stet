@@ -91,6 +91,7 @@ pub fn ask_for_repair(db: State, edit tx: Tx, exchange_id: Str) {
 
 // ## While someone is away
 
+// A letter without its address.
 pub data Advice { news: News, about_id: Text? }
 
 // Someone who has left isn't emailed about their recipient, so this is kept to catch them up.
@@ -99,6 +100,7 @@ pub data Absence {
   held: List<Advice> = [],  // These hadn't been sent by then.
 }
 
+// Call this as someone leaves.
 pub fn note_absence(edit db: State, exchange_id: Str, user_id: Str) {
   absence = Absence { left_with: state_of_play(db, exchange_id, user_id).news }
   db.absences.put((exchange_id, user_id), Private(user_id, absence))
@@ -131,8 +133,8 @@ pub fn hold(edit db: State, edit tx: Tx, letter: Letter) {
   }
 }
 
-// What would tell a giver where their recipient stands. Whoever can come back has the
-// recipient that they left, or none.
+// What would tell a giver where their recipient stands. Whoever can come back has the recipient
+// that they left, or none, so `left_with` needn't say who that was.
 fn state_of_play(db: State, exchange_id: Str, user_id: Str) -> Advice {
   about_id = db.draw(read_as(exchange_id))?.recipient_of(user_id)
   news: News = match about_id {
