@@ -39,7 +39,8 @@ pub fn play_with_latecomer(drawn: [Text], latecomer: Text, scene: fn(Family, Lis
   play_on(drawn, [latecomer], [], scene)
 }
 
-// The same, with no latecomer. Those who are `away` have left, and nothing says how things stood then.
+// The same, with no latecomer. Those who are `away` have left, and nothing says how things stood
+// then.
 pub fn play_with_dropouts(drawn: [Text], away: [Text], scene: fn(Family, List<TestClient>)) {
   play_on(drawn, [], away, scene)
 }
