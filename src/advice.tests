@@ -13,7 +13,7 @@ import ./earlier_release { play_with_dropouts }
 import ./exclusions
 
 // Ann has Bo, Bo has Cy, Cy has Di, Di has Ed and Ed has Ann, and all have opened their envelopes.
-fn opened_ring() -> (Family, List<TestClient>) {
+pub fn opened_ring() -> (Family, List<TestClient>) {
   (family, everyone) = last_time()
   _ = recipients(family, everyone)
   wait(10s)
@@ -49,6 +49,20 @@ test "a giver who comes back hears that their recipient left meanwhile" with sce
     expect bo_hears(family, everyone, ["Bo", "Cy", "Bo"]) == ["", "", "recipient_left"]
     expect emails_after(() => draw_names(family)) == ["Bo: new_name"]
     expect recipients(family, [everyone[1]]) == ["Di"]
+  })
+}
+
+test "so does one who was removed, and comes back by a new link after a restart" with scenarios {
+  play(() => {
+    (drawn, everyone) = opened_ring()
+    var family = copy drawn
+    expect to_bo(emails_after(() => family.remove("Bo"))) == "removed"
+    expect bo_hears(family, everyone, ["Cy"]) == [""]
+    family.replace_link()
+    kill()
+    start([])
+    expect bo_hears(family, everyone, ["Bo"]) == ["recipient_left"]
+    expect everyone[1].send(Server.giving.envelope(family.id)) == :dropped_out("Cy")
   })
 }
 

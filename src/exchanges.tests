@@ -156,6 +156,20 @@ test "the first screen has the next exchange first, and past ones apart" with sc
   })
 }
 
+test "the first screen has the latest of the past exchanges first" with scenarios, test_tabs {
+  play(() => {
+    ann = signed_up("Ann")
+    for (title, day) in [("Choir", "01"), ("Street", "03"), ("Cousins", "02"), ("Office", "20")] {
+      _ = ann.send(Server.exchanges.create(details(title, day: "2027-03-{day}")))
+    }
+
+    wait(96h)
+    tab = ann.open_tab("/")
+    expect tab.texts(css(".upcoming h3")) == ["Office"]
+    expect tab.texts(css(".past h3")) == ["Street", "Cousins", "Choir"]
+  })
+}
+
 // A screen's text has each empty field as <Label: "">.
 fn empty_fields(screen: Str) -> List<Text> {
   screen.split('<').list().filter_map(piece => {

@@ -2,6 +2,7 @@
 import calls { Edit }
 import time
 import server/scenarios { set_peer, wait }
+import ./advice { opened_ring }
 import ./draws { draw_names, recipients }
 import ./exchanges { Details }
 import ./family { Family }
@@ -40,6 +41,18 @@ test "everything in a past exchange still works, and only notes are emailed" wit
 
     inviting = rerunning(family, [family.id_of("Bo"), family.id_of("Di")])
     expect emails_after(() => _ = ann.send(inviting)) == ["Bo: invited", "Di: invited"]
+  })
+}
+
+test "someone who comes back to a past exchange isn't caught up by email" with scenarios {
+  play(() => {
+    (family, everyone) = opened_ring()
+    [_, bo, cy, ..] = everyone else never
+    end_gift_day(family)
+    expect emails_after(() => family.leave(bo)).is_empty()
+    expect emails_after(() => family.leave(cy)).is_empty()
+    expect emails_after(() => family.join(bo, "Bo")).is_empty()
+    expect bo.send(Server.giving.envelope(family.id)) == :dropped_out("Cy")
   })
 }
 

@@ -215,6 +215,22 @@ test "the organizer is warned of those whom a draw or a new link would leave out
   })
 }
 
+test "the warning before a draw has each of its cautions, in order" with scenarios, test_tabs {
+  play(() => {
+    (earlier, everyone) = last_time()
+    [ann, bo, cy, di, _] = everyone else never
+    family = run_again(earlier)
+    for (who, name) in [(bo, "Bo"), (cy, "Cy")] { family.join(who, name) }
+    say_no(family, di)
+    for who in [ann, bo] { who.send(Server.membership.set_ready(family.id, true)) }
+    tab = family.open(ann)
+    tab.click("Draw names")
+    expect tab.is_visible(
+      "Nobody can be added afterward without undoing the draw. Ed hasn't answered, and would be shut out. 1 person hasn't said that they're ready, and may still want to exclude someone. With fewer than four people, everyone can work out who has whom."
+    )
+  })
+}
+
 test "someone who sat the last one out isn't listed to be invited" with scenarios, test_tabs {
   play(() => {
     (first, everyone) = last_time()
