@@ -5,7 +5,8 @@ import ./draws { draw_names, recipients }
 import ./family { Family }
 import ./main { play }
 import ./giving { Envelope }
-import ./news { News, emails_after, emails_after_outage, names }
+import ./rows { News }
+import ./news { emails_after, emails_after_outage, names }
 import ./repairs { rig_draw }
 import ./reruns { last_time }
 import ./sparing { mark, pair_and_ring }

@@ -11,9 +11,10 @@ import ./giving { Progress }
 import ./invitees { Status, say_no, statuses }
 import ./main { play }
 import ./membership
-import ./news { News, emails_after, emails_after_outage, names }
+import ./news { emails_after, emails_after_outage, names }
 import ./repairs { rig_draw }
 import ./reruns { end_gift_day, rerunning }
+import ./rows { News }
 
 // A position in `names`. The first is Ann, who begins as the organizer.
 type Person = Int where 0 <= it <= 4

@@ -12,25 +12,12 @@ import ../share/limits { max_daily_emails }
 import ./draws { stage_of }
 import ./facts
 import ./mail_settings { Mailer }
-import ./rows { Exchange }
+import ./news_wording { wording_of }
+import ./rows { Absence, Advice, Exchange, News }
 import ./state { State, database }
 
-pub table News   | subject: Str                            | advice: Str {
-  new_name       | "There's a new name in your envelope"   | "Open it when nobody is looking."
-  recipient_left | "Your recipient has dropped out"        | "Hold off on shopping until you get a new name."
-  recipient_back | "Your recipient is back"                | "You can carry on shopping for them."
-  undone         | "The draw has been undone"              | "Hold off on shopping until names are drawn again."
-  note           | "Your secret giver has sent you a note" | "It's under Wishes."
-  reply          | "Your recipient has sent you a note"    | "It's in your envelope."
-  removed        | "You're no longer in a gift exchange"   | "The organizer took you out, so you needn't bring a gift."
-  turnover       | "Your draw needs a repair"              | "The group has changed since names were drawn."
-  invited        | "You're invited to a gift exchange"     | "It's being run again, and you can join by this link."
-}
-
-pub News is Json { is_saved = true }
-
-fn News.is_about_recipient(self) -> Bool {
-  self is :new_name | :recipient_left | :recipient_back | :undone
+fn is_about_recipient(news: News) -> Bool {
+  news is :new_name | :recipient_left | :recipient_back | :undone
 }
 
 // A letter to someone's giver has that person as `about_id`. The fields are private, so that other
@@ -90,15 +77,6 @@ pub fn ask_for_repair(db: State, edit tx: Tx, exchange_id: Str) {
 }
 
 // ## While someone is away
-
-// A letter without its address.
-pub data Advice { news: News, about_id: Text? }
-
-// Someone who has left isn't emailed about their recipient, so this is kept to catch them up.
-pub data Absence {
-  left_with: News?,  // `state_of_play` as they left, unless that was under an earlier release.
-  held: List<Advice> = [],  // These hadn't been sent by then.
-}
 
 // Call this as someone leaves.
 pub fn note_absence(edit db: State, exchange_id: Str, user_id: Str) {
@@ -250,7 +228,7 @@ const daily_emails = rate.Rate { name: "news", n: max_daily_emails, per: 24h }
 fn send_unless_away(mailer: Mailer, site_url: Href, job: jobs.Job<Letter>) -> Bool {
   (db, letter) = (database.state(), job.value)
   is_away =
-    letter.news.is_about_recipient() and not db.takes_part(letter.exchange_id, letter.user_id)
+    is_about_recipient(letter.news) and not db.takes_part(letter.exchange_id, letter.user_id)
   if not is_away { send(mailer, site_url, db, job) }
   is_away
 }
@@ -259,7 +237,10 @@ fn send(mailer: Mailer, site_url: Href, db: State, job: jobs.Job<Letter>) {
   claim before mail.try_send_smtp(_, _, sent) {
     any Clock.now() returned now {
       any news_to_send(_, checked, at) returned due {
-        checked == job.value and at == now and due?.subject == sent.subject
+        checked == job.value
+          and at == now
+          and due is some(kind)
+          and wording_of(kind, true).subject == sent.subject
       }
     }
   }
@@ -274,21 +255,12 @@ fn send(mailer: Mailer, site_url: Href, db: State, job: jobs.Job<Letter>) {
   address =
     smtp.Address.parse_international(email) else fail jobs.give_up(error.other("bad address"))
 
-  link: Href = if news is :invited {
-    "{site_url}/join/{exchange.invitation.code}"
-  } else {
-    "{site_url}/exchanges/{letter.exchange_id}"
-  }
-
-  // The only name that they've seen may be that of an earlier recipient who dropped out.
-  is_sealed = news is :recipient_back and not db.gifts.has((letter.exchange_id, letter.user_id))
-  caution = if is_sealed { " Open your envelope first, to see who it is." } else { "" }
-  closing = if news is :removed { "" } else { "\n{link}\n" }
+  wording = wording_of(news, db.gifts.has((letter.exchange_id, letter.user_id)))
   message = smtp.Mail {
     sender: smtp.Mailbox { name: "Secret Gift Exchange", address: mailer.sender },
     to: [smtp.Mailbox { name: "", address }],
-    subject: news.subject,
-    text: "{exchange.details.title}\n\n{news.subject}. {news.advice}{caution}\n{closing}",
+    subject: wording.subject,
+    text: wording.body(site_url, letter.exchange_id, exchange),
   }
 
   jobs.require_sent(mail.try_send_smtp(mailer.relay, "", message))

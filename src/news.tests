@@ -24,7 +24,8 @@ pub fn emails_after(step: fn()) -> List<Text> {
   for name in names {
     for email in since.outgoing_calls("MAIL {name}@example.com") {
       expect not names.any(other => email.body.contains(other))
-      news = News.all.first_where(it => email.body.contains(it.subject)) else panic("it's no news")
+      news = News.all.first_where(it => email.body.contains(wording_of(it, true).subject))
+        else panic("it's no news")
       sent.push("{name}: {news.name}")
     }
   }

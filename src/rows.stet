@@ -1,4 +1,5 @@
 // The rows that the server saves. A form shows the message that follows each `where`.
+import json { Json }
 import time
 import server/store
 
@@ -131,3 +132,28 @@ pub type NoteText = Text
   where not it.is_blank() and it.char_count() <= 500, "Write a note of up to 500 characters."
 
 pub data Note { author_id: Text, text: NoteText }
+
+// ## Emails
+
+// The kinds of email. news_wording.stet has what each says.
+pub type News =
+  | new_name
+  | recipient_left
+  | recipient_back
+  | undone
+  | note
+  | reply
+  | removed
+  | turnover
+  | invited
+
+pub News is Json { is_saved = true }
+
+// A letter without its address.
+pub data Advice { news: News, about_id: Text? }
+
+// Someone who has left isn't emailed about their recipient, so this is kept to catch them up.
+pub data Absence {
+  left_with: News?,  // `state_of_play` as they left, unless that was under an earlier release.
+  held: List<Advice> = [],  // These hadn't been sent by then.
+}

@@ -5,10 +5,9 @@ import server/saved_state
 import server/store { InMemory, Table }
 import ./facts
 import ./group { Group }
-import ./news { Absence }
 import ./rows {
-  Answer, Draw, Exchange, ExchangeIndexes, Exclusions, Gift, Membership, MembershipIndexes, Name,
-  Note, WishList,
+  Absence, Answer, Draw, Exchange, ExchangeIndexes, Exclusions, Gift, Membership, MembershipIndexes,
+  Name, Note, WishList,
 }
 import ./rules
 

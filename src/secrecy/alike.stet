@@ -2,9 +2,8 @@
 // definition, so it never calls access.stet. Nothing here runs.
 import server/private_rows { Private, read_as }
 import ../facts { inside }
-import ../news { Absence }
 import ../notes { UnsignedNote }
-import ../rows { Answer, Draw, Exclusions, Gift, Note, WishList }
+import ../rows { Absence, Answer, Draw, Exclusions, Gift, Note, WishList }
 import ../state { MemberKey, NoteKey, State }
 
 // Whether two states differ only in what's secret from this person. So they may differ in everyone
