@@ -27,7 +27,7 @@ Most of these rules say what can't happen. Unless one says more, it's only teste
 - **Advice about your recipient is true when it's sent.** You only hear of a new name, or that your recipient is back, while you both take part. You aren't told that they're back if you last opened a different name. You only hear that they've dropped out while you have nobody to shop for, and that the draw is undone while there's none.
 - **That check never drops such advice while it's true,** until the gift day is over.
 
-The last three are about the check that picks each email's subject just before it's sent (`news_to_send` in src/news.stet). It's only tested that the check is given the latest data, and that the right emails are queued, kept for someone who is away and sent in order. So it's only tested that your latest email is the right one.
+The last three are about the check that picks each email's subject just before it's sent (`news_to_send` in src/news_check.stet). It's only tested that the check is given the latest data, and that the right emails are queued, kept for someone who is away and sent in order. So it's only tested that your latest email is the right one.
 
 ### Who may do what
 - **Only the organizer** changes the exchange or its draw, or removes someone else.

@@ -10,7 +10,6 @@ import ./overview
 import ./repairs { ring }
 import ./wishes { wish_for }
 import ./membership
-import ./news
 
 // A scene starts on 2027-03-01, just after 09:00 UTC.
 pub fn details(title: Str = "Family swap", day: Str = "2027-03-20") -> Details {
@@ -94,7 +93,7 @@ test "erasing an exchange takes all of its rows, and none of another's" {
     db.wish_lists.put((id, "ann"), Private("ann", rows.WishList {}))
     db.exclusions.put((id, "ann"), Private("ann", rows.Exclusions { ids: [] }))
     db.gifts.put((id, "ann"), Private("ann", rows.Gift { recipient_id: "bo" }))
-    news.note_absence(edit db, id, "bo")
+    db.absences.put((id, "bo"), Private("bo", rows.Absence { left_with: none }))
     db.draws.put(id, Private(id, rows.Draw { giver_ids: [], recipient_ids: [] }))
     db.earlier_draws.put(id, Private("old", rows.Draw { giver_ids: [], recipient_ids: [] }))
     db.notes.put((id, "ann", 0), Private(id, rows.Note { author_id: "ann", text: "Hello" }))

@@ -4,6 +4,7 @@ import codec
 import server/backend { After, Tx, User }
 import ../share/limits { max_members }
 import ../share/wording { too_late_to_join }
+import ./absences
 import ./access
 import ./account { Name }
 import ./exchanges { Details }
@@ -94,7 +95,7 @@ export mutation accept(user: User, edit db: State, edit tx: Tx, code: Text, name
   check_name_is_free(db.group(id), user.id, name, is_rerun: exchange.earlier is not none)
   db.memberships.put((id, user.id), Membership { name })
   db.answers.remove((id, user.id))
-  news.catch_up(edit db, edit tx, id, user.id)
+  absences.catch_up(edit db, edit tx, id, user.id)
   news.tell_giver(db, edit tx, id, user.id, :recipient_back)
   news.ask_for_repair(db, edit tx, id)
   id

@@ -12,9 +12,12 @@ import server/earlier_pages
 import server/http
 import server/private_rows
 import server/saved_state
+import ./absences
 import ./access
 import ./draws
 import ./news
+import ./news_check
+import ./news_mail
 import ./routes
 import ./secrecy/mutations  // so that the claims in these three are proved
 import ./secrecy/queries
@@ -23,19 +26,22 @@ import ./state { database }
 
 // Only these can look inside a private row.
 claim never uses private_rows.read_as except [
+  absences.begin,
+  absences.catch_up,
+  absences.hold,
   access.own,
   access.recipient_id,
   access.recipient_wishes,
   access.conversation,
   draws.pair_up,
   news.tell_giver,
-  news.note_absence,
-  news.catch_up,
-  news.hold,
-  news.news_to_send,
+  news_check.news_to_send,
   state.State.rules,
   state.State.invariants,
 ]
+
+// A letter can say who gives to whom, so only the code that mails them gets to read them.
+claim never uses news.work_through except [news_mail.send_queued]
 
 fn main() {
   system.private_file_modes()  // so that this machine's other users can't read what it saves

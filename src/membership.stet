@@ -2,6 +2,7 @@
 import calls
 import server/backend { Tx, User }
 import ../share/limits { max_exchanges_organized }
+import ./absences
 import ./access
 import ./access { Viewer }
 import ./exchanges
@@ -52,7 +53,7 @@ fn check_other_member(db: State, viewer: Viewer, person_id: Str) {
 
 fn drop_out(edit db: State, edit tx: Tx, exchange_id: Str, person_id: Str) {
   _ = db.memberships.update((exchange_id, person_id), membership => { membership.standing = :out })
-  news.note_absence(edit db, exchange_id, person_id)
+  absences.begin(edit db, exchange_id, person_id)
   news.tell_giver(db, edit tx, exchange_id, person_id, :recipient_left)
   news.ask_for_repair(db, edit tx, exchange_id)
 }

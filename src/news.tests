@@ -7,6 +7,7 @@ import ./family { Family }
 import ./giving
 import ./main { play }
 import ./membership
+import ./news_wording { wording_of }
 import ./notes
 import ./repairs { ring }
 import ./reruns { last_time, run_again }

@@ -10,7 +10,7 @@ import ./giving
 import ./invitations
 import ./invitees
 import ./membership
-import ./news
+import ./news_mail
 import ./notes
 import ./overview
 import ./reruns
@@ -43,7 +43,7 @@ pub fn add(edit router: backend.Router) {
   backend.add_sign_out(edit router, database)
   router.background(() => account_mail.send_codes(database))
   router.background(() => account_mail.send_links(database))
-  router.background(() => news.send_queued())
+  router.background(() => news_mail.send_queued())
 }
 
 // Says who sent each request.

@@ -1,7 +1,7 @@
 // These tests break each rule on purpose. The mutations never do, so nothing else would notice if
 // a rule were weakened or removed.
+import ./absences
 import ./exchanges { details }
-import ./news
 
 fn organized_by(organizer_id: Str) -> Exchange {
   Exchange { details: details(), organizer_id, invitation: rows.Invitation { code: organizer_id } }
@@ -198,12 +198,12 @@ test "only you open your envelope" {
 test "what someone has missed is kept for them until they're back" {
   rule = "what someone has missed is kept for them until they're back"
   key: MemberKey = ("swap", "bo")
-  expect broken_rule("bo", db => news.note_absence(edit db, "swap", "bo")) == rule
-  expect broken_rule("bo", db => news.note_absence(edit db, "deleted", "bo")) == rule
+  expect broken_rule("bo", db => absences.begin(edit db, "swap", "bo")) == rule
+  expect broken_rule("bo", db => absences.begin(edit db, "deleted", "bo")) == rule
 
   var before = sample_state()
   set_standing(edit before, "bo", :out)
-  news.note_absence(edit before, "swap", "bo")
+  absences.begin(edit before, "swap", "bo")
   row = before.absences.get(key) else never
   expect broken_rule_in(before, "ann", db => db.absences.remove(key)) == rule
   expect broken_rule_in(before, "bo", db => db.absences.put(("swap", "di"), row)) == rule
