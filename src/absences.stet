@@ -6,22 +6,33 @@ import ./news { Letter, tell }
 import ./rows { Absence, Advice, News }
 import ./state { State }
 
-// Call this as someone leaves.
+// How a giver's recipient stands, and the email that tells of a change to that. A giver is
+// `unassigned` while no draw has them, whether or not there has ever been one.
+table RecipientStatus | announced_by: News {
+  unassigned          | :undone
+  taking_part         | :recipient_back
+  dropped_out         | :recipient_left
+}
+
+// Call this as someone leaves. Whoever can come back has the recipient that they left, or none, so
+// this needn't save who that was.
 pub fn begin(edit db: State, exchange_id: Str, user_id: Str) {
-  absence = Absence { left_with: state_of_play(db, exchange_id, user_id).news }
+  (_, status) = recipient_and_status(db, exchange_id, user_id)
+  absence = Absence { needless: status.announced_by }
   db.absences.put((exchange_id, user_id), Private(user_id, absence))
 }
 
 // Tells someone who has just joined or come back what they've missed, if anything.
 pub fn catch_up(edit db: State, edit tx: Tx, exchange_id: Str, user_id: Str) {
-  Absence { left_with, held } = absence_of(db, exchange_id, user_id)
+  Absence { needless, held } = absence_of(db, exchange_id, user_id)
   db.absences.remove((exchange_id, user_id))
   for advice in held {
     tell(db, edit tx, exchange_id, user_id, advice.news, advice.about_id)
   }
 
-  latest = state_of_play(db, exchange_id, user_id)
-  if latest.news != left_with and not held.has(latest) {
+  (about_id, status) = recipient_and_status(db, exchange_id, user_id)
+  latest = Advice { news: status.announced_by, about_id }
+  if latest.news != needless and not held.has(latest) {
     tell(db, edit tx, exchange_id, user_id, latest.news, latest.about_id)
   }
 }
@@ -45,16 +56,9 @@ pub fn hold(edit db: State, edit tx: Tx, letter: Letter) {
   }
 }
 
-// What would tell a giver where their recipient stands. Whoever can come back has the recipient
-// that they left, or none, so `left_with` needn't say who that was.
-fn state_of_play(db: State, exchange_id: Str, user_id: Str) -> Advice {
-  about_id = db.draw(read_as(exchange_id))?.recipient_of(user_id)
-  news: News = match about_id {
-    none => :undone
-    some(id) => if db.takes_part(exchange_id, id) { :recipient_back } else { :recipient_left }
-  }
-
-  Advice { news, about_id }
+fn recipient_and_status(db: State, exchange_id: Str, giver_id: Str) -> (Text?, RecipientStatus) {
+  id = db.draw(read_as(exchange_id))?.recipient_of(giver_id) else return (none, :unassigned)
+  (id, if db.takes_part(exchange_id, id) { :taking_part } else { :dropped_out })
 }
 
 fn absence_of(db: State, exchange_id: Str, user_id: Str) -> Absence {
@@ -62,7 +66,7 @@ fn absence_of(db: State, exchange_id: Str, user_id: Str) -> Absence {
     return stored.read(read_as(user_id)) else panic("an absence is saved under its owner")
   }
 
-  // They're new, or left under an earlier release. With no draw, only someone who once opened an
-  // envelope could be shopping.
-  Absence { left_with: if db.gifts.has((exchange_id, user_id)) { none } else { :undone } }
+  // They're new, or left under an earlier release. Only someone who once opened an envelope could
+  // be shopping, and so need to hear that the draw is undone.
+  Absence { needless: if db.gifts.has((exchange_id, user_id)) { none } else { :undone } }
 }

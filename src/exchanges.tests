@@ -93,7 +93,7 @@ test "erasing an exchange takes all of its rows, and none of another's" {
     db.wish_lists.put((id, "ann"), Private("ann", rows.WishList {}))
     db.exclusions.put((id, "ann"), Private("ann", rows.Exclusions { ids: [] }))
     db.gifts.put((id, "ann"), Private("ann", rows.Gift { recipient_id: "bo" }))
-    db.absences.put((id, "bo"), Private("bo", rows.Absence { left_with: none }))
+    db.absences.put((id, "bo"), Private("bo", rows.Absence { needless: none }))
     db.draws.put(id, Private(id, rows.Draw { giver_ids: [], recipient_ids: [] }))
     db.earlier_draws.put(id, Private("old", rows.Draw { giver_ids: [], recipient_ids: [] }))
     db.notes.put((id, "ann", 0), Private(id, rows.Note { author_id: "ann", text: "Hello" }))

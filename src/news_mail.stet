@@ -16,9 +16,12 @@ import ./state { State, database }
 // Sends the emails until the server stops. account_mail.stet logs what's wrong with the settings.
 pub fn send_queued() {
   (mailer, site_url) = (mail_settings.mailer(), mail_settings.site_url()) catch _ { return }
-  work_through(job => send_unless_away(mailer, site_url, job), (db, tx, letter, is_away) => {
-    if is_away { absences.hold(edit db, edit tx, letter) }
-  })
+  work_through(
+    job => send_unless_away(mailer, site_url, job),
+    (db, tx, letter, is_away) => {
+      if is_away { absences.hold(edit db, edit tx, letter) }
+    },
+  )
 }
 
 // Returns whether the letter has to wait for its reader to come back.

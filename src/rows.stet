@@ -154,6 +154,10 @@ pub data Advice { news: News, about_id: Text? }
 
 // Someone who has left isn't emailed about their recipient, so this is kept to catch them up.
 pub data Absence {
-  left_with: News?,  // `state_of_play` as they left, unless that was under an earlier release.
-  held: List<Advice> = [],  // These hadn't been sent by then.
+  // The email that they don't need on coming back, since it would only mean that their recipient
+  // stands as when they left. An earlier release didn't save this.
+  needless: News?,
+  held: List<Advice> = [],  // These hadn't been sent by the time that they left.
 }
+
+pub Absence is store.Row { needless as "left_with" }
