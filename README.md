@@ -64,7 +64,7 @@ That the search passes is only tested. It's compared with trying every draw, for
 ## What's only tested
 - That strangers and people who have left see nothing of an exchange.
 - That joining takes the link, since a rule can't see a call's arguments. And that those who may join or come back are let in.
-- That a latecomer in an earlier release's data stays a member until the repair. src/earlier_release.tests writes such data.
+- That a latecomer in an earlier release's data stays a member until the repair. src/helpers/earlier_release.tests writes such data.
 - That running it again leaves the earlier exchange as it was, that changing either does nothing to the other, and that wishes, notes, envelopes, "ready" and removals are left behind.
 - Who is emailed what, and that no email names anyone. src/model.tests plays generated stories against a plain model, and compares every envelope, mark, invitation and email after each step, over as many as three years. It also plays them with the mail relay down, to see that no email is sent once it's out of date.
 - That a giver's latest email never leaves them shopping for the wrong person, or waiting for nothing. src/advice.tests holds every inbox against its owner's envelope, as people come and go, the relay fails and the server crashes. Also that moving a past day later sends nothing.

@@ -2,17 +2,15 @@ import calls { Edit, Seen }
 import server/access_test { Customer }
 import server/request_search
 import server/scenarios
-import ./account { signed_up }
-import ./draws { draw_names }
-import ./exchanges { details, new_exchange }
-import ./exclusions { exclude }
-import ./family { Family }
+import ./draws
+import ./helpers/accounts { signed_up }
+import ./helpers/actions { draw_names, end_gift_day, exclude, say_no }
+import ./helpers/family { Family, details, new_exchange }
 import ./invitations
-import ./invitees { say_no }
 import ./main { play }
 import ./membership
 import ./notes
-import ./reruns { end_gift_day }
+import ./reruns
 import ./wishes { WishDetails }
 
 const open_to_all: List<access_test.Exception> = [

@@ -1,25 +1,15 @@
 // A giver's latest email about their recipient has to be right, whoever has come and gone.
 import tasks
 import server/scenarios { TestClient, checkpoint, kill, last_as_reply, set_peer, start, wait }
-import ./draws { draw_names, recipients }
-import ./family { Family }
-import ./main { play }
-import ./giving { Envelope }
-import ./rows { News }
-import ./news { emails_after, emails_after_outage, names }
-import ./repairs { rig_draw }
-import ./reruns { last_time }
-import ./sparing { mark, pair_and_ring }
-import ./earlier_release { play_with_dropouts }
 import ./exclusions
-
-// Ann has Bo, Bo has Cy, Cy has Di, Di has Ed and Ed has Ann, and all have opened their envelopes.
-pub fn opened_ring() -> (Family, List<TestClient>) {
-  (family, everyone) = last_time()
-  _ = recipients(family, everyone)
-  wait(10s)
-  (family, everyone)
-}
+import ./giving { Envelope }
+import ./helpers/actions { draw_names, mark, recipients }
+import ./helpers/earlier_release { play_with_dropouts }
+import ./helpers/family { Family }
+import ./helpers/inbox { emails_after, emails_after_outage }
+import ./helpers/known_draws { last_time, names, opened_ring, pair_and_ring, rig_draw }
+import ./main { play }
+import ./rows { News }
 
 fn come_or_go(family: Family, everyone: [TestClient], name: Str) {
   who = everyone[names.find(name) else never]

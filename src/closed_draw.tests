@@ -3,18 +3,20 @@ import calls { Seen }
 import tasks
 import test_tabs { BrowserTab, css, open_tab }
 import server/scenarios { TestClient, checkpoint, wait }
-import ./account { sign_in_by_form, signed_up }
-import ./draws { draw_names, recipients }
-import ./earlier_release { play_with_latecomer }
-import ./exclusions { exclude }
-import ./family { Family }
+import ./draws
+import ./exclusions
+import ./helpers/accounts { signed_up }
+import ./helpers/actions { draw_names, exclude, recipients, wish_for }
+import ./helpers/earlier_release { play_with_latecomer }
+import ./helpers/family { Family }
+import ./helpers/known_draws { rig_draw }
+import ./helpers/screens { question_after, sign_in_by_form }
+import ./invitations
 import ./main { play }
-import ./repairs { rig_draw }
-import ./wishes { wish_for }
-import ./overview
 import ./membership
 import ./notes
-import ./invitations
+import ./overview
+import ./wishes
 
 const five: List<Text> = ["Bo", "Cy", "Di", "Ed", "Flo"]
 const too_late = "Names have been drawn, so Ann would have to undo the draw to add you."
@@ -213,14 +215,6 @@ test "nobody is told to get a new link as if that were enough" with scenarios, t
 }
 
 // ## The exchange's screen
-
-// Makes the clicks that bring up a question, and returns its text without agreeing to it.
-pub fn question_after(tab: BrowserTab, clicks: [Str]) -> Text {
-  for target in clicks { tab.click(target) }
-  question = tab.texts(css("dialog")).join("")
-  tab.click("Cancel")
-  question
-}
 
 test "the organizer is warned before a draw and before a repair" with scenarios, test_tabs {
   play(() => {

@@ -1,25 +1,10 @@
 import tasks
 import server/scenarios { TestClient, kill, start }
-import ./account { signed_up }
-import ./exclusions { exclude }
-import ./family { Family }
-import ./giving
+import ./exclusions
+import ./helpers/accounts { signed_up }
+import ./helpers/actions { draw_names, drawing, exclude, recipients }
+import ./helpers/family { Family }
 import ./main { play }
-
-fn drawing(family: Family) -> calls.ExportCall<()> {
-  Server.draws.run(Seen.of(family.overview().roster))
-}
-
-pub fn draw_names(family: Family) { family.ann.send(drawing(family)) }
-
-// Has each giver open their envelope, and returns the name in it, or "" if it has none.
-pub fn recipients(family: Family, givers: [TestClient]) -> List<Text> {
-  givers.map(giver => {
-    looking = Server.giving.envelope(family.id)
-    if giver.send(looking) is :sealed(_) { giver.send(Server.giving.open_envelope(family.id)) }
-    if giver.send(looking) is :opened(recipient) { recipient.name } else { "" }
-  })
-}
 
 test "a draw respects exclusions, and lasts through a restart" with scenarios {
   play(() => {

@@ -1,29 +1,15 @@
 import test_tabs { css, open_tab }
 import server/private_rows { Private }
 import server/scenarios { TestClient, anonymous, kill, start, wait }
-import ./account { sign_up_by_form, signed_up }
-import ./draws { recipients }
-import ./family { Family }
+import ./helpers/accounts { signed_up }
+import ./helpers/actions { recipients, wish_for }
+import ./helpers/family { Family, details, new_exchange }
+import ./helpers/known_draws { ring }
+import ./helpers/screens { sign_up_by_form }
 import ./main { play }
+import ./membership
 import ./notes
 import ./overview
-import ./repairs { ring }
-import ./wishes { wish_for }
-import ./membership
-
-// A scene starts on 2027-03-01, just after 09:00 UTC.
-pub fn details(title: Str = "Family swap", day: Str = "2027-03-20") -> Details {
-  Details {
-    title,
-    day: time.Date.parse(day) else panic("bad date"),
-    budget: "$25",
-    description: "",
-  }
-}
-
-pub fn new_exchange(organizer: TestClient) -> Text {
-  organizer.send(Server.exchanges.create(details()))
-}
 
 test "an exchange is created once, even if it's sent again after a restart" with scenarios {
   play(() => {

@@ -1,17 +1,8 @@
 import test_tabs { css, role }
 import server/scenarios { TestClient }
-import ./family { Family }
+import ./helpers/actions { exclude, excluded_names }
+import ./helpers/family { Family }
 import ./main { play }
-
-pub fn exclude(family: Family, who: TestClient, names: [Str]) {
-  for name in names {
-    who.send(Server.exclusions.set(family.id, family.id_of(name), true))
-  }
-}
-
-pub fn excluded_names(family: Family, who: TestClient) -> List<Text> {
-  who.send(Server.exclusions.mine(family.id)).map(person => person.name)
-}
 
 test "exclusions are your own, and last if either of you leaves and comes back" with scenarios {
   play(() => {

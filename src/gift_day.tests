@@ -1,22 +1,12 @@
 // What an exchange emails once its gift day is over in every time zone.
 import calls { Edit }
-import time
 import server/scenarios { set_peer, wait }
-import ./advice { opened_ring }
-import ./draws { draw_names, recipients }
-import ./exchanges { Details }
-import ./family { Family }
-import ./main { play }
-import ./news { emails_after, emails_after_outage }
-import ./reruns { end_gift_day, last_time, rerunning }
-import ./notes
 import ./giving
-
-pub fn move_gift_day(family: Family, days_from_now: Int) {
-  saved = family.overview().details
-  day = time.date(Clock.now() + 24h * days_from_now)
-  _ = family.ann.send(Server.exchanges.update(family.id, Edit.of(saved, Details { ..saved, day })))
-}
+import ./helpers/actions { draw_names, end_gift_day, move_gift_day, recipients, rerunning }
+import ./helpers/inbox { emails_after, emails_after_outage }
+import ./helpers/known_draws { last_time, opened_ring }
+import ./main { play }
+import ./notes
 
 test "everything in a past exchange still works, and only notes are emailed" with scenarios {
   play(() => {

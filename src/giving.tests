@@ -1,10 +1,8 @@
 import test_tabs { css }
 import server/scenarios { becomes_true, wait }
-import ./draws { draw_names }
-import ./exclusions { exclude }
-import ./family { Family }
+import ./helpers/actions { draw_names, exclude, wish_for }
+import ./helpers/family { Family }
 import ./main { play }
-import ./wishes { wish_for }
 
 test "an empty envelope can't be opened, and progress is only for your recipient" with scenarios {
   play(() => {

@@ -2,9 +2,10 @@ import calls { Edit }
 import tasks
 import test_tabs { css, open_tab }
 import server/scenarios { anonymous, becomes_true }
-import ./account { sign_up_by_form, signed_up }
-import ./exchanges { details }
-import ./family { Family }
+import ./exchanges
+import ./helpers/accounts { signed_up }
+import ./helpers/family { Family, details }
+import ./helpers/screens { sign_up_by_form }
 import ./main { play }
 import ./overview
 

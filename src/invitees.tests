@@ -2,26 +2,21 @@
 import tasks
 import test_tabs { css }
 import server/scenarios { TestClient, checkpoint, last_as_reply, set_peer, wait }
-import ./closed_draw { question_after }
-import ./draws { draw_names, recipients }
-import ./earlier_release { play_with_latecomer }
-import ./exchanges { details }
-import ./family { Family }
+import ./exclusions
+import ./helpers/actions {
+  draw_names, end_gift_day, recipients, rerunning, run_again, say_no, statuses,
+}
+import ./helpers/earlier_release { play_with_latecomer }
+import ./helpers/family { Family, details }
+import ./helpers/inbox { emails_after, emails_after_outage }
+import ./helpers/known_draws { last_time }
+import ./helpers/screens { question_after }
 import ./invitations
 import ./main { play }
 import ./membership
-import ./news { emails_after, emails_after_outage }
 import ./overview
-import ./reruns { end_gift_day, last_time, rerunning, run_again }
-import ./exclusions
 
 fn codes(who: TestClient) -> List<Text> { who.send(Server.invitees.mine()).map(it => it.code) }
-
-pub fn say_no(family: Family, who: TestClient) { who.send(Server.invitees.decline(family.code)) }
-
-pub fn statuses(family: Family, who: TestClient) -> List<Text> {
-  who.send(Server.overview.one(family.id)).invitees.map(it => "{it.name}: {it.status.name}")
-}
 
 test "each ticked person gets one email with the link, and an invitation" with scenarios {
   play(() => {

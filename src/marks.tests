@@ -2,11 +2,11 @@
 import test_server { NetworkMode }
 import test_tabs { BrowserTab, css }
 import server/scenarios { TestClient, wait }
-import ./draws { draw_names, recipients }
-import ./family { Family }
-import ./main { play }
-import ./reruns { last_time }
 import ./giving
+import ./helpers/actions { draw_names, recipients }
+import ./helpers/family { Family }
+import ./helpers/known_draws { last_time }
+import ./main { play }
 
 fn open_envelope_tab(family: Family, giver: TestClient) -> BrowserTab {
   _ = recipients(family, [giver])

@@ -1,6 +1,6 @@
 import test_tabs { css }
 import server/scenarios { becomes_true }
-import ./family { Family }
+import ./helpers/family { Family }
 import ./invitations
 import ./main { play }
 import ./overview

@@ -2,18 +2,19 @@
 // compares every envelope and invitation, what the organizer is told, and who was emailed.
 import calls { Seen }
 import server/scenarios { TestClient, kill, set_peer, start, wait }
-import ./draws { Stage, Turnover, draw_names, recipients }
-import ./earlier_release { play_with_latecomer }
+import ./draws { Stage, Turnover }
 import ./exclusions
-import ./family { Family }
-import ./gift_day { move_gift_day }
 import ./giving { Progress }
-import ./invitees { Status, say_no, statuses }
+import ./helpers/actions {
+  draw_names, end_gift_day, mark, move_gift_day, recipients, rerunning, say_no, statuses,
+}
+import ./helpers/earlier_release { play_with_latecomer }
+import ./helpers/family { Family }
+import ./helpers/inbox { emails_after, emails_after_outage }
+import ./helpers/known_draws { names, rig_draw }
+import ./invitees { Status }
 import ./main { play }
 import ./membership
-import ./news { emails_after, emails_after_outage, names }
-import ./repairs { rig_draw }
-import ./reruns { end_gift_day, rerunning }
 import ./rows { News }
 
 // A position in `names`. The first is Ann, who begins as the organizer.

@@ -1,46 +1,15 @@
 import calls { Seen }
 import server/scenarios { checkpoint, set_peer, wait }
-import ./advice { opened_ring }
-import ./draws { draw_names }
+import ./draws
 import ./exchanges
-import ./family { Family }
 import ./giving
+import ./helpers/actions { draw_names, run_again }
+import ./helpers/family { Family }
+import ./helpers/inbox { emails_after, emails_after_outage }
+import ./helpers/known_draws { last_time, opened_ring, ring }
 import ./main { play }
 import ./membership
-import ./news_wording { wording_of }
 import ./notes
-import ./repairs { ring }
-import ./reruns { last_time, run_again }
-
-pub const names: List<Text> = ["Ann", "Bo", "Cy", "Di", "Ed"]
-
-// Takes a step, and lists who was emailed what. It fails if an email names anyone.
-pub fn emails_after(step: fn()) -> List<Text> {
-  wait(10s)
-  since = checkpoint()
-  step()
-  wait(10s)
-
-  var sent = List<Text>()
-  for name in names {
-    for email in since.outgoing_calls("MAIL {name}@example.com") {
-      expect not names.any(other => email.body.contains(other))
-      news = News.all.first_where(it => email.body.contains(wording_of(it, true).subject))
-        else panic("it's no news")
-      sent.push("{name}: {news.name}")
-    }
-  }
-
-  sent
-}
-
-// Brings the mail relay back, and lists the emails that had been waiting for it.
-pub fn emails_after_outage() -> List<Text> {
-  emails_after(() => {
-    set_peer("smtp", :ok)
-    wait(30m)
-  })
-}
 
 test "each change is emailed to just the people that it concerns" with scenarios {
   play(() => {

@@ -1,10 +1,10 @@
 import test_tabs { css }
 import server/scenarios { becomes_true }
-import ./draws { draw_names, recipients }
-import ./family { Family }
 import ./giving
+import ./helpers/actions { draw_names, recipients }
+import ./helpers/family { Family }
+import ./helpers/known_draws { ring }
 import ./main { play }
-import ./repairs { ring }
 
 test "a new giver sees the recipient's replies, but not the last giver's notes" with scenarios {
   play(() => {

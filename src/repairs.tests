@@ -2,34 +2,13 @@
 import calls { Seen }
 import test_tabs { css, role }
 import server/scenarios { TestClient, becomes_true, wait }
-import ./draws { Turnover, draw_names, recipients }
-import ./earlier_release { play_with_latecomer }
-import ./exclusions { exclude }
-import ./family { Family }
+import ./draws { Turnover }
 import ./giving
+import ./helpers/actions { draw_names, exclude, recipients }
+import ./helpers/earlier_release { play_with_latecomer }
+import ./helpers/family { Family }
+import ./helpers/known_draws { ring }
 import ./main { play }
-
-// Makes the draw come out as `drawn`, for givers who are in alphabetical order. The exclusions that
-// force that are then dropped, so that they don't decide a repair.
-pub fn rig_draw(family: Family, givers: [TestClient], drawn: [Str]) {
-  people = family.overview().people
-  for is_excluded in [true, false] {
-    for i, giver in givers {
-      for other in people.filter(it => it != people[i] and it.name != drawn[i]) {
-        giver.send(Server.exclusions.set(family.id, other.id, is_excluded))
-      }
-    }
-
-    if is_excluded { draw_names(family) }
-  }
-}
-
-// Adds the others, and draws so that each gives to the next, and the last to Ann.
-pub fn ring(family: Family, others: [Str]) -> List<TestClient> {
-  everyone = [family.ann] + others.map(name => family.add(name))
-  rig_draw(family, everyone, others + ["Ann"])
-  everyone
-}
 
 test "a repair changes only the dropout's giver, and the others keep their progress"
     with scenarios {

@@ -1,31 +1,16 @@
 // How the draw of an exchange that's run again avoids last time's names.
-import calls { Seen }
 import test_tabs
 import server/scenarios { TestClient }
-import ./closed_draw { question_after }
-import ./draws { draw_names, recipients }
-import ./exclusions { exclude }
-import ./family { Family }
+import ./helpers/actions { draw_names, draw_reply, exclude, recipients, run_again }
+import ./helpers/family { Family }
+import ./helpers/known_draws { all_join, last_time, names, rig_draw }
+import ./helpers/screens { question_after }
 import ./main { play }
-import ./news { names }
-import ./repairs { rig_draw }
-import ./reruns { last_time, run_again }
 
 const had: List<Text> = ["Bo", "Cy", "Di", "Ed", "Ann"]
 
-pub fn all_join(family: Family, everyone: [TestClient]) {
-  for i, who in everyone { family.join(who, names[i]) }
-}
-
 fn repeaters(drawn: [Text]) -> List<Text> {
   List.filled_by(drawn.size, i => i).filter(i => drawn[i] == had[i]).map(i => copy names[i])
-}
-
-// Returns the body of the organizer's reply.
-pub fn draw_reply(family: Family) -> Text {
-  reply = family.ann.post_call(Server.draws.run(Seen.of(family.overview().roster)))
-  expect reply.status() == 200
-  copy reply.body
 }
 
 test "nobody has a repeat unless they must, and the reply doesn't say" with scenarios {

@@ -2,45 +2,21 @@
 import calls { Edit, Seen }
 import tasks
 import test_tabs { css }
-import time
 import server/scenarios { TestClient, kill, start, wait }
-import ./account { signed_up }
-import ./draws { draw_names, recipients }
-import ./exchanges { details, new_exchange }
-import ./exclusions { exclude, excluded_names }
-import ./family { Family }
+import ./exchanges
+import ./exclusions
+import ./helpers/accounts { signed_up }
+import ./helpers/actions {
+  draw_names, end_gift_day, exclude, excluded_names, recipients, rerunning, run_again, wish_for,
+}
+import ./helpers/family { Family, details }
+import ./helpers/known_draws { last_time }
 import ./invitations
 import ./main { play }
 import ./membership
 import ./notes
 import ./overview
-import ./repairs { ring }
-import ./wishes { wish_for }
-
-// Ann had Bo, Bo had Cy, Cy had Di, Di had Ed and Ed had Ann.
-pub fn last_time() -> (Family, List<TestClient>) {
-  family = Family()
-  (family, ring(family, ["Bo", "Cy", "Di", "Ed"]))
-}
-
-// Moves the gift day to today, and waits until it's over. A year's wait would sign everyone out.
-pub fn end_gift_day(family: Family) {
-  saved = family.overview().details
-  change = Edit.of(saved, Details { ..saved, day: time.date(Clock.now()) })
-  _ = family.ann.send(Server.exchanges.update(family.id, change))
-  wait(36h)
-}
-
-pub fn rerunning(family: Family, invited_ids: List<Text> = []) -> calls.ExportCall<Text> {
-  Server.reruns.start(family.id, details(day: "2028-03-20"), invited_ids)
-}
-
-// Ann invites all the others who are taking part.
-pub fn run_again(family: Family) -> Family {
-  end_gift_day(family)
-  others = family.overview().people.filter(it => not it.is_you)
-  Family.of(family.ann, family.ann.send(rerunning(family, others.map(it => it.id))))
-}
+import ./wishes
 
 fn delete(family: Family) {
   family.ann.send(Server.exchanges.delete(Seen.of(family.overview().roster)))

@@ -1,6 +1,8 @@
 import test_tabs { open_tab }
 import server/scenarios { anonymous, checkpoint }
-import ./account { signed_up, mailed_code, sign_in_by_form }
+import ./account
+import ./helpers/accounts { mailed_code, signed_up }
+import ./helpers/screens { sign_in_by_form }
 import ./main { play }
 
 test "a mailed link replaces a forgotten password, and works once" with scenarios, test_tabs {

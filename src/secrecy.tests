@@ -3,18 +3,16 @@
 import calls { Edit }
 import server/scenarios { Reply, TestClient, anonymous }
 import server/two_worlds
-import ./draws { draw_names, recipients }
-import ./family { Family }
-import ./invitees { say_no }
-import ./main { play }
-import ./repairs { rig_draw, ring }
-import ./reruns { end_gift_day, last_time, rerunning, run_again }
-import ./sparing { mark, pair_and_ring }
-import ./wishes { WishDetails }
-import ./giving
-import ./notes
 import ./exclusions
+import ./giving
+import ./helpers/actions { draw_names, mark, recipients, run_again }
+import ./helpers/family { Family }
+import ./helpers/known_draws { pair_and_ring, rig_draw, ring }
 import ./invitations
+import ./invitees
+import ./main { play }
+import ./notes
+import ./wishes { WishDetails }
 
 fn draw_and_open(family: Family, everyone: [TestClient], drawn: [Str]) -> Reply {
   rig_draw(family, everyone, drawn)

@@ -3,22 +3,14 @@ import calls { Seen }
 import tasks
 import test_tabs { css }
 import server/scenarios { TestClient, kill, start, wait }
-import ./account { signed_up }
-import ./draws { draw_names, recipients }
-import ./exchanges { new_exchange }
-import ./family { Family }
+import ./draws
 import ./giving { Progress }
+import ./helpers/accounts { signed_up }
+import ./helpers/actions { draw_names, draw_reply, mark, recipients, run_again }
+import ./helpers/family { Family, new_exchange }
+import ./helpers/inbox { emails_after }
+import ./helpers/known_draws { all_join, last_time, names, pair_and_ring, rig_draw, ring }
 import ./main { play }
-import ./news { emails_after, names }
-import ./repairs { rig_draw, ring }
-import ./repeats { all_join, draw_reply }
-import ./reruns { last_time, run_again }
-
-// Has a giver open their envelope, and mark that person's gift.
-pub fn mark(family: Family, giver: TestClient, progress: Progress) {
-  recipient_id = family.id_of(recipients(family, [giver])[0])
-  giver.send(Server.giving.set_progress(family.id, recipient_id, progress))
-}
 
 fn mark_of(family: Family, giver: TestClient) -> Progress? {
   :opened(recipient) = giver.send(Server.giving.envelope(family.id)) else return none
@@ -26,10 +18,6 @@ fn mark_of(family: Family, giver: TestClient) -> Progress? {
 }
 
 fn five_people() -> List<TestClient> { names.map(name => signed_up(name)) }
-
-// Ann and Cy have each other, Bo has Ed, Ed has Di and Di has Bo. So if Ann drops out, one of those
-// three has to take Cy, who then gets their old recipient.
-pub const pair_and_ring: List<Text> = ["Cy", "Ed", "Ann", "Bo", "Di"]
 
 // A new exchange with that draw, in which nobody has opened their envelope.
 fn drawn_exchange(everyone: [TestClient]) -> Family {

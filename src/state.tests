@@ -1,7 +1,7 @@
 // These tests break each rule on purpose. The mutations never do, so nothing else would notice if
 // a rule were weakened or removed.
 import ./absences
-import ./exchanges { details }
+import ./helpers/family { details }
 
 fn organized_by(organizer_id: Str) -> Exchange {
   Exchange { details: details(), organizer_id, invitation: rows.Invitation { code: organizer_id } }

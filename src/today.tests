@@ -2,9 +2,9 @@
 import test_tabs { BrowserTab, css, open_blank_tab, open_tab }
 import time
 import server/scenarios { move_clock, wait }
-import ./account { sign_in_by_form }
-import ./family { Family }
-import ./gift_day { move_gift_day }
+import ./helpers/actions { move_gift_day }
+import ./helpers/family { Family }
+import ./helpers/screens { sign_in_by_form }
 import ./main { play }
 
 // Someone's browser in that time zone, with a tab for each address.

@@ -1,12 +1,9 @@
 import test_tabs { css }
 import server/scenarios { TestClient, wait }
-import ./family { Family }
+import ./helpers/actions { wish_for }
+import ./helpers/family { Family }
+import ./helpers/known_draws { ring }
 import ./main { play }
-import ./repairs { ring }
-
-pub fn wish_for(family: Family, who: TestClient, title: Str, is_favorite: Bool = false) {
-  who.send(Server.wishes.add(family.id, WishDetails { title, is_favorite }))
-}
 
 test "a link has to be to a web page" {
   expect rows.Link.of(each("", "https://shop.example/socks?size=9")) is not none

@@ -1,13 +1,29 @@
 // The people that most scenes begin with.
 import calls { Seen }
 import test_tabs { BrowserTab }
+import time
 import server/scenarios { TestClient }
-import ./account { signed_up }
-import ./draws
-import ./exchanges { new_exchange }
-import ./invitations
-import ./membership
-import ./overview { Overview }
+import ../draws
+import ../exchanges
+import ../invitations
+import ../membership
+import ../overview { Overview }
+import ../rows { Details }
+import ./accounts { signed_up }
+
+// A scene starts on 2027-03-01, just after 09:00 UTC.
+pub fn details(title: Str = "Family swap", day: Str = "2027-03-20") -> Details {
+  Details {
+    title,
+    day: time.Date.parse(day) else panic("bad date"),
+    budget: "$25",
+    description: "",
+  }
+}
+
+pub fn new_exchange(organizer: TestClient) -> Text {
+  organizer.send(Server.exchanges.create(details()))
+}
 
 // An exchange that Ann organizes.
 pub data Family { id: Text, code: Text, ann: TestClient }

@@ -6,12 +6,11 @@ import server/rules
 import server/saved_state { Tx }
 import server/scenarios { TestClient, anonymous, as_user, main_host, start }
 import server/store { InMemory, Table }
-import ./account
-import ./exchanges { details }
-import ./family { Family }
-import ./main { install }
-import ./rows { Draw, DrawRecord, Exchange, ExchangeIndexes, Invitation, Membership, Name }
-import ./state { Memberships }
+import ../account
+import ../main { install }
+import ../rows { Draw, DrawRecord, Exchange, ExchangeIndexes, Invitation, Membership, Name }
+import ../state { Memberships }
+import ./family { Family, details }
 
 // These are State's tables, without its rules.
 type EarlierState {
