@@ -2,11 +2,9 @@ import calls { Edit, Seen }
 import server/access_test { Customer }
 import server/request_search
 import server/scenarios
-import ./draws
 import ./helpers/accounts { signed_up }
 import ./helpers/actions { draw_names, end_gift_day, exclude, say_no }
 import ./helpers/family { Family, details, new_exchange }
-import ./invitations
 import ./main { play }
 import ./membership
 import ./notes
@@ -57,14 +55,14 @@ fn set_up_family(name: Str) -> Customer {
   (organizer, signed_out) = (signed_up(name), signed_up("old-{name}"))
   expect signed_out.post("/_calls/sign_out", "").status() == 204
   id = new_exchange(organizer)
-  family = Family { id, code: organizer.send(Server.invitations.code(id)), ann: organizer }
+  family = Family.of(organizer, id)
   (member, leaver) = (family.add("kin-{name}"), family.add("left-{name}"))
   wish = WishDetails { title: "Socks for {name}" }
   organizer.send(Server.wishes.add(id, wish))
   _ = organizer.send(Server.wishes.update(id, 1, Edit.of(wish, wish)))
   exclude(family, organizer, ["left-{name}"])
   draw_names(family)
-  organizer.send(Server.draws.undo(Seen.of(family.overview().roster)))
+  family.undo_draw()
   draw_names(family)
   organizer.send(Server.notes.send_to_recipient(id, family.id_of("kin-{name}"), "From {name}"))
   removal = Server.membership.remove(id, family.id_of("left-{name}"))

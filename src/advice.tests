@@ -7,7 +7,7 @@ import ./helpers/actions { draw_names, mark, recipients }
 import ./helpers/earlier_release { play_with_dropouts }
 import ./helpers/family { Family }
 import ./helpers/inbox { emails_after, emails_after_outage }
-import ./helpers/known_draws { last_time, names, opened_ring, pair_and_ring, rig_draw }
+import ./helpers/known_draws { five_drawn, names, pair_and_ring }
 import ./main { play }
 import ./rows { News }
 
@@ -28,7 +28,7 @@ fn to_bo(emails: [Text]) -> Text {
 test "a giver who was told to hold off hears that their recipient came back meanwhile"
     with scenarios {
   play(() => {
-    (family, everyone) = opened_ring()
+    (family, everyone) = five_drawn(is_opened: true)
     expect bo_hears(family, everyone, ["Cy", "Bo", "Cy", "Bo"])
       == ["recipient_left", "", "", "recipient_back"]
   })
@@ -36,7 +36,7 @@ test "a giver who was told to hold off hears that their recipient came back mean
 
 test "a giver who comes back hears that their recipient left meanwhile" with scenarios {
   play(() => {
-    (family, everyone) = opened_ring()
+    (family, everyone) = five_drawn(is_opened: true)
     expect bo_hears(family, everyone, ["Bo", "Cy", "Bo"]) == ["", "", "recipient_left"]
     expect emails_after(() => draw_names(family)) == ["Bo: new_name"]
     expect recipients(family, [everyone[1]]) == ["Di"]
@@ -45,7 +45,7 @@ test "a giver who comes back hears that their recipient left meanwhile" with sce
 
 test "so does one who was removed, and comes back by a new link after a restart" with scenarios {
   play(() => {
-    (drawn, everyone) = opened_ring()
+    (drawn, everyone) = five_drawn(is_opened: true)
     var family = copy drawn
     expect to_bo(emails_after(() => family.remove("Bo"))) == "removed"
     expect bo_hears(family, everyone, ["Cy"]) == [""]
@@ -59,7 +59,7 @@ test "so does one who was removed, and comes back by a new link after a restart"
 
 test "a giver who comes back hears that the draw was undone meanwhile" with scenarios {
   play(() => {
-    (family, everyone) = opened_ring()
+    (family, everyone) = five_drawn(is_opened: true)
     family.leave(everyone[1])
     if each(false, true) { draw_names(family) }
     expect to_bo(emails_after(() => family.undo_draw())) == ""
@@ -69,7 +69,7 @@ test "a giver who comes back hears that the draw was undone meanwhile" with scen
 
 test "a giver who comes back to find things as they were hears nothing" with scenarios {
   play(() => {
-    (family, everyone) = opened_ring()
+    (family, everyone) = five_drawn(is_opened: true)
     expect bo_hears(family, everyone, ["Bo", "Bo"]) == ["", ""]
     expect bo_hears(family, everyone, ["Bo", "Cy", "Cy", "Bo"]) == ["", "", "", ""]
     expect bo_hears(family, everyone, ["Cy", "Bo", "Bo"]) == ["recipient_left", "", ""]
@@ -79,7 +79,7 @@ test "a giver who comes back to find things as they were hears nothing" with sce
 test "an email that's held up until a giver has left is made up for when they come back"
     with scenarios {
   play(() => {
-    (family, everyone) = opened_ring()
+    (family, everyone) = five_drawn(is_opened: true)
     news: Str = each("recipient_left", "recipient_back", "new_name", "undone")
     set_peer("smtp", :down)
     family.leave(everyone[2])
@@ -104,7 +104,7 @@ test "a giver who left under an earlier release is told how things stand" with s
 
 test "Bo and his recipient come back at the same time, and he's told once" with scenarios {
   play(() => {
-    (family, everyone) = opened_ring()
+    (family, everyone) = five_drawn(is_opened: true)
     expect bo_hears(family, everyone, ["Cy"]) == ["recipient_left"]
     simulate(only: [], () => {
       sent = emails_after(() => {
@@ -121,11 +121,8 @@ test "Bo and his recipient come back at the same time, and he's told once" with 
 
 test "a giver whose new name was never emailed isn't told to carry on" with scenarios {
   play(() => {
-    family = Family()
-    everyone = [family.ann] + names[1..].map(name => family.add(name))
+    (family, everyone) = five_drawn(pair_and_ring, is_opened: true)
     [ann, bo, cy, di, ed] = everyone else never
-    rig_draw(family, everyone, pair_and_ring)
-    _ = recipients(family, everyone)
     for who in [di, ed] { mark(family, who, :bought) }
     _ = emails_after(() => family.leave(ann))
 
@@ -141,7 +138,7 @@ test "a giver whose new name was never emailed isn't told to carry on" with scen
 
 test "a giver is only told to carry on once they've opened their new name" with scenarios {
   play(() => {
-    (family, everyone) = opened_ring()
+    (family, everyone) = five_drawn(is_opened: true)
     family.leave(everyone[2])
     expect to_bo(emails_after(() => draw_names(family))) == "new_name"
     expect bo_hears(family, everyone, ["Di", "Di"]) == ["recipient_left", "new_name"]
@@ -156,9 +153,8 @@ test "a giver is only told to carry on once they've opened their new name" with 
 test "a giver who has never opened their envelope is sent there before they carry on"
     with scenarios {
   play(() => {
-    (family, everyone) = last_time()
     has_opened = each(false, true)
-    if has_opened { _ = recipients(family, everyone) }
+    (family, everyone) = five_drawn(is_opened: has_opened)
     since = checkpoint()
     expect bo_hears(family, everyone, ["Cy", "Cy"]) == ["recipient_left", "recipient_back"]
     email = last_as_reply(since.outgoing_calls("MAIL Bo@example.com"))
@@ -169,7 +165,7 @@ test "a giver who has never opened their envelope is sent there before they carr
 // The fake relay lists an email when it's offered, which is five seconds before it takes this one.
 test "an email that the relay is slow to take isn't overtaken by a later one" with scenarios {
   play(() => {
-    (family, everyone) = opened_ring()
+    (family, everyone) = five_drawn(is_opened: true)
     since = checkpoint()
     set_peer("smtp", :slow(5s))
     family.leave(everyone[2])
@@ -297,7 +293,7 @@ test "whoever takes part has a latest email that agrees with their envelope" (
 ) with scenarios {
   set_time_limit(5m)
   play(() => {
-    (family, everyone) = opened_ring()
+    (family, everyone) = five_drawn(is_opened: true)
     var watch = Watch { family, everyone }
     for story in stories {
       for event in story { watch.follow(event) }

@@ -3,10 +3,9 @@ import calls { Seen }
 import tasks
 import test_tabs { BrowserTab, css, open_tab }
 import server/scenarios { TestClient, checkpoint, wait }
-import ./draws
 import ./exclusions
 import ./helpers/accounts { signed_up }
-import ./helpers/actions { draw_names, exclude, recipients, wish_for }
+import ./helpers/actions { draw_names, drawing, exclude, recipients, wish_for }
 import ./helpers/earlier_release { play_with_latecomer }
 import ./helpers/family { Family }
 import ./helpers/known_draws { rig_draw }
@@ -106,7 +105,7 @@ test "a repair closes the way back, and undoing the draw opens it" with scenario
     draw_names(family)
     expect family.join(bo, "Bo") fails e and e.message == too_late
 
-    family.ann.send(Server.draws.undo(Seen.of(family.overview().roster)))
+    family.undo_draw()
     family.join(bo, "Bo")
     gus = family.add("Gus")
     expect bo.send(Server.wishes.mine(family.id)).map(it => it.details.title) == ["Kite"]
@@ -141,9 +140,8 @@ test "someone who races a draw or a repair is either in it or refused" with scen
     (_, cy) = (family.add("Bo"), family.add("Cy"))
     if each(false, true) { draw_names(family) }
     family.leave(cy)
-    drawing = Server.draws.run(Seen.of(family.overview().roster))
     racers = [
-      family.ann.new_call(drawing),
+      family.ann.new_call(drawing(family)),
       cy.new_call(Server.invitations.accept(family.code, "Cy")),
     ]
     simulate(only: [], () => {
@@ -271,7 +269,7 @@ test "the organizer is only offered to take part while she's in the draw, or the
     expect not is_offered_to_take_part(family)
     family.remove("Bo")
     expect not is_offered_to_take_part(family)
-    family.ann.send(Server.draws.undo(Seen.of(family.overview().roster)))
+    family.undo_draw()
     expect is_offered_to_take_part(family)
   })
 }

@@ -2,7 +2,8 @@ import tasks
 import server/scenarios { TestClient, kill, start }
 import ./exclusions
 import ./helpers/accounts { signed_up }
-import ./helpers/actions { draw_names, drawing, exclude, recipients }
+import ./helpers/actions { draw_and_undo, draw_names, drawing, exclude, recipients }
+import ./helpers/chance { outcomes }
 import ./helpers/family { Family }
 import ./main { play }
 
@@ -24,14 +25,7 @@ test "the same people don't always get the same draw" with scenarios {
   play(() => {
     family = Family()
     for name in ["Bo", "Cy"] { _ = family.add(name) }
-    var drawn = Set<Text>()
-    for _ in 0..30 {
-      draw_names(family)
-      _ = drawn.add(recipients(family, [family.ann])[0])
-      family.ann.send(Server.draws.undo(Seen.of(family.overview().roster)))
-    }
-
-    expect drawn.size == 2
+    expect outcomes(30, () => draw_and_undo(family)) == ["Bo", "Cy"]
   })
 }
 

@@ -4,13 +4,13 @@ import server/scenarios { set_peer, wait }
 import ./giving
 import ./helpers/actions { draw_names, end_gift_day, move_gift_day, recipients, rerunning }
 import ./helpers/inbox { emails_after, emails_after_outage }
-import ./helpers/known_draws { last_time, opened_ring }
+import ./helpers/known_draws { five_drawn }
 import ./main { play }
 import ./notes
 
 test "everything in a past exchange still works, and only notes are emailed" with scenarios {
   play(() => {
-    (family, everyone) = last_time()
+    (family, everyone) = five_drawn()
     [ann, bo, cy, di, ed] = everyone else never
     end_gift_day(family)
     asking = Server.notes.send_to_recipient(family.id, family.id_of("Ed"), "Did it fit?")
@@ -36,7 +36,7 @@ test "everything in a past exchange still works, and only notes are emailed" wit
 
 test "someone who comes back to a past exchange isn't caught up by email" with scenarios {
   play(() => {
-    (family, everyone) = opened_ring()
+    (family, everyone) = five_drawn(is_opened: true)
     [_, bo, cy, ..] = everyone else never
     end_gift_day(family)
     expect emails_after(() => family.leave(bo)).is_empty()
@@ -49,7 +49,7 @@ test "someone who comes back to a past exchange isn't caught up by email" with s
 // A scene starts just after 09:00 UTC, so its first day is over everywhere 27 hours later.
 test "a dropout is emailed until the gift day is over everywhere" with scenarios {
   play(() => {
-    (family, everyone) = last_time()
+    (family, everyone) = five_drawn()
     move_gift_day(family, 0)
     delay = each(0s, 26h + 55m, 27h)
     wait(delay)
@@ -60,7 +60,7 @@ test "a dropout is emailed until the gift day is over everywhere" with scenarios
 
 test "an email that's held up until the gift day is over isn't sent" with scenarios {
   play(() => {
-    (family, everyone) = last_time()
+    (family, everyone) = five_drawn()
     move_gift_day(family, 0)
     wait(10s)
     set_peer("smtp", :down)
@@ -73,7 +73,7 @@ test "an email that's held up until the gift day is over isn't sent" with scenar
 
 test "moving the day later sends nothing, and what happens next is emailed" with scenarios {
   play(() => {
-    (family, everyone) = last_time()
+    (family, everyone) = five_drawn()
     end_gift_day(family)
     expect emails_after(() => {
       family.leave(everyone[2])

@@ -9,7 +9,7 @@ import ./helpers/actions {
 import ./helpers/earlier_release { play_with_latecomer }
 import ./helpers/family { Family, details }
 import ./helpers/inbox { emails_after, emails_after_outage }
-import ./helpers/known_draws { last_time }
+import ./helpers/known_draws { five_drawn }
 import ./helpers/screens { question_after }
 import ./invitations
 import ./main { play }
@@ -20,7 +20,7 @@ fn codes(who: TestClient) -> List<Text> { who.send(Server.invitees.mine()).map(i
 
 test "each ticked person gets one email with the link, and an invitation" with scenarios {
   play(() => {
-    (earlier, everyone) = last_time()
+    (earlier, everyone) = five_drawn()
     end_gift_day(earlier)
     ticked = ["Bo", "Cy", "Di", "Bo"].map(name => earlier.id_of(name))
     since = checkpoint()
@@ -49,7 +49,7 @@ test "each ticked person gets one email with the link, and an invitation" with s
 
 test "only the others who are taking part can be invited" with scenarios {
   play(() => {
-    (earlier, everyone) = last_time()
+    (earlier, everyone) = five_drawn()
     ids = [earlier.id_of("Bo"), each(earlier.id_of("Ann"), earlier.id_of("Ed"), "nobody")]
     earlier.leave(everyone[4])
     end_gift_day(earlier)
@@ -63,7 +63,7 @@ test "only the others who are taking part can be invited" with scenarios {
 
 test "only the organizer sees the answers, and a draw ends the rest for good" with scenarios {
   play(() => {
-    (earlier, everyone) = last_time()
+    (earlier, everyone) = five_drawn()
     [ann, bo, cy, di, _] = everyone else never
     family = run_again(earlier)
     family.join(bo, "Bo")
@@ -89,7 +89,7 @@ test "only the organizer sees the answers, and a draw ends the rest for good" wi
 
 test "leaving doesn't bring an invitation back, and a refusal doesn't end one" with scenarios {
   play(() => {
-    (earlier, everyone) = last_time()
+    (earlier, everyone) = five_drawn()
     [ann, bo, cy, ..] = everyone else never
     family = run_again(earlier)
     family.join(bo, "Bo")
@@ -103,7 +103,7 @@ test "leaving doesn't bring an invitation back, and a refusal doesn't end one" w
 
 test "an invitation that ends while the relay is down isn't emailed" with scenarios {
   play(() => {
-    (earlier, everyone) = last_time()
+    (earlier, everyone) = five_drawn()
     wait(10s)
     set_peer("smtp", :down)
     var family = run_again(earlier)
@@ -163,7 +163,7 @@ test "an exchange that was saved earlier is run again, and a new link ends its i
 
 test "people join or decline from their home screen" with scenarios, test_tabs {
   play(() => {
-    (earlier, everyone) = last_time()
+    (earlier, everyone) = five_drawn()
     [ann, bo, cy, ..] = everyone else never
     family = run_again(earlier)
 
@@ -191,7 +191,7 @@ test "people join or decline from their home screen" with scenarios, test_tabs {
 test "the organizer is warned of those whom a draw or a new link would leave out"
     with scenarios, test_tabs {
   play(() => {
-    (earlier, everyone) = last_time()
+    (earlier, everyone) = five_drawn()
     var family = run_again(earlier)
     family.join(everyone[1], "Bo")
     say_no(family, everyone[2])
@@ -212,7 +212,7 @@ test "the organizer is warned of those whom a draw or a new link would leave out
 
 test "the warning before a draw has each of its cautions, in order" with scenarios, test_tabs {
   play(() => {
-    (earlier, everyone) = last_time()
+    (earlier, everyone) = five_drawn()
     [ann, bo, cy, di, _] = everyone else never
     family = run_again(earlier)
     for (who, name) in [(bo, "Bo"), (cy, "Cy")] { family.join(who, name) }
@@ -228,7 +228,7 @@ test "the warning before a draw has each of its cautions, in order" with scenari
 
 test "someone who sat the last one out isn't listed to be invited" with scenarios, test_tabs {
   play(() => {
-    (first, everyone) = last_time()
+    (first, everyone) = five_drawn()
     second = run_again(first)
     for (i, name) in [(1, "Bo"), (2, "Cy"), (4, "Ed")] { second.join(everyone[i], name) }
     draw_names(second)

@@ -5,7 +5,7 @@ import server/scenarios { TestClient, wait }
 import ./giving
 import ./helpers/actions { draw_names, recipients }
 import ./helpers/family { Family }
-import ./helpers/known_draws { last_time }
+import ./helpers/known_draws { five_drawn }
 import ./main { play }
 
 fn open_envelope_tab(family: Family, giver: TestClient) -> BrowserTab {
@@ -17,7 +17,7 @@ fn shown_marks(tab: BrowserTab) -> List<Text> { tab.texts(css("[aria-pressed=tru
 
 test "on a slow connection, the last of three presses is saved" with scenarios, test_tabs {
   play(() => {
-    (family, everyone) = last_time()
+    (family, everyone) = five_drawn()
     tab = open_envelope_tab(family, everyone[1])
     presses: [Str; 3] =
       each(["Got it", "Still looking", "Got it"], ["Wrapped", "Got it", "Still looking"])
@@ -36,7 +36,7 @@ test "on a slow connection, the last of three presses is saved" with scenarios, 
 
 test "quick presses all count, and the last shows at once" with scenarios, test_tabs {
   play(() => {
-    (family, everyone) = last_time()
+    (family, everyone) = five_drawn()
     tab = open_envelope_tab(family, everyone[1])
     tab.set_network(:late_request(2s))
     for label in ["Got it", "Still looking", "Got it", "Wrapped", "Got it"] {
@@ -53,7 +53,7 @@ test "quick presses all count, and the last shows at once" with scenarios, test_
 
 test "a press that a repair overtakes is said not to be saved" with scenarios, test_tabs {
   play(() => {
-    (family, everyone) = last_time()
+    (family, everyone) = five_drawn()
     tab = open_envelope_tab(family, everyone[1])
     tab.set_network(:late_request(2s))
     tab.click("Got it")
@@ -69,7 +69,7 @@ test "a press that a repair overtakes is said not to be saved" with scenarios, t
 
 test "a press in an outage is said not to be saved" with scenarios, test_tabs {
   play(() => {
-    (family, everyone) = last_time()
+    (family, everyone) = five_drawn()
     tab = open_envelope_tab(family, everyone[1])
     tab.set_network(:offline)
     for label in ["Wrapped", "Got it"] { tab.click(label) }
@@ -123,7 +123,7 @@ test "whatever the network does, the last press is saved or said not to be" (pre
     with scenarios, test_tabs {
   set_time_limit(2m)
   play(() => {
-    (family, everyone) = last_time()
+    (family, everyone) = five_drawn()
     tab = open_envelope_tab(family, everyone[1])
     for press in presses {
       tab.set_network(network(press.trouble), optional: true)

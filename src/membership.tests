@@ -1,7 +1,6 @@
 import test_tabs { css }
 import server/scenarios { becomes_true }
 import ./helpers/family { Family }
-import ./invitations
 import ./main { play }
 import ./overview
 
@@ -9,11 +8,10 @@ test "only the organizer removes someone or hands over, and only to another memb
   play(() => {
     family = Family()
     (bo, cy) = (family.add("Bo"), family.add("Cy"))
-    (ann_id, cy_id) = (family.id_of("Ann"), family.id_of("Cy"))
+    cy_id = family.id_of("Cy")
     expect bo.send(Server.membership.remove(family.id, cy_id)) fails e and e.kind is :forbidden
     expect bo.send(Server.membership.hand_over(family.id, cy_id)) fails e and e.kind is :forbidden
-    expect family.ann.send(Server.membership.remove(family.id, ann_id)) fails e
-      and e.message == "Choose someone other than yourself."
+    expect family.remove("Ann") fails e and e.message == "Choose someone other than yourself."
 
     family.leave(cy)
     expect family.ann.send(Server.membership.hand_over(family.id, cy_id)) fails e
@@ -23,20 +21,18 @@ test "only the organizer removes someone or hands over, and only to another memb
 
 test "a dropout can come back, but someone who was removed needs a new link" with scenarios {
   play(() => {
-    family = Family()
+    var family = Family()
     bo = family.add("Bo")
     family.leave(bo)
     expect bo.send(Server.membership.set_ready(family.id, true)) fails e and e.kind is :not_found
     family.join(bo, "Bo")
 
-    family.ann.send(Server.membership.remove(family.id, family.id_of("Bo")))
+    family.remove("Bo")
     expect bo.send(Server.overview.one(family.id)) fails e and e.kind is :not_found
     expect family.join(bo, "Bo") fails e and e.message.contains("no longer works")
 
-    family.ann.send(Server.invitations.replace_code(family.id))
-    _ = bo.send(
-      Server.invitations.accept(family.ann.send(Server.invitations.code(family.id)), "Bo")
-    )
+    family.replace_link()
+    family.join(bo, "Bo")
     expect family.names() == ["Ann", "Bo"]
   })
 }

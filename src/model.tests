@@ -11,7 +11,7 @@ import ./helpers/actions {
 import ./helpers/earlier_release { play_with_latecomer }
 import ./helpers/family { Family }
 import ./helpers/inbox { emails_after, emails_after_outage }
-import ./helpers/known_draws { names, rig_draw }
+import ./helpers/known_draws { five_people, gather, names, rig_draw }
 import ./invitees { Status }
 import ./main { play }
 import ./membership
@@ -137,8 +137,8 @@ data Trial {
 }
 
 fn Trial.new() -> Trial {
-  family = Family()
-  Trial.of(family, [family.ann] + names[1..].map(name => family.add(name)))
+  clients = five_people()
+  Trial.of(gather(clients), clients)
 }
 
 fn Trial.of(family: Family, clients: List<TestClient>) -> Trial {

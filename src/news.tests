@@ -1,12 +1,10 @@
 import calls { Seen }
 import server/scenarios { checkpoint, set_peer, wait }
-import ./draws
-import ./exchanges
 import ./giving
 import ./helpers/actions { draw_names, run_again }
 import ./helpers/family { Family }
 import ./helpers/inbox { emails_after, emails_after_outage }
-import ./helpers/known_draws { last_time, opened_ring, ring }
+import ./helpers/known_draws { five_drawn, ring }
 import ./main { play }
 import ./membership
 import ./notes
@@ -15,19 +13,16 @@ test "each change is emailed to just the people that it concerns" with scenarios
   play(() => {
     family = Family()
     [ann, _, cy, _] = ring(family, ["Bo", "Cy", "Di"]) else never
-    cy_id = family.id_of("Cy")
     asking = Server.notes.send_to_recipient(family.id, family.id_of("Bo"), "Hello, Bo")
     expect emails_after(() => ann.send(asking)) == ["Bo: note"]
     expect emails_after(() => cy.send(Server.notes.send_to_giver(family.id, "Hi"))) == ["Bo: reply"]
 
     expect emails_after(() => family.leave(cy)) == ["Ann: turnover", "Bo: recipient_left"]
     expect emails_after(() => family.join(cy, "Cy")) == ["Bo: recipient_back"]
-    expect emails_after(() => ann.send(Server.membership.remove(family.id, cy_id)))
-      == ["Bo: recipient_left", "Cy: removed"]
+    expect emails_after(() => family.remove("Cy")) == ["Bo: recipient_left", "Cy: removed"]
     expect emails_after(() => draw_names(family)) == ["Bo: new_name"]
 
-    undoing = Server.draws.undo(Seen.of(family.overview().roster))
-    expect emails_after(() => ann.send(undoing)) == ["Ann: undone", "Bo: undone", "Di: undone"]
+    expect emails_after(() => family.undo_draw()) == ["Ann: undone", "Bo: undone", "Di: undone"]
     expect emails_after(() => draw_names(family))
       == ["Ann: new_name", "Bo: new_name", "Di: new_name"]
   })
@@ -35,7 +30,7 @@ test "each change is emailed to just the people that it concerns" with scenarios
 
 test "an organizer whose own recipient drops out hears of that and of the repair" with scenarios {
   play(() => {
-    (family, everyone) = opened_ring()
+    (family, everyone) = five_drawn(is_opened: true)
     expect emails_after(() => family.leave(everyone[1])) == ["Ann: recipient_left", "Ann: turnover"]
     expect emails_after(() => family.join(everyone[1], "Bo")) == ["Ann: recipient_back"]
   })
@@ -57,7 +52,7 @@ test "an email that was held up isn't sent once it has stopped being true" with 
     _ = ring(family, ["Bo"])
     wait(10s)
     set_peer("smtp", :down)
-    family.ann.send(Server.draws.undo(Seen.of(family.overview().roster)))
+    family.undo_draw()
     draw_names(family)
     expect emails_after_outage() == ["Ann: new_name", "Bo: new_name"]
   })
@@ -65,19 +60,19 @@ test "an email that was held up isn't sent once it has stopped being true" with 
 
 test "emails that were held up aren't sent once their exchange is deleted" with scenarios {
   play(() => {
-    (family, everyone) = opened_ring()
-    [ann, bo, cy, di, _] = everyone else never
+    (family, everyone) = five_drawn(is_opened: true)
+    [_, bo, cy, di, _] = everyone else never
     set_peer("smtp", :down)
     di.send(Server.notes.send_to_recipient(family.id, family.id_of("Ed"), "What size?"))
     for who in [cy, bo] { family.leave(who) }
-    ann.send(Server.exchanges.delete(Seen.of(family.overview().roster)))
+    family.delete()
     expect emails_after_outage().is_empty()
   })
 }
 
 test "an email about a note isn't kept for someone who is away, though the note is" with scenarios {
   play(() => {
-    (family, everyone) = opened_ring()
+    (family, everyone) = five_drawn(is_opened: true)
     [_, bo, cy, ..] = everyone else never
     set_peer("smtp", :down)
     bo.send(Server.notes.send_to_recipient(family.id, family.id_of("Cy"), "What size?"))
@@ -92,13 +87,12 @@ test "nobody can flood an inbox, and tomorrow's emails still come" with scenario
   set_time_limit(2m)
   play(() => {
     family = Family()
-    [ann, bo] = ring(family, ["Bo"]) else never
+    [_, bo] = ring(family, ["Bo"]) else never
     news: News = each(:turnover, :undone)
     for (rounds, expected) in [(110, 100), (1, 1)] {
       sent = emails_after(() => {
         for _ in 0..rounds {
-          undoing = Server.draws.undo(Seen.of(family.overview().roster))
-          if news is :undone { ann.send(undoing) } else { family.leave(bo) }
+          if news is :undone { family.undo_draw() } else { family.leave(bo) }
           wait(1s)
           if news is :undone { draw_names(family) } else { family.join(bo, "Bo") }
         }
@@ -144,7 +138,7 @@ fn saying(subject: Str, advice: Str, link: Text?) -> (Text, Text) {
 
 test "a removal sends two emails, and the one to the person removed has no link" with scenarios {
   play(() => {
-    (family, _) = opened_ring()
+    (family, _) = five_drawn(is_opened: true)
     since = checkpoint()
     expect emails_after(() => family.remove("Cy")) == ["Bo: recipient_left", "Cy: removed"]
     [to_bo, to_cy] = ["Bo", "Cy"].map(name => {
@@ -170,7 +164,7 @@ test "a removal sends two emails, and the one to the person removed has no link"
 
 test "each other kind of email has its own words and link" with scenarios {
   play(() => {
-    (family, everyone) = last_time()
+    (family, everyone) = five_drawn()
     [ann, bo, cy, ..] = everyone else never
     page = "/exchanges/{family.id}"
     asking = Server.notes.send_to_recipient(family.id, family.id_of("Bo"), "What size?")

@@ -1,22 +1,21 @@
 // How the draw of an exchange that's run again avoids last time's names.
 import test_tabs
 import server/scenarios { TestClient }
-import ./helpers/actions { draw_names, draw_reply, exclude, recipients, run_again }
+import ./helpers/actions { draw_and_undo, draw_names, draw_reply, exclude, recipients, run_again }
+import ./helpers/chance { outcomes }
 import ./helpers/family { Family }
-import ./helpers/known_draws { all_join, last_time, names, rig_draw }
+import ./helpers/known_draws { all_join, five_drawn, names, one_ring, rig_draw }
 import ./helpers/screens { question_after }
 import ./main { play }
 
-const had: List<Text> = ["Bo", "Cy", "Di", "Ed", "Ann"]
-
 fn repeaters(drawn: [Text]) -> List<Text> {
-  List.filled_by(drawn.size, i => i).filter(i => drawn[i] == had[i]).map(i => copy names[i])
+  List.filled_by(drawn.size, i => i).filter(i => drawn[i] == one_ring[i]).map(i => copy names[i])
 }
 
 test "nobody has a repeat unless they must, and the reply doesn't say" with scenarios {
   set_time_limit(2m)
   play(() => {
-    (earlier, everyone) = last_time()
+    (earlier, everyone) = five_drawn()
     family = run_again(earlier)
     earlier.undo_draw()  // It's too late for that to matter.
     all_join(family, everyone)
@@ -43,7 +42,7 @@ test "nobody has a repeat unless they must, and the reply doesn't say" with scen
 
 test "a repair takes a repeat before it changes another pair" with scenarios {
   play(() => {
-    (earlier, everyone) = last_time()
+    (earlier, everyone) = five_drawn()
     [ann, bo, cy, di, ed] = everyone else never
     family = run_again(earlier)
     all_join(family, everyone)
@@ -57,7 +56,7 @@ test "a repair takes a repeat before it changes another pair" with scenarios {
 test "of the smallest repairs, the one with the fewest repeats is made" with scenarios {
   set_time_limit(2m)
   play(() => {
-    (earlier, everyone) = last_time()
+    (earlier, everyone) = five_drawn()
     family = run_again(earlier)
     for _ in 0..12 {
       all_join(family, everyone)
@@ -70,22 +69,13 @@ test "of the smallest repairs, the one with the fewest repeats is made" with sce
   })
 }
 
-// Every way that three people's draw comes out, in 20 tries.
-fn anns_recipients(family: Family) -> List<Text> {
-  var seen = Set<Text>()
-  for _ in 0..20 {
-    draw_names(family)
-    _ = seen.add(recipients(family, [family.ann])[0])
-    family.undo_draw()
-  }
-
-  names.filter(name => seen.has(name))
-}
+// Everyone whom Ann draws, in 20 fresh draws.
+fn anns_recipients(family: Family) -> List<Text> { outcomes(20, () => draw_and_undo(family)) }
 
 test "only the earlier exchange's draw counts, as it last stood" with scenarios {
   set_time_limit(2m)
   play(() => {
-    (first, everyone) = last_time()
+    (first, everyone) = five_drawn()
     three = everyone[..3]
     for who in everyone[3..] { first.leave(who) }
 
@@ -109,7 +99,7 @@ test "only the earlier exchange's draw counts, as it last stood" with scenarios 
 test "if there's an earlier draw, everyone reads that it's avoided, and four are warned"
     with scenarios, test_tabs {
   play(() => {
-    (earlier, everyone) = last_time()
+    (earlier, everyone) = five_drawn()
     was_drawn = each(true, false)
     if not was_drawn { earlier.undo_draw() }
     family = run_again(earlier)

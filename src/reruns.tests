@@ -10,17 +10,13 @@ import ./helpers/actions {
   draw_names, end_gift_day, exclude, excluded_names, recipients, rerunning, run_again, wish_for,
 }
 import ./helpers/family { Family, details }
-import ./helpers/known_draws { last_time }
+import ./helpers/known_draws { five_drawn }
 import ./invitations
 import ./main { play }
 import ./membership
 import ./notes
 import ./overview
 import ./wishes
-
-fn delete(family: Family) {
-  family.ann.send(Server.exchanges.delete(Seen.of(family.overview().roster)))
-}
 
 fn offered_name(family: Family, who: TestClient) -> Text? {
   :newcomer(name) = who.send(Server.invitations.preview(family.code)).guest else return none
@@ -48,7 +44,7 @@ test "only its organizer runs it again, once its day is over everywhere" with sc
 
 test "the new exchange has only its organizer, and last time's is as it was" with scenarios {
   play(() => {
-    (earlier, everyone) = last_time()
+    (earlier, everyone) = five_drawn()
     family = run_again(earlier)
     expect family.names() == ["Ann"] and family.overview().stage is :gathering
     expect family.code != earlier.code
@@ -74,7 +70,7 @@ test "each run is an exchange of its own, under the usual limits" with scenarios
 
 test "exclusions and names are carried over, and outlast the earlier exchange" with scenarios {
   play(() => {
-    (earlier, everyone) = last_time()
+    (earlier, everyone) = five_drawn()
     [_, bo, cy, di, ed] = everyone else never
     exclude(earlier, bo, ["Di", "Ed"])
     wish_for(earlier, bo, "Kite")
@@ -82,7 +78,7 @@ test "exclusions and names are carried over, and outlast the earlier exchange" w
     bo.send(Server.membership.set_ready(earlier.id, true))
     ed_id = earlier.id_of("Ed")
     family = run_again(earlier)
-    delete(earlier)
+    earlier.delete()
     kill()
     start([])
 
@@ -137,7 +133,7 @@ test "those who left or were removed keep their names and exclusions, and may jo
 
 test "exclusions last for someone who sits a year out, unless they were dropped" with scenarios {
   play(() => {
-    (first, everyone) = last_time()
+    (first, everyone) = five_drawn()
     [_, bo, _, di, _] = everyone else never
     exclude(first, bo, ["Di", "Ed"])
     exclude(first, di, ["Bo"])
@@ -154,7 +150,7 @@ test "exclusions last for someone who sits a year out, unless they were dropped"
 
 test "changing or deleting either exchange does nothing to the other" with scenarios {
   play(() => {
-    (earlier, everyone) = last_time()
+    (earlier, everyone) = five_drawn()
     [_, bo, _, di, _] = everyone else never
     family = run_again(earlier)
     exclude(earlier, bo, ["Ed"])
@@ -166,7 +162,7 @@ test "changing or deleting either exchange does nothing to the other" with scena
     expect excluded_names(family, bo).is_empty() and offered_name(family, di) == "Di"
 
     exclude(family, bo, ["Ann"])
-    delete(family)
+    family.delete()
     expect excluded_names(earlier, bo) == ["Ed"]
     expect recipients(earlier, everyone) == ["Bo", "Cy", "Dee", "Ed", "Ann"]
   })
@@ -190,7 +186,7 @@ test "only the organizer is offered to run it again, once its day is over"
 test "the form has the old details and everyone ticked, and asks for a day"
     with scenarios, test_tabs {
   play(() => {
-    (earlier, everyone) = last_time()
+    (earlier, everyone) = five_drawn()
     saved = earlier.overview().details
     described = Edit.of(saved, Details { ..saved, description: "At Gran's" })
     _ = earlier.ann.send(Server.exchanges.update(earlier.id, described))
@@ -219,7 +215,7 @@ test "the form has the old details and everyone ticked, and asks for a day"
 test "a member sees and drops a carried exclusion before that person joins"
     with scenarios, test_tabs {
   play(() => {
-    (earlier, everyone) = last_time()
+    (earlier, everyone) = five_drawn()
     bo = everyone[1]
     exclude(earlier, bo, ["Di", "Ed"])
     family = run_again(earlier)

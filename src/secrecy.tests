@@ -7,7 +7,7 @@ import ./exclusions
 import ./giving
 import ./helpers/actions { draw_names, mark, recipients, run_again }
 import ./helpers/family { Family }
-import ./helpers/known_draws { pair_and_ring, rig_draw, ring }
+import ./helpers/known_draws { five_drawn, five_people, gather, pair_and_ring, rig_draw, ring }
 import ./invitations
 import ./invitees
 import ./main { play }
@@ -41,8 +41,8 @@ test "the organizer can't tell who has whom, even through a dropout and a repair
   set_time_limit(5m)
   steps = each(0, 1, 2)
   two_worlds.run(play, worlds => {
-    family = Family()
-    everyone = [family.ann] + ["Bo", "Cy", "Di", "Ed"].map(name => family.add(name))
+    everyone = five_people()
+    family = gather(everyone)
     _ = worlds.secretly_either(
       owner: everyone[1],
       outsiders: [family.ann, anonymous()],
@@ -94,10 +94,8 @@ test "nobody can tell who has bought their gift, or how many have, even after a 
   set_time_limit(5m)
   is_repaired = each(false, true)
   two_worlds.run(play, worlds => {
-    family = Family()
-    everyone = [family.ann] + ["Bo", "Cy", "Di", "Ed"].map(name => family.add(name))
+    (family, everyone) = five_drawn(pair_and_ring, is_opened: true)
     [ann, bo, cy, di, ed] = everyone else never
-    _ = draw_and_open(family, everyone, pair_and_ring)
     mark(family, bo, :bought)
     _ = worlds.secretly_either(
       owner: di,

@@ -3,28 +3,20 @@ import calls { Seen }
 import tasks
 import test_tabs { css }
 import server/scenarios { TestClient, kill, start, wait }
-import ./draws
 import ./giving { Progress }
 import ./helpers/accounts { signed_up }
-import ./helpers/actions { draw_names, draw_reply, mark, recipients, run_again }
-import ./helpers/family { Family, new_exchange }
+import ./helpers/actions { draw_names, draw_reply, drawing, mark, recipients, run_again }
+import ./helpers/chance { outcomes }
+import ./helpers/family { Family }
 import ./helpers/inbox { emails_after }
-import ./helpers/known_draws { all_join, last_time, names, pair_and_ring, rig_draw, ring }
+import ./helpers/known_draws {
+  all_join, five_drawn, five_people, gather, gather_and_draw, pair_and_ring, rig_draw, ring,
+}
 import ./main { play }
 
 fn mark_of(family: Family, giver: TestClient) -> Progress? {
   :opened(recipient) = giver.send(Server.giving.envelope(family.id)) else return none
   recipient.progress
-}
-
-fn five_people() -> List<TestClient> { names.map(name => signed_up(name)) }
-
-// A new exchange with that draw, in which nobody has opened their envelope.
-fn drawn_exchange(everyone: [TestClient]) -> Family {
-  family = Family.of(everyone[0], new_exchange(everyone[0]))
-  all_join(family, everyone)
-  rig_draw(family, everyone, pair_and_ring)
-  family
 }
 
 // Ann drops out and repairs the draw. This returns who made room for Cy.
@@ -43,24 +35,13 @@ fn giver_of_cy(family: Family, everyone: [TestClient]) -> Text {
   }
 }
 
-// Everything that comes up in that many tries, in order.
-fn outcomes(tries: Int, attempt: fn() -> Text) -> List<Text> {
-  var seen = List<Text>()
-  for _ in 0..tries {
-    outcome = attempt()
-    if not seen.has(outcome) { seen.push(outcome) }
-  }
-
-  seen.sorted()
-}
-
 test "those who have bought keep their names and their marks, and get no email" with scenarios {
   set_time_limit(2m)
   play(() => {
     everyone = five_people()
     [ann, bo, _, _, ed] = everyone else never
     for _ in 0..12 {
-      family = drawn_exchange(everyone)
+      family = gather_and_draw(everyone, pair_and_ring)
       mark(family, bo, :bought)
       mark(family, ed, :wrapped)
       family.leave(ann)
@@ -76,7 +57,7 @@ test "chance picks among those who haven't bought" with scenarios {
   play(() => {
     everyone = five_people()
     movers = outcomes(30, () => {
-      family = drawn_exchange(everyone)
+      family = gather_and_draw(everyone, pair_and_ring)
       mark(family, everyone[1], :bought)
       repair_without_ann(family, everyone)
     })
@@ -92,7 +73,7 @@ test "if all have bought, any may lose their name, and the two marks count the s
     everyone = five_people()
     [_, bo, _, di, ed] = everyone else never
     movers = outcomes(50, () => {
-      family = drawn_exchange(everyone)
+      family = gather_and_draw(everyone, pair_and_ring)
       mark(family, bo, :bought)
       for who in [di, ed] { mark(family, who, :wrapped) }
       repair_without_ann(family, everyone)
@@ -108,12 +89,12 @@ test "a repair goes by the marks as they stand when it's asked for" with scenari
     everyone = five_people()
     [ann, bo, _, di, ed] = everyone else never
     for _ in 0..12 {
-      family = drawn_exchange(everyone)
+      family = gather_and_draw(everyone, pair_and_ring)
       for who in [bo, di, ed] { mark(family, who, :bought) }
       family.leave(ann)
 
       // Ann's screen is from before Ed changed his mind, and her call isn't refused for that.
-      repairing = Server.draws.run(Seen.of(family.overview().roster))
+      repairing = drawing(family)
       mark(family, ed, :looking)
       ann.send(repairing)
       expect giver_of_cy(family, everyone) == "Ed"
@@ -124,14 +105,13 @@ test "a repair goes by the marks as they stand when it's asked for" with scenari
 test "a mark that races the repair either keeps its name or is refused" with scenarios {
   set_time_limit(2m)
   play(() => {
-    everyone = five_people()
+    (family, everyone) = five_drawn(pair_and_ring)
     [ann, bo, _, di, ed] = everyone else never
-    family = drawn_exchange(everyone)
     mark(family, bo, :bought)
     family.leave(ann)
     (name, giver, recipient) = each(("Di", di, "Bo"), ("Ed", ed, "Di"))
     racers = [
-      (ann, Server.draws.run(Seen.of(family.overview().roster))),
+      (ann, drawing(family)),
       (giver, Server.giving.set_progress(family.id, family.id_of(recipient), :bought)),
     ]
     simulate(only: [], () => {
@@ -154,8 +134,7 @@ test "a mark for an earlier recipient doesn't count" with scenarios {
     everyone = five_people() + [signed_up("Flo")]
     [ann, bo, _, di, ed, flo] = everyone else never
     for _ in 0..12 {
-      family = Family.of(ann, new_exchange(ann))
-      all_join(family, everyone[..5])
+      family = gather(everyone[..5])
       family.join(flo, "Flo")
       rig_draw(family, everyone, ["Cy", "Ed", "Ann", "Flo", "Di", "Bo"])
       mark(family, di, :wrapped)
@@ -171,7 +150,7 @@ test "a mark for an earlier recipient doesn't count" with scenarios {
 test "sparing a gift comes before avoiding last time's names" with scenarios {
   set_time_limit(2m)
   play(() => {
-    (earlier, everyone) = last_time()
+    (earlier, everyone) = five_drawn()
     di = everyone[3]
     mark(earlier, di, :wrapped)
     family = run_again(earlier)
@@ -191,8 +170,7 @@ test "sparing a gift comes before avoiding last time's names" with scenarios {
 
 test "a dropout's giver gets a new name, whatever they've marked" with scenarios {
   play(() => {
-    family = Family()
-    everyone = ring(family, ["Bo", "Cy", "Di", "Ed"])
+    (family, everyone) = five_drawn()
     [ann, bo, cy, di, ed] = everyone else never
     for who in everyone { mark(family, who, :wrapped) }
     family.leave(bo)
@@ -210,7 +188,7 @@ test "a mark still counts after a restart, a return, or a new draw that gives th
     everyone = five_people()
     [_, bo, _, _, ed] = everyone else never
     for _ in 0..8 {
-      family = drawn_exchange(everyone)
+      family = gather_and_draw(everyone, pair_and_ring)
       for who in [bo, ed] { mark(family, who, :bought) }
       family.undo_draw()
       rig_draw(family, everyone, pair_and_ring)
@@ -246,9 +224,8 @@ test "a fresh draw takes no notice of marks" with scenarios {
 
 test "a giver reads what their mark does, and it spares them" with scenarios, test_tabs {
   play(() => {
-    everyone = five_people()
+    (family, everyone) = five_drawn(pair_and_ring)
     [_, bo, _, _, ed] = everyone else never
-    family = drawn_exchange(everyone)
     tab = family.open(bo)
     tab.click("Go to my envelope")
     tab.click("Open my envelope")
@@ -272,7 +249,7 @@ test "the organizer reads that a repair spares them, and sees the same whoever h
     var seen = Set<List<Text>>()
     marks: List<List<TestClient>> = [[], [bo, ed], [bo, di, ed]]
     for buyers in marks {
-      family = drawn_exchange(everyone)
+      family = gather_and_draw(everyone, pair_and_ring)
       for who in buyers { mark(family, who, :bought) }
       family.leave(ann)
       tab = family.open(ann)

@@ -39,7 +39,7 @@ pub fn draw_names(family: Family) { family.ann.send(drawing(family)) }
 
 // Returns the body of the organizer's reply.
 pub fn draw_reply(family: Family) -> Text {
-  reply = family.ann.post_call(Server.draws.run(Seen.of(family.overview().roster)))
+  reply = family.ann.post_call(drawing(family))
   expect reply.status() == 200
   copy reply.body
 }
@@ -51,6 +51,14 @@ pub fn recipients(family: Family, givers: [TestClient]) -> List<Text> {
     if giver.send(looking) is :sealed(_) { giver.send(Server.giving.open_envelope(family.id)) }
     if giver.send(looking) is :opened(recipient) { recipient.name } else { "" }
   })
+}
+
+// Returns whom Ann drew.
+pub fn draw_and_undo(family: Family) -> Text {
+  draw_names(family)
+  name = copy recipients(family, [family.ann])[0]
+  family.undo_draw()
+  name
 }
 
 // Has a giver open their envelope, and mark that person's gift.
@@ -69,9 +77,7 @@ pub fn move_gift_day(family: Family, days_from_now: Int) {
 
 // Moves the gift day to today, and waits until it's over. A year's wait would sign everyone out.
 pub fn end_gift_day(family: Family) {
-  saved = family.overview().details
-  change = Edit.of(saved, Details { ..saved, day: time.date(Clock.now()) })
-  _ = family.ann.send(Server.exchanges.update(family.id, change))
+  move_gift_day(family, 0)
   wait(36h)
 }
 

@@ -59,6 +59,10 @@ pub fn Family.replace_link(edit self) {
 
 pub fn Family.undo_draw(self) { @ann.send(Server.draws.undo(Seen.of(@overview().roster))) }
 
+pub fn Family.delete(self) {
+  @ann.send(Server.exchanges.delete(Seen.of(@overview().roster)))
+}
+
 pub fn Family.overview(self) -> Overview { @ann.send(Server.overview.one(@id)) }
 
 pub fn Family.names(self) -> List<Text> { @overview().people.map(person => person.name) }
