@@ -1,6 +1,6 @@
 #!/usr/bin/env node
-// Runs the largest exchange again, through the built server. Its 200 people work in two offices,
-// and each excludes everyone in their own. Run it from the project's top, after `stet build`:
+// Runs the largest exchange, of 200 people in two offices, again through the built server. Run it
+// from the project's top, after `stet build`:
 //
 //     slow/largest_rerun.mjs [REVISION]
 //
@@ -11,7 +11,10 @@ import assert from "node:assert/strict";
 import { execFileSync } from "node:child_process";
 import { mkdtempSync, readFileSync, rmSync, writeFileSync } from "node:fs";
 import { tmpdir } from "node:os";
-import { call, dropOutAfterShopping, inBatches, log, signUp, timed, until, withServer } from "../test/built_server.mjs";
+import { call, inBatches, log, timed, until, withServer } from "../test/built_server.mjs";
+import {
+  details, draw, dropOut, dropOutAfterShopping, hire, joinAll, linkCode, openAll, overview, setUpOffices, withNewNames,
+} from "../test/two_offices.mjs";
 
 const folder = mkdtempSync(`${tmpdir()}/rerun-`);
 const port = process.env.PORT ?? 8097;
@@ -30,93 +33,68 @@ function buildEarlier(revision) {
   return `${folder}/tmp/main`;
 }
 
-const details = day => ({ title: "Two offices", day, budget: "", description: "" });
-const overview = (person, id) => call(person, "overview/one", { id });
-const draw = async (organizer, id) => call(organizer, "draws/run", { seen: (await overview(organizer, id)).roster });
-const join = (people, code) => inBatches(people, 20, it => call(it, "invitations/accept", { code, name: it.name }));
-
-// Opens every envelope, checks that the draw is valid, and returns each giver's recipient.
-async function openAll(givers, id) {
-  const pairs = await inBatches(givers, 20, async giver => {
-    await call(giver, "giving/open_envelope", { id });
-    const { opened } = await call(giver, "giving/envelope", { id });
-    const recipient = givers.find(it => it.id === opened.id);
-    assert.notEqual(recipient.office, giver.office);
-    return [giver, recipient];
-  });
-  assert.equal(new Set(pairs.map(([, recipient]) => recipient)).size, givers.length);
-  return new Map(pairs);
+// The organizer invites these people. This returns the new exchange.
+async function runAgain({ id, organizer }, invited) {
+  const again = { id, details: details("2099-12-20"), invited_ids: invited.map(it => it.id) };
+  return { id: await call(organizer, "reruns/start", again), organizer };
 }
 
 async function lastTime() {
-  const people = await inBatches([...Array(200).keys()], 1, signUp);
-  const [organizer] = people;
-  const id = await call(organizer, "exchanges/create", { details: details("2000-12-20") });
-  await join(people, await call(organizer, "invitations/code", { id }));
-  for (const listed of (await overview(organizer, id)).people) people.find(it => it.name === listed.name).id = listed.id;
-  await inBatches(people, 50, async person => {
-    for (const other of people.filter(it => it !== person && it.office === person.office)) {
-      await call(person, "exclusions/set", { id, person_id: other.id, is_excluded: true });
-    }
-  });
-
-  await timed("Last time's draw", () => draw(organizer, id));
+  const people = await hire(200);
+  const earlier = await setUpOffices(people, "2000-12-20");
+  await timed("Last time's draw", () => draw(earlier));
 
   // The marks go in a copy, so that this exchange still has all its people.
-  const copyId = await call(organizer, "reruns/start", { id, details: details("2099-12-20"), invited_ids: [] });
-  await join(people, await call(organizer, "invitations/code", { id: copyId }));
-  await draw(organizer, copyId);
-  const pairs = await openAll(people, copyId);
-  const marked = { id: copyId, pairs, ...(await dropOutAfterShopping(copyId, pairs)) };
-  return { earlierId: id, people, had: await openAll(people, id), marked };
+  const copy = await runAgain(earlier, []);
+  await joinAll(people, await linkCode(copy));
+  await draw(copy);
+  const pairs = await openAll(copy, people);
+  const marked = { exchange: copy, pairs, ...(await dropOutAfterShopping(copy, pairs)) };
+  return { earlier, people, had: await openAll(earlier, people), marked };
 }
 
-async function repairMarked({ id, pairs, remaining, moved }) {
-  const [organizer] = remaining;
-  await timed("The repair that goes by saved marks", () => draw(organizer, id));
-  const after = await openAll(remaining, id);
-  assert.deepEqual(remaining.filter(giver => after.get(giver) !== pairs.get(giver)), moved);
-  await call(organizer, "exchanges/delete", { seen: (await overview(organizer, id)).roster });
+async function repairMarked({ exchange, pairs, remaining, moved }) {
+  await timed("The repair that goes by saved marks", () => draw(exchange));
+  assert.deepEqual(withNewNames(pairs, await openAll(exchange, remaining)), moved);
+  await call(exchange.organizer, "exchanges/delete", { seen: (await overview(exchange)).roster });
 }
 
-async function thisTime({ earlierId, people, had }) {
-  const [organizer, ...others] = people;
-  const again = { id: earlierId, details: details("2099-12-20"), invited_ids: others.map(it => it.id) };
-  let id;
-  await timed("Running it again", async () => (id = await call(organizer, "reruns/start", again)));
-  await timed("The organizer's screen", async () => assert.equal((await overview(organizer, id)).invitees.length, 199));
+async function inviteEveryone(earlier, others) {
+  const exchange = await timed("Running it again", () => runAgain(earlier, others));
+  await timed("The organizer's screen", async () => assert.equal((await overview(exchange)).invitees.length, 199));
   const [{ code }] = await call(others[0], "invitees/mine", {});
   await until(() => log.split(`/join/${code}`).length - 1 === 199);
   await timed("Declining", () => call(others[0], "invitees/decline", { code }));
-  await timed("Everyone joining", () => join(others, code));
-  assert.equal((await call(others[0], "exclusions/mine", { id })).length, 99);
+  await timed("Everyone joining", () => joinAll(others, code));
+  assert.equal((await call(others[0], "exclusions/mine", { id: exchange.id })).length, 99);
+  return exchange;
+}
 
-  const repeats = pairs => [...pairs].filter(([giver, recipient]) => had.get(giver) === recipient).length;
-  await timed("The draw", () => draw(organizer, id));
-  const before = await openAll(people, id);
-  assert.equal(repeats(before), 0);
+async function drawAndRepair(exchange, people, had) {
+  await timed("The draw", () => draw(exchange));
+  const before = await openAll(exchange, people);
+  assert.deepEqual(withNewNames(had, before), people);
 
-  // The two dropouts are from different offices, and neither gives to the other.
-  const [first] = others;
-  const second = others.findLast(it => it.office !== first.office && before.get(it) !== first && before.get(first) !== it);
-  for (const dropout of [first, second]) await call(dropout, "membership/leave", { id });
-  await timed("The repair", () => draw(organizer, id));
-  const remaining = people.filter(it => it !== first && it !== second);
-  const after = await openAll(remaining, id);
-  assert.equal(remaining.filter(giver => after.get(giver) !== before.get(giver)).length, 2);
+  const remaining = await dropOut(exchange, before);
+  await timed("The repair", () => draw(exchange));
+  assert.equal(withNewNames(before, await openAll(exchange, remaining)).length, 2);
+}
 
-  await timed("Running it 48 more times", () => inBatches([...Array(48)], 1, () => call(organizer, "reruns/start", again)));
-  await assert.rejects(call(organizer, "reruns/start", again), /up to 50 exchanges/);
-  await timed("The organizer's home screen", () => call(organizer, "overview/mine", {}));
-  await timed("Listing 48 invitations", async () => assert.equal((await call(first, "invitees/mine", {})).length, 48));
-  assert.deepEqual(await openAll(people, earlierId), had);
+async function runAgainToTheLimit(earlier, others) {
+  await timed("Running it 48 more times", () => inBatches([...Array(48)], 1, () => runAgain(earlier, others)));
+  await assert.rejects(runAgain(earlier, others), /up to 50 exchanges/);
+  await timed("The organizer's home screen", () => call(earlier.organizer, "overview/mine", {}));
+  await timed("Listing 48 invitations", async () => assert.equal((await call(others[0], "invitees/mine", {})).length, 48));
 }
 
 try {
-  const saved = await withServer(buildEarlier(process.argv[2] ?? "HEAD"), lastTime);
+  const { earlier, people, had, marked } = await withServer(buildEarlier(process.argv[2] ?? "HEAD"), lastTime);
+  const others = people.slice(1);
   await withServer("tmp/main", async () => {
-    await repairMarked(saved.marked);
-    await thisTime(saved);
+    await repairMarked(marked);
+    await drawAndRepair(await inviteEveryone(earlier, others), people, had);
+    await runAgainToTheLimit(earlier, others);
+    assert.deepEqual(await openAll(earlier, people), had);
   });
 } finally {
   rmSync(folder, { recursive: true });

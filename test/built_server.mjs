@@ -41,6 +41,17 @@ export async function call(person, name, args) {
   return JSON.parse(body);
 }
 
+// Returns someone to pass to `call`.
+export async function signUp(name, email) {
+  const person = { name, cookie: "" };
+  const account = { name, email, password: "a-long-password" };
+  await call({ cookie: "" }, "account/join", account);
+  const mail = new RegExp(`"${email}": "Your code to join"\\n.*?mail: +([\\w-]+)\\n`, "s");
+  const [, code] = await until(() => log.match(mail));
+  await call(person, "account/join", { ...account, code });
+  return person;
+}
+
 export async function inBatches(items, size, step) {
   const results = [];
   for (let at = 0; at < items.length; at += size) {
@@ -49,40 +60,9 @@ export async function inBatches(items, size, step) {
   return results;
 }
 
-export async function signUp(number) {
-  const person = { name: `Person ${number}`, office: number % 2, cookie: "" };
-  const account = { name: person.name, email: `p${number}@example.com`, password: "a-long-password" };
-  await call({ cookie: "" }, "account/join", account);
-  const mail = new RegExp(`"${account.email}": "Your code to join"\\n.*?mail: +([\\w-]+)\\n`, "s");
-  const [, code] = await until(() => log.match(mail));
-  await call(person, "account/join", { ...account, code });
-  return person;
-}
-
-// Two people drop out of a draw between two offices, and an exclusion makes the repair take a third
-// name. About a hundred givers could make room, and all but one have bought their gift. This returns
-// who is left, and who should get a new name.
-export async function dropOutAfterShopping(id, pairs) {
-  const people = [...pairs.keys()];
-  const giverOf = person => people.find(it => pairs.get(it) === person);
-  const first = people[1];
-  const second = people.findLast(
-    it => it.office !== first.office && pairs.get(it) !== first && pairs.get(first) !== it,
-  );
-  const stranded = [giverOf(first), giverOf(second)];
-  const remaining = people.filter(it => it !== first && it !== second);
-  const idler = remaining.findLast(it => it.office === second.office && !stranded.includes(it));
-
-  await inBatches(people.filter(it => it !== idler), 20, giver =>
-    call(giver, "giving/set_progress", { id, recipient_id: pairs.get(giver).id, progress: "wrapped" }),
-  );
-  await call(giverOf(first), "exclusions/set", { id, person_id: pairs.get(second).id, is_excluded: true });
-  for (const dropout of [first, second]) await call(dropout, "membership/leave", { id });
-  return { remaining, moved: remaining.filter(it => it === idler || stranded.includes(it)) };
-}
-
 export async function timed(label, step) {
   const start = performance.now();
-  await step();
+  const result = await step();
   console.log(`${label} took ${Math.round(performance.now() - start)} ms`);
+  return result;
 }

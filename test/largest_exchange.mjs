@@ -1,75 +1,65 @@
 #!/usr/bin/env node
-// Runs the largest exchange through the built server. Its 200 people work in two offices, and each
-// excludes everyone in their own, so a draw is only possible while the offices are the same size.
+// Runs the largest exchange, of 200 people in two offices, through the built server.
 import assert from "node:assert/strict";
-import { call, dropOutAfterShopping, inBatches, signUp, timed, withServer } from "./built_server.mjs";
+import { call, inBatches, timed, withServer } from "./built_server.mjs";
+import {
+  draw, dropOut, dropOutAfterShopping, hire, join, leave, linkCode, openAll, pickDropouts, setUpOffices, withNewNames,
+} from "./two_offices.mjs";
 
+// Each story goes on from the one before, and returns the pairs if it changes them.
 async function main() {
-  // They sign up one at a time, so that the lines of two emails aren't mixed in the log.
-  const [latecomer, ...people] = await inBatches([...Array(201).keys()], 1, signUp);
-  const [organizer] = people;
-  const details = { title: "Two offices", day: "2099-12-20", budget: "", description: "" };
-  const id = await call(organizer, "exchanges/create", { details });
-  const code = await call(organizer, "invitations/code", { id });
-  const join = person => call(person, "invitations/accept", { code, name: person.name });
-  await inBatches(people, 20, join);
-  await assert.rejects(join(latecomer), /is full/);
+  const [latecomer, ...people] = await hire(201);
+  const exchange = await setUpOffices(people, "2099-12-20");
+  const code = await linkCode(exchange);
+  await assert.rejects(join(latecomer, code), /is full/);
 
-  const overview = () => call(organizer, "overview/one", { id });
-  for (const listed of (await overview()).people) people.find(it => it.name === listed.name).id = listed.id;
-  await inBatches(people, 50, async person => {
-    for (const other of people.filter(it => it !== person && it.office === person.office)) {
-      await call(person, "exclusions/set", { id, person_id: other.id, is_excluded: true });
-    }
-  });
+  const drawn = await firstDraw(exchange, people);
+  await oneLeavesAndComesBack(exchange, drawn, code, latecomer);
+  const repaired = await twoLeaveForGood(exchange, drawn, code);
+  const spared = await twoLeaveAfterShopping(exchange, repaired);
+  await everyoneElseIsRemoved(exchange, spared);
+}
 
-  const draw = async () => call(organizer, "draws/run", { seen: (await overview()).roster });
+async function firstDraw(exchange, people) {
+  await timed("The draw", () => draw(exchange));
+  return openAll(exchange, people);
+}
 
-  // Opens every envelope, checks that the draw is valid, and returns each giver's recipient.
-  async function openAll(givers) {
-    const pairs = await inBatches(givers, 20, async giver => {
-      await call(giver, "giving/open_envelope", { id });
-      const { opened } = await call(giver, "giving/envelope", { id });
-      const recipient = givers.find(it => it.id === opened.id);
-      assert.notEqual(recipient.office, giver.office);
-      return [giver, recipient];
-    });
-    assert.equal(new Set(pairs.map(([, recipient]) => recipient)).size, givers.length);
-    return new Map(pairs);
-  }
-
-  await timed("The draw", draw);
-  const before = await openAll(people);
-
-  // The two dropouts are from different offices, and neither gives to the other.
-  const first = people[1];
-  const second = people.findLast(
-    it => it.office !== first.office && before.get(it) !== first && before.get(first) !== it,
-  );
-  await call(first, "membership/leave", { id });
-  await timed("The impossible repair", () => assert.rejects(draw(), /No draw can respect/));
+async function oneLeavesAndComesBack(exchange, pairs, code, latecomer) {
+  const [dropout] = pickDropouts(pairs);
+  await leave(dropout, exchange);
+  await timed("The impossible repair", () => assert.rejects(draw(exchange), /No draw can respect/));
 
   // There's room now, but only for someone who is in the draw.
-  await timed("Refusing a latecomer", () => assert.rejects(join(latecomer), /Names have been drawn/));
+  await timed("Refusing a latecomer", () => assert.rejects(join(latecomer, code), /Names have been drawn/));
   assert.equal((await call(latecomer, "invitations/preview", { code })).guest, "outsider");
-  await timed("Coming back", () => join(first));
-  assert.deepEqual(await openAll(people), before);
+  await timed("Coming back", () => join(dropout, code));
+  assert.deepEqual(await openAll(exchange, [...pairs.keys()]), pairs);
+}
 
-  for (const dropout of [first, second]) await call(dropout, "membership/leave", { id });
-  await timed("The repair", draw);
-  await assert.rejects(join(first), /Names have been drawn/);
+async function twoLeaveForGood(exchange, before, code) {
+  const remaining = await dropOut(exchange, before);
+  await timed("The repair", () => draw(exchange));
+  const [dropout] = pickDropouts(before);
+  await assert.rejects(join(dropout, code), /Names have been drawn/);
 
-  const remaining = people.filter(it => it !== first && it !== second);
-  const after = await openAll(remaining);
-  assert.equal(remaining.filter(giver => after.get(giver) !== before.get(giver)).length, 2);
+  const after = await openAll(exchange, remaining);
+  assert.equal(withNewNames(before, after).length, 2);
+  return after;
+}
 
-  const shoppers = await dropOutAfterShopping(id, after);
-  await timed("The repair that spares bought gifts", draw);
-  const spared = await openAll(shoppers.remaining);
-  assert.deepEqual(shoppers.remaining.filter(giver => spared.get(giver) !== after.get(giver)), shoppers.moved);
+async function twoLeaveAfterShopping(exchange, before) {
+  const { remaining, moved } = await dropOutAfterShopping(exchange, before);
+  await timed("The repair that spares bought gifts", () => draw(exchange));
+  const after = await openAll(exchange, remaining);
+  assert.deepEqual(withNewNames(before, after), moved);
+  return after;
+}
 
+async function everyoneElseIsRemoved({ id, organizer }, pairs) {
+  const others = [...pairs.keys()].filter(it => it !== organizer);
   const remove = person => call(organizer, "membership/remove", { id, person_id: person.id });
-  await timed("Removing everyone else", () => inBatches(shoppers.remaining.slice(1), 20, remove));
+  await timed("Removing everyone else", () => inBatches(others, 20, remove));
 }
 
 await withServer(process.env.PROGRAM, main);
