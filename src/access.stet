@@ -80,13 +80,13 @@ pub fn is_open_to(exchange: Exchange, user_id: Str) -> Bool {
 
 const dead_link = "This invitation no longer works. Ask the organizer for a new one."
 
-// Returns the exchange that an invitation's code leads to, with its id.
-pub fn invited_to(db: State, user: User?, code: Str) -> (Text, Exchange) {
+// Returns the exchange that a link's code leads to, with its id. Anyone may hold a link.
+pub fn exchange_by_link(db: State, user: User?, code: Str) -> (Text, Exchange) {
   (id, exchange) = db.exchanges.find(it => it.code, code) else fail calls.not_found(
     "{dead_link} If names have been drawn without you, they'd also have to undo the draw."
   )
 
-  if user is some(known) and exchange.invitation.barred_ids.has(known.id) {
+  if user is some(known) and exchange.link.barred_ids.has(known.id) {
     if is_open_to(exchange, known.id) { fail calls.not_found(dead_link) }
     organizer_name = db.name_in(id, exchange.organizer_id)
     fail calls.not_found("{too_late_to_join(organizer_name)} You'd also need a new link.")
@@ -95,9 +95,9 @@ pub fn invited_to(db: State, user: User?, code: Str) -> (Text, Exchange) {
   (id, exchange)
 }
 
-// Returns the exchange while the user has an invitation to it, which lets them see what its link
-// shows.
-pub fn inviting(db: State, user: User, exchange_id: Str) -> Exchange? {
+// Returns the exchange while this user has an open invitation to it, which lets them see what its
+// link shows.
+pub fn exchange_by_invitation(db: State, user: User, exchange_id: Str) -> Exchange? {
   if db.is_invited(exchange_id, user.id) { db.exchanges.get(exchange_id) } else { none }
 }
 

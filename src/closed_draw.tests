@@ -157,7 +157,7 @@ test "someone who races a draw or a repair is either in it or refused" with scen
   })
 }
 
-// ## The invitation's page
+// ## The link's page
 
 test "a latecomer reads why he can't join, before and after he signs in" with scenarios, test_tabs {
   play(() => {

@@ -9,7 +9,7 @@ import ./access
 import ./account
 import ./draws { Roster }
 import ./invitations
-import ./rows { Exchange, Invitation, Membership }
+import ./rows { Exchange, JoinLink, Membership }
 import ./state { State }
 
 pub type Details = rows.Details
@@ -34,7 +34,7 @@ pub fn NewExchange.checked(self, db: State, user: User, now: Moment) -> Exchange
     )
   }
 
-  Exchange { details: @details, organizer_id: user.id, invitation: Invitation { code: @code } }
+  Exchange { details: @details, organizer_id: user.id, link: JoinLink { code: @code } }
 }
 
 pub NewExchange is backend.Change {

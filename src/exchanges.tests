@@ -72,8 +72,8 @@ test "an exchange that's over can be renamed, but not moved to another past day"
 test "erasing an exchange takes all of its rows, and none of another's" {
   var db = State {}
   for id in ["swap", "swap-2"] {
-    invitation = Invitation { code: id }
-    db.exchanges.put(id, Exchange { details: details(), organizer_id: "ann", invitation })
+    link = JoinLink { code: id }
+    db.exchanges.put(id, Exchange { details: details(), organizer_id: "ann", link })
     db.memberships.put((id, "ann"), Membership { name: "Ann" })
     db.answers.put((id, "bo"), :declined)
     db.wish_lists.put((id, "ann"), Private("ann", rows.WishList {}))

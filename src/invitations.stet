@@ -1,4 +1,5 @@
-// Joining an exchange by its link.
+// Joining an exchange by its link, which anyone may hold. This file keeps its name because that's
+// in its calls' addresses. Invitations, which each ask one person, are in invitees.stet.
 import calls
 import codec
 import server/backend { After, Tx, User }
@@ -11,13 +12,13 @@ import ./exchanges { Details }
 import ./facts
 import ./group { Group }
 import ./news
-import ./rows { Exchange, Invitation, Membership }
+import ./rows { Exchange, JoinLink, Membership }
 import ./state { State }
 
 pub fn new_code() -> Text { codec.hex(Random.bytes(12)) }
 
 export query code(user: User, db: State, id: Text) -> Text {
-  access.organizer(db, user, id).exchange.invitation.code
+  access.organizer(db, user, id).exchange.link.code
 }
 
 // The old link stops working, and the invitations that have it end.
@@ -30,9 +31,9 @@ pub data NewCode { exchange_id: Text, code: Text }
 pub NewCode is backend.Change {
   fn save(self, user: User, edit db: State, edit _tx: Tx) {
     saved = access.organizer(db, user, @exchange_id).exchange
-    if @code == saved.invitation.code { panic("a random code doesn't repeat") }
-    invitation = Invitation { code: @code }
-    db.exchanges.put(@exchange_id, Exchange { ..saved, invitation, is_inviting: false })
+    if @code == saved.link.code { panic("a random code doesn't repeat") }
+    link = JoinLink { code: @code }
+    db.exchanges.put(@exchange_id, Exchange { ..saved, link, is_inviting: false })
   }
 }
 
@@ -47,16 +48,16 @@ pub data Preview {
   guest: Guest,
 }
 
-// A visitor sees what they're invited to before they make an account.
+// A visitor sees where the link leads before they make an account.
 export query preview(user: User?, db: State, code: Text) -> Preview by anyone {
   // Whoever comes back is offered the name that's in others' envelopes and exclusions.
   claim if succeeds and result.guest is :newcomer(offered) and user is some(known) {
-    if db.memberships.row((access.invited_to(db, user, code).0, known.id)) is some(earlier) {
+    if db.memberships.row((access.exchange_by_link(db, user, code).0, known.id)) is some(earlier) {
       offered == earlier.name
     }
   }
 
-  (id, exchange) = access.invited_to(db, user, code)
+  (id, exchange) = access.exchange_by_link(db, user, code)
   Preview {
     details: exchange.details,
     organizer_name: db.name_in(id, exchange.organizer_id),
@@ -85,7 +86,7 @@ export mutation accept(user: User, edit db: State, edit tx: Tx, code: Text, name
 
   claim if fails { identical(db, old db) and news.tell never called }
 
-  (id, exchange) = access.invited_to(db, user, code)
+  (id, exchange) = access.exchange_by_link(db, user, code)
   if db.takes_part(id, user.id) { return id }
   if not access.is_open_to(exchange, user.id) {
     fail calls.forbidden(too_late_to_join(db.name_in(id, exchange.organizer_id)))

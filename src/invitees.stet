@@ -1,4 +1,5 @@
-// The people that an organizer invites when they run an exchange again, and their answers.
+// Invitations, which each ask one person to an exchange that's run again, and their answers. The
+// link that anyone may hold is in invitations.stet.
 import calls
 import unicode
 import server/backend { User }
@@ -20,18 +21,22 @@ export query mine(user: User, db: State) -> List<OpenInvitation> {
 pub fn open_invitation(db: State, user: User, id: Str) -> OpenInvitation? {
   claim (result is not none) == facts.is_invited(db, id, user.id)
 
-  exchange = try access.inviting(db, user, id)
+  exchange = try access.exchange_by_invitation(db, user, id)
   OpenInvitation {
-    code: exchange.invitation.code,
+    code: exchange.link.code,
     details: exchange.details,
     organizer_name: db.name_in(id, exchange.organizer_id),
     headcount: db.member_ids(id).size,
   }
 }
 
+// The link only says which exchange this is. Holding it doesn't make someone invited.
 export mutation decline(user: User, edit db: State, code: Text) {
-  (id, _) = access.invited_to(db, user, code)
-  if access.inviting(db, user, id) is none { fail calls.not_found("This invitation has ended.") }
+  (id, _) = access.exchange_by_link(db, user, code)
+  if access.exchange_by_invitation(db, user, id) is none {
+    fail calls.not_found("This invitation has ended.")
+  }
+
   db.answers.put((id, user.id), :declined)
 }
 

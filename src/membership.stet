@@ -25,7 +25,7 @@ export mutation remove(user: User, edit db: State, edit tx: Tx, id: Text, person
   organizer = access.organizer(db, user, id)
   check_other_member(db, organizer, person_id)
   var exchange = organizer.exchange
-  exchange.invitation.barred_ids.push(person_id)
+  exchange.link.barred_ids.push(person_id)
   db.exchanges.put(id, exchange)
   drop_out(edit db, edit tx, id, person_id)
   news.tell(db, edit tx, id, person_id, :removed)

@@ -67,7 +67,7 @@ pub fn Wording.body(self, site_url: Href, exchange_id: Str, exchange: Exchange) 
   words = "{exchange.details.title}\n\n{@subject}. {@advice}\n"
   link: Href = match @leads_to {
     :exchange_page => "{site_url}/exchanges/{exchange_id}"
-    :join_page => "{site_url}/join/{exchange.invitation.code}"
+    :join_page => "{site_url}/join/{exchange.link.code}"
     :nowhere => return words
   }
 

@@ -18,8 +18,10 @@ pub type Description = Text where it.char_count() <= 500, "Keep this to 500 char
 
 pub data Details { title: Title, day: time.Date, budget: Budget, description: Description }
 
-// Whoever has `code` may join, except those whom the organizer has removed since it was made.
-pub data Invitation { code: Text, barred_ids: List<Text> = [] }
+// Whoever has `code` may join, except those whom the organizer has removed since it was made. The
+// screens call this the "invitation link". In the code, an invitation only ever asks one person to
+// an exchange that's run again.
+pub data JoinLink { code: Text, barred_ids: List<Text> = [] }
 
 // All that the group may know of a draw or a repair: when it was, and who was in it.
 pub data DrawRecord { at: Moment, member_ids: List<Text> }
@@ -30,18 +32,23 @@ pub data Earlier { id: Text, was_drawn: Bool }
 pub data Exchange {
   details: Details,
   organizer_id: Text,
-  invitation: Invitation,
+  link: JoinLink,
   last_draw: DrawRecord? = none,
   earlier: Earlier? = none,
-  is_inviting: Bool = false,  // From when it's run again until its first draw or a new link.
+
+  // Whether its invitations are open, as they are from when it's run again until its first draw or
+  // a new link.
+  is_inviting: Bool = false,
 }
+
+pub Exchange is store.Row { link as "invitation" }
 
 pub data ExchangeIndexes { organizer: store.Index<Text>, code: store.Index<Text> }
 
 pub ExchangeIndexes is store.Indexes<Text, Exchange> {
   fn add_keys(edit self, _id: Text, exchange: Exchange) {
     @organizer.add(exchange.organizer_id)
-    @code.add_unique(exchange.invitation.code)
+    @code.add_unique(exchange.link.code)
   }
 }
 

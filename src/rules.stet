@@ -69,19 +69,19 @@ pub fn removals_last(before: State, after: State, user_id: Str) -> Bool {
   })
 
   are_kept_out and after.exchanges.all_changes(before.exchanges, (_, old_row, new_row) => {
-    old_link = old_row?.invitation else return true
-    new_link = new_row?.invitation else return true
+    old_link = old_row?.link else return true
+    new_link = new_row?.link else return true
     new_link.code != old_link.code or old_link.barred_ids.all(id => new_link.barred_ids.has(id))
   })
 }
 
 fn is_barred(db: State, key: MemberKey) -> Bool {
-  db.exchanges.get(key.0) is some(exchange) and exchange.invitation.barred_ids.has(key.1)
+  db.exchanges.get(key.0) is some(exchange) and exchange.link.barred_ids.has(key.1)
 }
 
 fn has_same_link(before: State, after: State, exchange_id: Str) -> Bool {
-  before.exchanges.get(exchange_id)?.invitation.code
-    == after.exchanges.get(exchange_id)?.invitation.code
+  before.exchanges.get(exchange_id)?.link.code
+    == after.exchanges.get(exchange_id)?.link.code
 }
 
 fn leaves(before: State, after: State, key: MemberKey) -> Bool {

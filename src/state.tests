@@ -4,7 +4,7 @@ import ./absences
 import ./helpers/family { details }
 
 fn organized_by(organizer_id: Str) -> Exchange {
-  Exchange { details: details(), organizer_id, invitation: rows.Invitation { code: organizer_id } }
+  Exchange { details: details(), organizer_id, link: rows.JoinLink { code: organizer_id } }
 }
 
 // Ann organizes the exchange "swap", and takes part with Bo and Cy. She gives to Bo, and he to Cy,
@@ -113,13 +113,13 @@ test "an organizer can't join and repair in one change" {
 
 const stays_out = "someone who was removed stays out until the link is replaced"
 
-fn set_invitation(edit db: State, code: Text, barred_ids: List<Text>) {
-  _ = db.exchanges.update("swap", it => { it.invitation = rows.Invitation { code, barred_ids } })
+fn set_link(edit db: State, code: Text, barred_ids: List<Text>) {
+  _ = db.exchanges.update("swap", it => { it.link = rows.JoinLink { code, barred_ids } })
 }
 
 fn remove_bo(edit db: State) {
   set_standing(edit db, "bo", :out)
-  set_invitation(edit db, "ann", ["bo"])
+  set_link(edit db, "ann", ["bo"])
 }
 
 test "someone who was removed stays out until the link is replaced" {
@@ -127,7 +127,7 @@ test "someone who was removed stays out until the link is replaced" {
   remove_bo(edit before)
   standing: rows.Standing = each(:preparing, :ready)
   expect broken_rule_in(before, "bo", db => set_standing(edit db, "bo", standing)) == stays_out
-  set_invitation(edit before, "new", [])
+  set_link(edit before, "new", [])
   expect broken_rule_in(before, "bo", db => set_standing(edit db, "bo", standing)) is none
 }
 
@@ -135,8 +135,8 @@ test "a removal has to bar its person, and only a new link lifts the bar" {
   expect broken_rule("ann", db => set_standing(edit db, "bo", :out)) == stays_out
   var before = sample_state()
   remove_bo(edit before)
-  expect broken_rule_in(before, "ann", db => set_invitation(edit db, "ann", ["cy"])) == stays_out
-  expect broken_rule_in(before, "ann", db => set_invitation(edit db, "new", [])) is none
+  expect broken_rule_in(before, "ann", db => set_link(edit db, "ann", ["cy"])) == stays_out
+  expect broken_rule_in(before, "ann", db => set_link(edit db, "new", [])) is none
 }
 
 test "only you change your wish list" {
@@ -367,7 +367,7 @@ test "an invitation ends for good" {
   var before = inviting_state()
   joined = Membership { name: "bo" }
   expect broken_rule_in(before, "bo", db => db.memberships.put(("next", "bo"), joined)) == rule
-  expect broken_by_ann(before, it => { it.invitation.code = "new" }) == rule
+  expect broken_by_ann(before, it => { it.link.code = "new" }) == rule
   record = rows.DrawRecord { at: Moment.epoch(), member_ids: [] }
   expect broken_by_ann(before, it => { it.last_draw = record }) == rule
   expect broken_by_ann(before, it => { it.is_inviting = false }) is none

@@ -2,15 +2,15 @@
 import ../../share/calendar { is_over_everywhere }
 import ../../src/overview { Overview }
 import ./draw_card { DrawCard }
-import ./invite_card { InviteCard }
 import ./invitees_card { InviteesCard }
+import ./link_card { LinkCard }
 import ./next_step_card { NextStepCard }
 import ./people_card { PeopleCard }
 import ./rerun_card { RerunCard }
 import ./today
 
 pub view GroupTab(exchange: Overview) {
-  // In a new exchange, inviting people comes before anything else.
+  // In a new exchange, sharing the link comes before anything else.
   live is_new = exchange.people.size < 2
 
   <div class="two-columns">
@@ -19,7 +19,7 @@ pub view GroupTab(exchange: Overview) {
         <RerunCard exchange={exchange}/>
       }
       if exchange.is_organizer and @is_new {
-        <InviteCard exchange={exchange}/>
+        <LinkCard exchange={exchange}/>
       }
       if exchange.people.first_where(person => person.is_you) is some(you) {
         <NextStepCard exchange={exchange} you={you}/>
@@ -27,7 +27,7 @@ pub view GroupTab(exchange: Overview) {
       if exchange.is_organizer {
         <DrawCard exchange={exchange}/>
         if not @is_new {
-          <InviteCard exchange={exchange}/>
+          <LinkCard exchange={exchange}/>
         }
       }
     </div>

@@ -1,4 +1,4 @@
-// What an invitation link opens. A visitor signs in or signs up here, and then joins.
+// What an exchange's link opens. A visitor signs in or signs up here, and then joins.
 import router
 import ../../share/wording { too_late_to_join }
 import ../../src/invitations

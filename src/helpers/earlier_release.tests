@@ -8,7 +8,7 @@ import server/scenarios { TestClient, anonymous, as_user, main_host, start }
 import server/store { InMemory, Table }
 import ../account
 import ../main { install }
-import ../rows { Draw, DrawRecord, Exchange, ExchangeIndexes, Invitation, Membership, Name }
+import ../rows { Draw, DrawRecord, Exchange, ExchangeIndexes, JoinLink, Membership, Name }
 import ../state { Memberships }
 import ./family { Family, details }
 
@@ -79,7 +79,7 @@ fn save_exchange(drawn: [Text], latecomers: [Text], away: [Text]) {
       db.exchanges.put(exchange_id, Exchange {
         details: details(),
         organizer_id: ids.get("Ann") else never,
-        invitation: Invitation { code },
+        link: JoinLink { code },
         last_draw: DrawRecord { at: tx.now, member_ids: draw.giver_ids },
       })
     })

@@ -92,12 +92,7 @@ pub fn link_keeps_secrets(one: State, other: State, user: User, id: Text) -> Pro
   same_reply(one, other, db => invitations.code(user, db, id))
 }
 
-pub fn invitation_keeps_secrets(
-  one: State,
-  other: State,
-  user: User?,
-  code: Text,
-) -> ProofOnly<Bool> {
+pub fn preview_keeps_secrets(one: State, other: State, user: User?, code: Text) -> ProofOnly<Bool> {
   proved require alike.same_public_rows(one, other)
   claim result
 

@@ -33,7 +33,7 @@ pub fn nobody_else_can_tell(edit db: State, user: User, id: Text, act: OwnAct, o
 pub fn only_the_organizer_can_tell(edit db: State, user: User, code: Text, observer_id: Text) {
   claim if succeeds
       and observer_id != user.id
-      and access.invited_to(old db, user, code).1.organizer_id != observer_id {
+      and access.exchange_by_link(old db, user, code).1.organizer_id != observer_id {
     look_alike(old db, db, observer_id)
   }
 

@@ -7,7 +7,7 @@ import widgets/toasts
 import ../../src/invitations
 import ../../src/overview { Overview }
 
-pub view InviteCard(exchange: Overview) {
+pub view LinkCard(exchange: Overview) {
   live code = Server.invitations.code(exchange.id)
   var origin = ""
   live link = @code.map(it => "{@origin}/join/{it}") else ""
