@@ -18,24 +18,31 @@ const open_to_all: List<access_test.Exception> = [
   :shared_input("POST /_calls/invitations/accept", "code"),
 ]
 
-// This fails if anyone can see or change an exchange that they aren't in. It finds each export by
-// itself, including any that's added later.
+// The next two tests fail if anyone can see or change an exchange that they aren't in. They find
+// each export by themselves, including any that's added later. A route is only tried once it can
+// succeed, so each test leaves out those that only the other's set-up makes work.
+
+// These need a gift day to have passed.
+const after_a_gift_day: List<access_test.Exception> = [
+  :untested("/_calls/reruns/*"), :untested("/_calls/invitees/*"),
+]
+
+// These need wishes, notes and a live draw, which an exchange that has just been run again lacks.
+const while_shopping: List<access_test.Exception> = [
+  :untested("/_calls/wishes/*"), :untested("/_calls/giving/*"), :untested("/_calls/notes/*"),
+]
+
+// This one also removes a member, the "leaver", who must then see nothing of the family's. That's
+// why its set-up can't let a gift day pass too. If it does, access_test has the leaver create an
+// exchange of his own with a title that it made up for the family, and reports that as a leak.
 test "each route keeps families apart" with scenarios {
   set_time_limit(5m)
-  left_to_next_test: List<access_test.Exception> = [
-    :untested("/_calls/reruns/*"), :untested("/_calls/invitees/*"),
-  ]
-  access_test.run(play, set_up_family, open_to_all + left_to_next_test)
+  access_test.run(play, set_up_family, open_to_all + after_a_gift_day)
 }
 
-// This has no leaver. Once a set-up has let a gift day pass, the test takes an exchange that a
-// leaver sets up for himself to be the family's.
 test "each route keeps families apart when they've run it again" with scenarios {
   set_time_limit(5m)
-  left_to_first_test: List<access_test.Exception> = [
-    :untested("/_calls/wishes/*"), :untested("/_calls/giving/*"), :untested("/_calls/notes/*"),
-  ]
-  access_test.run(play, set_up_rerun, open_to_all + left_to_first_test)
+  access_test.run(play, set_up_rerun, open_to_all + while_shopping)
 }
 
 // This sends generated requests, and fails if one breaks a rule, panics or gets a 500.

@@ -13,7 +13,8 @@ import ./rows { Draw, DrawRecord, Exchange }
 import ./rules
 import ./state { State }
 
-// The names of those who have come and gone since the last draw.
+// The names of those who have gone and come since the last draw. Nobody can join late now, so
+// `joined` is empty unless an earlier release saved a latecomer who is still waiting for a repair.
 pub data Turnover { left: List<Text>, joined: List<Text> }
 
 pub type Stage = gathering | drawn | needs_repair(Turnover)

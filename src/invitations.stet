@@ -31,6 +31,9 @@ pub data NewCode { exchange_id: Text, code: Text }
 pub NewCode is backend.Change {
   fn save(self, user: User, edit db: State, edit _tx: Tx) {
     saved = access.organizer(db, user, @exchange_id).exchange
+
+    // This never happens, but the prover can't know that a random code is new. With the same code,
+    // this would let removed people back in by the old link, which `rules.removals_last` forbids.
     if @code == saved.link.code { panic("a random code doesn't repeat") }
     link = JoinLink { code: @code }
     db.exchanges.put(@exchange_id, Exchange { ..saved, link, is_inviting: false })

@@ -66,7 +66,9 @@ pub Rerun is backend.Change {
       fail calls.invalid("You can only invite the others who are still taking part.")
     }
 
-    if has_secrets(db, @next.id) { panic("a random id doesn't repeat") }
+    // This never happens, but the prover can't know that a random id is new. Rows that were already
+    // under it would be taken for the new exchange's, and make the claims above false.
+    if has_pairs_or_exclusions(db, @next.id) { panic("a random id doesn't repeat") }
     earlier = Earlier { id: @earlier_id, was_drawn: last_time.last_draw is not none }
     db.exchanges.insert(@next.id, Exchange {
       ..@next.checked(db, user, tx.now),
@@ -83,7 +85,7 @@ pub Rerun is backend.Change {
   }
 }
 
-fn has_secrets(db: State, id: Str) -> Bool {
+fn has_pairs_or_exclusions(db: State, id: Str) -> Bool {
   db.draws.has(id) or db.earlier_draws.has(id) or not db.exclusions.keys_in(:under(id)).is_empty()
 }
 

@@ -45,6 +45,8 @@ view Repair(exchange: Overview, turnover: Turnover) {
     if not turnover.left.is_empty() {
       <li><Icon name={icons.user_minus}/>"Dropped out: {locale.list(turnover.left)}"</li>
     }
+
+    // Only an earlier release's data can have a latecomer.
     if not turnover.joined.is_empty() {
       <li><Icon name={icons.user_plus}/>"Joined late: {locale.list(turnover.joined)}"</li>
     }
@@ -114,6 +116,7 @@ fn cautions(exchange: Overview) -> List<Text> {
     found.push("{who} said that they're ready, and may still want to exclude someone.")
   }
 
+  // Only an earlier release's data can have a latecomer.
   if exchange.stage is :needs_repair(turnover) and not turnover.joined.is_empty() {
     found.push("Give the others time to exclude {locale.list(turnover.joined)} if they need to.")
   }

@@ -27,6 +27,8 @@ pub view NextStepCard(exchange: Overview, you: Person) {
           </a>
         }
       </div>
+
+      // Only an earlier release's data can have a latecomer.
       if exchange.stage is :needs_repair(turnover) and not turnover.joined.is_empty() {
         <p class="latecomers">
           "{locale.list(turnover.joined)} joined late, so you may get a new name. "

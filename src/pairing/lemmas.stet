@@ -32,8 +32,8 @@ proof fn beats(entrants: [Entrant], draw: [Text], prices: Prices, other: [Text])
   pays_no_more(entrants, draw, prices, other, entrants.size)
 
   // That's too little to include a forbidden pair.
-  cost_counts_changes(entrants, other, entrants.size)
-  cost_counts_changes(entrants, draw, entrants.size)
+  cost_has_three_parts(entrants, other, entrants.size)
+  cost_has_three_parts(entrants, draw, entrants.size)
 }
 
 // The cost of the first `count` pairs.
@@ -60,7 +60,9 @@ proof fn pays_no_more(
   if count > 0 { pays_no_more(entrants, draw, prices, other, count - 1) }
 }
 
-proof fn cost_counts_changes(entrants: [Entrant], draw: [Text], count: Int) {
+// A draw's cost is a weighted count of its changes, its wasted gifts and its repeats, unless it has
+// a forbidden pair, which costs more than all of those could.
+proof fn cost_has_three_parts(entrants: [Entrant], draw: [Text], count: Int) {
   require 0 <= count <= entrants.size, draw.size == entrants.size
   claim if every i in 0..count {
     draw[i] != entrants[i].id and not entrants[i].excluded_ids.has(draw[i])
@@ -77,5 +79,5 @@ proof fn cost_counts_changes(entrants: [Entrant], draw: [Text], count: Int) {
       >= (entrants.size + 1) * (entrants.size + 1) * (entrants.size + 1)
   }
 
-  if count > 0 { cost_counts_changes(entrants, draw, count - 1) }
+  if count > 0 { cost_has_three_parts(entrants, draw, count - 1) }
 }
