@@ -1,7 +1,8 @@
-import test_tabs { css }
+import test_tabs { css, open_tab }
 import server/scenarios { becomes_true, wait }
 import ./helpers/actions { draw_names, exclude, wish_for }
 import ./helpers/family { Family }
+import ./helpers/screens { sign_in_by_form, sign_up_by_form }
 import ./main { play }
 
 test "an empty envelope can't be opened, and progress is only for your recipient" with scenarios {
@@ -22,6 +23,33 @@ test "an empty envelope can't be opened, and progress is only for your recipient
 }
 
 // ## Through the page
+
+test "the first draw in README.md works as it's written" with scenarios, test_tabs {
+  play(() => {
+    tab = open_tab("/")
+    sign_up_by_form(tab, "Ann")
+    tab.click("New exchange")
+    tab.type("Name of the exchange", "Swap")
+    tab.type("Gift day", "2027-12-20")
+    for target in ["Create exchange", "Copy link"] { tab.click(target) }
+    code = (tab.copied() else never).cut_last('/').1 else never
+    for name in ["Bo", "Cy", "Di"] {
+      for target in ["Your menu", "Sign out"] { tab.click(target) }
+      tab.visit("/join/{code}")
+      sign_up_by_form(tab, name)
+      tab.click("Join the exchange")
+    }
+
+    for target in ["Your menu", "Sign out"] { tab.click(target) }
+    sign_in_by_form(tab, "Ann", "a-password")
+    tab.click(css(".parcel", showing: "Swap"))
+    tab.click("Draw names")
+    expect tab.has_text(css("dialog"), "4 people haven't said that they're ready")
+    for target in ["Draw now", "Go to my envelope", "Open my envelope"] { tab.click(target) }
+    expect tab.is_visible("You're giving to")
+    expect tab.texts(css(".gift-tag h2")) is ["Bo" | "Cy" | "Di"]
+  })
+}
 
 test "the organizer draws, and a member opens their envelope" with scenarios, test_tabs {
   play(() => {
