@@ -80,8 +80,7 @@ fn is_barred(db: State, key: MemberKey) -> Bool {
 }
 
 fn has_same_link(before: State, after: State, exchange_id: Str) -> Bool {
-  before.exchanges.get(exchange_id)?.link.code
-    == after.exchanges.get(exchange_id)?.link.code
+  before.exchanges.get(exchange_id)?.link.code == after.exchanges.get(exchange_id)?.link.code
 }
 
 fn leaves(before: State, after: State, key: MemberKey) -> Bool {
