@@ -91,7 +91,7 @@ These proofs don't show that the pairs can't be guessed. They leave out accounts
 
 ### Emails
 - When your giver is to be emailed, the person who's picked really is your giver.
-- Each email is checked just before it's sent. Once the gift day is over in every time zone, only those about notes pass.
+- Each email from an exchange is checked just before it's sent. Once the gift day is over in every time zone, only those about notes pass.
 - You only hear of a new name, or that your recipient is back, while you both take part. You aren't told that they're back if you last opened a different name. You only hear that they've dropped out while you have nobody to shop for, and that the draw is undone while there's none.
 - Until the gift day is over, the check never drops such advice while it's true.
 
